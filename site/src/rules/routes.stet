@@ -47,7 +47,7 @@ spec fn are_sound(fares: [Fare], routes: [Route?], begun: Int) -> Bool {
 }
 
 // No neighbor of this tile would be better off with a route through it.
-spec fn is_settled(fares: [Fare], routes: [Route?], spot: Spot) -> Bool {
+pub spec fn is_settled(fares: [Fare], routes: [Route?], spot: Spot) -> Bool {
   require fares.size == tile_count and routes.size == tile_count
 
   every next: Spot {
@@ -61,6 +61,7 @@ spec fn is_settled(fares: [Fare], routes: [Route?], spot: Spot) -> Bool {
 pub fn cheapest(fares: [Fare]) -> List<Route?> {
   proved require fares.size == tile_count
   claim result.size == tile_count
+  claim every spot: Spot { is_settled(fares, result, spot) }
   claim every spot: Spot {
     if result[spot] is some(route) { is_route_to(fares, route, spot) }
   }

@@ -1,0 +1,27 @@
+import ./grid { tile_count }
+
+// Nothing can be built in the open sea or on high ground, and high ground never floods.
+pub type Ground = open_sea | flat | dune | village
+
+pub table Work | is_dike: Bool | is_mill: Bool | carries_water: Bool {
+  nothing      | false         | false         | false
+  dike         | true          | false         | false
+  ditch        | false         | false         | true
+  mill         | false         | true          | true
+  mill_on_dike | true          | true          | true
+}
+
+pub const deepest = 5
+
+// How many levels the ground lies below the sea.
+pub type Depth = Int where 1 <= it <= deepest
+
+pub data Tile { ground: Ground, depth: Depth = 1, work: Work = :nothing }
+
+pub fn Tile.is_high_ground(self) -> Bool { @ground is :dune | :village }
+
+// Whether this tile holds water back.
+pub fn Tile.is_wall(self) -> Bool { @is_high_ground() or @work.is_dike }
+
+// The tile at each spot of the map.
+pub type Land = List<Tile> where it.size == tile_count
