@@ -1,0 +1,57 @@
+// What can be built where, and what it costs.
+import ./grid { Spot, neighbors }
+import ./land { Depth, Land, Tile, Work }
+
+pub type Tool = dike | ditch | mill | remove
+
+pub type Refusal =
+  | open_sea
+  | high_ground
+  | already_there
+  | dike_in_the_way
+  | nothing_there
+  | no_wind
+  | too_dear(price: Int)
+
+pub const ditch_price = 2
+pub const mill_price = 15
+
+pub table dike_price(depth: Depth) -> Int {
+  1    => 2
+  2    => 5
+  else => 12
+}
+
+// A mill is refunded when it's taken down, so that a chain can be laid out again.
+pub fn price(tool: Tool, tile: Tile) -> Int {
+  match tool {
+    :dike => dike_price(tile.depth)
+    :ditch => ditch_price
+    :mill => mill_price
+    :remove => if tile.work.is_mill { -mill_price } else { 0 }
+  }
+}
+
+// What stands on a tile once the tool has been used there.
+pub table work_after(tool: Tool, before: Work) -> Work {
+  :dike   | :mill or :mill_on_dike => :mill_on_dike
+  :dike   | _                      => :dike
+  :mill   | :dike or :mill_on_dike => :mill_on_dike
+  :mill   | _                      => :mill
+  :ditch  | _                      => :ditch
+  :remove | :mill_on_dike          => :dike
+  :remove | _                      => :nothing
+}
+
+pub fn refusal(tiles: Land, purse: Int, tool: Tool, spot: Spot) -> Refusal? {
+  tile = tiles[spot]
+  if tool == :remove and tile.work == :nothing { return :nothing_there }
+  if tile.ground == :open_sea { return :open_sea }
+  if tile.is_high_ground() { return :high_ground }
+  if tool == :ditch and tile.work == :dike { return :dike_in_the_way }
+  if tool == :ditch and tile.work.is_mill { return :already_there }
+  if work_after(tool, tile.work) == tile.work { return :already_there }
+  if tool == :mill and neighbors(spot).any(next => tiles[next].work.is_mill) { return :no_wind }
+  if price(tool, tile) > purse { return :too_dear(price(tool, tile)) }
+  none
+}

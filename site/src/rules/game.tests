@@ -1,0 +1,35 @@
+import ./helpers { bare_flat, middle }
+
+test "a dike costs more in deeper water, and a stroke stops when the money does" {
+  stroke = Move.work(:dike, grid.line(middle, middle + 8))
+  expect Game(bare_flat(1)).after(stroke).purse == 44
+  expect Game(bare_flat(2)).after(stroke).purse == 20
+  deep = Game(bare_flat(3)).after(stroke)
+  expect deep.purse == 0 and deep.tiles.count(tile => tile.work == :dike) == 5
+  expect deep.refusal(:dike, middle) == :too_dear(12)
+}
+
+test "a mill comes off a dike first, and is refunded, and the dike isn't" {
+  var game = Game(bare_flat(1))
+  game.work(:mill, middle)
+  game.work(:dike, middle)
+  expect game.tiles[middle].work == :mill_on_dike and game.purse == 43
+  game.work(:remove, middle)
+  expect game.tiles[middle].work == :dike and game.purse == 58
+  game.work(:remove, middle)
+  expect game.tiles[middle].work == :nothing and game.purse == 58
+}
+
+test "each mistake has its reason" {
+  var tiles = bare_flat(1)
+  tiles[100].ground = :dune
+  game = Game(tiles).after(:work(:mill, [middle])).after(:work(:dike, [middle + 1]))
+  expect game.refusal(:dike, 0) == :open_sea
+  expect game.refusal(:mill, 100) == :high_ground
+  expect game.refusal(:mill, middle + 1) == :no_wind
+  expect game.refusal(:mill, middle + 2) is none
+  expect game.refusal(:ditch, middle + 1) == :dike_in_the_way
+  expect game.refusal(:ditch, middle) == :already_there
+  expect game.refusal(:dike, middle + 1) == :already_there
+  expect game.refusal(:remove, middle + 2) == :nothing_there
+}
