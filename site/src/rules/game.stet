@@ -1,14 +1,20 @@
 import ./building { Refusal, Tool, price, work_after }
-import ./grid { Spot }
+import ./farming
+import ./grid { Spot, spots_where, tile_count }
+import ./water { Water }
 import ./land { Land, Tile }
 
 pub const first_purse = 60
+pub const decade_count = 10
 
-pub type Game { pub readonly tiles: Land, pub readonly purse: Int }
+pub fn year_of(decade: Int) -> Int { 1600 + 10 * decade }
+
+pub type Game { pub readonly tiles: Land, pub readonly purse: Int, pub readonly decade: Int = 0 }
   claim @purse >= 0
+  claim 0 <= @decade <= decade_count
 
 // Each of these is one step for Undo.
-pub type Move = work(tool: Tool, spots: List<Spot>)
+pub type Move = work(tool: Tool, spots: List<Spot>) | wait
 
 pub fn Game.new(tiles: Land, purse: u16 = first_purse) -> Game { Game { tiles, purse } }
 
@@ -36,10 +42,60 @@ pub fn Game.work(edit self, tool: Tool, spot: Spot) {
   @tiles[spot].work = work_after(tool, @tiles[spot].work)
 }
 
+pub fn Game.is_over(self) -> Bool { @decade == decade_count }
+
+fn Game.pass_decade(edit self) {
+  proved require not @is_over()
+  spec before = Water(old @tiles)
+  claim @decade == old @decade + 1 and @purse == old @purse + farming.harvest(before)
+
+  // A tile joins the ring of the first decade that it spends dry, and never changes rings.
+  claim every spot: Spot {
+    if old @tiles[spot].won_in is none and before.is_drained(spot) {
+      @tiles[spot].won_in == old @decade
+    } else {
+      @tiles[spot].won_in == old @tiles[spot].won_in
+    }
+  }
+
+  // Only dry land sinks, and never by more than one more mill can make up for.
+  claim every spot: Spot {
+    @tiles[spot].depth == old @tiles[spot].depth
+      or (before.is_drained(spot) and @tiles[spot].depth == old @tiles[spot].depth + 1)
+  }
+
+  now = Water(@tiles)
+  @purse += farming.harvest(now)
+  @tiles =
+    List.filled_by(tile_count, spot => ten_years_on(now.tiles[spot], now.is_drained(spot), @decade))
+  @decade += 1
+}
+
+fn ten_years_on(tile: Tile, is_dry: Bool, decade: Int) -> Tile {
+  var next = farming.aged(tile, is_dry)
+  if is_dry and tile.won_in is none { next.won_in = decade }
+
+  // Nothing sinks in the last decade, since there would be no turn left in which to save it.
+  if decade == decade_count - 1 { next.depth = tile.depth }
+  next
+}
+
+// The dry land that will have sunk under the water in ten years, unless its chain gets another
+// mill.
+pub fn Game.sinking(self) -> List<Spot> {
+  now = Water(@tiles)
+  later = Water(@after(:wait).tiles)
+  spots_where(spot => now.is_drained(spot) and later.covers(spot))
+}
+
 pub fn Game.after(self, move: Move) -> Game {
+  claim if @is_over() { result == self }
+
+  if @is_over() { return self }
   var game = self
   match move {
     :work(tool, spots) => for spot in spots { game.work(tool, spot) }
+    :wait => game.pass_decade()
   }
 
   game

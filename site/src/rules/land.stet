@@ -16,7 +16,15 @@ pub const deepest = 5
 // How many levels the ground lies below the sea.
 pub type Depth = Int where 1 <= it <= deepest
 
-pub data Tile { ground: Ground, depth: Depth = 1, work: Work = :nothing }
+pub data Tile {
+  ground: Ground,
+  depth: Depth = 1,
+  work: Work = :nothing,
+  // How many decades in a row it has been dry.
+  age: Int = 0,
+  // The first decade that it spent dry, which decides the ring that it belongs to.
+  won_in: Int? = none,
+}
 
 pub fn Tile.is_high_ground(self) -> Bool { @ground is :dune | :village }
 

@@ -1,0 +1,53 @@
+import ./game { Game }
+import ./helpers { middle, ringed_flat }
+
+// Seven fields, of which only the eastern one touches the mill.
+fn small_polder() -> Game {
+  Game(ringed_flat(1, 2), purse: 15).after(:work(:mill, [middle + 2]))
+}
+
+fn later(start: Game, decades: Int) -> Game {
+  var now = start
+  for _ in 0..decades { now = now.after(:wait) }
+  now
+}
+
+fn census(now: Game) -> List<Int> {
+  Crop.all.map(crop => crops(Water(now.tiles)).count(other => other == crop))
+}
+
+test "fields come first, then tulips by the mill, then cottages" {
+  expect census(small_polder()) == [7, 0, 0]
+  expect census(later(small_polder(), 1)) == [6, 1, 0]
+
+  // Two of the six tiles beside the dike are firm.
+  expect census(later(small_polder(), 2)) == [4, 1, 2]
+  expect later(small_polder(), 3).purse == 3 * 20 + 7 + 8 + 12
+}
+
+test "a ditch that leads nowhere waters no tulips" {
+  expect census(later(small_polder(), 1).after(:work(:ditch, [middle - 1]))) == [5, 1, 0]
+}
+
+test "after thirty years the fields sink under water, and a second mill brings them back" {
+  expect later(small_polder(), 1).sinking() == []
+  expect later(small_polder(), 2).sinking().size == 7
+  sunk = later(small_polder(), 3)
+  expect sunk.tiles[middle].depth == 2 and census(sunk) == [0, 0, 0]
+  saved = sunk.after(:work(:ditch, [middle + 1])).after(:work(:mill, [middle]))
+  expect census(saved) == [0, 3, 2]
+}
+
+test "land that's left flooded pays nothing and stops sinking, but keeps its ring" {
+  sunk = later(small_polder(), 3)
+  lost = later(sunk, 4)
+  expect lost.purse == sunk.purse + 4 * 20
+  expect lost.tiles[middle] == Tile { ground: :flat, depth: 2, age: 0, won_in: 0 }
+}
+
+test "nothing sinks in the last decade, and nothing happens after it" {
+  late = later(Game(ringed_flat(1, 2)), 7).after(:work(:mill, [middle + 2]))
+  end = later(late, 3)
+  expect end.is_over() and end.tiles[middle] == Tile { ground: :flat, depth: 1, age: 3, won_in: 7 }
+  expect end.after(:wait) == end and end.after(:work(:remove, [middle + 2])) == end
+}
