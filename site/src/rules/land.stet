@@ -1,4 +1,4 @@
-import ./grid { tile_count }
+import ./grid { Spot, spots_where, tile_count }
 
 // Nothing can be built in the open sea or on high ground, and high ground never floods.
 pub type Ground = open_sea | flat | dune | village
@@ -33,3 +33,7 @@ pub fn Tile.is_wall(self) -> Bool { @is_high_ground() or @work.is_dike }
 
 // The tile at each spot of the map.
 pub type Land = List<Tile> where it.size == tile_count
+
+pub fn spots_of(tiles: Land, ground: Ground) -> List<Spot> {
+  spots_where(spot => tiles[spot].ground == ground)
+}
