@@ -2,5 +2,19 @@
 
 @palette { color: #1d4788; gray: warm }
 
-body { background: #245f82 }
-.board { position: relative; aspect-ratio: 1104 / 714 }
+:root {
+  --font-heading: "Iowan Old Style", "Palatino Linotype", Palatino, Georgia, "Liberation Serif", serif;
+  --font-size: 15px;
+  --delft: #1d4788;
+  --sea: #245f82;
+  --paper: #faf5e8;
+  --rule: #ddd3ba;
+  --faded: #675f4e;
+  --alarm: #c2371f;
+}
+
+body { background: var(--sea) }
+
+@media (prefers-reduced-motion: reduce) {
+  * { animation: none !important; transition: none !important }
+}

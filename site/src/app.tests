@@ -1,6 +1,76 @@
 import test_tabs { css, open_tab }
+import ./player { first_mill, first_ring, hold, open_game, point_at, text_of, use_tool }
+import ./rules/coast { village }
+import ./rules/grid { ring_around }
 
-test "the picture shows a drained ring and its mill" with test_tabs {
+with test_tabs
+
+test "a ring and a mill win the first eighteen acres" {
   tab = open_tab("/")
-  expect tab.count(css(".plot.shown")) == 18 and tab.texts(css(".lift")) == ["1"]
+  hold(tab, ring_around(village, 3))
+  expect text_of(tab, "#hint") == "18 dikes for ƒ36." and text_of(tab, "#purse") == "ƒ60"
+  tab.pointer_up()
+  expect text_of(tab, "#purse") == "ƒ24" and text_of(tab, "#acres") == "0"
+  expect tab.count(css(".pond.shown")) == 18 and tab.count(css(".plot.shown")) == 0
+
+  tab.click("Mill")
+  hold(tab, [village + 3])
+  expect text_of(tab, "#hint") == "Mill 1 of its chain, for ƒ15. 18 acres would drain."
+  expect tab.count(css(".would-drain")) == 18
+  tab.pointer_up()
+  expect text_of(tab, "#purse") == "ƒ9" and text_of(tab, "#acres") == "18"
+  expect tab.count(css(".pond.shown")) == 0 and tab.count(css(".plot.shown")) == 18
+  expect text_of(tab, "#board .lift") == "1" and tab.count(css("#board .turning")) == 1
+}
+
+test "a mill inside the ring stands idle, and says so" {
+  tab = open_game([first_ring])
+  tab.click("Mill")
+  hold(tab, [village + 2])
+  expect text_of(tab, "#hint") == "A mill for ƒ15, which would stand idle."
+  tab.pointer_up()
+  expect text_of(tab, "#board .lift") == "!" and tab.count(css("#board .turning")) == 0
+}
+
+test "a stroke is built as far as the money goes" {
+  tab = open_game([first_ring, first_mill])
+  tab.click("Ditch")
+  hold(tab, ring_around(village, 1))
+  expect text_of(tab, "#hint") == "4 ditches for ƒ8. Your purse runs out at a tile that costs ƒ2."
+  tab.pointer_up()
+  expect text_of(tab, "#purse") == "ƒ1"
+}
+
+test "a refused click costs nothing, and leaves nothing to undo" {
+  tab = open_tab("/")
+  use_tool(tab, "Dike", [25])
+  expect text_of(tab, "#hint") == "The open sea is too deep to build in."
+  expect text_of(tab, "#purse") == "ƒ60" and tab.is_disabled("Undo")
+}
+
+test "a stroke is one step to undo or redo, and survives a reload" {
+  tab = open_tab("/")
+  use_tool(tab, "Dike", [village + 1, village + 3])
+  expect text_of(tab, "#purse") == "ƒ54"
+  tab.click("Undo")
+  expect text_of(tab, "#purse") == "ƒ60"
+  tab.click("Redo")
+  tab.reload()
+  expect text_of(tab, "#purse") == "ƒ54"
+}
+
+test "two tabs play one game, and neither can undo the other's work" {
+  first = open_tab("/")
+  second = open_tab("/")
+  use_tool(first, "Dike", [village + 1])
+  hold(first, [village + 2, village + 3])
+  use_tool(second, "Mill", [village - 2])
+  expect text_of(first, "#purse") == "ƒ43" and first.is_disabled("Undo")
+}
+
+test "a saved game that can't be read gives a new one" {
+  tab = open_tab("/")
+  tab.store(:local, "game", `{"seed": 1, "moves": [7]}`)
+  tab.reload()
+  expect text_of(tab, "#purse") == "ƒ60"
 }

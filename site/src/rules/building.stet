@@ -1,8 +1,10 @@
 // What can be built where, and what it costs.
+import json { Json }
 import ./grid { Spot, neighbors }
 import ./land { Depth, Land, Tile, Work }
 
 pub type Tool = dike | ditch | mill | remove
+pub Tool is Json
 
 pub type Refusal =
   | open_sea

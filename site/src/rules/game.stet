@@ -1,3 +1,4 @@
+import json { Json }
 import ./building { Refusal, Tool, price, work_after }
 import ./farming
 import ./grid { Spot, spots_where, tile_count }
@@ -15,6 +16,7 @@ pub type Game { pub readonly tiles: Land, pub readonly purse: Int, pub readonly 
 
 // Each of these is one step for Undo.
 pub type Move = work(tool: Tool, spots: List<Spot>) | wait
+pub Move is Json
 
 pub fn Game.new(tiles: Land, purse: u16 = first_purse) -> Game { Game { tiles, purse } }
 

@@ -83,3 +83,12 @@ pub fn line(from: Spot, to: Spot) -> List<Spot> {
 
   spots
 }
+
+// Draws a stroke on to another tile. Going back over its end rubs that out, and corners are cut, so
+// a shaky hand doesn't pay for a line that's two tiles thick.
+pub fn extend_stroke(edit stroke: List<Spot>, to: Spot) {
+  for spot in line(stroke.last() else to, to) {
+    while stroke is [.., earlier, _] and distance(earlier, spot) <= 1 { stroke.pop() }
+    if stroke.last() != spot { stroke.push(spot) }
+  }
+}

@@ -23,3 +23,20 @@ test "a line has no gaps and no detours" (from: Spot, to: Spot) {
 
   expect last == to and line(from, to).size == distance(from, to)
 }
+
+fn stroke_through(start: Spot, points: [Spot]) -> List<Spot> {
+  var stroke: List<Spot> = [start]
+  for point in points { extend_stroke(edit stroke, point) }
+  stroke
+}
+
+expect stroke_through(100, [103]) == [100, 101, 102, 103]
+expect stroke_through(100, [103, 101]) == [100, 101]
+expect stroke_through(100, [77, 101, 78, 102]) == [100, 101, 102]
+expect stroke_through(76, [77, 101, 124, 123, 99]) == ring_around(100, 1)
+
+test "a stroke never has a gap, however the pointer jumps" (start: Spot, points: List<Spot>) {
+  stroke = stroke_through(start, points)
+  expect stroke[0] == start and stroke.last() == (points.last() else start)
+  for i in 1..stroke.size { expect distance(stroke[i - 1], stroke[i]) == 1 }
+}

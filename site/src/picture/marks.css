@@ -1,0 +1,7 @@
+path { stroke-linecap: round; stroke-linejoin: round }
+.cursor { fill: #ffffff22; stroke: #fff; stroke-width: 2.5 }
+.would-drain { fill: #b9ec6f; fill-opacity: 0.5; stroke: #e9ffc9; stroke-opacity: 0.7 }
+.sketch { fill: none; opacity: 0.8 }
+.sketch-dike { stroke: #fff3c9; stroke-width: 20 }
+.sketch-ditch { stroke: #c5efff; stroke-width: 10 }
+.cross { stroke: #fff; stroke-width: 4.5; filter: drop-shadow(0 0 2px #7a1408) }

@@ -1,0 +1,39 @@
+// What's drawn over the map to show the effect of a move before it's made.
+import ../rules/grid { Spot }
+import ../rules/plan { Plan }
+import ../rules/water { Water }
+import ./layout { hexagon, junction, surface }
+import ./sprites { LiftBadge, Mill }
+
+fn place(water: Water, spot: Spot) -> Text { "translate({surface(water, spot).pair()})" }
+
+pub view Cursor(water: Water, spot: Spot) {
+  <path class="cursor" transform={place(water, spot)} d={hexagon}/>
+}
+
+pub view PlanMarks(water: Water, plan: Plan) {
+  for spot in plan.drains {
+    <path class="would-drain" transform={place(water, spot)} d={hexagon}/>
+  }
+  if plan.tool is :dike | :ditch {
+    <path class="sketch sketch-{plan.tool.name}" d={sketch(water, plan.changes)}/>
+  }
+  for spot in plan.changes {
+    <g transform={place(water, spot)}>
+      if plan.tool == :mill {
+        <g opacity="0.7"><Mill is_turning={false}/></g>
+        <g transform="translate(16 3)"><LiftBadge lift={plan.outcome.lift(spot)}/></g>
+      }
+      if plan.tool == :remove { <path class="cross" d="M-8-8 8 8M8-8-8 8"/> }
+    </g>
+  }
+}
+
+fn sketch(water: Water, spots: [Spot]) -> Text {
+  pieces = spots.map(spot => {
+    joined = spots.filter(other => grid.touches(spot, other))
+    junction(surface(water, spot), joined.map(other => surface(water, other)))
+  })
+
+  pieces.join("")
+}

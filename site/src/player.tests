@@ -1,0 +1,40 @@
+// Steps and questions that the page tests share.
+import json
+import test_tabs { BrowserTab, css, open_blank_tab }
+import ./picture/layout
+import ./rules/coast { village }
+import ./rules/game { Move }
+import ./rules/grid { Spot, ring_around }
+import ./rules/record { Record }
+
+// The ring three tiles out from the village, and then a mill on its eastern corner.
+pub const first_ring = Move.work(:dike, ring_around(village, 3))
+pub const first_mill = Move.work(:mill, [village + 3])
+
+pub fn open_game(moves: List<Move>) -> BrowserTab {
+  tab = open_blank_tab()
+  tab.store(:local, "game", json.encode(Record { seed: 1, moves }))
+  tab.visit("/")
+  tab
+}
+
+pub fn point_at(tab: BrowserTab, spot: Spot) {
+  scale = tab.bounding_box(css("#board")).width / layout.width
+  at = layout.center(spot)
+  tab.point_at(css("#board"), at.x * scale, (at.y + 4.0) * scale)
+}
+
+// Presses on the first spot and moves through the rest, without letting go.
+pub fn hold(tab: BrowserTab, spots: [Spot]) {
+  point_at(tab, spots[0])
+  tab.pointer_down()
+  for spot in spots[1..] { point_at(tab, spot) }
+}
+
+pub fn use_tool(tab: BrowserTab, tool: Str, spots: [Spot]) {
+  tab.click(tool)
+  hold(tab, spots)
+  tab.pointer_up()
+}
+
+pub fn text_of(tab: BrowserTab, selector: Str) -> Text { tab.texts(css(selector)).join(" | ") }

@@ -1,0 +1,44 @@
+// The sentences that describe a move.
+import ./rules/building { Refusal, Tool }
+import ./rules/plan { Plan }
+
+// A tile is an acre.
+pub fn acres(count: Int) -> Text { count.with_noun("acre", "acres") }
+
+pub table how_to_use(tool: Tool) -> Str {
+  :dike   => "Drag across the map to raise a dike."
+  :ditch  => "Drag from a mill to dig a ditch."
+  :mill   => "Put a mill on a sea dike, or beside a ditch that leads to one."
+  :remove => "Point at a dike, a ditch or a mill to see what would flood without it."
+}
+
+pub fn explain(refusal: Refusal) -> Text {
+  match refusal {
+    :open_sea => "The open sea is too deep to build in."
+    :high_ground => "High ground already holds the sea back, and can't be built on."
+    :already_there => "That's already built on."
+    :dike_in_the_way => "A ditch can't cut a dike. Put a mill on the dike to carry the water over."
+    :nothing_there => "There's nothing here to remove."
+    :no_wind => "Mills side by side steal each other's wind. Leave room for a ditch."
+    :too_dear(price) => "Your purse runs out at a tile that costs ƒ{price}."
+  }
+}
+
+pub fn summary(plan: Plan) -> Text {
+  count = plan.changes.size
+  work = match plan.tool {
+    :dike => "{count.with_noun("dike", "dikes")} for ƒ{plan.cost}."
+    :ditch => "{count.with_noun("ditch", "ditches")} for ƒ{plan.cost}."
+    :mill => match plan.outcome.lift(plan.changes[0]) {
+      some(number) => "Mill {number} of its chain, for ƒ{plan.cost}."
+      none => "A mill for ƒ{plan.cost}, which would stand idle."
+    }
+    :remove => if plan.cost < 0 {
+      "Take down this mill, and get ƒ{-plan.cost} back."
+    } else {
+      "Dig this away."
+    }
+  }
+
+  if plan.drains.is_empty() { work } else { "{work} {acres(plan.drains.size)} would drain." }
+}
