@@ -6,7 +6,8 @@ import ./rules/grid { Spot }
 import ./rules/plan { Plan }
 import ./session
 
-type Gesture = resting | drawing(List<Spot>)
+// A stroke that would flood anything is held, with its marks showing, until it's confirmed.
+type Gesture = resting | drawing(List<Spot>) | held(List<Spot>)
 
 pub var tool = Tool.dike
 pub var cursor: Spot? = none
@@ -16,9 +17,10 @@ var gesture = Gesture.resting
 pub var last_worked: Spot = coast.village
 
 pub live is_drawing = @gesture is :drawing(_)
+pub live is_asking = @gesture is :held(_)
 
 live stroke: List<Spot> = match @gesture {
-  :drawing(spots) => spots
+  :drawing(spots) | :held(spots) => spots
   :resting => if @cursor is some(spot) { [spot] } else { [] }
 }
 
@@ -54,7 +56,23 @@ pub fn move_to(spot: Spot) {
 }
 
 pub fn release() {
-  if @is_drawing { carry_out() }
+  if not @is_drawing { return }
+  if @preview is some(planned) and not planned.floods.is_empty() {
+    @gesture = :held(@stroke)
+  } else {
+    carry_out()
+  }
+}
+
+pub fn confirm() {
+  if @is_asking { carry_out() }
+}
+
+// After an undo, or a move in another tab, a stroke no longer means what it did.
+task drop_stale_stroke {
+  restart on session.now
+
+  cancel()
 }
 
 fn carry_out() {

@@ -38,3 +38,19 @@ pub fn use_tool(tab: BrowserTab, tool: Str, spots: [Spot]) {
 }
 
 pub fn text_of(tab: BrowserTab, selector: Str) -> Text { tab.texts(css(selector)).join(" | ") }
+
+// The tiles that have a mark of this kind, judged by where the marks are drawn.
+pub fn marked(tab: BrowserTab, class: Str) -> List<Spot> {
+  List.filled_by(tab.count(css(".{class}")), i => {
+    transform = tab.attribute(css(":nth-child({i + 1} of .{class})"), "transform")
+    spot_of(transform else "") else panic("a mark isn't on a tile")
+  })
+}
+
+fn spot_of(transform: Str) -> Spot? {
+  (x, y) = (try transform.strip_prefix("translate(")?.strip_suffix(")")).cut(' ')
+  grid.spot_at(
+    try ((try x.to_float()) / 24.0).to_int(),
+    try (((try y?.to_float()) - 10.0) / 34.0).floor().to_int(),
+  )
+}

@@ -40,5 +40,18 @@ pub fn summary(plan: Plan) -> Text {
     }
   }
 
-  if plan.drains.is_empty() { work } else { "{work} {acres(plan.drains.size)} would drain." }
+  var parts: List<Text> = [work]
+  if not plan.drains.is_empty() { parts.push("{acres(plan.drains.size)} would drain.") }
+  if not plan.floods.is_empty() or plan.tool == :remove { parts.push(flood_warning(plan)) }
+  parts.join(" ")
+}
+
+pub fn flood_warning(plan: Plan) -> Text {
+  if plan.floods.is_empty() { return "Nothing would flood." }
+  tiles = plan.floods.size.with_noun("marked tile", "marked tiles")
+  if plan.floods.any(spot => plan.outcome.is_tidal(spot)) {
+    "The sea would flood the {tiles}."
+  } else {
+    "The {tiles} would flood for want of a chain of mills."
+  }
 }

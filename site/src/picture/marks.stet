@@ -15,6 +15,12 @@ pub view PlanMarks(water: Water, plan: Plan) {
   for spot in plan.drains {
     <path class="would-drain" transform={place(water, spot)} d={hexagon}/>
   }
+  for spot in plan.floods {
+    <g class="would-flood" transform={place(water, spot)}>
+      <path d={hexagon}/>
+      <path class="wave" d="M-12-5q4 5 8 0q4 5 8 0q4 5 8 0M-12 3q4 5 8 0q4 5 8 0q4 5 8 0"/>
+    </g>
+  }
   if plan.tool is :dike | :ditch {
     <path class="sketch sketch-{plan.tool.name}" d={sketch(water, plan.changes)}/>
   }

@@ -1,4 +1,17 @@
 /* Its height is fixed, so that the map never moves under the pointer. */
 .hint { display: grid; place-content: center; height: 3.2rem; padding-inline: 12px; color: #fff; line-height: 1.25; text-align: center }
 
+.question {
+  display: flex;
+  flex-wrap: wrap;
+  align-items: center;
+  justify-content: center;
+  gap: 4px 8px;
+  padding: 5px 6px 5px 14px;
+  border-radius: 10px;
+  background: var(--paper);
+  color: var(--alarm);
+  font-weight: 600;
+}
+
 @media (width < 640px) { .hint { height: 4.6rem } }

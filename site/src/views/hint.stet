@@ -4,7 +4,20 @@ import ../words
 // The line under the map, which says what the tool would do.
 pub view Hint() {
   <div class="hint">
-    <p id="hint" role="status">{sentences().join(" ")}</p>
+    if hand.is_asking and hand.preview is some(plan) {
+      <FloodQuestion warning={words.flood_warning(plan)}/>
+    } else {
+      <p id="hint" role="status">{sentences().join(" ")}</p>
+    }
+  </div>
+}
+
+// This isn't a dialog, which would hide the marks that it asks about.
+view FloodQuestion(warning: Str) {
+  <div class="question">
+    <p id="warning" role="alert">{warning}</p>
+    <button class="small" autofocus on.click={hand.cancel()}>"Leave it"</button>
+    <button class="small danger" on.click={hand.confirm()}>"Let it flood"</button>
   </div>
 }
 

@@ -1,0 +1,86 @@
+import test_tabs { css, open_tab }
+import ./player { first_mill, first_ring, hold, marked, open_game, point_at, text_of, use_tool }
+import ./rules/coast { village }
+import ./rules/game { Move }
+import ./rules/grid { distance, spots_where }
+
+with test_tabs
+
+const first_fields = spots_where(spot => distance(spot, village) is 1 | 2)
+
+test "pointing at a dike marks what would flood, and removing it floods just that" {
+  tab = open_game([first_ring, first_mill])
+  tab.click("Remove")
+  point_at(tab, village - 3)
+  expect marked(tab, "would-flood") == (first_fields + [village - 3]).sorted()
+  expect text_of(tab, "#hint") == "Dig this away. The sea would flood the 19 marked tiles."
+
+  use_tool(tab, "Remove", [village - 3])
+  point_at(tab, village + 8)
+  expect text_of(tab, "#acres") == "18" and tab.count(css(".would-flood")) == 19
+  tab.click("Let it flood")
+  expect text_of(tab, "#acres") == "0" and tab.count(css(".would-flood")) == 0
+  tab.click("Undo")
+  expect text_of(tab, "#acres") == "18"
+}
+
+test "a cross dike keeps a breach to its own half" {
+  across = Move.work(:dike, [village - 2, village - 1, village + 1, village + 2])
+  (north, south) = (village - 71, village + 71)
+  tab = open_game([first_ring, across, :wait, :work(:mill, [north]), :work(:mill, [south])])
+  expect text_of(tab, "#acres") == "14"
+  use_tool(tab, "Remove", [north + 1])
+  expect marked(tab, "would-flood") == [north + 1] + first_fields[..7]
+  tab.click("Let it flood")
+  expect text_of(tab, "#acres") == "7"
+}
+
+test "the question goes away unanswered with Leave it, another tool or Undo" {
+  way = each("Leave it", "Ditch", "Undo")
+  tab = open_game([first_ring, first_mill])
+  use_tool(tab, "Ditch", [village + 2])
+  use_tool(tab, "Remove", [village - 3])
+  expect tab.is_visible("Let it flood")
+  tab.click(way)
+  expect not tab.is_visible("Let it flood") and marked(tab, "would-flood") == []
+  expect text_of(tab, "#acres") == "18"
+}
+
+test "a second click doesn't answer the question" {
+  tab = open_game([first_ring, first_mill])
+  use_tool(tab, "Remove", [village - 3])
+  tab.pointer_down()
+  tab.pointer_up()
+  expect tab.is_visible("Let it flood") and text_of(tab, "#acres") == "18"
+}
+
+test "building is held too, if it would cut a mill off" {
+  tab = open_game([first_ring, first_mill])
+  use_tool(tab, "Dike", [village + 2])
+  expect text_of(tab, "#warning") == "The 17 marked tiles would flood for want of a chain of mills."
+  expect text_of(tab, "#purse") == "ƒ9"
+}
+
+test "a removal that floods nothing is done at once" {
+  tab = open_game([first_ring, :work(:mill, [village + 1])])
+  tab.click("Remove")
+  hold(tab, [village + 1])
+  expect text_of(tab, "#hint") == "Take down this mill, and get ƒ15 back. Nothing would flood."
+  tab.pointer_up()
+  expect text_of(tab, "#purse") == "ƒ24"
+}
+
+test "one finger draws, and a second calls the stroke off" {
+  tab = open_tab("/")
+  box = tab.bounding_box(css("#board"))
+  (x, y) = (box.width * 0.48, box.height * 0.5)
+  tab.finger_down(css("#board"), x, y)
+  tab.finger_down(css("#board"), x, y + 60.0, finger: 2)
+  tab.finger_up(finger: 2)
+  tab.finger_up()
+  expect text_of(tab, "#purse") == "ƒ60"
+  tab.finger_down(css("#board"), x, y)
+  tab.finger_move(css("#board"), x - box.width / 23.0, y)
+  tab.finger_up()
+  expect text_of(tab, "#purse") == "ƒ56"
+}
