@@ -20,7 +20,7 @@ test "a ring and a mill win the first eighteen acres" {
   tab.pointer_up()
   expect text_of(tab, "#purse") == "ƒ9" and text_of(tab, "#acres") == "18"
   expect tab.count(css(".pond.shown")) == 0 and tab.count(css(".plot.shown")) == 18
-  expect text_of(tab, "#board .lift") == "1" and tab.count(css("#board .turning")) == 1
+  expect text_of(tab, ".figure .lift") == "1" and tab.count(css(".figure .turning")) == 1
 }
 
 test "a mill inside the ring stands idle, and says so" {
@@ -29,7 +29,7 @@ test "a mill inside the ring stands idle, and says so" {
   hold(tab, [village + 2])
   expect text_of(tab, "#hint") == "A mill for ƒ15, which would stand idle."
   tab.pointer_up()
-  expect text_of(tab, "#board .lift") == "!" and tab.count(css("#board .turning")) == 0
+  expect text_of(tab, ".figure .lift") == "!" and tab.count(css(".figure .turning")) == 0
 }
 
 test "a stroke is built as far as the money goes" {

@@ -72,15 +72,14 @@ test "a removal that floods nothing is done at once" {
 
 test "one finger draws, and a second calls the stroke off" {
   tab = open_tab("/")
-  box = tab.bounding_box(css("#board"))
-  (x, y) = (box.width * 0.48, box.height * 0.5)
+  (x, y) = (528.0, 357.0)
   tab.finger_down(css("#board"), x, y)
   tab.finger_down(css("#board"), x, y + 60.0, finger: 2)
   tab.finger_up(finger: 2)
   tab.finger_up()
   expect text_of(tab, "#purse") == "ƒ60"
   tab.finger_down(css("#board"), x, y)
-  tab.finger_move(css("#board"), x - box.width / 23.0, y)
+  tab.finger_move(css("#board"), x - 48.0, y)
   tab.finger_up()
   expect text_of(tab, "#purse") == "ƒ56"
 }

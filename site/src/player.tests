@@ -19,9 +19,8 @@ pub fn open_game(moves: List<Move>) -> BrowserTab {
 }
 
 pub fn point_at(tab: BrowserTab, spot: Spot) {
-  scale = tab.bounding_box(css("#board")).width / layout.width
   at = layout.center(spot)
-  tab.point_at(css("#board"), at.x * scale, (at.y + 4.0) * scale)
+  tab.point_at(css("#board"), at.x, at.y + 4.0)
 }
 
 // Presses on the first spot and moves through the rest, without letting go.

@@ -8,7 +8,7 @@ import ./sea { Sea }
 import ./sprites { Cottage, Cow, LiftBadge, Mill, Village }
 
 // The picture is a stack of layers, so that a turning sail doesn't repaint the fields under it.
-pub view Layer(children: view()) {
+view Layer(children: view()) {
   <svg class="layer" viewBox="0 0 {layout.width} {layout.height}" aria-hidden="true">
     children()
   </svg>

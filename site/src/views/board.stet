@@ -1,7 +1,7 @@
 import ../hand
 import ../picture/layout { Point }
 import ../picture/marks { Cursor, PlanMarks }
-import ../picture/scene { Layer, Scene }
+import ../picture/scene { Scene }
 import ../rules/grid { Spot }
 import ../session
 
@@ -16,20 +16,25 @@ fn press(event: PointerEvent) {
 }
 
 pub view Board() {
-  <div
-    id="board"
-    role="application"
-    aria-label="Map of the tidal flat"
-    on.pointerdown={press(event)}
-    on.pointermove={hand.move_to(spot_at(event))}
-    on.pointerup={hand.release()}
-    on.pointercancel={hand.cancel()}
-    on.pointerleave={hand.leave()}
-  >
+  <div class="board">
     <Scene water={session.waters} origin={hand.last_worked}/>
-    <Layer>
-      if hand.preview is some(plan) { <PlanMarks water={session.waters} plan={plan}/> }
-      if hand.cursor is some(spot) { <Cursor water={session.waters} spot={spot}/> }
-    </Layer>
+    <svg
+      id="board"
+      viewBox="0 0 {layout.width} {layout.height}"
+      role="application"
+      aria-label="Map of the tidal flat"
+      on.pointerdown={press(event)}
+      on.pointermove={hand.move_to(spot_at(event))}
+      on.pointerup={hand.release()}
+      on.pointercancel={hand.cancel()}
+      on.pointerleave={hand.leave()}
+    >
+      <g pointer-events="none"><Marks/></g>
+    </svg>
   </div>
+}
+
+view Marks() {
+  if hand.preview is some(plan) { <PlanMarks water={session.waters} plan={plan}/> }
+  if hand.cursor is some(spot) { <Cursor water={session.waters} spot={spot}/> }
 }
