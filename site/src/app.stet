@@ -1,6 +1,7 @@
 import ./views/board { Board }
 import ./views/hint { Hint }
-import ./views/ledger { Ledger }
+import ./views/ledger { Harvest, Ledger, NextDecade }
+import ./views/reeve { Reeve }
 import ./views/tools { Tools }
 
 view Page() {
@@ -11,6 +12,11 @@ view Page() {
       <Hint/>
       <Tools/>
     </main>
-    <aside><Ledger/></aside>
+    <aside>
+      <Ledger/>
+      <Reeve/>
+      <Harvest/>
+      <NextDecade/>
+    </aside>
   </div>
 }

@@ -74,3 +74,33 @@ test "a saved game that can't be read gives a new one" {
   tab.reload()
   expect text_of(tab, "#purse") == "ƒ60"
 }
+
+test "the harvest adds up, and is paid" {
+  tab = open_game([first_ring, first_mill])
+  expect text_of(tab, "#harvest") == "Harvest ƒ48 · 10 decades left"
+  use_tool(tab, "Ditch", [village + 2, village + 1])
+  tab.click("Let ten years pass")
+  expect text_of(tab, "#year") == "1610" and text_of(tab, "#purse") == "ƒ{5 + 30 + 16}"
+  expect tab.count(css(".tulips")) == 4 and tab.count(css(".cottage")) == 0
+
+  tab.click("Let ten years pass")
+  expect tab.texts(css(".harvest li"))
+    == ["Fishing ƒ30", "7 fields ƒ7", "3 tulip beds ƒ6", "6 cottages ƒ18"]
+  expect text_of(tab, "#harvest") == "Harvest ƒ61 · 8 decades left"
+  expect tab.count(css(".tulips")) == 3 and tab.count(css(".cottage")) == 6
+}
+
+test "old fields are marked, then sink, and doing as the reeve says brings them back" {
+  tab = open_game([first_ring, first_mill, :wait])
+  expect tab.count(css(".sinking")) == 0
+  tab.click("Let ten years pass")
+  expect text_of(tab, "#advice") == "18 acres about to sink" and tab.count(css(".sinking")) == 18
+  tab.click("Let ten years pass")
+  expect text_of(tab, "#advice") == "18 acres sank under water" and text_of(tab, "#acres") == "0"
+  expect tab.count(css(".awash")) == 6
+
+  use_tool(tab, "Ditch", [village + 3, village + 2])
+  use_tool(tab, "Mill", [village + 1])
+  expect text_of(tab, "#acres") == "18" and text_of(tab, ".figure .lift") == "2 | 1"
+  expect tab.count(css(".awash")) == 0
+}

@@ -1,6 +1,7 @@
 // The game that's being played, which the browser keeps between visits.
 import storage
 import extra/undo { History }
+import ./rules/advice { advise }
 import ./rules/game { Move }
 import ./rules/record { Record }
 import ./rules/water { Water }
@@ -14,6 +15,8 @@ live saved = storage.slot("game", Record { seed: first_seed }, on.outside_change
 
 pub live now = @saved.value.replay()
 pub live waters = Water(@now.tiles)
+pub live sinking = @now.sinking()
+pub live counsel = advise(@now)
 pub live can_undo = @history.can_undo()
 pub live can_redo = @history.can_redo()
 

@@ -7,3 +7,7 @@ path { stroke-linecap: round; stroke-linejoin: round }
 .sketch-dike { stroke: #fff3c9; stroke-width: 20 }
 .sketch-ditch { stroke: #c5efff; stroke-width: 10 }
 .cross { stroke: #fff; stroke-width: 4.5; filter: drop-shadow(0 0 2px #7a1408) }
+.sinking { fill: #ffb020; stroke: #5c3200; stroke-width: 1.3 }
+.suggestion { fill: none; stroke: #1d4788; stroke-width: 5; stroke-linecap: round; stroke-dasharray: 0 12; animation: march 1s linear infinite }
+
+@keyframes march { to { stroke-dashoffset: -12 } }

@@ -1,4 +1,5 @@
 // What's drawn over the map to show the effect of a move before it's made.
+import ../rules/coast
 import ../rules/grid { Spot }
 import ../rules/plan { Plan }
 import ../rules/water { Water }
@@ -9,6 +10,16 @@ fn place(water: Water, spot: Spot) -> Text { "translate({surface(water, spot).pa
 
 pub view Cursor(water: Water, spot: Spot) {
   <path class="cursor" transform={place(water, spot)} d={hexagon}/>
+}
+
+pub view SuggestedRing() {
+  corners = grid.ring_around(coast.village, coast.first_ring_radius)
+
+  <polygon class="suggestion" points={corners.map(spot => layout.center(spot).pair()).join(" ")}/>
+}
+
+pub view SinkingArrow(water: Water, spot: Spot) {
+  <path class="sinking" transform={place(water, spot)} d="M-2.5 3h5v6h4.5L0 17-7 9h4.5Z"/>
 }
 
 pub view PlanMarks(water: Water, plan: Plan) {

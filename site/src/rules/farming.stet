@@ -33,7 +33,7 @@ pub fn crops(water: Water) -> List<Crop> {
 }
 
 // The village's fishing pays this much even if every field is lost, so nobody is ever stuck.
-pub const fishing = 20
+pub const fishing = 30
 
 pub fn harvest(water: Water) -> Int {
   claim result >= fishing

@@ -22,7 +22,7 @@ test "fields come first, then tulips by the mill, then cottages" {
 
   // Two of the six tiles beside the dike are firm.
   expect census(later(small_polder(), 2)) == [4, 1, 2]
-  expect later(small_polder(), 3).purse == 3 * 20 + 7 + 8 + 12
+  expect later(small_polder(), 3).purse == 3 * 30 + 7 + 8 + 12
 }
 
 test "a ditch that leads nowhere waters no tulips" {
@@ -41,7 +41,7 @@ test "after thirty years the fields sink under water, and a second mill brings t
 test "land that's left flooded pays nothing and stops sinking, but keeps its ring" {
   sunk = later(small_polder(), 3)
   lost = later(sunk, 4)
-  expect lost.purse == sunk.purse + 4 * 20
+  expect lost.purse == sunk.purse + 4 * 30
   expect lost.tiles[middle] == Tile { ground: :flat, depth: 2, age: 0, won_in: 0 }
 }
 

@@ -1,6 +1,6 @@
 import ../hand
 import ../picture/layout { Point }
-import ../picture/marks { Cursor, PlanMarks }
+import ../picture/marks { Cursor, PlanMarks, SinkingArrow, SuggestedRing }
 import ../picture/scene { Scene }
 import ../rules/grid { Spot }
 import ../session
@@ -35,6 +35,8 @@ pub view Board() {
 }
 
 view Marks() {
+  if session.counsel == :close_a_ring { <SuggestedRing/> }
+  for spot in session.sinking { <SinkingArrow water={session.waters} spot={spot}/> }
   if hand.preview is some(plan) { <PlanMarks water={session.waters} plan={plan}/> }
   if hand.cursor is some(spot) { <Cursor water={session.waters} spot={spot}/> }
 }

@@ -1,8 +1,46 @@
+import ../rules/farming { Crop }
+import ../rules/game { decade_count, year_of }
 import ../session
 
 pub view Ledger() {
   <dl class="ledger">
+    <div><dt>"Year"</dt><dd id="year">{year_of(session.now.decade)}</dd></div>
     <div><dt>"Purse"</dt><dd id="purse">"ƒ{session.now.purse}"</dd></div>
     <div><dt>"Dry acres"</dt><dd id="acres">{session.waters.drained().size}</dd></div>
   </dl>
+}
+
+fn count_of(crop: Crop, count: Int) -> Text {
+  match crop {
+    :field => count.with_noun("field", "fields")
+    :tulips => count.with_noun("tulip bed", "tulip beds")
+    :cottage => count.with_noun("cottage", "cottages")
+  }
+}
+
+pub view Harvest() {
+  live crops = farming.crops(session.waters)
+
+  <ul class="harvest" aria-label="The next harvest">
+    <li><span class="swatch"></span>"Fishing "<b>"ƒ{farming.fishing}"</b></li>
+    for crop in Crop.all {
+      count = @crops.count(other => other == crop)
+      <li>
+        <span class="swatch swatch-{crop.name}"></span>
+        "{count_of(crop, count)} "
+        <b>"ƒ{count * crop.guilders}"</b>
+      </li>
+    }
+  </ul>
+}
+
+pub view NextDecade() {
+  left = decade_count - session.now.decade
+
+  <button class="primary next" aria-label="Let ten years pass" on.click={session.play(:wait)}>
+    "Let ten years pass"
+    <small id="harvest">
+      "Harvest ƒ{farming.harvest(session.waters)} · {left.with_noun("decade", "decades")} left"
+    </small>
+  </button>
 }
