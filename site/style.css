@@ -13,7 +13,7 @@
   --alarm: #c2371f;
 }
 
-body { background: var(--sea) }
+h2 { font-family: var(--font-heading) }
 
 @media (prefers-reduced-motion: reduce) {
   * { animation: none !important; transition: none !important }

@@ -2,6 +2,7 @@ import ./views/board { Board }
 import ./views/hint { Hint }
 import ./views/ledger { Harvest, Ledger, NextDecade }
 import ./views/reeve { Reeve }
+import ./views/survey { Survey }
 import ./views/tools { Tools }
 
 view Page() {
@@ -15,6 +16,7 @@ view Page() {
     <aside>
       <Ledger/>
       <Reeve/>
+      <Survey/>
       <Harvest/>
       <NextDecade/>
     </aside>

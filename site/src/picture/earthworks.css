@@ -7,7 +7,7 @@ path { stroke-linecap: round; stroke-linejoin: round }
 .dike-crest { stroke: #6ea94f; stroke-width: 19; translate: 0 -4px }
 .dike-road { stroke: #f0e3b8; stroke-width: 4; translate: 0 -5px }
 
-.dune-foot { fill: #c4aa72; stroke: #dcd7ae99; stroke-width: 26; translate: 0 2px }
+.dune-foot { fill: #c4aa72; stroke: #c9b27c; stroke-width: 14; translate: 0 3px }
 .dune { fill: #eddcaa; stroke: #eddcaa; stroke-width: 12 }
 .marram { fill: none; stroke: #7f9a4e; stroke-width: 1.3 }
 .mound-foot { fill: #457a3c; stroke: #457a3c; stroke-width: 14; translate: 0 3px }

@@ -8,4 +8,4 @@
 .boat { animation: sail 24s ease-in-out infinite alternate }
 
 @keyframes tide { from { opacity: 0.6 } to { opacity: 0 } }
-@keyframes sail { to { transform: translate(46px, -14px) } }
+@keyframes sail { to { transform: translateX(46px) } }

@@ -34,7 +34,7 @@ fn waves(tiles: Land) -> Text {
   crests.map(spot => "M{center(spot).pair()}m-12 0q4 4 8 0q4 4 8 0q4 4 8 0").join("")
 }
 
-view Boat() {
+pub view Boat() {
   <g class="boat">
     <path d="M-26 7h48" stroke="#ffffff40" stroke-width="2" stroke-linecap="round"/>
     <path d="M-17-2q16 4 35-3q-2 11-9 11h-20q-5 0-6-8" fill="#4a3226"/>

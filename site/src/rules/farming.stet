@@ -48,8 +48,3 @@ pub fn aged(tile: Tile, is_dry: Bool) -> Tile {
   sinks = age % sinking_time == 0 and tile.depth < deepest
   Tile { ..tile, age, depth: if sinks { tile.depth + 1 } else { tile.depth } }
 }
-
-// How many more dry decades this tile has before it sinks. It's none if it can sink no further.
-pub fn decades_to_sink(tile: Tile) -> Int? {
-  if tile.depth < deepest { sinking_time - tile.age % sinking_time } else { none }
-}

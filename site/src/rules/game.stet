@@ -90,6 +90,17 @@ pub fn Game.sinking(self) -> List<Spot> {
   spots_where(spot => now.is_drained(spot) and later.covers(spot))
 }
 
+// The decade by whose start this tile will have sunk again, if it's kept dry and there's time.
+pub fn Game.next_sinking(self, spot: Spot) -> Int? {
+  var tile = @tiles[spot]
+  for decade in @decade..decade_count {
+    tile = ten_years_on(tile, true, decade)
+    if tile.depth > @tiles[spot].depth { return decade + 1 }
+  }
+
+  none
+}
+
 pub fn Game.after(self, move: Move) -> Game {
   claim if @is_over() { result == self }
 
