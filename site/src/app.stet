@@ -1,24 +1,10 @@
-import ./views/board { Board }
-import ./views/hint { Hint }
-import ./views/ledger { Harvest, Ledger, NextDecade }
-import ./views/reeve { Reeve }
-import ./views/survey { Survey }
-import ./views/tools { Tools }
+import ./session
+import ./views/ending { Ending }
+import ./views/playing { Playing }
 
 view Page() {
   <div class="game light">
     <header><h1>"Land Below the Sea"</h1></header>
-    <main>
-      <div class="stage"><Board/></div>
-      <Hint/>
-      <Tools/>
-    </main>
-    <aside>
-      <Ledger/>
-      <Reeve/>
-      <Survey/>
-      <Harvest/>
-      <NextDecade/>
-    </aside>
+    if session.now.is_over() { <Ending/> } else { <Playing/> }
   </div>
 }

@@ -13,7 +13,8 @@ var history = History<Record>.new()
 // If another tab plays, Undo here would erase its moves.
 live saved = storage.slot("game", Record { seed: first_seed }, on.outside_change: @history.clear())
 
-pub live now = @saved.value.replay()
+pub live log = @saved.value
+pub live now = @log.replay()
 pub live waters = Water(@now.tiles)
 pub live sinking = @now.sinking()
 pub live counsel = advise(@now)
@@ -23,6 +24,15 @@ pub live can_redo = @history.can_redo()
 pub fn play(move: Move) {
   @history.record(@saved.value)
   @saved.change(it => it.moves.push(move))
+}
+
+pub fn start_again() { start(@log.seed) }
+
+pub fn start_on_new_coast() { start(u32(Random.below(1_000_000))) }
+
+fn start(seed: u32) {
+  @history.record(@log)
+  @saved.set(Record { seed })
 }
 
 pub fn step_back() {

@@ -16,7 +16,7 @@ pub view Dikes(tiles: Land) {
   </g>
 }
 
-fn dike_line(tiles: Land) -> Text {
+pub fn dike_line(tiles: Land) -> Text {
   pieces = spots_where(spot => tiles[spot].work.is_dike).map(spot => {
     junction(center(spot), neighbors(spot).filter(next => tiles[next].is_wall()).map(center))
   })

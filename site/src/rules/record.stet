@@ -7,8 +7,15 @@ import ./game { Game, Move }
 pub data Record { seed: u32, moves: List<Move> = [] }
 pub Record is Json
 
-pub fn Record.replay(self) -> Game {
+pub fn Record.replay(self) -> Game { @during(game.decade_count) }
+
+// The game as it stood while this decade passed.
+pub fn Record.during(self, decade: Int) -> Game {
   var now = Game(coast.generate(@seed))
-  for move in @moves { now = now.after(move) }
+  for move in @moves {
+    if move == :wait and now.decade == decade { break }
+    now = now.after(move)
+  }
+
   now
 }

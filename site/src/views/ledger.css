@@ -2,7 +2,11 @@
 dt { color: var(--faded); font-size: 0.8rem }
 dd { margin: 0; font: 700 1.6rem/1.15 var(--font-heading) }
 
-.harvest { display: grid; grid-template-columns: 1.1fr 1fr; gap: 2px 12px; margin: auto 0 0; padding: 0; font-size: 0.8rem }
+.standing { display: grid; gap: 3px; margin-top: auto }
+.standing h2 { margin: 0; font-size: 1.2rem }
+.standing progress { width: 100% }
+
+.harvest { display: grid; grid-template-columns: 1.1fr 1fr; gap: 2px 12px; margin: 0; padding: 0; font-size: 0.8rem }
 .harvest li { display: flex; align-items: center; gap: 5px; margin: 0; white-space: nowrap }
 .harvest b { margin-inline-start: auto }
 .swatch { flex: none; width: 10px; height: 10px; border-radius: 3px; background: #529fb0 }

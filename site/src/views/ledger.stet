@@ -1,3 +1,4 @@
+import ../rules/country
 import ../rules/farming { Crop }
 import ../rules/game { decade_count, year_of }
 import ../session
@@ -8,6 +9,23 @@ pub view Ledger() {
     <div><dt>"Purse"</dt><dd id="purse">"ƒ{session.now.purse}"</dd></div>
     <div><dt>"Dry acres"</dt><dd id="acres">{session.waters.drained().size}</dd></div>
   </dl>
+}
+
+pub view Standing() {
+  harvest = farming.harvest(session.waters)
+  rank = country.rank_for(harvest)
+
+  <section class="standing">
+    <h2 id="rank">{rank.title}</h2>
+    if country.next_rank(harvest) is some(next) {
+      <progress
+        aria-labelledby="goal"
+        value={harvest - rank.least_harvest}
+        max={next.least_harvest - rank.least_harvest}
+      ></progress>
+      <small id="goal">"{next.title} takes a harvest of ƒ{next.least_harvest}."</small>
+    }
+  </section>
 }
 
 fn count_of(crop: Crop, count: Int) -> Text {

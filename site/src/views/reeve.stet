@@ -46,7 +46,7 @@ fn wording(advice: Advice) -> (Text, Text) {
     )
     :last_decade => (
       "The last ten years",
-      "Whatever is dry when they end goes on the map. Money that's left counts for nothing.",
+      "Whatever is dry now goes on the map. You're judged by the last harvest, so spend what you have.",
     )
     :gather_the_harvest => (
       "Wait for the harvest",

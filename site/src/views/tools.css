@@ -1,15 +1,4 @@
-.tools {
-  display: flex;
-  flex-wrap: wrap;
-  justify-content: center;
-  justify-self: center;
-  gap: 4px;
-  padding: 6px;
-  border-radius: 14px;
-  background: var(--paper);
-  box-shadow: 0 4px 18px #06233855;
-}
-
+.tools { gap: 4px; padding: 6px }
 .tool { height: auto; gap: 8px; padding: 4px 12px 4px 8px; border: 2px solid transparent; background: none; box-shadow: none; color: inherit }
 .tool:hover { background: #1d478812 }
 .tool[aria-pressed="true"] { border-color: var(--delft); background: #fff }
@@ -18,7 +7,7 @@
 .extras { display: flex; align-items: center; padding-inline: 4px }
 
 @media (width < 640px) {
-  .tools { justify-self: stretch; margin-inline: 8px; gap: 0 }
+  .tools { justify-self: stretch; gap: 0 }
   .tool { flex: 1 1 0; flex-direction: column; gap: 0; padding: 4px 0 }
   .tool span { text-align: center; font-size: 0.85rem }
   .extras { flex-basis: 100%; justify-content: space-around }

@@ -21,7 +21,7 @@ fn price_tag(tool: Tool) -> Text {
 }
 
 pub view Tools() {
-  <div class="tools" role="group" aria-label="Tools">
+  <div class="tray tools" role="group" aria-label="Tools">
     for tool in Tool.all {
       <button
         class="tool"

@@ -1,0 +1,31 @@
+// Looking back over a finished game, one decade at a time.
+import ./rules/country
+import ./rules/farming
+import ./rules/game { decade_count }
+import ./rules/water { Water }
+import ./session
+
+const last_decade = decade_count - 1
+
+pub var decade = last_decade
+
+// The crops have grown on since then, so this can't be read from the final map.
+pub live last_harvest = farming.harvest(Water(session.log.during(last_decade).tiles))
+
+pub live all_rings = country.rings(session.waters)
+pub live rings_so_far = @all_rings.filter(ring => ring.decade <= @decade)
+pub live waters_then = Water(session.log.during(@decade).tiles)
+
+pub action play_back() {
+  restart if running
+
+  for next in 0..=last_decade {
+    @decade = next
+    await sleep(900ms)
+  }
+}
+
+pub fn turn_to(choice: Int) {
+  play_back.stop()
+  @decade = choice
+}

@@ -1,0 +1,94 @@
+// The finished country, as a mapmaker of its day might have engraved and colored it.
+import ../rules/coast
+import ../rules/country { Ring }
+import ../rules/game { year_of }
+import ../rules/grid { spots_where }
+import ../rules/land { Land }
+import ./earthworks { dike_line }
+import ./layout { center, outline }
+import ./sea { Boat }
+import ./sprites { Village }
+
+pub view Atlas(tiles: Land, rings: List<Ring>, chosen: Int?) {
+  <svg
+    class="atlas"
+    viewBox="-30 -20 {layout.width + 60.0} {layout.height + 40.0}"
+    role="img"
+    aria-label="A map of your country, with its rings numbered in the order that they were won"
+  >
+    <Sheet/>
+    <path
+      class="shoals"
+      d={outline(spots_where(spot => tiles[spot].ground != :open_sea), is_natural: true)}
+    />
+    <Ripples line={dike_line(tiles)}/>
+    <g transform="translate({center(coast.village).pair()}) scale(0.8)"><Village/></g>
+    for ring in rings {
+      <path
+        class="ring ring-{ring.decade}"
+        class.dimmed={chosen is some(decade) and decade != ring.decade}
+        d={outline(ring.spots)}
+      />
+      <path class="parcels parcels-{ring.decade % 3}" d={outline(ring.spots)}/>
+    }
+    <path class="dike" d={dike_line(tiles)}/>
+    <path class="road" d={dike_line(tiles)}/>
+    <path class="dunes" d={outline(land.spots_of(tiles, :dune), is_natural: true)}/>
+    for spot in land.spots_of(tiles, :dune) {
+      <path class="hill" d="M{center(spot).pair()}m-11 4q8-16 16 0m-3-5q5-4 9 5"/>
+    }
+    for spot in spots_where(spot => tiles[spot].work.is_mill) {
+      <path
+        class="mill"
+        transform="translate({center(spot).pair()})"
+        d="M-4 7-2-5h4L4 7ZM-8-14 8 2M8-14-8 2"
+      />
+    }
+    <text class="sea-name" x="1000" y="708">"De Zuiderzee"</text>
+    for i, ring in rings { <RingLabel number={i + 1} ring={ring}/> }
+  </svg>
+}
+
+view RingLabel(number: Int, ring: Ring) {
+  <g class="ring-label" transform="translate({center(ring.heart()).pair()})">
+    <circle cy="-14" r="13"/>
+    <text class="order" y="-8">"{number} "</text>
+    <text class="name" y="17">"{ring.name()} "</text>
+    <text class="year" y="32">{year_of(ring.decade)}</text>
+  </g>
+}
+
+// Engravers drew the sea as lines that follow the shore. Each is the edge of a wide stroke.
+view Ripples(line: Text) {
+  for width in [96, 62, 36] {
+    <path class="ripple" d={line} stroke-width={width}/>
+    <path class="calm" d={line} stroke-width={width - 2}/>
+  }
+}
+
+view Sheet() {
+  for slant in 0..3 {
+    <pattern
+      id="parcels-{slant}"
+      width="13"
+      height="58"
+      patternUnits="userSpaceOnUse"
+      patternTransform="rotate({35 + 55 * slant})"
+    >
+      <path class="parcel" d="M1 0V58M0 1H13"/>
+    </pattern>
+  }
+  <rect class="paper" x="-30" y="-20" width="100%" height="100%" rx="4"/>
+  <rect class="frame" x="-18" y="-8" width={layout.width + 36.0} height={layout.height + 16.0}/>
+  <g transform="translate(50 66) scale(1.3)"><Boat/></g>
+  <g class="compass" transform="translate(58 650)">
+    <circle r="32"/>
+    for point in [1, 3, 5, 7, 0, 2, 4, 6] {
+      <g transform="rotate({45 * point}) scale({if point % 2 == 0 { 1.0 } else { 0.65 }})">
+        <path d="M0 0V-48L8-8Z" fill="#3b2f22"/>
+        <path d="M0 0V-48L-8-8Z" fill="#faf5e8"/>
+      </g>
+    }
+    <text y="-54">"N"</text>
+  </g>
+}

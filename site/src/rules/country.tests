@@ -1,0 +1,25 @@
+import ./farming
+import ./game { Game }
+import ./helpers { middle, ringed_flat }
+import ./record { Record }
+import ./sample_game
+
+expect rank_for(44) == :village and rank_for(45) == :farm and rank_for(999) == :republic
+expect next_rank(45) == :parish and next_rank(340) is none
+
+// These figures were worked out by a separate program.
+test "a whole game leaves its rings in the order that they were won" {
+  played = Record { seed: 1, moves: sample_game.moves }
+  expect farming.harvest(Water(played.during(9).tiles)) == 294
+  end = played.replay()
+  water = Water(end.tiles)
+  expect end.is_over() and end.purse == 643
+  expect rings(water).map(ring => ring.decade) == [0, 2, 3, 4, 6, 7, 8]
+  expect rings(water).map(ring => ring.spots.size) == [18, 12, 27, 21, 58, 31, 10]
+}
+
+test "land that's lost again is in no ring" {
+  won = Game(ringed_flat(1, 2)).after(:work(:mill, [middle + 2])).after(:wait)
+  expect rings(Water(won.tiles)).map(ring => ring.heart()) == [middle]
+  expect rings(Water(won.after(:work(:remove, [middle - 2])).tiles)) == []
+}

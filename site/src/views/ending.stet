@@ -1,0 +1,95 @@
+import icons { Icon }
+import ../history
+import ../picture/atlas { Atlas }
+import ../picture/scene { Scene }
+import ../rules/coast
+import ../rules/country { rank_for }
+import ../rules/game { decade_count, year_of }
+import ../session
+import ../words { acres }
+
+pub view Ending() {
+  var shows_rings = true
+  var pointed_at: Int? = none
+
+  task tell_the_story { history.play_back() }
+
+  <main>
+    <div class="stage">
+      if @shows_rings {
+        <Atlas tiles={history.waters_then.tiles} rings={history.rings_so_far} chosen={@pointed_at}/>
+      } else {
+        <div class="board"><Scene water={history.waters_then} origin={coast.village}/></div>
+      }
+    </div>
+    <Timeline shows_rings={edit @shows_rings}/>
+  </main>
+  <aside>
+    <Verdict/>
+    <RingList pointed_at={edit @pointed_at}/>
+    <div class="again">
+      <button class="primary" on.click={session.start_on_new_coast()}>"Try a new coast"</button>
+      <button on.click={session.start_again()}>"Same coast again"</button>
+      if session.can_undo {
+        <button class="ghost" on.click={session.step_back()}>"Undo"</button>
+      }
+    </div>
+  </aside>
+}
+
+view Timeline(edit shows_rings: Bool) {
+  <div class="tray timeline">
+    <div class="segmented" role="group" aria-label="What the map shows">
+      <button aria-pressed={@shows_rings} on.click={@shows_rings = true}>"Rings"</button>
+      <button aria-pressed={not @shows_rings} on.click={@shows_rings = false}>"Fields"</button>
+    </div>
+    <button class="ghost" on.click={history.play_back()}>
+      <Icon name={icons.play}/>"Watch it grow"
+    </button>
+    <input
+      type="range"
+      aria-label="Decade"
+      aria-valuetext="{year_of(history.decade)}s"
+      min="0"
+      max={decade_count - 1}
+      value={history.decade}
+      on.input={history.turn_to(value)}
+    />
+    <b id="decade">"{year_of(history.decade)}s"</b>
+  </div>
+}
+
+view Verdict() {
+  harvest = history.last_harvest
+  won = acres(session.waters.drained().size)
+  rings = history.all_rings.size.with_noun("ring", "rings")
+
+  <section class="verdict">
+    <small>"Anno {year_of(decade_count)}"</small>
+    <h2 id="rank" tabindex="-1" autofocus>{rank_for(harvest).title}</h2>
+    <p id="verdict">
+      if history.all_rings.is_empty() {
+        "After a hundred years, the sea has every acre. It takes a closed ring and a turning mill."
+      } else {
+        "You won {won} from the sea, in {rings}. The last harvest was ƒ{harvest}."
+      }
+    </p>
+  </section>
+}
+
+view RingList(edit pointed_at: Int?) {
+  <ol class="rings" aria-label="The rings, oldest first" on.pointerleave={@pointed_at = none}>
+    for i, ring in history.all_rings {
+      <li
+        class="ring-{ring.decade}"
+        class.later={ring.decade > history.decade}
+        on.pointerenter={@pointed_at = ring.decade}
+      >
+        <b>"{i + 1} "</b>
+        <i>"{ring.name()} "</i>
+        <small>"{year_of(ring.decade)} "</small>
+        <span>{acres(ring.spots.size)}</span>
+      </li>
+    }
+  </ol>
+}

@@ -1,0 +1,51 @@
+import test_tabs { css, wait }
+import ../player { first_mill, first_ring, open_game, text_of }
+import ../rules/game { Move }
+import ../rules/sample_game
+
+with test_tabs
+
+test "the last decade ends with a map whose rings appear in the order that they were won" {
+  tab = open_game(sample_game.moves[..sample_game.moves.size - 1])
+  expect text_of(tab, "#goal") == "A golden republic takes a harvest of ƒ340."
+  tab.click("Let ten years pass")
+  expect text_of(tab, "#rank") == "A small country"
+  expect text_of(tab, "#verdict")
+    == "You won 177 acres from the sea, in 7 rings. The last harvest was ƒ294."
+  expect tab.texts(css(".rings li")) == [
+    "1 Oudeland 1600 18 acres",
+    "2 Purmer 1620 12 acres",
+    "3 Wormer 1630 27 acres",
+    "4 Schermer 1640 21 acres",
+    "5 Starnmeer 1660 58 acres",
+    "6 Wieringen 1670 31 acres",
+    "7 Koegras 1680 10 acres",
+  ]
+
+  expect text_of(tab, ".ring-label") == "1 Oudeland 1600"
+  wait(2s)
+  expect text_of(tab, ".ring-label") == "1 Oudeland 1600 | 2 Purmer 1620"
+  wait(8s)
+  expect tab.count(css(".ring")) == 7 and tab.count(css(".atlas .mill")) == 16
+}
+
+test "the slider stops the playback, and shows the fields as they were" {
+  tab = open_game(sample_game.moves)
+  tab.click("Fields")
+  tab.type("Decade", "2")
+  wait(5s)
+  expect text_of(tab, "#decade") == "1620s" and tab.count(css(".plot.shown")) == 30
+}
+
+test "a country that's left to sink ends with nothing, and can be tried again" {
+  tab = open_game([first_ring, first_mill] + List.filled(10, Move.wait))
+  expect text_of(tab, "#rank") == "A fishing village" and tab.count(css(".rings li")) == 0
+  expect tab.has_text(css("#verdict"), "the sea has every acre")
+  tab.click("Same coast again")
+  expect text_of(tab, "#year") == "1600" and text_of(tab, "#purse") == "ƒ60"
+
+  first_coast = tab.attribute(css(".shoal.depth-1"), "d")
+  tab.click("Undo")
+  tab.click("Try a new coast")
+  expect tab.attribute(css(".shoal.depth-1"), "d") != first_coast
+}

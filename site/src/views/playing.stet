@@ -1,0 +1,22 @@
+import ./board { Board }
+import ./hint { Hint }
+import ./ledger { Harvest, Ledger, NextDecade, Standing }
+import ./reeve { Reeve }
+import ./survey { Survey }
+import ./tools { Tools }
+
+pub view Playing() {
+  <main>
+    <div class="stage"><Board/></div>
+    <Hint/>
+    <Tools/>
+  </main>
+  <aside>
+    <Ledger/>
+    <Reeve/>
+    <Survey/>
+    <Standing/>
+    <Harvest/>
+    <NextDecade/>
+  </aside>
+}
