@@ -12,7 +12,7 @@ pub spec fn is_leak(tiles: Land, path: [Spot]) -> Bool {
 }
 
 pub spec fn tide_reaches(tiles: Land, spot: Spot) -> Bool {
-  any path: List<Spot> { is_leak(tiles, path) and path[path.size - 1] == spot }
+  any path: [Spot] { is_leak(tiles, path) and path[path.size - 1] == spot }
 }
 
 // An unbroken line of ditches and mills that begins in the sea.
@@ -49,7 +49,7 @@ pub fn find_tides(tiles: Land) -> List<Route?> {
     toll: if tile.is_wall() { none } else { 0 },
   })
 
-  prove every path: List<Spot> { is_allowed(fares, path) == is_leak(tiles, path) }
+  prove every path: [Spot] { is_allowed(fares, path) == is_leak(tiles, path) }
   cheapest(fares)
 }
 
@@ -61,7 +61,7 @@ pub spec fn are_chains(tiles: Land, chains: [Route?]) -> Bool {
         is_chain(tiles, path) and path[path.size - 1] == spot and cost == mills_along(tiles, path)
       }
     })
-    and every path: List<Spot> {
+    and every path: [Spot] {
       if is_chain(tiles, path) {
         costs_at_most(chains[path[path.size - 1]], mills_along(tiles, path))
       }
@@ -91,8 +91,8 @@ pub fn find_chains(tiles: Land, tides: [Route?]) -> List<Route?> {
     toll: if tiles[spot].work.is_mill { 1 } else if tiles[spot].work == :ditch { 0 } else { none },
   })
 
-  prove every path: List<Spot> { is_allowed(fares, path) == is_chain(tiles, path) }
-  prove every path: List<Spot> {
+  prove every path: [Spot] { is_allowed(fares, path) == is_chain(tiles, path) }
+  prove every path: [Spot] {
     if path.size > 0 { cost_of(fares, path) == mills_along(tiles, path) }
   } by {
     tolls_count_mills(tiles, fares, path)
@@ -125,7 +125,7 @@ pub spec fn are_intakes(tiles: Land, chains: [Route?], intakes: [Route?]) -> Boo
           and cost == -chain.cost
       }
     })
-    and every path: List<Spot> {
+    and every path: [Spot] {
       if is_intake(tiles, path) and chains[path[0]] is some(chain) {
         costs_at_most(intakes[path[path.size - 1]], -chain.cost)
       }
@@ -148,11 +148,11 @@ pub fn find_intakes(tiles: Land, tides: [Route?], chains: [Route?]) -> List<Rout
     }
   })
 
-  prove every path: List<Spot> {
+  prove every path: [Spot] {
     is_allowed(fares, path) == (is_intake(tiles, path) and chains[path[0]] is not none)
   }
 
-  prove every path: List<Spot> {
+  prove every path: [Spot] {
     if path.size > 0 { cost_of(fares, path) == (fares[path[0]].start else 0) }
   } by {
     only_the_start_costs(fares, path)

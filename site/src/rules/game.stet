@@ -101,15 +101,14 @@ pub fn Game.next_sinking(self, spot: Spot) -> Int? {
   none
 }
 
-pub fn Game.after(self, move: Move) -> Game {
-  claim if @is_over() { result == self }
+pub fn Game.after(take self, move: Move) -> Game {
+  claim if (old self).is_over() { result == old self }
 
   if @is_over() { return self }
-  var game = self
   match move {
-    :work(tool, spots) => for spot in spots { game.work(tool, spot) }
-    :wait => game.pass_decade()
+    :work(tool, spots) => for spot in spots { @work(tool, spot) }
+    :wait => @pass_decade()
   }
 
-  game
+  self
 }

@@ -31,6 +31,8 @@ pub fn spots_where(is_wanted: pure fn(Spot) -> Bool) -> List<Spot> {
 
   var found = List<Spot>()
   for spot in 0..tile_count {
+    invariant every other: Spot { found.has(other) == (other < spot and is_wanted(other)) }
+
     if is_wanted(spot) { found.push(spot) }
   }
 

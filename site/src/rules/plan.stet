@@ -37,13 +37,11 @@ pub fn Plan.new(now: Game, tool: Tool, spots: List<Spot>) -> Plan {
 }
 
 // The sea never gets into a dry field without a warning, however far that is from the breach.
-pub proof fn no_field_is_lost_unmarked(now: Game, tool: Tool, spots: List<Spot>, path: List<Spot>) {
+pub proof fn no_field_is_lost_unmarked(now: Game, tool: Tool, spots: List<Spot>, path: [Spot]) {
   require is_leak(now.after(:work(tool, spots)).tiles, path)
   require Water(now.tiles).is_drained(path[path.size - 1])
   require not now.after(:work(tool, spots)).tiles[path[path.size - 1]].is_wall()
   claim Plan(now, tool, spots).floods.has(path[path.size - 1])
-
-  water.a_gap_lets_the_sea_in(Water(now.after(:work(tool, spots)).tiles), path)
 }
 
 // Why some of a stroke would be left undone. Drawing over what's already built is only worth

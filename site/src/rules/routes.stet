@@ -66,7 +66,7 @@ pub fn cheapest(fares: [Fare]) -> List<Route?> {
     if result[spot] is some(route) { is_route_to(fares, route, spot) }
   }
 
-  claim every path: List<Spot> {
+  claim every path: [Spot] {
     if is_allowed(fares, path) {
       costs_at_most(result[path[path.size - 1]], cost_of(fares, path))
     }
@@ -106,7 +106,7 @@ pub fn cheapest(fares: [Fare]) -> List<Route?> {
     }
   }
 
-  prove every path: List<Spot> {
+  prove every path: [Spot] {
     if is_allowed(fares, path) {
       costs_at_most(routes[path[path.size - 1]], cost_of(fares, path))
     }

@@ -55,7 +55,7 @@ pub fn Water.mill_for(self, spot: Spot) -> Spot? {
 pub fn Water.chain_to(self, spot: Spot) -> List<Spot> { @chains[spot]?.path else [] }
 
 // A basin drains only if it's fully enclosed: the sea covers every tile that it has a way into.
-pub proof fn a_gap_lets_the_sea_in(water: Water, path: List<Spot>) {
+pub proof fn a_gap_lets_the_sea_in(water: Water, path: [Spot]) {
   require is_leak(water.tiles, path)
   claim not water.is_drained(path[path.size - 1])
 
@@ -78,15 +78,10 @@ pub proof fn dry_land_has_a_mill_for_each_level(water: Water, spot: Spot) {
 }
 
 // Those two things are enough, unless a shortcut with too few mills lets the water run back.
-pub proof fn enough_mills_drain_a_basin(
-  water: Water,
-  chain: List<Spot>,
-  intake: List<Spot>,
-  spot: Spot,
-) {
+pub proof fn enough_mills_drain_a_basin(water: Water, chain: [Spot], intake: [Spot], spot: Spot) {
   require is_intake(water.tiles, intake) and intake[intake.size - 1] == spot
   require is_chain(water.tiles, chain) and chain[chain.size - 1] == intake[0]
-  require every other: List<Spot> {
+  require every other: [Spot] {
     if is_chain(water.tiles, other) and other[other.size - 1] == intake[0] {
       mills_along(water.tiles, other) >= water.tiles[spot].depth
     }
@@ -106,7 +101,7 @@ pub proof fn no_mill_lifts_more_than_one_level(water: Water, spot: Spot, outlet:
   claim if water.lift(spot) is some(low) and water.lift(outlet) is some(high) { low - high <= most }
 
   if water.is_tidal(outlet) {
-    sea: List<Spot> = [outlet]
+    sea: [Spot] = [outlet]
     prove is_chain(water.tiles, sea) and mills_along(water.tiles, sea) == 0
   }
 }
