@@ -9,7 +9,8 @@ import ./session
 // A stroke that would flood anything is held, with its marks showing, until it's confirmed.
 type Gesture = resting | drawing(List<Spot>) | held(List<Spot>)
 
-pub var tool = Tool.dike
+// With no tool, the player is just looking, and dragging moves the map.
+pub var tool: Tool? = :dike
 pub var cursor: Spot? = none
 var gesture = Gesture.resting
 
@@ -24,15 +25,19 @@ live stroke: List<Spot> = match @gesture {
   :resting => if @cursor is some(spot) { [spot] } else { [] }
 }
 
-pub live preview: Plan? = if @stroke.is_empty() { none } else { Plan(session.now, @tool, @stroke) }
-
-pub live obstacle = if @stroke.is_empty() {
-  none
+pub live preview: Plan? = if @tool is some(tool) and not @stroke.is_empty() {
+  Plan(session.now, tool, @stroke)
 } else {
-  plan.obstacle(session.now, @tool, @stroke)
+  none
 }
 
-pub fn choose(choice: Tool) {
+pub live obstacle = if @preview is some(planned) {
+  plan.obstacle(session.now, planned.tool, @stroke)
+} else {
+  none
+}
+
+pub fn choose(choice: Tool?) {
   cancel()
   @tool = choice
 }
@@ -43,7 +48,7 @@ pub fn leave() { @cursor = none }
 
 pub fn press(spot: Spot) {
   @cursor = spot
-  @gesture = :drawing([spot])
+  if @tool is not none { @gesture = :drawing([spot]) }
 }
 
 // Dikes and ditches are drawn in lines. The other tools work on the one tile where they're let go.
@@ -51,7 +56,11 @@ pub fn move_to(spot: Spot) {
   if @cursor == spot { return }
   @cursor = spot
   if edit @gesture is :drawing(spots) {
-    if @tool is :dike | :ditch { grid.extend_stroke(edit spots, spot) } else { spots = [spot] }
+    if @tool is some(:dike | :ditch) {
+      grid.extend_stroke(edit spots, spot)
+    } else {
+      spots = [spot]
+    }
   }
 }
 
@@ -78,7 +87,7 @@ task drop_stale_stroke {
 fn carry_out() {
   if @preview is some(planned) and not planned.changes.is_empty() {
     @last_worked = @stroke[@stroke.size - 1]
-    session.play(:work(@tool, @stroke))
+    session.play(:work(planned.tool, @stroke))
   }
 
   cancel()

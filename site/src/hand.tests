@@ -1,4 +1,4 @@
-import test_tabs { css, open_tab }
+import test_tabs { css, open_tab, wait }
 import ./player { first_mill, first_ring, hold, marked, open_game, point_at, text_of, use_tool }
 import ./rules/coast { village }
 import ./rules/game { Move }
@@ -82,4 +82,28 @@ test "one finger draws, and a second calls the stroke off" {
   tab.finger_move(css("#board"), x - 48.0, y)
   tab.finger_up()
   expect text_of(tab, "#purse") == "ƒ56"
+}
+
+test "Look shows the depths and the chain, and builds nothing" {
+  tab = open_game([first_ring, first_mill, :wait, :wait, :wait])
+  use_tool(tab, "Look", [village - 2, village - 1])
+
+  // The frame had the pointer for as long as it was dragged.
+  point_at(tab, village - 2)
+  expect tab.is_disabled("Undo") and tab.count(css(".chain")) == 1
+
+  // This coast began with 96, 127 and 85. Since then 18 tiles were diked, and 18 have sunk.
+  depths = tab.texts(css(".depth"))
+  expect ["1", "2", "3"].map(depth => depths.count(text => text == depth)) == [60, 145, 85]
+}
+
+test "zoomed in, a tool still draws where it points, and only Look moves the map" {
+  tab = open_game([first_ring])
+  tab.click("Zoom in")
+  wait(1s)
+  before = tab.bounding_box(css("#board"))
+  use_tool(tab, "Mill", [village + 1, village + 3])
+  expect text_of(tab, "#acres") == "18" and tab.bounding_box(css("#board")) == before
+  use_tool(tab, "Look", [village + 1, village + 3])
+  expect tab.bounding_box(css("#board")) != before
 }

@@ -7,6 +7,8 @@ path { stroke-linecap: round; stroke-linejoin: round }
 .sketch-dike { stroke: #fff3c9; stroke-width: 20 }
 .sketch-ditch { stroke: #c5efff; stroke-width: 10 }
 .cross { stroke: #fff; stroke-width: 4.5; filter: drop-shadow(0 0 2px #7a1408) }
+.depth { fill: #fff; paint-order: stroke; stroke: #123a52; stroke-width: 4; stroke-linejoin: round; font-size: 16px; font-weight: 700; text-anchor: middle }
+.chain { fill: none; stroke: #fff36b; stroke-opacity: 0.6; stroke-width: 16 }
 .sinking { fill: #ffb020; stroke: #5c3200; stroke-width: 1.3 }
 .suggestion { fill: none; stroke: #1d4788; stroke-width: 5; stroke-linecap: round; stroke-dasharray: 0 12; animation: march 1s linear infinite }
 

@@ -1,6 +1,7 @@
 // What's drawn over the map to show the effect of a move before it's made.
 import ../rules/coast
 import ../rules/grid { Spot }
+import ../rules/land
 import ../rules/plan { Plan }
 import ../rules/water { Water }
 import ./layout { hexagon, junction, surface }
@@ -20,6 +21,20 @@ pub view SuggestedRing() {
 
 pub view SinkingArrow(water: Water, spot: Spot) {
   <path class="sinking" transform={place(water, spot)} d="M-2.5 3h5v6h4.5L0 17-7 9h4.5Z"/>
+}
+
+pub view Depths(water: Water) {
+  for spot in land.spots_of(water.tiles, :flat) {
+    if water.tiles[spot].work is :nothing | :ditch {
+      <text class="depth" transform={place(water, spot)} y="6">{water.tiles[spot].depth}</text>
+    }
+  }
+}
+
+// The way that this tile's water takes to the sea.
+pub view Chain(water: Water, spot: Spot) {
+  mill = if water.lift(spot) is none { water.mill_for(spot) else return } else { spot }
+  <path class="chain" d={sketch(water, water.chain_to(mill))}/>
 }
 
 pub view PlanMarks(water: Water, plan: Plan) {

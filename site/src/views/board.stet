@@ -1,6 +1,7 @@
+import extra/zoomable { Zoomable }
 import ../hand
 import ../picture/layout { Point }
-import ../picture/marks { Cursor, PlanMarks, SinkingArrow, SuggestedRing }
+import ../picture/marks { Chain, Cursor, Depths, PlanMarks, SinkingArrow, SuggestedRing }
 import ../picture/scene { Scene }
 import ../rules/grid { Spot }
 import ../session
@@ -10,31 +11,45 @@ fn spot_at(event: PointerEvent) -> Spot {
   layout.spot_under(session.waters, Point { x: event.x * scale, y: event.y * scale })
 }
 
-// A second finger or another button means that the stroke wasn't meant.
+// While a tool is held, the frame around the map mustn't take a stroke for a pan or a zoom.
+fn keep_from_frame(event: PointerEvent) {
+  if hand.tool is not none { event.stop_propagation() }
+}
+
 fn press(event: PointerEvent) {
+  keep_from_frame(event)
+
+  // A second finger or another button means that the stroke wasn't meant.
   if hand.is_drawing or event.button != 0 { hand.cancel() } else { hand.press(spot_at(event)) }
 }
 
 pub view Board() {
-  <div class="board">
-    <Scene water={session.waters} origin={hand.last_worked}/>
-    <svg
-      id="board"
-      viewBox="0 0 {layout.width} {layout.height}"
-      role="application"
-      aria-label="Map of the tidal flat"
-      on.pointerdown={press(event)}
-      on.pointermove={hand.move_to(spot_at(event))}
-      on.pointerup={hand.release()}
-      on.pointercancel={hand.cancel()}
-      on.pointerleave={hand.leave()}
-    >
-      <g pointer-events="none"><Marks/></g>
-    </svg>
-  </div>
+  <Zoomable class="window" label="Zoom and pan" most={4.0} fills={true}>
+    <div class="board">
+      <Scene water={session.waters} origin={hand.last_worked}/>
+      <svg
+        id="board"
+        viewBox="0 0 {layout.width} {layout.height}"
+        role="application"
+        aria-label="Map of the tidal flat"
+        on.pointerdown={press(event)}
+        on.pointermove={hand.move_to(spot_at(event))}
+        on.pointerup={hand.release()}
+        on.pointercancel={hand.cancel()}
+        on.pointerleave={if hand.tool is not none or not event.touch { hand.leave() }}
+        on.dblclick={keep_from_frame(event)}
+      >
+        <g pointer-events="none"><Marks/></g>
+      </svg>
+    </div>
+  </Zoomable>
 }
 
 view Marks() {
+  if hand.tool is none {
+    if hand.cursor is some(spot) { <Chain water={session.waters} spot={spot}/> }
+    <Depths water={session.waters}/>
+  }
   if session.counsel == :close_a_ring { <SuggestedRing/> }
   for spot in session.sinking { <SinkingArrow water={session.waters} spot={spot}/> }
   if hand.preview is some(plan) { <PlanMarks water={session.waters} plan={plan}/> }
