@@ -17,6 +17,9 @@ var gesture = Gesture.resting
 // Where the last work was done, from which the water is seen to come or go.
 pub var last_worked: Spot = coast.village
 
+// Dikes and ditches are drawn in lines. The other tools work on the one tile where they're let go.
+live draws_lines = @tool is some(:dike | :ditch)
+
 pub live is_drawing = @gesture is :drawing(_)
 pub live is_asking = @gesture is :held(_)
 
@@ -51,16 +54,11 @@ pub fn press(spot: Spot) {
   if @tool is not none { @gesture = :drawing([spot]) }
 }
 
-// Dikes and ditches are drawn in lines. The other tools work on the one tile where they're let go.
 pub fn move_to(spot: Spot) {
   if @cursor == spot { return }
   @cursor = spot
   if edit @gesture is :drawing(spots) {
-    if @tool is some(:dike | :ditch) {
-      grid.extend_stroke(edit spots, spot)
-    } else {
-      spots = [spot]
-    }
+    if @draws_lines { grid.extend_stroke(edit spots, spot) } else { spots = [spot] }
   }
 }
 
@@ -71,6 +69,16 @@ pub fn release() {
   } else {
     carry_out()
   }
+}
+
+// A key can't drag, so one press begins a line and the next ends it.
+pub fn toggle(spot: Spot) {
+  if not @is_drawing {
+    press(spot)
+    if @draws_lines { return }
+  }
+
+  release()
 }
 
 pub fn confirm() {

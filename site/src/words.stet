@@ -6,10 +6,10 @@ import ./rules/plan { Plan }
 pub fn acres(count: Int) -> Text { count.with_noun("acre", "acres") }
 
 pub table how_to_use(tool: Tool?) -> Str {
-  none => "Each number is how many mills that tile needs. Zoom in, and drag to look around."
-  some(:dike) => "Drag across the map to raise a dike."
-  some(:ditch) => "Drag from a mill to dig a ditch."
-  some(:mill) => "Put a mill on a sea dike, or beside a ditch that leads to one."
+  none          => "Each number is how many mills that tile needs. Zoom in, and drag to look around."
+  some(:dike)   => "Drag across the map to raise a dike."
+  some(:ditch)  => "Drag from a mill to dig a ditch."
+  some(:mill)   => "Put a mill on a sea dike, or beside a ditch that leads to one."
   some(:remove) => "Point at a dike, a ditch or a mill to see what would flood without it."
 }
 

@@ -34,6 +34,7 @@ pub view Depths(water: Water) {
 // The way that this tile's water takes to the sea.
 pub view Chain(water: Water, spot: Spot) {
   mill = if water.lift(spot) is none { water.mill_for(spot) else return } else { spot }
+
   <path class="chain" d={sketch(water, water.chain_to(mill))}/>
 }
 

@@ -44,8 +44,7 @@ pub proof fn no_field_is_lost_unmarked(now: Game, tool: Tool, spots: List<Spot>,
   claim Plan(now, tool, spots).floods.has(path[path.size - 1])
 }
 
-// Why some of a stroke would be left undone. Drawing over what's already built is only worth
-// mentioning if that's all that the stroke does.
+// Why some of a stroke would be left undone. Drawing over what's already built is no mistake.
 pub fn obstacle(now: Game, tool: Tool, spots: [Spot]) -> Refusal? {
   var next = now
   for spot in spots {
@@ -53,5 +52,5 @@ pub fn obstacle(now: Game, tool: Tool, spots: [Spot]) -> Refusal? {
     next.work(tool, spot)
   }
 
-  if next == now { :already_there } else { none }
+  none
 }

@@ -37,6 +37,6 @@ test "a plan counts what it costs and what it drains" {
 
 test "a stroke may cross its own kind, but says what else is in its way" {
   expect obstacle(two_rings(), :dike, [middle - 4, middle - 5]) is none
-  expect obstacle(two_rings(), :dike, [middle - 4]) == :already_there
+  expect obstacle(two_rings(), :dike, [middle - 4]) is none
   expect obstacle(two_rings(), :ditch, [middle - 3, middle - 4]) == :dike_in_the_way
 }

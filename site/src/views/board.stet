@@ -3,6 +3,7 @@ import ../hand
 import ../picture/layout { Point }
 import ../picture/marks { Chain, Cursor, Depths, PlanMarks, SinkingArrow, SuggestedRing }
 import ../picture/scene { Scene }
+import ../rules/coast
 import ../rules/grid { Spot }
 import ../session
 
@@ -23,6 +24,28 @@ fn press(event: PointerEvent) {
   if hand.is_drawing or event.button != 0 { hand.cancel() } else { hand.press(spot_at(event)) }
 }
 
+fn press_key(event: KeyEvent) {
+  here = hand.cursor else coast.village
+
+  // Nothing lies straight above or below a hexagon, so those keys zigzag.
+  sway = if grid.row_of(here) % 2 == 0 { 1 } else { -1 }
+  match event.key {
+    "ArrowLeft" => step(here, -2, 0)
+    "ArrowRight" => step(here, 2, 0)
+    "ArrowUp" => step(here, sway, -1)
+    "ArrowDown" => step(here, sway, 1)
+    "Enter" | " " => if not event.repeat { hand.toggle(here) }
+    else => return
+  }
+
+  event.prevent_default()
+  event.stop_propagation()
+}
+
+fn step(from: Spot, columns: Int, rows: Int) {
+  hand.move_to(grid.spot_at(grid.column_of(from) + columns, grid.row_of(from) + rows) else from)
+}
+
 pub view Board() {
   <Zoomable class="window" label="Zoom and pan" most={4.0} fills={true}>
     <div class="board">
@@ -32,6 +55,10 @@ pub view Board() {
         viewBox="0 0 {layout.width} {layout.height}"
         role="application"
         aria-label="Map of the tidal flat"
+        tabindex="0"
+        on.keydown={press_key(event)}
+        on.blur={if hand.is_drawing { hand.cancel() }}
+        on.contextmenu={if event.touch { event.prevent_default() } else { hand.cancel() }}
         on.pointerdown={press(event)}
         on.pointermove={hand.move_to(spot_at(event))}
         on.pointerup={hand.release()}

@@ -14,10 +14,15 @@ pub view Hint() {
 
 // This isn't a dialog, which would hide the marks that it asks about.
 view FloodQuestion(warning: Str) {
+  fn answer(is_yes: Bool) {
+    if is_yes { hand.confirm() } else { hand.cancel() }
+    Window.focus("board")
+  }
+
   <div class="question">
     <p id="warning" role="alert">{warning}</p>
-    <button class="small" autofocus on.click={hand.cancel()}>"Leave it"</button>
-    <button class="small danger" on.click={hand.confirm()}>"Let it flood"</button>
+    <button class="small" autofocus on.click={answer(false)}>"Leave it"</button>
+    <button class="small danger" on.click={answer(true)}>"Let it flood"</button>
   </div>
 }
 
@@ -26,5 +31,5 @@ fn sentences() -> List<Text> {
   var parts = List<Text>()
   if not plan.changes.is_empty() { parts.push(words.summary(plan)) }
   if hand.obstacle is some(reason) { parts.push(words.explain(reason)) }
-  parts
+  if parts.is_empty() { [words.how_to_use(hand.tool)] } else { parts }
 }

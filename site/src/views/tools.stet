@@ -15,6 +15,7 @@ pub view Tools() {
       <button
         class="ghost icon"
         aria-label="Undo"
+        data-tip="Undo"
         disabled={not session.can_undo}
         on.click={session.step_back()}
       >
@@ -23,6 +24,7 @@ pub view Tools() {
       <button
         class="ghost icon"
         aria-label="Redo"
+        data-tip="Redo"
         disabled={not session.can_redo}
         on.click={session.step_forward()}
       >
@@ -33,7 +35,12 @@ pub view Tools() {
 }
 
 view ToolButton(tool: Tool?, label: Str, detail: Str) {
-  <button class="tool" aria-label={label} aria-pressed={hand.tool == tool} on.click={hand.choose(tool)}>
+  <button
+    class="tool"
+    aria-label={label}
+    aria-pressed={hand.tool == tool}
+    on.click={hand.choose(tool)}
+  >
     <ToolPicture tool={tool}/>
     <span><b>{label}</b><small>{detail}</small></span>
   </button>

@@ -1,0 +1,60 @@
+import test_tabs { css, open_tab }
+import ./player { first_mill, first_ring, hold, open_game, text_of }
+import ./rules/coast { village }
+
+with test_tabs
+
+test "the keyboard alone can draw a line, build a mill and answer the question" {
+  tab = open_game([first_ring])
+  tab.focus(css("#board"))
+  for key in ["2", "right", "enter", "right", "enter", "3", "up", "down", "right", "enter"] {
+    tab.press(key)
+  }
+
+  expect text_of(tab, "#acres") == "18" and text_of(tab, "#purse") == "ƒ5"
+
+  for key in ["4", "enter"] { tab.press(key) }
+  expect tab.is_focused("Leave it")
+  for key in ["tab", "enter"] { tab.press(key) }
+  expect text_of(tab, "#acres") == "0" and tab.is_focused(css("#board"))
+  tab.press("ctrl+z")
+  expect text_of(tab, "#acres") == "18"
+}
+
+test "Escape, another tool or losing the focus calls off a stroke" {
+  tab = open_tab("/")
+  for key in ["escape", "2", "tab"] {
+    hold(tab, [village + 1, village + 3])
+    expect tab.count(css(".sketch")) == 1
+    tab.press(key)
+    tab.pointer_up()
+    expect text_of(tab, "#purse") == "ƒ60"
+  }
+}
+
+test "a new game asks first, and can be undone" {
+  tab = open_game([first_ring, first_mill])
+  tab.click("New game")
+  tab.click("Keep playing")
+  expect text_of(tab, "#acres") == "18"
+  tab.click("New game")
+  tab.click("New coast")
+  expect text_of(tab, "#acres") == "0" and tab.count(css(".suggestion")) == 1
+  tab.click("Undo")
+  expect text_of(tab, "#acres") == "18"
+}
+
+test "the rules can be read and put away" {
+  tab = open_tab("/")
+  tab.click("How to play")
+  expect tab.has_text(css("dialog"), "A dike costs ƒ2, ƒ5 or ƒ12")
+  tab.press("escape")
+  expect tab.count(css("dialog")) == 0
+}
+
+test "pressing things at random breaks nothing" {
+  set_time_limit(120s)
+  tab = open_game([first_ring, first_mill])
+  tab.run_random_steps(40)
+  expect tab.count(css("#rank")) == 1
+}

@@ -1,0 +1,3 @@
+h2 { color: var(--delft); font-size: 1.4rem; outline: none }
+.help { width: 40rem }
+.help ol { display: grid; gap: 4px; margin: 0; padding-inline-start: 1.3rem; list-style: decimal }

@@ -1,0 +1,98 @@
+import icons { Icon }
+import widgets/dialog { Dialog }
+import widgets/shortcuts
+import ../commands
+import ../rules/building { dike_price }
+import ../rules/farming { Crop }
+import ../session
+
+type Notice = help | new_game
+
+pub view Masthead() {
+  var open: Notice? = none
+
+  <header>
+    <h1>"Land Below the Sea"</h1>
+    <button
+      class="ghost icon"
+      aria-label="How to play"
+      data-tip="How to play"
+      on.click={@open = :help}
+    >
+      <Icon name={icons.book_open}/>
+    </button>
+    <button
+      class="ghost icon"
+      aria-label="New game"
+      data-tip="New game"
+      on.click={@open = :new_game}
+    >
+      <Icon name={icons.rotate_ccw}/>
+    </button>
+  </header>
+  if @open == :help { <Help on.close={@open = none}/> }
+  if @open == :new_game { <NewGame on.close={@open = none}/> }
+}
+
+view NewGame(on.close) {
+  <Dialog aria-label="Start over" on.close={on.close()}>
+    <h2>"Give it all back to the sea?"</h2>
+    <p>"You'll begin again in 1600, with a village and a bare flat."</p>
+    <footer>
+      <button on.click={on.close()}>"Keep playing"</button>
+      <button
+        on.click={
+          session.start_again()
+          on.close()
+        }
+      >
+        "Same coast"
+      </button>
+      <button
+        class="primary"
+        on.click={
+          session.start_on_new_coast()
+          on.close()
+        }
+      >
+        "New coast"
+      </button>
+    </footer>
+  </Dialog>
+}
+
+view Help(on.close) {
+  <Dialog class="help" aria-label="The rules" on.close={on.close()}>
+    <h2 tabindex="-1" autofocus>"Dry land takes a wall, and somewhere to send the water"</h2>
+    <ol>
+      <li>
+        <b>"Close a ring. "</b>
+        "A dike costs ƒ{dike_price(1)}, ƒ{dike_price(2)} or ƒ{dike_price(3)}, by the depth of the "
+        "ground. Dunes and the village are walls already."
+      </li>
+      <li>
+        <b>"Lift the water out. "</b>
+        "A mill on the sea dike lowers the basins beside it by one level."
+      </li>
+      <li>
+        <b>"Chain mills to go deeper. "</b>
+        "Dig a ditch from one mill to the next. Each mill's number is how deep it drains. Water "
+        "runs back down a shortcut, so don't let a ditch bypass a mill."
+      </li>
+      <li>
+        <b>"Farm it. "</b>
+        "Each decade a field pays ƒ{Crop.field.guilders}. After one, tulips "
+        "(ƒ{Crop.tulips.guilders}) grow beside running ditches and mills. After two, cottages "
+        "(ƒ{Crop.cottage.guilders}) go up here and there along the walls."
+      </li>
+      <li>
+        <b>"Keep it. "</b>
+        "Dry land sinks a level every thirty years. You have until 1700, and are judged by your "
+        "last harvest."
+      </li>
+    </ol>
+    <p>"On the map, the arrow keys move, and Enter begins and ends a line or places a mill."</p>
+    <shortcuts.Sheet commands={commands.all}/>
+    <footer><button class="primary" on.click={on.close()}>"Back to the flat"</button></footer>
+  </Dialog>
+}
