@@ -1,7 +1,7 @@
 // Picks the one thing that the player most needs to hear.
 import ./building { mill_price }
 import ./game { Game, decade_count }
-import ./grid { spots_where }
+import ./grid { all_spots, spots_where }
 import ./water { Water }
 
 pub type Advice =
@@ -16,27 +16,40 @@ pub type Advice =
   | gather_the_harvest
   | win_more_land
 
+// Where rings meet they often trap a tile or two of water, which isn't worth a mill.
+const largest_puddle = 2
+
 pub fn advise(now: Game) -> Advice {
   water = Water(now.tiles)
-  lakes = spots_where(spot => water.covers(spot) and not water.is_tidal(spot))
-  has_idle_mill =
-    grid.all_spots.any(spot => now.tiles[spot].work.is_mill and water.lift(spot) is none)
-  if grid.all_spots.any(spot => water.is_tidal(spot) and now.tiles[spot].age > 0) {
+  if all_spots.any(spot => water.is_tidal(spot) and now.tiles[spot].age > 0) {
     return :mend_the_dike
   }
 
-  if lakes.is_empty() and water.drained().is_empty() { return :close_a_ring }
-
-  // Whatever else is wrong, it takes a mill to put it right.
-  if now.purse < mill_price and not has_idle_mill { return :gather_the_harvest }
-  sunk = lakes.count(spot => now.tiles[spot].age > 0 and water.level(spot) > 0)
-  if sunk > 0 { return :fields_sank(sunk) }
-  if lakes.any(spot => water.level(spot) == 0) {
-    return if has_idle_mill { :connect_the_mill } else { :build_a_mill }
+  // Most problems take a mill to put right, so they can wait until there's one to be had.
+  if (now.purse >= mill_price or has_idle_mill(water)) and problem(now, water) is some(found) {
+    return found
   }
 
-  sinking = now.sinking()
-  if not sinking.is_empty() { return :fields_will_sink(sinking.size) }
-  if not lakes.is_empty() { return :still_too_deep(lakes.size) }
-  if now.decade == decade_count - 1 { :last_decade } else { :win_more_land }
+  if now.decade == decade_count - 1 { return :last_decade }
+  if now.purse < mill_price { :gather_the_harvest } else { :win_more_land }
+}
+
+fn has_idle_mill(water: Water) -> Bool {
+  all_spots.any(spot => water.tiles[spot].work.is_mill and water.lift(spot) is none)
+}
+
+fn problem(now: Game, water: Water) -> Advice? {
+  lakes = spots_where(spot => water.covers(spot) and not water.is_tidal(spot))
+  has_land = not water.drained().is_empty()
+  if lakes.is_empty() and not has_land { return :close_a_ring }
+  sunk = lakes.count(spot => now.tiles[spot].age > 0 and water.level(spot) > 0)
+  if sunk > 0 { return :fields_sank(sunk) }
+  if lakes.count(spot => water.level(spot) == 0) > (if has_land { largest_puddle } else { 0 }) {
+    return if has_idle_mill(water) { :connect_the_mill } else { :build_a_mill }
+  }
+
+  sinking = now.sinking().size
+  if sinking > 0 { return :fields_will_sink(sinking) }
+  too_deep = lakes.count(spot => water.level(spot) > 0)
+  if too_deep > 0 { :still_too_deep(too_deep) } else { none }
 }

@@ -19,3 +19,16 @@ test "the advice follows a first polder through its life" {
 test "a deep basin asks for a longer chain" {
   expect advise(Game(ringed_flat(2, 2)).after(:work(:mill, [middle + 2]))) == :still_too_deep(7)
 }
+
+test "a puddle doesn't drown out the rest of the advice" {
+  puddle = game.Move.work(:dike, grid.ring_around(middle - 5, 1))
+  expect advise(Game(ringed_flat(1, 2)).after(:work(:mill, [middle + 2])).after(puddle))
+    == :win_more_land
+}
+
+test "an empty purse means waiting, unless no decade is left in which to spend the harvest" {
+  var now = Game(bare_flat(3), purse: 0)
+  expect advise(now) == :gather_the_harvest
+  for _ in 0..9 { now = now.after(:wait) }
+  expect advise(now.after(:work(:dike, grid.ring_around(middle, 5)))) == :last_decade
+}
