@@ -50,11 +50,13 @@ aside { grid-area: side; display: flex; flex-direction: column; gap: 14px; paddi
 .ring-8 { --tint: #66aeb8 }
 .ring-9 { --tint: #7f9fd0 }
 
+@media (height < 700px) { aside { gap: 6px; padding-bottom: 10px } }
+
 @media (width < 960px) {
   .game { grid-template: "title" auto "map" auto "side" 1fr / minmax(0, 1fr); height: auto; min-height: 100dvh }
   .game > header { padding-block: 6px }
-  .stage { height: min(80vw, 100dvh - 9rem) }
-  aside { padding-top: 14px }
+  .stage { height: min(78vw, 100dvh - 9rem) }
+  aside { padding-top: 14px; overflow: visible }
 }
 
 @media (prefers-reduced-motion: reduce) {

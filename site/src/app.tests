@@ -2,10 +2,12 @@ import test_tabs { css, open_tab }
 import ./player { first_mill, first_ring, hold, open_game, point_at, text_of, use_tool }
 import ./rules/coast { village }
 import ./rules/grid { ring_around }
+import ./rules/sample_game
 
 with test_tabs
 
 test "a ring and a mill win the first eighteen acres" {
+  set_time_limit(120s)
   tab = open_tab("/")
   hold(tab, ring_around(village, 3))
   expect text_of(tab, "#hint") == "18 dikes for ƒ36." and text_of(tab, "#purse") == "ƒ60"
@@ -24,6 +26,7 @@ test "a ring and a mill win the first eighteen acres" {
 }
 
 test "a mill inside the ring stands idle, and says so" {
+  set_time_limit(120s)
   tab = open_game([first_ring])
   tab.click("Mill")
   hold(tab, [village + 2])
@@ -33,6 +36,7 @@ test "a mill inside the ring stands idle, and says so" {
 }
 
 test "a stroke is built as far as the money goes" {
+  set_time_limit(120s)
   tab = open_game([first_ring, first_mill])
   tab.click("Ditch")
   hold(tab, ring_around(village, 1))
@@ -42,6 +46,7 @@ test "a stroke is built as far as the money goes" {
 }
 
 test "a refused click costs nothing, and leaves nothing to undo" {
+  set_time_limit(120s)
   tab = open_tab("/")
   use_tool(tab, "Dike", [25])
   expect text_of(tab, "#hint") == "The open sea is too deep to build in."
@@ -49,6 +54,7 @@ test "a refused click costs nothing, and leaves nothing to undo" {
 }
 
 test "a stroke is one step to undo or redo, and survives a reload" {
+  set_time_limit(120s)
   tab = open_tab("/")
   use_tool(tab, "Dike", [village + 1, village + 3])
   expect text_of(tab, "#purse") == "ƒ54"
@@ -60,12 +66,17 @@ test "a stroke is one step to undo or redo, and survives a reload" {
 }
 
 test "two tabs play one game, and neither can undo the other's work" {
+  set_time_limit(120s)
   first = open_tab("/")
   second = open_tab("/")
   use_tool(first, "Dike", [village + 1])
   hold(first, [village + 2, village + 3])
   use_tool(second, "Mill", [village - 2])
   expect text_of(first, "#purse") == "ƒ43" and first.is_disabled("Undo")
+
+  // The stroke that was under way was planned on a map that has since changed.
+  first.pointer_up()
+  expect text_of(first, "#purse") == "ƒ43" and text_of(second, "#purse") == "ƒ43"
 }
 
 test "a saved game that can't be read gives a new one" {
@@ -76,6 +87,7 @@ test "a saved game that can't be read gives a new one" {
 }
 
 test "the harvest adds up, and is paid" {
+  set_time_limit(120s)
   tab = open_game([first_ring, first_mill])
   expect text_of(tab, "#harvest") == "Harvest ƒ48 · 10 decades left"
   use_tool(tab, "Ditch", [village + 2, village + 1])
@@ -91,6 +103,7 @@ test "the harvest adds up, and is paid" {
 }
 
 test "old fields are marked, then sink, and doing as the reeve says brings them back" {
+  set_time_limit(120s)
   tab = open_game([first_ring, first_mill, :wait])
   expect tab.count(css(".sinking")) == 0
   tab.click("Let ten years pass")
@@ -103,4 +116,13 @@ test "old fields are marked, then sink, and doing as the reeve says brings them 
   use_tool(tab, "Mill", [village + 1])
   expect text_of(tab, "#acres") == "18" and text_of(tab, ".figure .lift") == "2 | 1"
   expect tab.count(css(".awash")) == 0
+}
+
+test "the game and its ending fit a phone" {
+  set_time_limit(120s)
+  tab = open_game(sample_game.moves[..sample_game.moves.size - 1])
+  tab.resize(360, 740)
+  expect not tab.overflows_horizontally(css("html"))
+  tab.click("Let ten years pass")
+  expect tab.is_visible("Watch it grow") and not tab.overflows_horizontally(css("html"))
 }

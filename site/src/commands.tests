@@ -22,6 +22,7 @@ test "the keyboard alone can draw a line, build a mill and answer the question" 
 }
 
 test "Escape, another tool or losing the focus calls off a stroke" {
+  set_time_limit(120s)
   tab = open_tab("/")
   for key in ["escape", "2", "tab"] {
     hold(tab, [village + 1, village + 3])

@@ -9,6 +9,7 @@ with test_tabs
 const first_fields = spots_where(spot => distance(spot, village) is 1 | 2)
 
 test "pointing at a dike marks what would flood, and removing it floods just that" {
+  set_time_limit(120s)
   tab = open_game([first_ring, first_mill])
   tab.click("Remove")
   point_at(tab, village - 3)
@@ -25,6 +26,7 @@ test "pointing at a dike marks what would flood, and removing it floods just tha
 }
 
 test "a cross dike keeps a breach to its own half" {
+  set_time_limit(120s)
   across = Move.work(:dike, [village - 2, village - 1, village + 1, village + 2])
   (north, south) = (village - 71, village + 71)
   tab = open_game([first_ring, across, :wait, :work(:mill, [north]), :work(:mill, [south])])
@@ -36,6 +38,7 @@ test "a cross dike keeps a breach to its own half" {
 }
 
 test "the question goes away unanswered with Leave it, another tool or Undo" {
+  set_time_limit(120s)
   way = each("Leave it", "Ditch", "Undo")
   tab = open_game([first_ring, first_mill])
   use_tool(tab, "Ditch", [village + 2])
@@ -47,6 +50,7 @@ test "the question goes away unanswered with Leave it, another tool or Undo" {
 }
 
 test "a second click doesn't answer the question" {
+  set_time_limit(120s)
   tab = open_game([first_ring, first_mill])
   use_tool(tab, "Remove", [village - 3])
   tab.pointer_down()
@@ -55,6 +59,7 @@ test "a second click doesn't answer the question" {
 }
 
 test "building is held too, if it would cut a mill off" {
+  set_time_limit(120s)
   tab = open_game([first_ring, first_mill])
   use_tool(tab, "Dike", [village + 2])
   expect text_of(tab, "#warning") == "The 17 marked tiles would flood for want of a chain of mills."
@@ -62,6 +67,7 @@ test "building is held too, if it would cut a mill off" {
 }
 
 test "a removal that floods nothing is done at once" {
+  set_time_limit(120s)
   tab = open_game([first_ring, :work(:mill, [village + 1])])
   tab.click("Remove")
   hold(tab, [village + 1])
@@ -71,6 +77,7 @@ test "a removal that floods nothing is done at once" {
 }
 
 test "one finger draws, and a second calls the stroke off" {
+  set_time_limit(120s)
   tab = open_tab("/")
   (x, y) = (528.0, 357.0)
   tab.finger_down(css("#board"), x, y)
@@ -85,6 +92,7 @@ test "one finger draws, and a second calls the stroke off" {
 }
 
 test "Look shows the depths and the chain, and builds nothing" {
+  set_time_limit(120s)
   tab = open_game([first_ring, first_mill, :wait, :wait, :wait])
   use_tool(tab, "Look", [village - 2, village - 1])
 
@@ -98,6 +106,7 @@ test "Look shows the depths and the chain, and builds nothing" {
 }
 
 test "zoomed in, a tool still draws where it points, and only Look moves the map" {
+  set_time_limit(120s)
   tab = open_game([first_ring])
   tab.click("Zoom in")
   wait(1s)

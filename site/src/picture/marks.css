@@ -1,7 +1,7 @@
 path { stroke-linecap: round; stroke-linejoin: round }
 .cursor { fill: #ffffff22; stroke: #fff; stroke-width: 2.5 }
 .would-drain { fill: #b9ec6f; fill-opacity: 0.5; stroke: #e9ffc9; stroke-opacity: 0.7 }
-.would-flood { fill: #d92d14; fill-opacity: 0.62; stroke: #ffe2d9; stroke-width: 1.5 }
+.would-flood { fill: #d3123a; fill-opacity: 0.7; stroke: #ffe2d9; stroke-width: 1.5 }
 .wave { fill: none; stroke: #fff; stroke-width: 2 }
 .sketch { fill: none; opacity: 0.8 }
 .sketch-dike { stroke: #fff3c9; stroke-width: 20 }

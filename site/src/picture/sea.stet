@@ -13,7 +13,7 @@ pub view Sea(tiles: Land) {
   <path class="grid" d={grid_lines(tiles)}/>
   <path class="waves" d={waves(tiles)}/>
   <g transform="translate(70 70)"><Boat/></g>
-  <g transform="translate(1040 665) scale(-1 1)"><Boat/></g>
+  <g transform="translate(110 670) scale(-1 1)"><Boat/></g>
 }
 
 // The middles of the shallows, which show at low tide.

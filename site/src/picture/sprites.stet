@@ -50,7 +50,16 @@ pub view Village() {
 
 pub view Cow() {
   <path d="M-4 0v4M3 0v4" stroke="#333" stroke-width="1.4"/>
-  <rect x="-5.5" y="-5" width="10" height="6.5" rx="2.5" fill="#fff"/>
+  <rect
+    x="-5.5"
+    y="-5"
+    width="10"
+    height="6.5"
+    rx="2.5"
+    fill="#fff"
+    stroke="#333"
+    stroke-width="0.5"
+  />
   <path d="M-3-5h4l-1 4h-3zM4-4h3l1 4h-4z" fill="#333"/>
 }
 

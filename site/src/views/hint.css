@@ -1,6 +1,8 @@
 /* Its height is fixed, so that the map never moves under the pointer. */
 .hint { display: grid; place-content: center; height: 3.2rem; padding-inline: 12px; color: #fff; line-height: 1.25; text-align: center }
 
+.hint p { margin: 0 }
+
 .question {
   display: flex;
   flex-wrap: wrap;

@@ -14,5 +14,5 @@ dd { margin: 0; font: 700 1.6rem/1.15 var(--font-heading) }
 .swatch-tulips { background: #f472a6 }
 .swatch-cottage { background: #d9622f }
 
-.next { flex: none; flex-direction: column; gap: 0; height: auto; padding: 8px; font: 700 1.2rem/1.3 var(--font-heading) }
+.next { position: sticky; bottom: 0; flex: none; flex-direction: column; gap: 0; height: auto; padding: 8px; font: 700 1.2rem/1.3 var(--font-heading) }
 .next small { color: inherit; font: 0.8rem var(--font-sans) }

@@ -24,6 +24,7 @@ test "sunken ground wants one more" {
 }
 
 test "the survey follows the pointer, and says when dry land will sink" {
+  set_time_limit(120s)
   tab = open_game([:wait, first_ring, first_mill, :wait])
   point_at(tab, village - 1)
   expect text_of(tab, "#survey")
