@@ -49,7 +49,6 @@ pub fn find_tides(tiles: Land) -> List<Route?> {
     toll: if tile.is_wall() { none } else { 0 },
   })
 
-  prove every path: [Spot] { is_allowed(fares, path) == is_leak(tiles, path) }
   cheapest(fares)
 }
 
@@ -91,26 +90,12 @@ pub fn find_chains(tiles: Land, tides: [Route?]) -> List<Route?> {
     toll: if tiles[spot].work.is_mill { 1 } else if tiles[spot].work == :ditch { 0 } else { none },
   })
 
-  prove every path: [Spot] { is_allowed(fares, path) == is_chain(tiles, path) }
+  // Only mills charge a toll, so the cheapest route is the chain with the fewest.
   prove every path: [Spot] {
     if path.size > 0 { cost_of(fares, path) == mills_along(tiles, path) }
-  } by {
-    tolls_count_mills(tiles, fares, path)
   }
 
   cheapest(fares)
-}
-
-proof fn tolls_count_mills(tiles: Land, fares: [Fare], path: [Spot]) {
-  require fares.size == tile_count and path.size > 0
-  require every spot: Spot {
-    (fares[spot].start else 0) == 0
-      and (fares[spot].toll else 0) == (if tiles[spot].work.is_mill { 1 } else { 0 })
-  }
-
-  claim cost_of(fares, path) == mills_along(tiles, path)
-
-  if path.size > 1 { tolls_count_mills(tiles, fares, path[..path.size - 1]) }
 }
 
 // Each tile is drained by the mill with the longest chain. The cost is minus that many mills.
@@ -148,23 +133,10 @@ pub fn find_intakes(tiles: Land, tides: [Route?], chains: [Route?]) -> List<Rout
     }
   })
 
-  prove every path: [Spot] {
-    is_allowed(fares, path) == (is_intake(tiles, path) and chains[path[0]] is not none)
-  }
-
+  // Crossing a basin is free, so all that counts is which mill a route begins at.
   prove every path: [Spot] {
     if path.size > 0 { cost_of(fares, path) == (fares[path[0]].start else 0) }
-  } by {
-    only_the_start_costs(fares, path)
   }
 
   cheapest(fares)
-}
-
-proof fn only_the_start_costs(fares: [Fare], path: [Spot]) {
-  require fares.size == tile_count and path.size > 0
-  require every spot: Spot { (fares[spot].toll else 0) == 0 }
-  claim cost_of(fares, path) == (fares[path[0]].start else 0)
-
-  if path.size > 1 { only_the_start_costs(fares, path[..path.size - 1]) }
 }

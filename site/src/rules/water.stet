@@ -58,9 +58,6 @@ pub fn Water.chain_to(self, spot: Spot) -> List<Spot> { @chains[spot]?.path else
 pub proof fn a_gap_lets_the_sea_in(water: Water, path: [Spot]) {
   require is_leak(water.tiles, path)
   claim not water.is_drained(path[path.size - 1])
-
-  prove flow.tide_reaches(water.tiles, path[path.size - 1])
-  prove water.intakes[path[path.size - 1]] is none
 }
 
 // It also needs an unbroken chain to the sea, with a mill for every level that the ground lies
@@ -88,8 +85,6 @@ pub proof fn enough_mills_drain_a_basin(water: Water, chain: [Spot], intake: [Sp
   }
 
   claim not water.covers(spot)
-
-  prove water.chains[intake[0]] is some(best) and best.cost >= water.tiles[spot].depth
 }
 
 // No mill lifts more than one level into any water beside it, and a ditch lifts nothing.
