@@ -100,3 +100,11 @@ pub proof fn no_mill_lifts_more_than_one_level(water: Water, spot: Spot, outlet:
     prove is_chain(water.tiles, sea) and mills_along(water.tiles, sea) == 0
   }
 }
+
+// A basin is never drawn lower than the level that its mill takes water from.
+pub proof fn a_basin_stands_at_the_level_of_its_mill(water: Water, spot: Spot) {
+  claim match water.mill_for(spot) {
+    some(mill) => water.lift(mill) == water.level(spot)
+    none => water.level(spot) == 0
+  }
+}
