@@ -18,7 +18,7 @@ test "a ring and a mill win the first eighteen acres" {
   tab.click("Mill")
   hold(tab, [village + 3])
   expect text_of(tab, "#hint") == "Mill 1 of its chain, for ƒ15. 18 acres would drain."
-  expect tab.count(css(".would-drain")) == 18
+  expect tab.count(css(".would-drain")) == 18 and text_of(tab, "#board .lift") == "1"
   tab.pointer_up()
   expect text_of(tab, "#purse") == "ƒ9" and text_of(tab, "#acres") == "18"
   expect tab.count(css(".pond.shown")) == 0 and tab.count(css(".plot.shown")) == 18
@@ -125,4 +125,17 @@ test "the game and its ending fit a phone" {
   expect not tab.overflows_horizontally(css("html"))
   tab.click("Let ten years pass")
   expect tab.is_visible("Watch it grow") and not tab.overflows_horizontally(css("html"))
+}
+
+test "a ring is drawn unbroken under its mill, and only a joined ditch is drawn running" {
+  tab = open_game([
+    first_ring,
+    first_mill,
+    :work(:ditch, [village + 2]),
+    :work(:ditch, [village - 2]),
+  ])
+  curves = tab.attribute(css(".dike-road"), "d")?.bytes.count(c => c == 'Q')
+  expect curves == 18
+  expect tab.attribute(css(".stagnant"), "d") == "M480.0 360.5h0"
+  expect tab.count(css(".current")) == 2
 }

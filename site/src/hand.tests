@@ -37,6 +37,17 @@ test "a cross dike keeps a breach to its own half" {
   expect text_of(tab, "#acres") == "7"
 }
 
+test "a breach also marks the fields behind a sound dike, if it drowns their chain" {
+  set_time_limit(120s)
+
+  // The old ring has sunk to level 2, and its second lift is through a pocket to the east.
+  pocket = Move.work(:dike, grid.ring_around(village + 4, 1))
+  outlet = [Move.work(:ditch, [village + 4]), Move.work(:mill, [village + 5])]
+  tab = open_game([first_ring, first_mill, :wait, :wait, :wait, pocket] + outlet)
+  use_tool(tab, "Remove", [village + 28])
+  expect marked(tab, "would-flood") == (first_fields + [village + 4, village + 28]).sorted()
+}
+
 test "the question goes away unanswered with Leave it, another tool or Undo" {
   set_time_limit(120s)
   way = each("Leave it", "Ditch", "Undo")
@@ -63,6 +74,7 @@ test "building is held too, if it would cut a mill off" {
   tab = open_game([first_ring, first_mill])
   use_tool(tab, "Dike", [village + 2])
   expect text_of(tab, "#warning") == "The 17 marked tiles would flood for want of a chain of mills."
+  expect marked(tab, "would-flood") == first_fields.filter(spot => spot != village + 2)
   expect text_of(tab, "#purse") == "ƒ9"
 }
 

@@ -1,6 +1,9 @@
 import test_tabs { css, wait }
+import ../picture/layout
 import ../player { first_mill, first_ring, open_game, text_of }
+import ../rules/coast { village }
 import ../rules/game { Move }
+import ../rules/grid
 import ../rules/sample_game
 
 with test_tabs
@@ -27,6 +30,10 @@ test "the last decade ends with a map whose rings appear in the order that they 
   expect text_of(tab, ".ring-label") == "1 Oudeland 1600 | 2 Purmer 1620"
   wait(8s)
   expect tab.count(css(".ring")) == 7 and tab.count(css(".atlas .mill")) == 16
+
+  // The oldest color is on the land around the village.
+  oldest = grid.spots_where(spot => grid.distance(spot, village) is 1 | 2)
+  expect tab.attribute(css(".atlas .ring-0"), "d") == layout.outline(oldest)
 }
 
 test "the slider stops the playback, and shows the fields as they were" {
