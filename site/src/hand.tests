@@ -128,3 +128,11 @@ test "zoomed in, a tool still draws where it points, and only Look moves the map
   use_tool(tab, "Look", [village + 1, village + 3])
   expect tab.bounding_box(css("#board")) != before
 }
+
+test "a double click with a tool builds once, and doesn't zoom" {
+  set_time_limit(120s)
+  tab = open_tab("/")
+  tab.double_click(css("#board"))
+  wait(1s)
+  expect text_of(tab, "#purse") == "ƒ58" and tab.is_disabled("Zoom out")
+}

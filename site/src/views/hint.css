@@ -16,4 +16,4 @@
   font-weight: 600;
 }
 
-@media (width < 640px) { .hint { height: 4.6rem } }
+@media (width < 640px) { .hint { height: 5.4rem; font-size: 0.85rem } }
