@@ -1,4 +1,4 @@
-.timeline { align-items: center; gap: 6px 12px; padding: 8px 16px 8px 8px }
+.timeline { align-items: center; gap: 6px 12px; padding: 6px 18px }
 .timeline input { width: 14rem }
 .timeline b { font: 700 1.2rem var(--font-heading) }
 

@@ -1,4 +1,5 @@
 import icons { Icon }
+import widgets/tabs
 import ../history
 import ../picture/atlas { Atlas }
 import ../picture/scene { Scene }
@@ -8,21 +9,26 @@ import ../rules/game { decade_count, year_of }
 import ../session
 import ../words { acres }
 
+table Edition | label: Str {
+  rings       | "Rings"
+  fields      | "Fields"
+}
+
 pub view Ending() {
-  var shows_rings = true
+  var edition = Edition.rings
   var pointed_at: Int? = none
 
   task tell_the_story { history.play_back() }
 
   <main>
-    <div class="stage">
-      if @shows_rings {
+    <tabs.Panel id="editions" class="stage">
+      if @edition == :rings {
         <Atlas tiles={history.waters_then.tiles} rings={history.rings_so_far} chosen={@pointed_at}/>
       } else {
         <div class="board"><Scene water={history.waters_then} origin={coast.village}/></div>
       }
-    </div>
-    <Timeline shows_rings={edit @shows_rings}/>
+    </tabs.Panel>
+    <Timeline edition={edit @edition}/>
   </main>
   <aside>
     <Verdict/>
@@ -37,12 +43,17 @@ pub view Ending() {
   </aside>
 }
 
-view Timeline(edit shows_rings: Bool) {
+view Timeline(edit edition: Edition) {
   <div class="tray timeline">
-    <div class="segmented" role="group" aria-label="What the map shows">
-      <button aria-pressed={@shows_rings} on.click={@shows_rings = true}>"Rings"</button>
-      <button aria-pressed={not @shows_rings} on.click={@shows_rings = false}>"Fields"</button>
-    </div>
+    <tabs.Tabs
+      id="editions"
+      aria-label="What the map shows"
+      items={Edition.all}
+      selected={@edition}
+      on.select={@edition = value}
+    >
+      view label(choice) { {choice.label} }
+    </tabs.Tabs>
     <button class="ghost" on.click={history.play_back()}>
       <Icon name={icons.play}/>"Watch it grow"
     </button>
