@@ -48,23 +48,7 @@ pub fn Game.is_over(self) -> Bool { @decade == decade_count }
 
 fn Game.pass_decade(edit self) {
   proved require not @is_over()
-  spec before = Water(old @tiles)
-  claim @decade == old @decade + 1 and @purse == old @purse + farming.harvest(before)
-
-  // A tile joins the ring of the first decade that it spends dry, and never changes rings.
-  claim every spot: Spot {
-    if old @tiles[spot].won_in is none and before.is_drained(spot) {
-      @tiles[spot].won_in == old @decade
-    } else {
-      @tiles[spot].won_in == old @tiles[spot].won_in
-    }
-  }
-
-  // Only dry land sinks, and never by more than one more mill can make up for.
-  claim every spot: Spot {
-    @tiles[spot].depth == old @tiles[spot].depth
-      or (before.is_drained(spot) and @tiles[spot].depth == old @tiles[spot].depth + 1)
-  }
+  claim is_ten_years_on(old self, self)
 
   now = Water(@tiles)
   @purse += farming.harvest(now)
@@ -101,8 +85,73 @@ pub fn Game.next_sinking(self, spot: Spot) -> Int? {
   none
 }
 
+// A tile joins the ring of the first decade that it spends dry, and never changes rings.
+pub spec fn joins_rings(before: Game, after: Game) -> Bool {
+  every spot: Spot {
+    if before.tiles[spot].won_in is none and Water(before.tiles).is_drained(spot) {
+      after.tiles[spot].won_in == before.decade
+    } else {
+      after.tiles[spot].won_in == before.tiles[spot].won_in
+    }
+  }
+}
+
+// Only dry land sinks, and never by more than one more mill can make up for.
+pub spec fn sinks_only_dry_land(before: Game, after: Game) -> Bool {
+  every spot: Spot {
+    sunk_by = after.tiles[spot].depth - before.tiles[spot].depth
+    sunk_by == 0 or (sunk_by == 1 and Water(before.tiles).is_drained(spot) and not after.is_over())
+  }
+}
+
+// Time builds nothing and wears nothing away.
+pub spec fn is_ten_years_on(before: Game, after: Game) -> Bool {
+  after.decade == before.decade + 1
+    and after.purse == before.purse + farming.harvest(Water(before.tiles))
+    and joins_rings(before, after)
+    and sinks_only_dry_land(before, after)
+    and every spot: Spot {
+      after.tiles[spot].ground == before.tiles[spot].ground
+        and after.tiles[spot].work == before.tiles[spot].work
+    }
+}
+
+// A tool changes only what stands on the flat under its stroke, so never a ring or a depth. Only
+// Remove takes a dike away.
+pub spec fn is_only_worked(before: Game, after: Game, tool: Tool, spots: [Spot]) -> Bool {
+  after.decade == before.decade and every spot: Spot {
+    (was, now) = (before.tiles[spot], after.tiles[spot])
+    now == Tile { ..was, work: now.work }
+      and (now.work == was.work or (spots.has(spot) and was.ground == :flat))
+      and (if was.work.is_dike and tool != :remove { now.work.is_dike })
+  }
+}
+
+// All that one move may do.
+pub spec fn is_fair_move(before: Game, move: Move, after: Game) -> Bool {
+  if before.is_over() { return after == before }
+  match move {
+    :work(tool, spots) => is_only_worked(before, after, tool, spots)
+    :wait => is_ten_years_on(before, after)
+  }
+}
+
 pub fn Game.after(take self, move: Move) -> Game {
-  claim if (old self).is_over() { result == old self }
+  claim is_fair_move(old self, move, result)
+
+  // Refused work changes nothing.
+  claim if move is :work(tool, spots)
+      and (every spot in spots { (old self).refusal(tool, spot) is not none }) {
+    result == old self
+  }
+
+  // Work that isn't refused is done, and paid for.
+  claim if move is :work(tool, [spot])
+      and not (old self).is_over()
+      and (old self).refusal(tool, spot) is none {
+    result.tiles[spot].work == work_after(tool, old @tiles[spot].work)
+      and result.purse == old @purse - price(tool, old @tiles[spot])
+  }
 
   if @is_over() { return self }
   match move {

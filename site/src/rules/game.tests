@@ -1,4 +1,4 @@
-import ./helpers { bare_flat, middle }
+import ./helpers { bare_flat, middle, ringed_flat }
 
 test "a dike costs more in deeper water, and a stroke stops when the money does" {
   stroke = Move.work(:dike, grid.line(middle, middle + 8))
@@ -32,4 +32,14 @@ test "each mistake has its reason" {
   expect game.refusal(:ditch, middle) == :already_there
   expect game.refusal(:dike, middle + 1) == :already_there
   expect game.refusal(:remove, middle + 2) == :nothing_there
+}
+
+test "a field that's built on and cleared again keeps its ring, its age and its depth" {
+  tool = each(Tool.dike, Tool.ditch, Tool.mill)
+  won = Game(ringed_flat(1, 2)).after(:work(:mill, [middle + 2])).after(:wait)
+  built = won.after(:work(tool, [middle]))
+  expect built.tiles[middle].work != :nothing
+  cleared = built.after(:work(:remove, [middle]))
+  expect cleared.tiles[middle] == Tile { ground: :flat, depth: 1, age: 1, won_in: 0 }
+  expect cleared.after(:wait).tiles[middle].won_in == 0
 }
