@@ -118,7 +118,7 @@ pub spec fn are_intakes(tiles: Land, chains: [Route?], intakes: [Route?]) -> Boo
 }
 
 pub fn find_intakes(tiles: Land, tides: [Route?], chains: [Route?]) -> List<Route?> {
-  proved require are_tides(tiles, tides) and chains.size == tile_count
+  proved require are_tides(tiles, tides) and are_chains(tiles, chains)
   claim are_intakes(tiles, chains, result)
 
   fares = List.filled_by(tile_count, spot => {

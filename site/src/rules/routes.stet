@@ -57,9 +57,25 @@ pub spec fn is_settled(fares: [Fare], routes: [Route?], spot: Spot) -> Bool {
   }
 }
 
+const highest_fare = 99
+
+// No toll pays a route to go round in circles, and no fare is so high that a sum could overflow.
+spec fn are_modest(fares: [Fare]) -> Bool {
+  every fare in fares {
+    (fare.start else 0) <= highest_fare and 0 <= (fare.toll else 0) <= highest_fare
+  }
+}
+
+// How much cheaper the routes could still get. Having no route counts as dearer than having any.
+spec fn slack(routes: [Route?]) -> Int {
+  routes.sum(route => (route?.cost else (Int.max_value() + 1)) - Int.min_value())
+}
+
 // Returns the cheapest route to each tile, or none for a tile that can't be reached.
 pub fn cheapest(fares: [Fare]) -> List<Route?> {
-  proved require fares.size == tile_count
+  proved require fares.size == tile_count and are_modest(fares)
+  claim terminates
+  claim never panics
   claim result.size == tile_count
   claim every spot: Spot { is_settled(fares, result, spot) }
   claim every spot: Spot {
@@ -70,6 +86,10 @@ pub fn cheapest(fares: [Fare]) -> List<Route?> {
     if is_allowed(fares, path) {
       costs_at_most(result[path[path.size - 1]], cost_of(fares, path))
     }
+  }
+
+  prove every path: [Spot] {
+    if path.size > 0 { cost_of(fares, path) <= highest_fare * path.size }
   }
 
   var routes: List<Route?> = List.filled(tile_count, none), waiting = Deque<Spot>()
@@ -85,7 +105,9 @@ pub fn cheapest(fares: [Fare]) -> List<Route?> {
   while waiting.pop_front() is some(spot) {
     invariant are_sound(fares, routes, tile_count)
     invariant every other: Spot { waiting.has(other) or is_settled(fares, routes, other) }
+    decreases slack(routes) + waiting.size
 
+    spec work_left = slack(routes) + waiting.size
     route = copy routes[spot] else continue
     around = neighbors(spot)
     for at, next in around {
@@ -94,6 +116,7 @@ pub fn cheapest(fares: [Fare]) -> List<Route?> {
         other == spot or waiting.has(other) or is_settled(fares, routes, other)
       }
 
+      invariant slack(routes) + waiting.size <= work_left
       invariant waiting.has(spot) or (routes[spot] is some(now) and now.cost == route.cost)
       invariant every done in around[..at] {
         if fares[done].toll is some(toll) { costs_at_most(routes[done], route.cost + toll) }

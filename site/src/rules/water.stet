@@ -17,6 +17,8 @@ pub type Water {
 
 pub fn Water.new(tiles: Land) -> Water {
   claim result.tiles == tiles
+  claim terminates
+  claim never panics
 
   tides = flow.find_tides(tiles)
   chains = flow.find_chains(tiles, tides)
