@@ -106,7 +106,9 @@ pub spec fn sinks_only_dry_land(before: Game, after: Game) -> Bool {
 
 // Time builds nothing and wears nothing away.
 pub spec fn is_ten_years_on(before: Game, after: Game) -> Bool {
-  after.decade == before.decade + 1
+  Water(before.tiles) returns _
+    and farming.harvest(Water(before.tiles)) returns _
+    and after.decade == before.decade + 1
     and after.purse == before.purse + farming.harvest(Water(before.tiles))
     and joins_rings(before, after)
     and sinks_only_dry_land(before, after)

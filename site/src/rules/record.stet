@@ -1,18 +1,77 @@
 import json { Json }
 import ./coast
-import ./game { Game, Move }
+import ./game { Game, Move, is_fair_move }
+import ./grid { Spot }
 
 // All that has to be kept of a game. Playing the moves again gives the rest, so even a record that
 // was edited by hand can't break a rule.
 pub data Record { seed: u32, moves: List<Move> = [] }
 pub Record is Json
 
-pub fn Record.replay(self) -> Game { @during(game.decade_count) }
+// The game after the first `count` moves.
+pub spec fn Record.at(self, count: Int) -> Game {
+  require 0 <= count <= @moves.size
 
-// The game as it stood while this decade passed.
-pub fn Record.during(self, decade: Int) -> Game {
+  played(@seed, @moves[..count])
+}
+
+spec fn played(seed: u32, moves: [Move]) -> Game {
+  latest = moves.last() else return Game(coast.generate(seed))
+  played(seed, moves[..moves.size - 1]).after(latest)
+}
+
+// Each of the first `count` moves did only what a move may do.
+spec fn Record.is_fair_up_to(self, count: Int) -> Bool {
+  require 0 <= count <= @moves.size
+
+  every i in 0..count { is_fair_move(@at(i), @moves[i], @at(i + 1)) }
+}
+
+spec fn keeps_rings(earlier: Game, later: Game) -> Bool {
+  every spot: Spot {
+    if earlier.tiles[spot].won_in is some(decade) { later.tiles[spot].won_in == decade }
+  }
+}
+
+pub fn Record.replay(self) -> Game {
+  claim result == @at(@moves.size) and @is_fair_up_to(@moves.size)
+
+  // A tile keeps its ring, however many moves follow.
+  claim every i in 0..@moves.size { keeps_rings(@at(i), result) }
+
   var now = Game(coast.generate(@seed))
-  for move in @moves {
+  for count, move in @moves {
+    invariant now == @at(count) and @is_fair_up_to(count)
+    invariant every i in 0..count { keeps_rings(@at(i), now) }
+
+    now = now.after(move)
+    prove identical(now, @at(count + 1))
+    prove is_fair_move(@at(count), move, now)
+  }
+
+  now
+}
+
+// Whether the move at this index lets this decade pass.
+spec fn Record.passes(self, index: Int, decade: Int) -> Bool {
+  require 0 <= index < @moves.size
+
+  @moves[index] == :wait and @at(index).decade == decade
+}
+
+// The game as it stood while this decade passed, or as it stands now if that's still to come.
+pub fn Record.during(self, decade: Int) -> Game {
+  claim any count in 0..=@moves.size {
+    result == @at(count)
+      and (count == @moves.size or @passes(count, decade))
+      and every i in 0..count { not @passes(i, decade) }
+  }
+
+  var now = Game(coast.generate(@seed))
+  for count, move in @moves {
+    invariant now == @at(count)
+    invariant every i in 0..count { not @passes(i, decade) }
+
     if move == :wait and now.decade == decade { break }
     now = now.after(move)
   }

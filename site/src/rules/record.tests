@@ -1,0 +1,18 @@
+import ./coast { village }
+
+const ring = Move.work(:dike, grid.ring_around(village, 3))
+const mill = Move.work(:mill, [village + 3])
+
+test "a past decade is shown with all of its work, and none of the next one's" {
+  record = Record { seed: 1, moves: [ring, :wait, mill, :wait, :work(:remove, [village + 3])] }
+  stages = [0, 1, 2, 9].map(decade => record.during(decade))
+  expect stages.map(stage => (stage.decade, stage.purse)) == [(0, 24), (1, 39), (2, 102), (2, 102)]
+  expect record.replay() == stages[2]
+}
+
+test "moves that were added by hand after the end change nothing" {
+  whole = List.filled(9, Move.wait) + [ring, mill, :wait]
+  extra = [Move.work(:remove, [village + 3]), Move.wait, Move.work(:dike, [village + 1])]
+  expect Record { seed: 1, moves: whole + extra }.replay()
+    == Record { seed: 1, moves: whole }.replay()
+}
