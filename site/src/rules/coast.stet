@@ -17,6 +17,15 @@ const ridge_length = 3
 data Shape { phases: List<F64> }
 
 pub fn generate(seed: u32) -> Land {
+  claim every tile in result {
+    tile.work == :nothing and tile.age == 0 and tile.won_in is none
+  }
+
+  // The sea surrounds the flat, so no basin can use the edge of the map as a wall.
+  claim every spot: Spot {
+    if grid.is_on_rim(spot) { result[spot].ground == :open_sea }
+  }
+
   var rng = random.new(seed)
   shape = Shape { phases: List.filled_by(7, _ => rng.float() * tau) }
   var tiles: Land = all_spots.map(spot => shape.tile_at(spot))

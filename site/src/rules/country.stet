@@ -1,5 +1,5 @@
 // What the player has made: how it ranks, and the rings in which it was won.
-import ./game { decade_count }
+import ./game { Game, decade_count }
 import ./grid { Spot, spots_where }
 import ./water { Water }
 
@@ -23,10 +23,15 @@ pub fn next_rank(harvest: Int) -> Rank? {
 }
 
 // The land that was won in one decade, and is still dry.
-pub data Ring { key decade: Int, spots: List<Spot> }
+pub type Ring { pub readonly key decade: Int, pub readonly spots: List<Spot> }
+  claim 0 <= @decade < decade_count
+  claim not @spots.is_empty()
 
 pub fn rings(water: Water) -> List<Ring> {
-  claim every i in 1..result.size { result[i - 1].decade < result[i].decade }
+  claim every later in 0..result.size {
+    every earlier in 0..later { result[earlier].decade < result[later].decade }
+  }
+
   claim every ring in result {
     every spot: Spot { ring.spots.has(spot) == is_in_ring(water, spot, ring.decade) }
   }
@@ -52,15 +57,45 @@ spec fn is_in_ring(water: Water, spot: Spot, decade: Int) -> Bool {
   water.is_drained(spot) and water.tiles[spot].won_in == decade
 }
 
+// The last map leaves out no dry land, and shows none twice.
+pub proof fn a_finished_country_is_all_in_rings(end: Game, spot: Spot) {
+  require end.is_over() and Water(end.tiles).is_drained(spot)
+
+  spec found = rings(Water(end.tiles))
+  claim any ring in found { ring.spots.has(spot) }
+  claim every later in 0..found.size {
+    every earlier in 0..later {
+      not (found[earlier].spots.has(spot) and found[later].spots.has(spot))
+    }
+  }
+
+  prove end.tiles[spot].won_in is some(decade) and is_in_ring(Water(end.tiles), spot, decade)
+}
+
 const ring_names: [Str; decade_count] = [
   "Oudeland", "Beemster", "Purmer", "Wormer", "Schermer", "Zijpe", "Starnmeer", "Wieringen",
   "Koegras", "Nieuwland",
 ]
 
-pub fn Ring.name(self) -> Str { ring_names[@decade] }
+pub fn Ring.name(self) -> Str {
+  claim never panics
+
+  ring_names[@decade]
+}
 
 // The tile that's best surrounded by the rest of the ring, where there's room for its name.
 pub fn Ring.heart(self) -> Spot {
-  best = @spots.max_by(spot => @spots.sum(other => max(0, 4 - grid.distance(spot, other)).pow(2)))
+  claim never panics
+  claim @spots.has(result)
+
+  best = @spots.max_by(spot => @spots.sum(other => closeness(grid.distance(spot, other))))
   best else panic("a ring is never empty")
+}
+
+table closeness(distance: Int) -> Int {
+  0    => 16
+  1    => 9
+  2    => 4
+  3    => 1
+  else => 0
 }

@@ -23,3 +23,19 @@ test "land that's lost again is in no ring" {
   expect rings(Water(won.tiles)).map(ring => ring.heart()) == [middle]
   expect rings(Water(won.after(:work(:remove, [middle - 2])).tiles)) == []
 }
+
+test "land that's first drained in the last decade is on the last map" {
+  var now = Game(ringed_flat(1, 2))
+  for _ in 1..decade_count { now = now.after(:wait) }
+  now = now.after(:work(:mill, [middle + 2]))
+  expect rings(Water(now.tiles)) == []
+  water = Water(now.after(:wait).tiles)
+  expect water.drained().size == 7 and rings(water) == [Ring { decade: 9, spots: water.drained() }]
+}
+
+test "land that's won back goes to its old ring" {
+  won = Game(ringed_flat(1, 2)).after(:work(:mill, [middle + 2])).after(:wait)
+  lost = won.after(:work(:remove, [middle - 2])).after(:wait)
+  regained = lost.after(:work(:dike, [middle - 2])).after(:wait)
+  expect rings(Water(regained.tiles)).map(ring => (ring.decade, ring.spots.size)) == [(0, 7)]
+}

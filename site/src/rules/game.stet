@@ -13,21 +13,37 @@ pub fn year_of(decade: Int) -> Int { 1600 + 10 * decade }
 pub type Game { pub readonly tiles: Land, pub readonly purse: Int, pub readonly decade: Int = 0 }
   claim @purse >= 0
   claim 0 <= @decade <= decade_count
+  claim every spot: Spot {
+    if @tiles[spot].won_in is some(won_in) { 0 <= won_in < @decade }
+  }
+  claim if @decade == decade_count { all_dry_land_is_won(@tiles) }
+
+pub spec fn all_dry_land_is_won(tiles: Land) -> Bool {
+  if Water(tiles) returns water {
+    every spot: Spot {
+      if water.is_drained(spot) { tiles[spot].won_in is not none }
+    }
+  }
+}
 
 // Each of these is one step for Undo.
 pub type Move = work(tool: Tool, spots: List<Spot>) | wait
 pub Move is Json
 
-pub fn Game.new(tiles: Land, purse: u16 = first_purse) -> Game { Game { tiles, purse } }
+pub fn Game.new(tiles: Land, purse: u16 = first_purse) -> Game {
+  require tiles.all(tile => tile.won_in is none)
+
+  Game { tiles, purse }
+}
 
 pub fn Game.refusal(self, tool: Tool, spot: Spot) -> Refusal? {
   building.refusal(@tiles, @purse, tool, spot)
 }
 
-// Uses the tool on one tile, unless that's refused.
+// Uses the tool on one tile, unless that's refused or the game is over.
 pub fn Game.work(edit self, tool: Tool, spot: Spot) {
   spec before = old @tiles[spot]
-  claim if (old self).refusal(tool, spot) is none {
+  claim if not (old self).is_over() and (old self).refusal(tool, spot) is none {
     @tiles[spot] == Tile { ..before, work: work_after(tool, before.work) }
       and @purse == old @purse - price(tool, before)
   } else {
@@ -39,7 +55,7 @@ pub fn Game.work(edit self, tool: Tool, spot: Spot) {
   // A dike is never lost by building over it.
   claim if before.work.is_dike and tool != :remove { @tiles[spot].work.is_dike }
 
-  if @refusal(tool, spot) is not none { return }
+  if @is_over() or @refusal(tool, spot) is not none { return }
   @purse -= price(tool, @tiles[spot])
   @tiles[spot].work = work_after(tool, @tiles[spot].work)
 }
@@ -55,6 +71,13 @@ fn Game.pass_decade(edit self) {
   @tiles =
     List.filled_by(tile_count, spot => ten_years_on(now.tiles[spot], now.is_drained(spot), @decade))
   @decade += 1
+
+  // Nothing sinks in the last decade, so the land that's dry after it is what it has just won.
+  prove if @decade == decade_count { all_dry_land_is_won(@tiles) } by {
+    if Water(@tiles) returns _ {
+      water.the_same_works_keep_the_same_levels(now, Water(@tiles))
+    }
+  }
 }
 
 fn ten_years_on(tile: Tile, is_dry: Bool, decade: Int) -> Tile {

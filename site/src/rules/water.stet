@@ -110,3 +110,30 @@ pub proof fn a_basin_stands_at_the_level_of_its_mill(water: Water, spot: Spot) {
     none => water.level(spot) == 0
   }
 }
+
+// The water's level depends only on the walls and the works, so sinking land doesn't take it down.
+pub proof fn the_same_works_keep_the_same_levels(first: Water, second: Water) {
+  require every spot: Spot {
+    (a, b) = (first.tiles[spot], second.tiles[spot])
+    a.ground == b.ground and a.work == b.work
+  }
+
+  claim every spot: Spot { first.level(spot) == second.level(spot) }
+
+  prove every path: [Spot] { is_leak(first.tiles, path) == is_leak(second.tiles, path) }
+  prove every spot: Spot {
+    flow.tide_reaches(first.tiles, spot) == flow.tide_reaches(second.tiles, spot)
+  }
+
+  prove every path: [Spot] { is_chain(first.tiles, path) == is_chain(second.tiles, path) }
+  prove every path: [Spot] {
+    if path.size > 0 {
+      mills_along(first.tiles, path) == mills_along(second.tiles, path)
+    }
+  }
+
+  prove every spot: Spot { first.chains[spot]?.cost == second.chains[spot]?.cost }
+  prove every path: [Spot] {
+    is_intake(first.tiles, path) == is_intake(second.tiles, path)
+  }
+}
