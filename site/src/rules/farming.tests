@@ -47,7 +47,33 @@ test "land that's left flooded pays nothing and stops sinking, but keeps its rin
 
 test "nothing sinks in the last decade, and nothing happens after it" {
   late = later(Game(ringed_flat(1, 2)), 7).after(:work(:mill, [middle + 2]))
+  expect later(late, 2).sinking() == []
   end = later(late, 3)
   expect end.is_over() and end.tiles[middle] == Tile { ground: :flat, depth: 1, age: 3, won_in: 7 }
   expect end.after(:wait) == end and end.after(:work(:remove, [middle + 2])) == end
+}
+
+test "land that sinks gets no arrow if its chain has a mill to spare" {
+  var tiles = ringed_flat(1, 2)
+  tiles[middle - 1].depth = 2
+  chained = Game(tiles).after(:work(:mill, [middle + 2, middle])).after(:work(:ditch, [middle + 1]))
+  expect later(chained, 2).sinking() == [middle - 1]
+  expect later(chained, 3).tiles[middle].depth == 2
+}
+
+test "a tile that's kept dry sinks in the decade that the survey gives" {
+  (start, age) = (each(0, 5, 6, 7), each(0..3))
+  pumped = later(Game(ringed_flat(1, 2)), start).after(:work(:mill, [middle + 2]))
+  var now = later(pumped, age)
+  foretold = now.next_sinking(middle)
+  while not now.is_over() and now.tiles[middle].depth == 1 { now = now.after(:wait) }
+  expect foretold == if now.tiles[middle].depth == 2 { now.decade } else { none }
+}
+
+test "ground five levels down sinks no further" {
+  mills = game.Move.work(:mill, [middle + 5, middle + 3, middle + 1, middle - 1, middle - 3])
+  ditches = game.Move.work(:ditch, [middle + 4, middle + 2, middle, middle - 2])
+  deep = Game(ringed_flat(5, 5), purse: 83).after(mills).after(ditches)
+  expect deep.next_sinking(middle) is none
+  expect Water(later(deep, 3).tiles).drained().size == 61
 }

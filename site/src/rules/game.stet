@@ -13,6 +13,7 @@ pub fn year_of(decade: Int) -> Int { 1600 + 10 * decade }
 pub type Game { pub readonly tiles: Land, pub readonly purse: Int, pub readonly decade: Int = 0 }
   claim @purse >= 0
   claim 0 <= @decade <= decade_count
+  claim every spot: Spot { @tiles[spot].age >= 0 }
   claim every spot: Spot {
     if @tiles[spot].won_in is some(won_in) { 0 <= won_in < @decade }
   }
@@ -31,7 +32,7 @@ pub type Move = work(tool: Tool, spots: List<Spot>) | wait
 pub Move is Json
 
 pub fn Game.new(tiles: Land, purse: u16 = first_purse) -> Game {
-  require tiles.all(tile => tile.won_in is none)
+  require tiles.all(tile => tile.age == 0 and tile.won_in is none)
 
   Game { tiles, purse }
 }
@@ -92,8 +93,23 @@ fn ten_years_on(tile: Tile, is_dry: Bool, decade: Int) -> Tile {
 // The dry land that will have sunk under the water in ten years, unless its chain gets another
 // mill.
 pub fn Game.sinking(self) -> List<Spot> {
+  spec today = Water(@tiles)
+  spec next = @after(:wait)
+
+  // Exactly the land that will go under is picked out.
+  claim every spot: Spot {
+    result.has(spot) == (not today.covers(spot) and Water(next.tiles).covers(spot))
+  }
+
+  // That's the land which sinks when its chain has no mill to spare.
+  claim every spot: Spot {
+    result.has(spot)
+      == (next.tiles[spot].depth > @tiles[spot].depth and @tiles[spot].depth == today.level(spot))
+  }
+
   now = Water(@tiles)
   later = Water(@after(:wait).tiles)
+  proof water.the_same_works_keep_the_same_levels(now, later)
   spots_where(spot => now.is_drained(spot) and later.covers(spot))
 }
 
@@ -127,6 +143,16 @@ pub spec fn sinks_only_dry_land(before: Game, after: Game) -> Bool {
   }
 }
 
+// Land does sink after every thirty dry years, down to five levels, until the last decade.
+spec fn sinks_on_time(before: Game, after: Game) -> Bool {
+  every spot: Spot {
+    (was, now) = (before.tiles[spot], after.tiles[spot])
+    is_due = now.age > 0 and now.age % 3 == 0 and was.depth < 5 and not after.is_over()
+    now.age == (if Water(before.tiles).is_drained(spot) { was.age + 1 } else { 0 })
+      and (now.depth > was.depth) == is_due
+  }
+}
+
 // Time builds nothing and wears nothing away.
 pub spec fn is_ten_years_on(before: Game, after: Game) -> Bool {
   Water(before.tiles) returns _
@@ -135,6 +161,7 @@ pub spec fn is_ten_years_on(before: Game, after: Game) -> Bool {
     and after.purse == before.purse + farming.harvest(Water(before.tiles))
     and joins_rings(before, after)
     and sinks_only_dry_land(before, after)
+    and sinks_on_time(before, after)
     and every spot: Spot {
       after.tiles[spot].ground == before.tiles[spot].ground
         and after.tiles[spot].work == before.tiles[spot].work
