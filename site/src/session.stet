@@ -22,8 +22,14 @@ pub live can_undo = @history.can_undo()
 pub live can_redo = @history.can_redo()
 
 pub fn play(move: Move) {
-  @history.record(@saved.value)
-  @saved.change(it => it.moves.push(move))
+  @history.record(@log)
+  save_over(@log, Record { ..@log, moves: @log.moves + [move] })
+}
+
+// This tab may not have heard of another's moves. A move that was planned without them could flood
+// land that was never marked, and Undo would erase them, so then this tab only catches up.
+fn save_over(seen: Record, next: Record) {
+  @saved.change(it => if it == seen { it = copy next })
 }
 
 pub fn start_again() { start(@log.seed) }
@@ -37,10 +43,10 @@ fn start(seed: u32) {
 
 pub fn step_back() {
   var current = copy @saved.value
-  if @history.undo(edit current) { @saved.set(current) }
+  if @history.undo(edit current) { save_over(@log, current) }
 }
 
 pub fn step_forward() {
   var current = copy @saved.value
-  if @history.redo(edit current) { @saved.set(current) }
+  if @history.redo(edit current) { save_over(@log, current) }
 }

@@ -1,0 +1,58 @@
+import json
+import test_tabs { BrowserTab }
+import ./player { first_mill, first_ring, hold, open_game, text_of, use_tool }
+import ./rules/coast { village }
+
+with test_tabs
+
+// Another tab saves these moves, and this one doesn't hear of it, as when it was frozen.
+fn save_unheard(tab: BrowserTab, moves: List<Move>) {
+  tab.store(:local, "game", json.encode(Record { seed: 1, moves }), is_heard: false)
+}
+
+fn saved_moves(tab: BrowserTab) -> List<Move>? {
+  json.try_decode<Record>(try tab.stored(:local, "game"))?.moves
+}
+
+test "a removal that looked harmless doesn't flood land that another tab has drained" {
+  set_time_limit(120s)
+  tab = open_game([first_ring])
+  tab.click("Remove")
+  hold(tab, [village - 3])
+  tab.pointer_up()
+  expect text_of(tab, "#warning") == "The sea would flood the 1 marked tile."
+  save_unheard(tab, [first_ring, first_mill])
+  tab.click("Let it flood")
+  expect saved_moves(tab) == [first_ring, first_mill] and text_of(tab, "#acres") == "18"
+}
+
+test "a dike that needed no question doesn't cut off another tab's mill" {
+  set_time_limit(120s)
+  tab = open_game([first_ring])
+  hold(tab, [village + 2])
+  save_unheard(tab, [first_ring, first_mill])
+  tab.pointer_up()
+  expect saved_moves(tab) == [first_ring, first_mill] and text_of(tab, "#acres") == "18"
+  expect tab.is_disabled("Undo")
+}
+
+test "a tab that has fallen behind catches up, and erases nothing" {
+  button = each("Undo", "Redo", "Let ten years pass")
+  tab = open_game([first_ring])
+  for press in ["Let ten years pass", "Let ten years pass", "Undo"] { tab.click(press) }
+  save_unheard(tab, [first_ring, :wait, first_mill])
+  tab.click(button)
+  expect saved_moves(tab) == [first_ring, :wait, first_mill] and text_of(tab, "#acres") == "18"
+  expect tab.is_disabled("Undo") and tab.is_disabled("Redo")
+}
+
+test "the game goes on when the browser's storage is full" {
+  tab = open_game([first_ring])
+  tab.set_storage_full(true)
+  for _ in 0..3 { tab.click("Let ten years pass") }
+  tab.click("Undo")
+  expect text_of(tab, "#year") == "1620" and saved_moves(tab) == [first_ring]
+  tab.set_storage_full(false)
+  tab.click("Let ten years pass")
+  expect saved_moves(tab) == [first_ring, :wait, :wait, :wait]
+}
