@@ -1,9 +1,32 @@
 import widgets/tooltips { Tooltips }
 import ./commands
+import ./hand
+import ./rules/plan { Plan }
 import ./session
 import ./views/ending { Ending }
+import ./views/hint
 import ./views/masthead { Masthead }
 import ./views/playing { Playing }
+
+// All work follows a plan that was made for this very game. Either that floods nothing, or it's the
+// one that the player is being asked about.
+claim before session.play(seen, move) {
+  move == :wait
+    or any Plan.move_in(plan, game) returned some(planned) {
+      planned == move
+        and game == seen.game
+        and (plan.floods.is_empty()
+          or any hand.plan_in_question() returned some(asked) { identical(asked, plan) })
+    }
+}
+
+// Only a yes to that question can carry it out.
+claim never uses hand.plan_in_question except [hint.let_it_flood]
+claim never uses hint.let_it_flood except [hint.FloodQuestion]
+
+// There's no other way to save a new move.
+claim never uses session.save_over except [session.play, session.step_back, session.step_forward]
+claim never uses Storage.set except [session.save_over, session.start]
 
 view Page() {
   <div class="game light" on.keydown={commands.press(event)}>

@@ -64,11 +64,8 @@ pub fn move_to(spot: Spot) {
 
 pub fn release() {
   if not @is_drawing { return }
-  if @preview is some(planned) and not planned.floods.is_empty() {
-    @gesture = :held(@stroke)
-  } else {
-    carry_out()
-  }
+  planned = @preview else return cancel()
+  if planned.floods.is_empty() { carry_out(planned) } else { @gesture = :held(@stroke) }
 }
 
 // A key can't drag, so one press begins a line and the next ends it.
@@ -82,7 +79,14 @@ pub fn toggle(spot: Spot) {
 }
 
 pub fn confirm() {
-  if @is_asking { carry_out() }
+  if plan_in_question() is some(planned) { carry_out(planned) }
+}
+
+// The board draws its marks from the preview, and the question is worded from it too.
+fn plan_in_question() -> Plan? {
+  claim result == if @is_asking { @preview } else { none }
+
+  if @is_asking { @preview } else { none }
 }
 
 // After an undo, or a move in another tab, a stroke no longer means what it did.
@@ -92,10 +96,10 @@ task drop_stale_stroke {
   cancel()
 }
 
-fn carry_out() {
-  if @preview is some(planned) and not planned.changes.is_empty() {
-    @last_worked = @stroke[@stroke.size - 1]
-    session.play(:work(planned.tool, @stroke))
+fn carry_out(planned: Plan) {
+  if not planned.changes.is_empty() {
+    @last_worked = planned.stroke[planned.stroke.size - 1]
+    session.work(planned)
   }
 
   cancel()

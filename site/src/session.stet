@@ -3,7 +3,8 @@ import storage
 import extra/undo { History }
 import ./rules/advice { advise }
 import ./rules/game { Move }
-import ./rules/record { Record }
+import ./rules/plan { Plan }
+import ./rules/record { Record, Replayed }
 import ./rules/water { Water }
 
 const first_seed = 1
@@ -14,16 +15,24 @@ var history = History<Record>.new()
 live saved = storage.slot("game", Record { seed: first_seed }, on.outside_change: @history.clear())
 
 pub live log = @saved.value
-pub live now = @log.replay()
+live replayed = Replayed(@log)
+pub live now = @replayed.game
 pub live waters = Water(@now.tiles)
 pub live sinking = @now.sinking()
 pub live counsel = advise(@now)
 pub live can_undo = @history.can_undo()
 pub live can_redo = @history.can_redo()
 
-pub fn play(move: Move) {
-  @history.record(@log)
-  save_over(@log, Record { ..@log, moves: @log.moves + [move] })
+pub fn pass_decade() { play(@replayed, :wait) }
+
+pub fn work(plan: Plan) {
+  seen = @replayed
+  if plan.move_in(seen.game) is some(move) { play(seen, move) }
+}
+
+fn play(seen: Replayed, move: Move) {
+  @history.record(seen.record)
+  save_over(seen.record, seen.record.after(move))
 }
 
 // This tab may not have heard of another's moves. A move that was planned without them could flood

@@ -1,39 +1,63 @@
 // What a move would do, worked out before the player commits to it.
 import ./building { Refusal, Tool }
 import ./flow { is_leak }
-import ./game { Game }
+import ./game { Game, Move }
 import ./grid { Spot, spots_where }
 import ./water { Water }
 
-pub data Plan {
-  tool: Tool,
+pub type Plan {
+  // The game that it was worked out on.
+  game: Game,
+  pub readonly tool: Tool,
+  pub readonly stroke: List<Spot>,
   // The tiles that the tool would change, which leaves out those that are refused.
-  changes: List<Spot>,
-  cost: Int,
-  outcome: Water,
-  floods: List<Spot>,
-  drains: List<Spot>,
+  pub readonly changes: List<Spot>,
+  pub readonly cost: Int,
+  pub readonly outcome: Water,
+  pub readonly floods: List<Spot>,
+  pub readonly drains: List<Spot>,
+}
+  // Exactly the tiles that the move would flood are marked.
+  claim floods_exactly(@game, :work(@tool, @stroke), @floods)
+
+// Whether these are all the tiles that are above water before the move, and under it afterward.
+spec fn floods_exactly(now: Game, move: Move, marked: [Spot]) -> Bool {
+  Water(now.tiles) returns _
+    and now.after(move) returns _
+    and Water(now.after(move).tiles) returns _
+    and every spot: Spot {
+      marked.has(spot)
+        == (not Water(now.tiles).covers(spot) and Water(now.after(move).tiles).covers(spot))
+    }
 }
 
 pub fn Plan.new(now: Game, tool: Tool, spots: List<Spot>) -> Plan {
-  // Exactly the tiles that the move would flood are marked.
-  claim every spot: Spot {
-    result.floods.has(spot)
-      == (not Water(now.tiles).covers(spot)
-        and Water(now.after(:work(tool, spots)).tiles).covers(spot))
-  }
+  claim result.game == now and result.tool == tool and result.stroke == spots
 
   next = now.after(:work(tool, spots))
   before = Water(now.tiles)
   outcome = Water(next.tiles)
   Plan {
+    game: now,
     tool,
+    stroke: spots,
     changes: spots_where(spot => next.tiles[spot] != now.tiles[spot]),
     cost: now.purse - next.purse,
     floods: spots_where(spot => not before.covers(spot) and outcome.covers(spot)),
     drains: spots_where(spot => before.covers(spot) and outcome.is_drained(spot)),
     outcome,
   }
+}
+
+// The move to make in this game. There's none if the plan was for another, since its marks could be
+// wrong here.
+pub fn Plan.move_in(self, now: Game) -> Move? {
+  claim (result is none) == (now != @game)
+  claim if result is some(move) {
+    move == :work(@tool, @stroke) and floods_exactly(now, move, @floods)
+  }
+
+  if now == @game { :work(@tool, @stroke) } else { none }
 }
 
 // The sea never gets into a dry field without a warning, however far that is from the breach.

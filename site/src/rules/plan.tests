@@ -40,3 +40,9 @@ test "a stroke may cross its own kind, but says what else is in its way" {
   expect obstacle(two_rings(), :dike, [middle - 4]) is none
   expect obstacle(two_rings(), :ditch, [middle - 3, middle - 4]) == :dike_in_the_way
 }
+
+test "a plan gives its move only in the game that it was made for" {
+  plan = Plan(two_rings(), :remove, [middle - 2])
+  expect plan.move_in(two_rings()) == :work(:remove, [middle - 2])
+  expect plan.move_in(two_rings().after(:work(:remove, [middle - 4]))) is none
+}

@@ -52,6 +52,12 @@ pub fn Record.replay(self) -> Game {
   now
 }
 
+pub fn Record.after(self, move: Move) -> Record {
+  claim result.seed == @seed and result.moves == @moves + [move]
+
+  Record { ..self, moves: @moves + [move] }
+}
+
 // Whether the move at this index lets this decade pass.
 spec fn Record.passes(self, index: Int, decade: Int) -> Bool {
   require 0 <= index < @moves.size
@@ -78,3 +84,9 @@ pub fn Record.during(self, decade: Int) -> Game {
 
   now
 }
+
+// A record, with the game that it gives.
+pub type Replayed { pub readonly record: Record, pub readonly game: Game }
+  claim @game == @record.replay()
+
+pub fn Replayed.new(record: Record) -> Replayed { Replayed { record, game: record.replay() } }

@@ -14,16 +14,21 @@ pub view Hint() {
 
 // This isn't a dialog, which would hide the marks that it asks about.
 view FloodQuestion(warning: Str) {
-  fn answer(is_yes: Bool) {
-    if is_yes { hand.confirm() } else { hand.cancel() }
-    Window.focus("board")
-  }
-
   <div class="question">
     <p id="warning" role="alert">{warning}</p>
-    <button class="small" autofocus on.click={answer(false)}>"Leave it"</button>
-    <button class="small danger" on.click={answer(true)}>"Let it flood"</button>
+    <button class="small" autofocus on.click={leave_it()}>"Leave it"</button>
+    <button class="small danger" on.click={let_it_flood()}>"Let it flood"</button>
   </div>
+}
+
+fn leave_it() {
+  hand.cancel()
+  Window.focus("board")
+}
+
+fn let_it_flood() {
+  hand.confirm()
+  Window.focus("board")
 }
 
 fn sentences() -> List<Text> {

@@ -55,7 +55,7 @@ pub view Harvest() {
 pub view NextDecade() {
   left = decade_count - session.now.decade
 
-  <button class="primary next" aria-label="Let ten years pass" on.click={session.play(:wait)}>
+  <button class="primary next" aria-label="Let ten years pass" on.click={session.pass_decade()}>
     "Let ten years pass"
     <small id="harvest">
       "Harvest ƒ{farming.harvest(session.waters)} · {left.with_noun("decade", "decades")} left"
