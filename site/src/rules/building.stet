@@ -1,6 +1,6 @@
 // What can be built where, and what it costs.
 import json { Json }
-import ./grid { Spot, neighbors }
+import ./grid { Spot, neighbors, touches }
 import ./land { Depth, Land, Tile, Work }
 
 pub type Tool = dike | ditch | mill | remove
@@ -46,6 +46,16 @@ pub table work_after(tool: Tool, before: Work) -> Work {
 }
 
 pub fn refusal(tiles: Land, purse: Int, tool: Tool, spot: Spot) -> Refusal? {
+  spec can_build = tiles[spot].ground == :flat and price(tool, tiles[spot]) <= purse
+  spec has_wind = every next: Spot { not (touches(spot, next) and tiles[next].work.is_mill) }
+  claim (result is none)
+    == (can_build and match tool {
+      :dike => not tiles[spot].work.is_dike
+      :ditch => tiles[spot].work == :nothing
+      :mill => not tiles[spot].work.is_mill and has_wind
+      :remove => tiles[spot].work != :nothing
+    })
+
   tile = tiles[spot]
   if tool == :remove and tile.work == :nothing { return :nothing_there }
   if tile.ground == :open_sea { return :open_sea }

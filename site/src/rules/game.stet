@@ -181,6 +181,8 @@ pub spec fn is_only_worked(before: Game, after: Game, tool: Tool, spots: [Spot])
 
 // All that one move may do.
 pub spec fn is_fair_move(before: Game, move: Move, after: Game) -> Bool {
+  opaque
+
   if before.is_over() { return after == before }
   match move {
     :work(tool, spots) => is_only_worked(before, after, tool, spots)

@@ -60,6 +60,15 @@ pub fn distance(a: Spot, b: Spot) -> Int {
   rows + max(0, columns - rows) / 2
 }
 
+// Away from the rim, a tile touches just the six that are drawn around it.
+pub proof fn tiles_touch_as_hexagons_do(spot: Spot, other: Spot) {
+  require not is_on_rim(spot)
+
+  spec apart = ((row_of(spot) - row_of(other)).abs(), (column_of(spot) - column_of(other)).abs())
+  claim touches(spot, other) == (apart is (0, 2) | (1, 1))
+  claim touches(other, spot) == touches(spot, other)
+}
+
 // The tiles that are `radius` steps from `center`, clockwise. They have to be on the map.
 pub fn ring_around(center: Spot, radius: Int) -> List<Spot> {
   var ring = List<Spot>(), spot = center + radius * steps[4]

@@ -11,6 +11,12 @@ pub table Work | is_dike: Bool | is_mill: Bool | carries_water: Bool {
   mill_on_dike | true          | true          | true
 }
 
+claim every work: Work {
+  work.is_dike == (work is :dike | :mill_on_dike)
+    and work.is_mill == (work is :mill | :mill_on_dike)
+    and work.carries_water == (work == :ditch or work.is_mill)
+}
+
 pub const deepest = 5
 
 // How many levels the ground lies below the sea.
@@ -29,7 +35,11 @@ pub data Tile {
 pub fn Tile.is_high_ground(self) -> Bool { @ground is :dune | :village }
 
 // Whether this tile holds water back.
-pub fn Tile.is_wall(self) -> Bool { @is_high_ground() or @work.is_dike }
+pub fn Tile.is_wall(self) -> Bool {
+  claim result == (@ground is :dune | :village or @work is :dike | :mill_on_dike)
+
+  @is_high_ground() or @work.is_dike
+}
 
 // The tile at each spot of the map.
 pub type Land = List<Tile> where it.size == tile_count

@@ -34,7 +34,8 @@ spec fn keeps_rings(earlier: Game, later: Game) -> Bool {
 }
 
 pub fn Record.replay(self) -> Game {
-  claim result == @at(@moves.size) and @is_fair_up_to(@moves.size)
+  claim result == @at(@moves.size)
+  claim @is_fair_up_to(@moves.size)
 
   // A tile keeps its ring, however many moves follow.
   claim every i in 0..@moves.size { keeps_rings(@at(i), result) }

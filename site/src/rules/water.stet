@@ -26,7 +26,11 @@ pub fn Water.new(tiles: Land) -> Water {
   Water { tiles, tides, chains, intakes }
 }
 
-pub fn Water.is_tidal(self, spot: Spot) -> Bool { @tides[spot] is not none }
+pub fn Water.is_tidal(self, spot: Spot) -> Bool {
+  claim result == flow.tide_reaches(@tiles, spot)
+
+  @tides[spot] is not none
+}
 
 // How many levels below the sea the mills keep the water in this tile's basin.
 pub fn Water.level(self, spot: Spot) -> Int { -(@intakes[spot]?.cost else 0) }
@@ -40,10 +44,28 @@ pub fn Water.is_drained(self, spot: Spot) -> Bool {
   not @tiles[spot].is_wall() and not @covers(spot)
 }
 
-pub fn Water.drained(self) -> List<Spot> { spots_where(spot => @is_drained(spot)) }
+pub fn Water.drained(self) -> List<Spot> {
+  claim every spot: Spot { result.has(spot) == @is_drained(spot) }
+
+  spots_where(spot => @is_drained(spot))
+}
 
 // For a mill or a ditch that's joined to the sea, how many levels down it takes its water from.
 pub fn Water.lift(self, spot: Spot) -> Int? {
+  claim if result is some(levels) {
+    any chain: [Spot] {
+      is_chain(@tiles, chain)
+        and chain[chain.size - 1] == spot
+        and mills_along(@tiles, chain) == levels
+    }
+  }
+
+  claim if result is none and not @is_tidal(spot) {
+    every chain: [Spot] {
+      not (is_chain(@tiles, chain) and chain[chain.size - 1] == spot)
+    }
+  }
+
   if @is_tidal(spot) { none } else { @chains[spot]?.cost }
 }
 
@@ -55,6 +77,15 @@ pub fn Water.mill_for(self, spot: Spot) -> Spot? {
 
 // The tiles that lead from the sea to this mill or ditch. There are none if it's cut off.
 pub fn Water.chain_to(self, spot: Spot) -> List<Spot> { @chains[spot]?.path else [] }
+
+// The marks go by `covers`, and the fields by `is_drained`, so the two have to agree.
+pub proof fn a_tile_is_a_wall_or_wet_or_dry(water: Water, spot: Spot) {
+  claim if water.tiles[spot].is_wall() {
+    not water.covers(spot) and not water.is_drained(spot)
+  } else {
+    water.covers(spot) != water.is_drained(spot)
+  }
+}
 
 // A basin drains only if it's fully enclosed: the sea covers every tile that it has a way into.
 pub proof fn a_gap_lets_the_sea_in(water: Water, path: [Spot]) {
