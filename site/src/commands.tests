@@ -1,5 +1,5 @@
 import test_tabs { css, open_tab }
-import ./player { first_mill, first_ring, hold, open_game, text_of }
+import ./player { first_mill, first_ring, hold, marked, open_game, text_of }
 import ./rules/coast { village }
 
 with test_tabs
@@ -19,6 +19,16 @@ test "the keyboard alone can draw a line, build a mill and answer the question" 
   expect text_of(tab, "#acres") == "0" and tab.is_focused(css("#board"))
   tab.press("ctrl+z")
   expect text_of(tab, "#acres") == "18"
+  tab.press("ctrl+shift+z")
+  expect text_of(tab, "#acres") == "0"
+}
+
+test "the left arrow moves a tile west, and stops at the edge of the map" {
+  tab = open_tab("/")
+  tab.press_in(css("#board"), "left")
+  expect marked(tab, "cursor") == [village - 1]
+  for _ in 0..13 { tab.press("left") }
+  expect marked(tab, "cursor") == [village - 12]
 }
 
 test "Escape, another tool or losing the focus calls off a stroke" {
@@ -43,6 +53,15 @@ test "a new game asks first, and can be undone" {
   expect text_of(tab, "#acres") == "0" and tab.count(css(".suggestion")) == 1
   tab.click("Undo")
   expect text_of(tab, "#acres") == "18"
+}
+
+test "Same coast keeps the coast, whichever it is" {
+  tab = open_tab("/")
+  tab.store(:local, "game", `{"seed":7,"moves":["wait"]}`)
+  expect text_of(tab, "#year") == "1610"
+  tab.click("New game")
+  tab.click("Same coast")
+  expect tab.stored(:local, "game") == `{"seed":7,"moves":[]}`
 }
 
 test "the rules can be read and put away" {

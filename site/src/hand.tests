@@ -48,9 +48,9 @@ test "a breach also marks the fields behind a sound dike, if it drowns their cha
   expect marked(tab, "would-flood") == (first_fields + [village + 4, village + 28]).sorted()
 }
 
-test "the question goes away unanswered with Leave it, another tool or Undo" {
+test "the question goes away unanswered with Leave it, another tool, Undo or ten years" {
   set_time_limit(120s)
-  way = each("Leave it", "Ditch", "Undo")
+  way = each("Leave it", "Ditch", "Undo", "Let ten years pass")
   tab = open_game([first_ring, first_mill])
   use_tool(tab, "Ditch", [village + 2])
   use_tool(tab, "Remove", [village - 3])
@@ -58,6 +58,16 @@ test "the question goes away unanswered with Leave it, another tool or Undo" {
   tab.click(way)
   expect not tab.is_visible("Let it flood") and marked(tab, "would-flood") == []
   expect text_of(tab, "#acres") == "18"
+}
+
+test "a move in another tab withdraws the question" {
+  set_time_limit(120s)
+  first = open_game([first_ring, first_mill])
+  second = open_tab("/")
+  use_tool(first, "Remove", [village - 3])
+  expect first.is_visible("Let it flood")
+  second.click("Let ten years pass")
+  expect not first.is_visible("Let it flood") and text_of(first, "#acres") == "18"
 }
 
 test "a second click doesn't answer the question" {

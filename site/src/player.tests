@@ -40,14 +40,28 @@ pub fn text_of(tab: BrowserTab, selector: Str) -> Text { tab.texts(css(selector)
 
 // The tiles that have a mark of this kind, judged by where the marks are drawn.
 pub fn marked(tab: BrowserTab, class: Str) -> List<Spot> {
-  List.filled_by(tab.count(css(".{class}")), i => {
-    transform = tab.attribute(css(":nth-child({i + 1} of .{class})"), "transform")
-    spot_of(transform else "") else panic("a mark isn't on a tile")
+  attributes(tab, class, "transform").map(transform => {
+    spot_of(transform, "translate(", ")") else panic("a mark isn't on a tile")
   })
 }
 
-fn spot_of(transform: Str) -> Spot? {
-  (x, y) = (try transform.strip_prefix("translate(")?.strip_suffix(")")).cut(' ')
+// The same for the fields and the buildings, which are placed by their style.
+pub fn placed(tab: BrowserTab, class: Str) -> List<Spot> {
+  attributes(tab, class, "style").map(style => {
+    spot_of(style.replace("px", ""), "translate:", ";") else panic("a figure isn't on a tile")
+  })
+}
+
+fn attributes(tab: BrowserTab, class: Str, name: Str) -> List<Text> {
+  List.filled_by(tab.count(css(".{class}")), i => {
+    tab.attribute(css(":nth-child({i + 1} of .{class})"), name) else ""
+  })
+}
+
+// Reads the tile whose coordinates stand between `opening` and `closing`.
+fn spot_of(text: Str, opening: Str, closing: Str) -> Spot? {
+  (pair, _) = (try text.cut_text(opening).1).cut_text(closing)
+  (x, y) = pair.trim().cut(' ')
   grid.spot_at(
     try ((try x.to_float()) / 24.0).to_int(),
     try (((try y?.to_float()) - 10.0) / 34.0).floor().to_int(),

@@ -20,6 +20,13 @@ test "an inner dike with dry land on both sides can go" {
   expect Plan(two_rings(), :remove, [middle - 2]).floods == []
 }
 
+test "two basins that are joined get the better of their chains" {
+  pocket = two_rings().after(:work(:remove, [middle + 2])).after(:work(:remove, [middle + 3]))
+  expect Water(pocket.tiles).level(middle) == 0
+  plan = Plan(pocket, :remove, [middle - 2])
+  expect plan.outcome.level(middle) == 1 and plan.floods == [] and plan.drains.size == 7
+}
+
 test "breaking a chain floods what lies beyond the break" {
   inner = spots_where(spot => distance(spot, middle) < 2)
   expect Plan(two_rings(), :remove, [middle + 3]).floods == inner

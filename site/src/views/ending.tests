@@ -1,10 +1,12 @@
 import test_tabs { css, wait }
 import ../picture/layout
-import ../player { first_mill, first_ring, open_game, text_of }
+import ../player { first_mill, first_ring, marked, open_game, text_of }
 import ../rules/coast { village }
 import ../rules/game { Move }
 import ../rules/grid
+import ../rules/record { Record }
 import ../rules/sample_game
+import ../rules/water { Water }
 
 with test_tabs
 
@@ -34,6 +36,19 @@ test "the last decade ends with a map whose rings appear in the order that they 
   // The oldest color is on the land around the village.
   oldest = grid.spots_where(spot => grid.distance(spot, village) is 1 | 2)
   expect tab.attribute(css(".atlas .ring-0"), "d") == layout.outline(oldest)
+}
+
+test "every ring is drawn on the land that was won in its decade, with its number on it" {
+  tab = open_game(sample_game.moves)
+  tab.type("Decade", "9")
+  water = Water(Record { seed: 1, moves: sample_game.moves }.replay().tiles)
+  expect text_of(tab, ".ring-label .order") == "1 | 2 | 3 | 4 | 5 | 6 | 7"
+  labels = marked(tab, "ring-label")
+  for i, decade in [0, 2, 3, 4, 6, 7, 8] {
+    won = water.drained().filter(spot => water.tiles[spot].won_in == decade)
+    expect tab.attribute(css(".atlas .ring-{decade}"), "d") == layout.outline(won)
+    expect won.has(labels[i])
+  }
 }
 
 test "the slider stops the playback, and shows the fields as they were" {

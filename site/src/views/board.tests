@@ -1,0 +1,62 @@
+import test_tabs { css }
+import ../player { first_mill, first_ring, marked, open_game, placed, point_at, text_of, use_tool }
+import ../rules/coast { village }
+import ../rules/game { Move }
+import ../rules/grid { distance, spots_where }
+
+with test_tabs
+
+const first_fields = spots_where(spot => distance(spot, village) is 1 | 2)
+
+test "the fields appear on the tiles that were marked to drain, and the mill where it was put" {
+  set_time_limit(120s)
+  tab = open_game([first_ring])
+  tab.click("Mill")
+  point_at(tab, village + 3)
+  expect marked(tab, "would-drain") == first_fields
+  use_tool(tab, "Mill", [village + 3])
+  expect placed(tab, "plot.shown") == first_fields
+  expect placed(tab, "figure") == [village, village + 3]
+}
+
+test "arrows are drawn on just the fields that then go under" {
+  set_time_limit(120s)
+
+  // The northern half is drained ten years before the southern.
+  across = Move.work(:dike, [village - 2, village - 1, village + 1, village + 2])
+  (north, south) = (Move.work(:mill, [village - 71]), Move.work(:mill, [village + 71]))
+  tab = open_game([first_ring, across, north, :wait, south, :wait])
+  expect text_of(tab, "#acres") == "14" and marked(tab, "sinking") == first_fields[..7]
+  tab.click("Let ten years pass")
+  expect placed(tab, "plot.drowned") == first_fields[..7]
+  expect placed(tab, "plot.shown") == first_fields[11..]
+  expect marked(tab, "sinking") == first_fields[11..]
+}
+
+test "the question and all of its marks can be seen together, on a phone too" {
+  set_time_limit(120s)
+  (width, height) = each((1280, 720), (360, 740))
+  tab = open_game([first_ring, first_mill])
+  tab.resize(width, height)
+  use_tool(tab, "Remove", [village - 3])
+  question = tab.bounding_box(css(".question"))
+  marks = tab.bounding_boxes(css(".would-flood"))
+  expect tab.is_visible(css(".would-flood")) and marks.size == 19
+  expect not marks.any(mark => mark.overlaps(question))
+  for box in marks + [question] {
+    expect 0.0 <= box.x < box.x + box.width <= F64(width)
+    expect 0.0 <= box.y < box.y + box.height <= F64(height)
+  }
+}
+
+test "the hint says why a tool can't be used" {
+  set_time_limit(120s)
+  tab = open_game([first_ring, first_mill])
+  use_tool(tab, "Mill", [village + 2])
+  expect text_of(tab, "#hint")
+    == "Mills side by side steal each other's wind. Leave room for a ditch."
+  use_tool(tab, "Ditch", [village - 3])
+  expect text_of(tab, "#hint")
+    == "A ditch can't cut a dike. Put a mill on the dike to carry the water over."
+  expect tab.is_disabled("Undo")
+}
