@@ -20,7 +20,7 @@ test "the keyboard alone can draw a line, build a mill and answer the question" 
   tab.press("ctrl+z")
   expect text_of(tab, "#acres") == "18"
   tab.press("ctrl+shift+z")
-  expect text_of(tab, "#acres") == "0"
+  expect text_of(tab, "#acres") == "0" and tab.is_disabled("Redo")
 }
 
 test "the left arrow moves a tile west, and stops at the edge of the map" {
