@@ -21,22 +21,30 @@ The Look tool shows every tile's depth, and drags the map when it's zoomed in. T
 
 ## The rules that it keeps
 
-These are proved for every map and every move, in site/src/rules. The proofs cover calls that return: that the search always ends is only tested.
+These are proved for every map and every move, in site/src/rules and at the top of site/src/app.stet. The proofs cover calls that return. Working out the water is also proved to end, and never to panic.
 
-- **A basin drains only if it's fully enclosed.** No tile is dry if the sea has any way to it that doesn't cross a dike or high ground.
+- **A basin drains only if it's fully enclosed.** No tile is dry if the sea has any way to it that doesn't cross a dike or high ground. Every coast has open sea all around its rim, and inside that a tile touches just the six around it.
 - **It also needs an unbroken chain of lifts to the sea.** Each dry tile has a mill in or beside its basin, and a line of ditches and mills from there to the sea, with a mill for every level that the tile lies below it. Such a chain does drain the tile, unless a shortcut bypasses too many of its mills.
 - **No mill lifts more than one level.** A mill draws from at most one level below any sea, ditch or mill beside it. A ditch lifts nothing, and a basin stands at the level of the mill that drains it.
-- **Exactly the tiles that would flood are picked out** before a dike is removed, or any other work is done: those that are above water now, and under it afterward. They include every dry field that the sea would have a way into. Drawing the marks, and waiting for an answer, are only tested.
-- **A tile belongs to the ring of the first decade that it spent dry,** for good, and the rings are listed oldest first. Drawing them is only tested.
-- Only dry land sinks, by one level at a time. The purse is never overdrawn, and refused work changes nothing.
+- **Exactly the tiles that would flood are picked out** before a dike is removed, or any other work is done: those that are above water now, and under it afterward. They include every dry field that the sea would have a way into.
+- **Work that floods is done only from the flood question,** while that's being asked, and only on the game that its marks were worked out for. No other control, key or task can do it. Undo, Redo and starting a new game are outside this proof. That the marks and the question are drawn, that only "Let it flood" says yes, and that the move is then saved are only tested.
+- **A tile belongs to the ring of the first decade that it spent dry,** however many moves follow. The rings are listed oldest first, and none is empty. At the end, every dry tile is in exactly one, and the tile that's chosen for a ring's name is one of its own.
+- **Only dry land sinks,** by one level after each thirty dry years in a row, within the limits given below. The arrows pick out exactly the land that will be under water if ten years pass now. The year that the survey foretells is only tested.
+- **A tool changes only the purse and what stands on the flat under its stroke,** and only Remove takes a dike away. The purse is never overdrawn, and a stroke that's wholly refused changes nothing. Work on one tile is done and paid for unless it's off the flat, too dear, in the way of other work, a mill beside a mill, or a removal of nothing. That a longer stroke is built as far as the money goes is only tested.
+- **A saved game replays as its moves in order,** each of which keeps the rules for water, rings, sinking and tools, even if the save was edited by hand. The playback gets each decade as it stood when that decade passed.
 
-Everything else is only tested. That includes which hexagons touch, the coasts, the prices, what grows and when it sinks, the advice, saving and undo, and what the page shows. The water is also compared with a plain model on generated maps. The animations and the looks have no tests.
+No proof says what's drawn. Tests read back where the marks, arrows, fields, mills, rings and their names are, in a few games.
+
+Everything else is only tested. That includes the shape of the coasts, the prices, what grows and what it pays, the advice, saving and undo, and playing in two tabs. The water is also compared with a plain model on generated maps. The animations and the looks have no tests, so none would notice a mark that was made transparent.
 
 ## What the brief left open
 
 - A basin has one water level, so a short chain uncovers its shallows and leaves a lake. A mill on an inner dike draws from both sides.
 - Water settles at once. If an inner dike is removed, the two basins become one, with the better of their chains.
 - A removed dike's own tile is marked if water would cover it. Tiles that are already under water aren't.
+- Undo and Redo only go to a game that you've already had, so they don't ask, even if that one has more water.
+- The flood question counts every marked tile, though some may be out of view when the map is zoomed in.
+- A tab that has missed another's moves catches up at your next move, Undo or Redo, and drops that step. Two saves within a few milliseconds can still lose one of them.
 - Only a mill can take water across a dike. A mill is refunded when it's taken down, and nothing else is.
 - Flooded land keeps its tulips and cottages if it's drained again before the decade ends.
 - Nothing sinks past five levels, or in the last decade, when there would be no turn left to save it.
@@ -45,7 +53,7 @@ Everything else is only tested. That includes which hexagons touch, the coasts, 
 
 ## The code
 
-In site/src, rules/ has the game, with no vars or views. Start with water.stet. picture/ draws it, and views/ has the controls. session.stet keeps the game, and hand.stet the stroke that's being made.
+In site/src, rules/ has the game, with no vars or views. Start with water.stet, and see fair_play.stet for what a move may do. picture/ draws it, and views/ has the controls. session.stet keeps the game, and hand.stet the stroke that's being made.
 
 It uses Stet's look, icons, dialog, tooltips, shortcuts, extra/zoomable and extra/undo. It leaves out these parts:
 

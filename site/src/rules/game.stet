@@ -1,5 +1,6 @@
 import json { Json }
 import ./building { Refusal, Tool, price, work_after }
+import ./fair_play { is_fair_move, is_ten_years_on }
 import ./farming
 import ./grid { Spot, spots_where, tile_count }
 import ./water { Water }
@@ -19,7 +20,7 @@ pub type Game { pub readonly tiles: Land, pub readonly purse: Int, pub readonly 
   }
   claim if @decade == decade_count { all_dry_land_is_won(@tiles) }
 
-pub spec fn all_dry_land_is_won(tiles: Land) -> Bool {
+spec fn all_dry_land_is_won(tiles: Land) -> Bool {
   if Water(tiles) returns water {
     every spot: Spot {
       if water.is_drained(spot) { tiles[spot].won_in is not none }
@@ -122,72 +123,6 @@ pub fn Game.next_sinking(self, spot: Spot) -> Int? {
   }
 
   none
-}
-
-// A tile joins the ring of the first decade that it spends dry, and never changes rings.
-pub spec fn joins_rings(before: Game, after: Game) -> Bool {
-  every spot: Spot {
-    if before.tiles[spot].won_in is none and Water(before.tiles).is_drained(spot) {
-      after.tiles[spot].won_in == before.decade
-    } else {
-      after.tiles[spot].won_in == before.tiles[spot].won_in
-    }
-  }
-}
-
-// Only dry land sinks, and never by more than one more mill can make up for.
-pub spec fn sinks_only_dry_land(before: Game, after: Game) -> Bool {
-  every spot: Spot {
-    sunk_by = after.tiles[spot].depth - before.tiles[spot].depth
-    sunk_by == 0 or (sunk_by == 1 and Water(before.tiles).is_drained(spot) and not after.is_over())
-  }
-}
-
-// Land does sink after every thirty dry years, down to five levels, until the last decade.
-spec fn sinks_on_time(before: Game, after: Game) -> Bool {
-  every spot: Spot {
-    (was, now) = (before.tiles[spot], after.tiles[spot])
-    is_due = now.age > 0 and now.age % 3 == 0 and was.depth < 5 and not after.is_over()
-    now.age == (if Water(before.tiles).is_drained(spot) { was.age + 1 } else { 0 })
-      and (now.depth > was.depth) == is_due
-  }
-}
-
-// Time builds nothing and wears nothing away.
-pub spec fn is_ten_years_on(before: Game, after: Game) -> Bool {
-  Water(before.tiles) returns _
-    and farming.harvest(Water(before.tiles)) returns _
-    and after.decade == before.decade + 1
-    and after.purse == before.purse + farming.harvest(Water(before.tiles))
-    and joins_rings(before, after)
-    and sinks_only_dry_land(before, after)
-    and sinks_on_time(before, after)
-    and every spot: Spot {
-      after.tiles[spot].ground == before.tiles[spot].ground
-        and after.tiles[spot].work == before.tiles[spot].work
-    }
-}
-
-// A tool changes only what stands on the flat under its stroke, so never a ring or a depth. Only
-// Remove takes a dike away.
-pub spec fn is_only_worked(before: Game, after: Game, tool: Tool, spots: [Spot]) -> Bool {
-  after.decade == before.decade and every spot: Spot {
-    (was, now) = (before.tiles[spot], after.tiles[spot])
-    now == Tile { ..was, work: now.work }
-      and (now.work == was.work or (spots.has(spot) and was.ground == :flat))
-      and (if was.work.is_dike and tool != :remove { now.work.is_dike })
-  }
-}
-
-// All that one move may do.
-pub spec fn is_fair_move(before: Game, move: Move, after: Game) -> Bool {
-  opaque
-
-  if before.is_over() { return after == before }
-  match move {
-    :work(tool, spots) => is_only_worked(before, after, tool, spots)
-    :wait => is_ten_years_on(before, after)
-  }
 }
 
 pub fn Game.after(take self, move: Move) -> Game {

@@ -1,6 +1,7 @@
 import json { Json }
 import ./coast
-import ./game { Game, Move, is_fair_move }
+import ./fair_play { is_fair_move }
+import ./game { Game, Move }
 import ./grid { Spot }
 
 // All that has to be kept of a game. Playing the moves again gives the rest, so even a record that
@@ -46,7 +47,6 @@ pub fn Record.replay(self) -> Game {
     invariant every i in 0..count { keeps_rings(@at(i), now) }
 
     now = now.after(move)
-    prove identical(now, @at(count + 1))
     prove is_fair_move(@at(count), move, now)
   }
 

@@ -88,6 +88,7 @@ pub fn cheapest(fares: [Fare]) -> List<Route?> {
     }
   }
 
+  // This is why adding a toll can't overflow.
   prove every path: [Spot] {
     if path.size > 0 { cost_of(fares, path) <= highest_fare * path.size }
   }
@@ -95,6 +96,8 @@ pub fn cheapest(fares: [Fare]) -> List<Route?> {
   var routes: List<Route?> = List.filled(tile_count, none), waiting = Deque<Spot>()
   for spot in 0..tile_count {
     invariant are_sound(fares, routes, spot)
+
+    // Every tile that has a route is waiting to pass it on.
     invariant every other: Spot { waiting.has(other) or routes[other] is none }
 
     cost = fares[spot].start else continue

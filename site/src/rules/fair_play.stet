@@ -1,0 +1,74 @@
+// What a move may do, as the game's claims state it. None of this runs.
+import ./building { Tool }
+import ./farming
+import ./game { Game, Move }
+import ./grid { Spot }
+import ./land { Tile }
+import ./water { Water }
+
+// All that one move may do.
+pub spec fn is_fair_move(before: Game, move: Move, after: Game) -> Bool {
+  opaque
+
+  if before.is_over() { return after == before }
+  match move {
+    :work(tool, spots) => is_only_worked(before, after, tool, spots)
+    :wait => is_ten_years_on(before, after)
+  }
+}
+
+// A tool changes only what stands on the flat under its stroke, so never a ring or a depth. Only
+// Remove takes a dike away.
+spec fn is_only_worked(before: Game, after: Game, tool: Tool, spots: [Spot]) -> Bool {
+  after.decade == before.decade and every spot: Spot {
+    (was, now) = (before.tiles[spot], after.tiles[spot])
+    now == Tile { ..was, work: now.work }
+      and (now.work == was.work or (spots.has(spot) and was.ground == :flat))
+      and (if was.work.is_dike and tool != :remove { now.work.is_dike })
+  }
+}
+
+// Time builds nothing and wears nothing away. The first two lines tell later proofs that those
+// calls don't run out of memory.
+pub spec fn is_ten_years_on(before: Game, after: Game) -> Bool {
+  Water(before.tiles) returns _
+    and farming.harvest(Water(before.tiles)) returns _
+    and after.decade == before.decade + 1
+    and after.purse == before.purse + farming.harvest(Water(before.tiles))
+    and joins_rings(before, after)
+    and sinks_only_dry_land(before, after)
+    and sinks_on_time(before, after)
+    and every spot: Spot {
+      after.tiles[spot].ground == before.tiles[spot].ground
+        and after.tiles[spot].work == before.tiles[spot].work
+    }
+}
+
+// A tile joins the ring of the first decade that it spends dry, and never changes rings.
+spec fn joins_rings(before: Game, after: Game) -> Bool {
+  every spot: Spot {
+    if before.tiles[spot].won_in is none and Water(before.tiles).is_drained(spot) {
+      after.tiles[spot].won_in == before.decade
+    } else {
+      after.tiles[spot].won_in == before.tiles[spot].won_in
+    }
+  }
+}
+
+// Only dry land sinks, and never by more than one more mill can make up for.
+spec fn sinks_only_dry_land(before: Game, after: Game) -> Bool {
+  every spot: Spot {
+    sunk_by = after.tiles[spot].depth - before.tiles[spot].depth
+    sunk_by == 0 or (sunk_by == 1 and Water(before.tiles).is_drained(spot) and not after.is_over())
+  }
+}
+
+// Land does sink after every thirty dry years, down to five levels, until the last decade.
+spec fn sinks_on_time(before: Game, after: Game) -> Bool {
+  every spot: Spot {
+    (was, now) = (before.tiles[spot], after.tiles[spot])
+    is_due = now.age > 0 and now.age % 3 == 0 and was.depth < 5 and not after.is_over()
+    now.age == (if Water(before.tiles).is_drained(spot) { was.age + 1 } else { 0 })
+      and (now.depth > was.depth) == is_due
+  }
+}
