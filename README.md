@@ -27,15 +27,15 @@ These are proved for every map and every move, in site/src/rules and at the top 
 - **It also needs an unbroken chain of lifts to the sea.** Each dry tile has a mill in or beside its basin, and a line of ditches and mills from there to the sea, with a mill for every level that the tile lies below it. Such a chain does drain the tile, unless a shortcut bypasses too many of its mills.
 - **No mill lifts more than one level.** A mill draws from at most one level below any sea, ditch or mill beside it. A ditch lifts nothing, and a basin stands at the level of the mill that drains it.
 - **Exactly the tiles that would flood are picked out** before a dike is removed, or any other work is done: those that are above water now, and under it afterward. They include every dry field that the sea would have a way into.
-- **Work that floods is done only from the flood question,** while that's being asked, and only on the game that its marks were worked out for. No other control, key or task can do it. Undo, Redo and starting a new game are outside this proof. That the marks and the question are drawn, that only "Let it flood" says yes, and that the move is then saved are only tested.
+- **Work that floods is done only from the flood question,** while that's being asked, and only on the game that its marks were worked out for. No handler or task outside the question can do it. Undo, Redo and starting a new game are outside this proof. That the marks and the question are drawn, that only "Let it flood" says yes, and that the move is then saved are only tested.
 - **A tile belongs to the ring of the first decade that it spent dry,** however many moves follow. The rings are listed oldest first, and none is empty. At the end, every dry tile is in exactly one, and the tile that's chosen for a ring's name is one of its own.
 - **Only dry land sinks,** by one level after each thirty dry years in a row, within the limits given below. The arrows pick out exactly the land that will be under water if ten years pass now. The year that the survey foretells is only tested.
-- **A tool changes only the purse and what stands on the flat under its stroke,** and only Remove takes a dike away. The purse is never overdrawn, and a stroke that's wholly refused changes nothing. Work on one tile is done and paid for unless it's off the flat, too dear, in the way of other work, a mill beside a mill, or a removal of nothing. That a longer stroke is built as far as the money goes is only tested.
+- **A tool changes only the purse and what stands on the flat under its stroke,** and only Remove takes a dike away. The purse is never overdrawn, and a stroke that's wholly refused changes nothing. Until the game ends, work on one tile is done and paid for unless it's off the flat, too dear, in the way of other work, a mill beside a mill, or a removal of nothing. That a longer stroke is built as far as the money goes is only tested.
 - **A saved game replays as its moves in order,** each of which keeps the rules for water, rings, sinking and tools, even if the save was edited by hand. The playback gets each decade as it stood when that decade passed.
 
 No proof says what's drawn. Tests read back where the marks, arrows, fields, mills, rings and their names are, in a few games.
 
-Everything else is only tested. That includes the shape of the coasts, the prices, what grows and what it pays, the advice, saving and undo, and playing in two tabs. The water is also compared with a plain model on generated maps. The animations and the looks have no tests, so none would notice a mark that was made transparent.
+Everything else is only tested. That includes the shape of the coasts, the prices, what each tool leaves on a tile, what grows and what it pays, the advice, saving and undo, and playing in two tabs. The water is also compared with a plain model on generated maps. The animations and the looks have no tests, so none would notice a mark that was made transparent.
 
 ## What the brief left open
 
