@@ -46,6 +46,13 @@ test "a tab that has fallen behind catches up, and erases nothing" {
   expect tab.is_disabled("Undo") and tab.is_disabled("Redo")
 }
 
+test "a tab that was left on an ending doesn't erase the game that was begun since" {
+  tab = open_game(List.filled(10, Move.wait))
+  save_unheard(tab, [first_ring, first_mill])
+  tab.click("Try a new coast")
+  expect saved_moves(tab) == [first_ring, first_mill] and text_of(tab, "#acres") == "18"
+}
+
 test "the game goes on when the browser's storage is full" {
   tab = open_game([first_ring])
   tab.set_storage_full(true)
