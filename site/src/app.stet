@@ -26,7 +26,9 @@ claim never uses hint.let_it_flood except [hint.FloodQuestion]
 
 // There's no other way to save a new move.
 claim never uses session.save_over except [session.play, session.step_back, session.step_forward]
-claim never uses Storage.set except [session.save_over, session.start]
+
+// Nothing is saved without first checking that this tab has seen what it replaces.
+claim never uses Storage.set except [session.save_over]
 
 view Page() {
   <div class="game light" on.keydown={commands.press(event)}>
