@@ -44,7 +44,7 @@ Everything else is only tested. That includes the shape of the coasts, the price
 - A removed dike's own tile is marked if water would cover it. Tiles that are already under water aren't.
 - Undo and Redo only go to a game that you've already had, so they don't ask, even if that one has more water.
 - The flood question counts every marked tile, though some may be out of view when the map is zoomed in.
-- A tab that has missed another's moves catches up at your next move, Undo or Redo, and drops that step. Two saves within a few milliseconds can still lose one of them.
+- A tab that has missed another's moves catches up at your next move, Undo, Redo or new game, and drops that step. Two saves within a few milliseconds can still lose one of them.
 - Only a mill can take water across a dike. A mill is refunded when it's taken down, and nothing else is.
 - Flooded land keeps its tulips and cottages if it's drained again before the decade ends.
 - Nothing sinks past five levels, or in the last decade, when there would be no turn left to save it.

@@ -8,12 +8,13 @@ import ./views/hint
 import ./views/masthead { Masthead }
 import ./views/playing { Playing }
 
-// All work follows a plan that was made for this very game. Either that floods nothing, or it's the
-// one that the player is being asked about.
-claim before session.play(seen, move) {
-  move == :wait
+// A step begins a new game, lets ten years pass, or follows a plan that was made for this very
+// game. Either that plan floods nothing, or it's the one that the player is being asked about.
+claim before session.go_on(seen, next) {
+  next.moves.is_empty()
+    or next.follows(seen.record, :wait)
     or any Plan.move_in(plan, game) returned some(planned) {
-      planned == move
+      next.follows(seen.record, planned)
         and game == seen.game
         and (plan.floods.is_empty()
           or any hand.plan_in_question() returned some(asked) { identical(asked, plan) })
@@ -25,7 +26,7 @@ claim never uses hand.plan_in_question except [hint.let_it_flood]
 claim never uses hint.let_it_flood except [hint.FloodQuestion]
 
 // There's no other way to save a new move.
-claim never uses session.save_over except [session.play, session.step_back, session.step_forward]
+claim never uses session.save_over except [session.go_on, session.step_back, session.step_forward]
 
 // Nothing is saved without first checking that this tab has seen what it replaces.
 claim never uses Storage.set except [session.save_over]

@@ -30,13 +30,16 @@ pub fn work(plan: Plan) {
   if plan.move_in(seen.game) is some(move) { play(seen, move) }
 }
 
-fn play(seen: Replayed, move: Move) {
+fn play(seen: Replayed, move: Move) { go_on(seen, seen.record.after(move)) }
+
+// Takes a step that Undo can take back.
+fn go_on(seen: Replayed, next: Record) {
   @history.record(seen.record)
-  save_over(seen.record, seen.record.after(move))
+  save_over(seen.record, next)
 }
 
 // This tab may not have heard of another's moves. A move that was planned without them could flood
-// land that was never marked, and Undo would erase them, so then this tab only catches up.
+// land that was never marked, and Undo or a new game would erase them, so then it only catches up.
 fn save_over(seen: Record, next: Record) {
   @saved.change(it => if it == seen { it = copy next })
 }
@@ -45,10 +48,7 @@ pub fn start_again() { start(@log.seed) }
 
 pub fn start_on_new_coast() { start(u32(Random.below(1_000_000))) }
 
-fn start(seed: u32) {
-  @history.record(@log)
-  @saved.set(Record { seed })
-}
+fn start(seed: u32) { go_on(@replayed, Record { seed }) }
 
 pub fn step_back() {
   var current = copy @saved.value

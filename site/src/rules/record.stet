@@ -53,8 +53,13 @@ pub fn Record.replay(self) -> Game {
   now
 }
 
+// Whether this is the same game as `earlier`, with just one more move.
+pub spec fn Record.follows(self, earlier: Record, move: Move) -> Bool {
+  @seed == earlier.seed and @moves == earlier.moves + [move]
+}
+
 pub fn Record.after(self, move: Move) -> Record {
-  claim result.seed == @seed and result.moves == @moves + [move]
+  claim result.follows(self, move)
 
   Record { ..self, moves: @moves + [move] }
 }
