@@ -1,4 +1,4 @@
-import test_tabs { css }
+import test_tabs { BrowserTab, css, wait }
 import ../player { first_mill, first_ring, marked, open_game, placed, point_at, text_of, use_tool }
 import ../rules/coast { village }
 import ../rules/game { Move }
@@ -47,6 +47,28 @@ test "the question and all of its marks can be seen together, on a phone too" {
     expect 0.0 <= box.x < box.x + box.width <= F64(width)
     expect 0.0 <= box.y < box.y + box.height <= F64(height)
   }
+}
+
+// How many of the flood marks are wholly inside the map's frame.
+fn marks_in_view(tab: BrowserTab) -> Int {
+  frame = tab.bounding_box(css(".window"))
+  tab.bounding_boxes(css(".would-flood")).count(mark => {
+    frame.x <= mark.x < mark.x + mark.width <= frame.x + frame.width
+      and frame.y <= mark.y < mark.y + mark.height <= frame.y + frame.height
+  })
+}
+
+test "a map that was zoomed in shows every mark that the question counts" {
+  set_time_limit(120s)
+  tab = open_game([first_ring, first_mill])
+  tab.resize(360, 740)
+  for _ in 0..2 { tab.click("Zoom in") }
+  tab.press_in("Zoom and pan", "left")
+  wait(1s)
+  use_tool(tab, "Remove", [village - 3])
+  wait(2s)
+  expect text_of(tab, "#warning") == "The sea would flood the 19 marked tiles."
+  expect marks_in_view(tab) == 19
 }
 
 test "the hint says why a tool can't be used" {
