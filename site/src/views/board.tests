@@ -3,6 +3,10 @@ import ../player { first_mill, first_ring, marked, open_game, placed, point_at, 
 import ../rules/coast { village }
 import ../rules/game { Move }
 import ../rules/grid { distance, spots_where }
+import ../rules/plan { Plan }
+import ../rules/record { Record }
+import ../rules/sample_game
+import ../rules/building { Tool }
 
 with test_tabs
 
@@ -69,6 +73,32 @@ test "a map that was zoomed in shows every mark that the question counts" {
   wait(2s)
   expect text_of(tab, "#warning") == "The sea would flood the 19 marked tiles."
   expect marks_in_view(tab) == 19
+}
+
+test "all that any work would flood comes into view, however the map was zoomed and moved" {
+  set_time_limit(120s)
+  (width, height, zooms, pan) =
+    each((1280, 720, 2, "down"), (360, 740, 1, "right"), (844, 390, 2, "up"))
+  moves = sample_game.moves[..sample_game.moves.size - 1]
+  tab = open_game(moves)
+  tab.resize(width, height)
+  now = Record { seed: 1, moves }.replay()
+
+  // The keys go west along the village's row, to a ditch and then a sea dike, in or out of view.
+  var spot = village
+  for (key, tool, steps) in [("1", Tool.dike, 8), ("4", Tool.remove, 3)] {
+    for _ in 0..zooms { tab.press_in("Zoom and pan", "+") }
+    tab.press(pan)
+    for _ in 0..steps { tab.press_in(css("#board"), "left") }
+    spot -= steps
+    tab.press(key)
+    tab.press("enter")
+    if tool == :dike { tab.press("enter") }
+    expect tab.is_visible("Let it flood")
+    wait(2s)
+    expect marks_in_view(tab) == Plan(now, tool, [spot]).floods.size
+    tab.press_in("Leave it", "enter")
+  }
 }
 
 test "the hint says why a tool can't be used" {
