@@ -43,7 +43,7 @@ Everything else is only tested. That includes the shape of the coasts, the price
 - Water settles at once. If an inner dike is removed, the two basins become one, with the better of their chains.
 - A removed dike's own tile is marked if water would cover it. Tiles that are already under water aren't.
 - Undo and Redo only go to a game that you've already had, so they don't ask, even if that one has more water.
-- The flood question counts every marked tile, though some may be out of view when the map is zoomed in.
+- Half a second after the flood question appears, the map zooms out to show every mark. It doesn't zoom back in.
 - A tab that has missed another's moves catches up at your next move, Undo, Redo or new game, and drops that step. Two saves within a few milliseconds can still lose one of them.
 - Only a mill can take water across a dike. A mill is refunded when it's taken down, and nothing else is.
 - Flooded land keeps its tulips and cottages if it's drained again before the decade ends.

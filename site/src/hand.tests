@@ -79,6 +79,18 @@ test "a second click doesn't answer the question" {
   expect tab.is_visible("Let it flood") and text_of(tab, "#acres") == "18"
 }
 
+test "the map doesn't zoom out from under a second click" {
+  set_time_limit(120s)
+  tab = open_game([first_ring, first_mill])
+  tab.click("Zoom in")
+  wait(1s)
+  use_tool(tab, "Remove", [village - 3])
+  wait(300ms)
+  tab.pointer_down()
+  tab.pointer_up()
+  expect marked(tab, "cursor") == [village - 3] and tab.is_visible("Let it flood")
+}
+
 test "building is held too, if it would cut a mill off" {
   set_time_limit(120s)
   tab = open_game([first_ring, first_mill])

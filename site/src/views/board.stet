@@ -1,4 +1,4 @@
-import extra/zoomable { Zoomable }
+import extra/zoomable { Zoom, Zoomable }
 import ../hand
 import ../picture/layout { Point }
 import ../picture/marks { Chain, Cursor, Depths, PlanMarks, SinkingArrow, SuggestedRing }
@@ -47,7 +47,18 @@ fn step(from: Spot, columns: Int, rows: Int) {
 }
 
 pub view Board() {
-  <Zoomable class="window" label="Zoom and pan" most={4.0} fills={true}>
+  var zoom = Zoom()
+
+  // A flood can reach far from its cause. The pause is so that both halves of a double click land
+  // on the same tile.
+  task show_every_mark {
+    run while hand.is_asking
+
+    await sleep(500ms)
+    @zoom = Zoom()
+  }
+
+  <Zoomable class="window" label="Zoom and pan" zoom={edit @zoom} most={4.0} fills={true}>
     <div class="board">
       <Scene water={session.waters} origin={hand.last_worked}/>
       <svg
