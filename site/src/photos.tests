@@ -1,0 +1,66 @@
+// Screenshots for test/colors.py, each with what it should show. A test can't read a pixel itself.
+import json { Json }
+import test_tabs { css }
+import ./picture/layout { Point }
+import ./player { open_game }
+import ./rules/game { Move }
+import ./rules/grid { Spot }
+import ./rules/land
+import ./rules/record { Record }
+import ./rules/sample_game
+import ./rules/water { Water }
+
+// Some pixels of a screenshot, and a name for what should be there.
+data Patch { place: Text, shows: Text, pixels: List<(F64, F64)> }
+Patch is Json
+
+data Photo { name: Text, legend: List<Patch>, patches: List<Patch> }
+Photo is Json
+
+// Six points that are spread over a tile, clear of its edges.
+fn points_on(spot: Spot) -> List<Point> {
+  grid.neighbors(spot).map(next => layout.center(spot).toward(layout.center(next), 0.3))
+}
+
+fn last_map(name: Str, moves: List<Move>, decade: Int) -> Photo {
+  tab = open_game(moves)
+  tab.set_reduced_motion(true)
+  tab.type("Decade", "{decade}")
+  tab.screenshot(name)
+
+  sheet = tab.bounding_box(css(".atlas"))
+  scale = sheet.width / (layout.width + 60.0)
+  end = Water(Record { seed: 1, moves }.replay().tiles)
+  then = Record { seed: 1, moves }.during(decade).tiles
+  var patches = List<Patch>()
+  for spot in land.spots_of(then, :flat) {
+    if then[spot].work.is_dike { continue }
+    won_in = if end.is_drained(spot) { end.tiles[spot].won_in } else { none }
+    shows = match won_in {
+      some(ring) if ring <= decade => "ring-{ring}"
+      else => "water"
+    }
+
+    pixels =
+      points_on(spot).map(at => (sheet.x + (at.x + 30.0) * scale, sheet.y + (at.y + 20.0) * scale))
+    patches.push(Patch { place: "tile {spot}", shows, pixels })
+  }
+
+  corner = (sheet.x + sheet.width - 20.0, sheet.y + 20.0)
+  var legend: List<Patch> = [Patch { place: "the corner", shows: "water", pixels: [corner] }]
+  for ring in 0..=decade {
+    swatch = css(".rings .ring-{ring} b")
+    if tab.count(swatch) == 0 { continue }
+    box = tab.bounding_box(swatch)
+    pixel = (box.x + 4.0, box.y + box.height / 2.0)
+    legend.push(Patch { place: "the list", shows: "ring-{ring}", pixels: [pixel] })
+  }
+
+  tab.close()
+  Photo { name, legend, patches }
+}
+
+pub fn last_maps() -> Text {
+  photos: List<Photo> = [last_map("country", sample_game.moves, 9)]
+  json.encode(photos)
+}

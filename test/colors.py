@@ -1,0 +1,79 @@
+#!/usr/bin/env python3
+"""Checks the colors that Chromium really paints, in the screenshots of site/src/photos.tests."""
+import json
+import struct
+import subprocess
+import sys
+import zlib
+
+
+def take_photos(call):
+    command = ["stet", "eval", "site/src/app.stet", "--json", "--for", "5m", "import ./photos", call]
+    run = subprocess.run(command, capture_output=True, text=True)
+    try:
+        printed = json.loads(run.stdout)["lines"][-1]["cases"][0]["results"][0]
+        # Stet prints a text in quotes, with its braces escaped.
+        return json.loads(json.loads(printed.replace("\\{", "{").replace("\\}", "}")))
+    except (ValueError, LookupError):
+        sys.exit(f"{call} gave no photos:\n{run.stdout}\n{run.stderr}")
+
+
+def predict(method, left, above, corner):
+    """What a PNG's filter expects a byte to be, from its neighbors."""
+    if method == 4:
+        return min((left, above, corner), key=lambda byte: abs(left + above - corner - byte))
+    return (0, left, above, (left + above) // 2)[method]
+
+
+class Screenshot:
+    def __init__(self, name):
+        with open(f"tmp/screenshots/{name}.png", "rb") as file:
+            png = file.read()
+        width, height, _, color_type = struct.unpack(">IIBB", png[16:26])
+        self.pixel_size = step = {2: 3, 6: 4}[color_type]
+        packed, at = b"", 8
+        while at < len(png):
+            size, kind = struct.unpack(">I4s", png[at:at + 8])
+            if kind == b"IDAT":
+                packed += png[at + 8:at + 8 + size]
+            at += size + 12
+
+        # Filters look up and left, so the rows are kept with a border of zeros on those sides.
+        data, row_size = zlib.decompress(packed), 1 + width * step
+        self.rows = [bytes(step + width * step)]
+        for start in range(0, height * row_size, row_size):
+            row, above = bytearray(step) + data[start + 1:start + row_size], self.rows[-1]
+            for i in range(step, len(row)):
+                guess = predict(data[start], row[i - step], above[i], above[i - step])
+                row[i] = (row[i] + guess) % 256
+            self.rows.append(row)
+
+    def colors(self, patch):
+        starts = [((int(x) + 1) * self.pixel_size, int(y) + 1) for x, y in patch["pixels"]]
+        return [tuple(self.rows[y][x:x + 3]) for x, y in starts]
+
+
+def faults_in_last_map(photo):
+    """Each tile has the color that the list gives its ring, or else the water's, and no other."""
+    picture = Screenshot(photo["name"])
+    meanings = {picture.colors(patch)[0]: patch["shows"] for patch in photo["legend"]}
+    confirmed = 0
+    for patch in photo["patches"]:
+        seen = {meanings[color] for color in picture.colors(patch) if color in meanings}
+        confirmed += patch["shows"] in seen
+        if seen - {patch["shows"]}:
+            yield f"{patch['place']} is {patch['shows']}, but is painted as {sorted(seen)}"
+
+    # A name, a dune or the compass may be drawn over a tile.
+    if confirmed < 0.95 * len(photo["patches"]):
+        yield f"only {confirmed} of {len(photo['patches'])} tiles show their color"
+
+
+checks = {"photos.last_maps()": faults_in_last_map}
+faults = [
+    f"{photo['name']}.png: {fault}"
+    for call, faults_in in checks.items()
+    for photo in take_photos(call)
+    for fault in faults_in(photo)
+]
+sys.exit("\n".join(faults) or 0)
