@@ -2,7 +2,7 @@
 import json { Json }
 import test_tabs { css }
 import ./picture/layout { Point }
-import ./player { open_game }
+import ./player { open_game, patchwork }
 import ./rules/game { Move }
 import ./rules/grid { Spot }
 import ./rules/land
@@ -61,6 +61,10 @@ fn last_map(name: Str, moves: List<Move>, decade: Int) -> Photo {
 }
 
 pub fn last_maps() -> Text {
-  photos: List<Photo> = [last_map("country", sample_game.moves, 9)]
+  var photos: List<Photo> = [last_map("patchwork", patchwork, 9)]
+  for decade in [2, 9] {
+    photos.push(last_map("country-{decade}", sample_game.moves, decade))
+  }
+
   json.encode(photos)
 }
