@@ -11,10 +11,11 @@ text { fill: var(--ink); font-family: var(--font-heading); text-anchor: middle }
 .compass path { stroke: var(--ink) }
 .sea-name { font-size: 26px; font-style: italic; letter-spacing: 3px; opacity: 0.7 }
 
-/* The stroke carries a ring's color out to the middle of its dike. */
-.ring { fill: var(--tint); stroke: var(--tint); stroke-width: 40; transition: opacity 0.2s; animation: appear 0.7s }
-.dimmed { opacity: 0.25 }
-.parcels { fill: var(--lines); stroke: var(--lines); stroke-width: 40; opacity: 0.16; animation: appear 0.7s }
+.margins { stroke-width: 40; clip-path: url(#dry) }
+.lands { stroke-width: 0 }
+.ring { color: var(--tint); fill: currentColor; stroke: currentColor; transition: color 0.2s; animation: appear 0.7s }
+.dimmed { color: color-mix(in srgb, var(--tint) 25%, #dfe6d6) }
+.parcels { fill: var(--lines); stroke: var(--lines); opacity: 0.16; animation: appear 0.7s }
 .parcels-0 { --lines: url(#parcels-0) }
 .parcels-1 { --lines: url(#parcels-1) }
 .parcels-2 { --lines: url(#parcels-2) }

@@ -23,14 +23,7 @@ pub view Atlas(tiles: Land, rings: List<Ring>, chosen: Int?) {
     />
     <Ripples line={dike_line(tiles)}/>
     <g transform="translate({center(coast.village).pair()}) scale(0.8)"><Village/></g>
-    for ring in rings {
-      <path
-        class="ring ring-{ring.decade}"
-        class.dimmed={chosen is some(decade) and decade != ring.decade}
-        d={outline(ring.spots)}
-      />
-      <path class="parcels parcels-{ring.decade % 3}" d={outline(ring.spots)}/>
-    }
+    <Rings tiles={tiles} rings={rings} chosen={chosen}/>
     <path class="dike" d={dike_line(tiles)}/>
     <path class="road" d={dike_line(tiles)}/>
     <path class="dunes" d={outline(land.spots_of(tiles, :dune), is_natural: true)}/>
@@ -47,6 +40,27 @@ pub view Atlas(tiles: Land, rings: List<Ring>, chosen: Int?) {
     <text class="sea-name" x="1000" y="708">"De Zuiderzee"</text>
     for i, ring in rings { <RingLabel number={i + 1} ring={ring}/> }
   </svg>
+}
+
+// A ring's margin carries its color out to the middle of its dikes. Where it has no dike, the
+// margin is cut off at the water, or covered by the next ring.
+view Rings(tiles: Land, rings: List<Ring>, chosen: Int?) {
+  dry = spots_where(spot => tiles[spot].is_wall()) + rings.flat_map(ring => ring.spots)
+
+  <clipPath id="dry"><path d={outline(dry)}/></clipPath>
+  <g class="margins"><Tints rings={rings} chosen={chosen}/></g>
+  <g class="lands"><Tints rings={rings} chosen={chosen}/></g>
+}
+
+view Tints(rings: List<Ring>, chosen: Int?) {
+  for ring in rings {
+    <path
+      class="ring ring-{ring.decade}"
+      class.dimmed={chosen is some(decade) and decade != ring.decade}
+      d={outline(ring.spots)}
+    />
+    <path class="parcels parcels-{ring.decade % 3}" d={outline(ring.spots)}/>
+  }
 }
 
 view RingLabel(number: Int, ring: Ring) {

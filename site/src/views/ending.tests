@@ -31,11 +31,11 @@ test "the last decade ends with a map whose rings appear in the order that they 
   wait(2s)
   expect text_of(tab, ".ring-label") == "1 Oudeland 1600 | 2 Purmer 1620"
   wait(8s)
-  expect tab.count(css(".ring")) == 7 and tab.count(css(".atlas .mill")) == 16
+  expect tab.count(css(".lands .ring")) == 7 and tab.count(css(".atlas .mill")) == 16
 
   // The oldest color is on the land around the village.
   oldest = grid.spots_where(spot => grid.distance(spot, village) is 1 | 2)
-  expect tab.attribute(css(".atlas .ring-0"), "d") == layout.outline(oldest)
+  expect tab.attribute(css(".lands .ring-0"), "d") == layout.outline(oldest)
 }
 
 test "every ring is drawn on the land that was won in its decade, with its number on it" {
@@ -46,7 +46,7 @@ test "every ring is drawn on the land that was won in its decade, with its numbe
   labels = marked(tab, "ring-label")
   for i, decade in [0, 2, 3, 4, 6, 7, 8] {
     won = water.drained().filter(spot => water.tiles[spot].won_in == decade)
-    expect tab.attribute(css(".atlas .ring-{decade}"), "d") == layout.outline(won)
+    expect tab.attribute(css(".lands .ring-{decade}"), "d") == layout.outline(won)
     expect won.has(labels[i])
   }
 }
