@@ -69,7 +69,17 @@ def faults_in_last_map(photo):
         yield f"only {confirmed} of {len(photo['patches'])} tiles show their color"
 
 
-checks = {"photos.last_maps()": faults_in_last_map}
+def faults_in_marks(photo):
+    """Just the tiles that would flood are mostly red."""
+    picture = Screenshot(photo["name"])
+    for patch in photo["patches"]:
+        colors = picture.colors(patch)
+        is_red = 2 * sum(red - max(green, blue) > 60 for red, green, blue in colors) > len(colors)
+        if is_red != (patch["shows"] == "marked"):
+            yield f"{patch['place']} should be {patch['shows']}, but has the colors {colors}"
+
+
+checks = {"photos.last_maps()": faults_in_last_map, "photos.flood_question()": faults_in_marks}
 faults = [
     f"{photo['name']}.png: {fault}"
     for call, faults_in in checks.items()

@@ -2,7 +2,8 @@
 import json { Json }
 import test_tabs { css }
 import ./picture/layout { Point }
-import ./player { open_game, patchwork }
+import ./player { first_mill, first_ring, open_game, patchwork, use_tool }
+import ./rules/coast { village }
 import ./rules/game { Move }
 import ./rules/grid { Spot }
 import ./rules/land
@@ -14,7 +15,7 @@ import ./rules/water { Water }
 data Patch { place: Text, shows: Text, pixels: List<(F64, F64)> }
 Patch is Json
 
-data Photo { name: Text, legend: List<Patch>, patches: List<Patch> }
+data Photo { name: Text, legend: List<Patch> = [], patches: List<Patch> }
 Photo is Json
 
 // Six points that are spread over a tile, clear of its edges.
@@ -66,5 +67,24 @@ pub fn last_maps() -> Text {
     photos.push(last_map("country-{decade}", sample_game.moves, decade))
   }
 
+  json.encode(photos)
+}
+
+pub fn flood_question() -> Text {
+  tab = open_game([first_ring, first_mill])
+  tab.set_reduced_motion(true)
+  breach = village - 3
+  use_tool(tab, "Remove", [breach])
+  tab.screenshot("question")
+
+  board = tab.bounding_box(css("#board"))
+  scale = board.width / layout.width
+  patches = land.spots_of(coast.generate(1), :flat).map(spot => Patch {
+    place: "tile {spot}",
+    shows: if spot == breach or grid.distance(spot, village) < 3 { "marked" } else { "unmarked" },
+    pixels: points_on(spot).map(at => (board.x + at.x * scale, board.y + at.y * scale)),
+  })
+
+  photos: List<Photo> = [Photo { name: "question", patches }]
   json.encode(photos)
 }
