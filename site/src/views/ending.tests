@@ -1,6 +1,6 @@
-import test_tabs { css, wait }
+import test_tabs { BrowserTab, css, wait }
 import ../picture/layout
-import ../player { first_mill, first_ring, marked, open_game, text_of }
+import ../player { first_mill, first_ring, marked, open_game, patchwork, text_of }
 import ../rules/coast { village }
 import ../rules/game { Move }
 import ../rules/grid
@@ -49,6 +49,17 @@ test "every ring is drawn on the land that was won in its decade, with its numbe
     expect tab.attribute(css(".lands .ring-{decade}"), "d") == layout.outline(won)
     expect won.has(labels[i])
   }
+}
+
+fn do_labels_overlap(tab: BrowserTab) -> Bool {
+  boxes = tab.bounding_boxes(css(".ring-label"))
+  boxes.any(box => boxes.count(other => other.overlaps(box)) > 1)
+}
+
+test "small rings that lie side by side have labels that can be read" {
+  tab = open_game(patchwork)
+  tab.type("Decade", "9")
+  expect text_of(tab, ".ring-label .order") == "1 | 2 | 3" and not do_labels_overlap(tab)
 }
 
 test "the slider stops the playback, and shows the fields as they were" {
