@@ -62,7 +62,7 @@ fn last_map(name: Str, moves: List<Move>, decade: Int) -> Photo {
 }
 
 pub fn last_maps() -> Text {
-  var photos: List<Photo> = [last_map("patchwork", patchwork, 9)]
+  var photos: List<Photo> = [last_map("patchwork", patchwork(), 9)]
   for decade in [2, 9] {
     photos.push(last_map("country-{decade}", sample_game.moves, decade))
   }

@@ -11,29 +11,16 @@ import ./rules/record { Record }
 pub const first_ring = Move.work(:dike, ring_around(village, 3))
 pub const first_mill = Move.work(:mill, [village + 3])
 
-// A whole game in the first ring. Two dikes inside it are dug away in different decades, which
-// leaves two rings of one acre, side by side.
-pub const patchwork: List<Move> = [
-  :work(:dike, [village - 47, village - 46]),
-  first_ring,
-  first_mill,
-  :wait,
-  :wait,
-  :work(:ditch, [village + 2]),
-  :work(:mill, [village + 1]),
-  :wait,
-  :work(:ditch, [village - 23, village - 24, village + 22]),
-  :work(:mill, [village - 1, village + 46]),
-  :work(:remove, [village - 47]),
-  :wait,
-  :work(:remove, [village - 46]),
-  :wait,
-  :wait,
-  :wait,
-  :wait,
-  :wait,
-  :wait,
-]
+// A whole game in the first ring, with up to four dikes inside it. They're dug away in different
+// decades, so each leaves a small ring of its own.
+pub fn patchwork(dikes: List<Spot> = [village - 47, village - 46]) -> List<Move> {
+  var moves: List<Move> = [:work(:dike, dikes), first_ring, first_mill, :wait, :wait, :wait]
+  moves.push(:work(:ditch, [village + 2, village - 23, village - 24, village + 22]))
+  moves.push(:work(:mill, [village + 1, village - 1, village + 46]))
+  for dike in dikes { moves.extend([:work(:remove, [dike]), :wait]) }
+
+  moves + List.filled(7 - dikes.size, Move.wait)
+}
 
 pub fn open_game(moves: List<Move>) -> BrowserTab {
   tab = open_blank_tab()

@@ -1,9 +1,10 @@
+import random
 import test_tabs { BrowserTab, css, wait }
 import ../picture/layout
 import ../player { first_mill, first_ring, marked, open_game, patchwork, text_of }
 import ../rules/coast { village }
 import ../rules/game { Move }
-import ../rules/grid
+import ../rules/grid { Spot }
 import ../rules/record { Record }
 import ../rules/sample_game
 import ../rules/water { Water }
@@ -57,9 +58,20 @@ fn do_labels_overlap(tab: BrowserTab) -> Bool {
 }
 
 test "small rings that lie side by side have labels that can be read" {
-  tab = open_game(patchwork)
+  tab = open_game(patchwork())
   tab.type("Decade", "9")
   expect text_of(tab, ".ring-label .order") == "1 | 2 | 3" and not do_labels_overlap(tab)
+}
+
+test "every ring is numbered, and no label touches another, wherever the rings lie" {
+  set_time_limit(120s)
+  var rng = random.new(each(0..8))
+  var fields = [-48, -47, -46, -25, -22, -2, 23, 24, 25, 47, 48].map(step => Spot(village + step))
+  rng.shuffle(edit fields)
+  tab = open_game(patchwork(dikes: fields[..1 + rng.below(4)]))
+  tab.type("Decade", "9")
+  expect tab.texts(css(".ring-label .order")) == tab.texts(css(".rings b"))
+  expect tab.count(css(".ring-label")) > 1 and not do_labels_overlap(tab)
 }
 
 test "the slider stops the playback, and shows the fields as they were" {
