@@ -49,6 +49,7 @@ Everything else is only tested. That includes the shape of the coasts, the price
 - Flooded land keeps its tulips and cottages if it's drained again before the decade ends.
 - Nothing sinks past five levels, or in the last decade, when there would be no turn left to save it.
 - A country is ranked by its last harvest. Land that's under water at the end is in no ring.
+- Rings that are too close for their names get just their numbers on the last map. The list has every name.
 - A saved game is its seed and its moves, which are played again when it's opened. So changing a price or the coasts changes the games that people have saved.
 
 ## The code

@@ -5,7 +5,7 @@ import ../rules/game { year_of }
 import ../rules/grid { spots_where }
 import ../rules/land { Land }
 import ./earthworks { dike_line }
-import ./layout { center, outline }
+import ./layout { Point, center, outline }
 import ./sea { Boat }
 import ./sprites { Village }
 
@@ -38,7 +38,7 @@ pub view Atlas(tiles: Land, rings: List<Ring>, chosen: Int?) {
       />
     }
     <text class="sea-name" x="1000" y="708">"De Zuiderzee"</text>
-    for i, ring in rings { <RingLabel number={i + 1} ring={ring}/> }
+    <RingLabels rings={rings}/>
   </svg>
 }
 
@@ -63,14 +63,27 @@ view Tints(rings: List<Ring>, chosen: Int?) {
   }
 }
 
-view RingLabel(number: Int, ring: Ring) {
-  <g class="ring-label" transform="translate({center(ring.heart()).pair()})">
-    <circle cy="-14" r="13"/>
-    <text class="order" y="-8">"{number} "</text>
-    <text class="name" y="17">"{ring.name()} "</text>
-    <text class="year" y="32">{year_of(ring.decade)}</text>
-  </g>
+// A ring with no room for its name gets just its number. The list beside the map has the rest.
+view RingLabels(rings: List<Ring>) {
+  live hearts = rings.map(ring => center(ring.heart()))
+
+  for i, ring in rings {
+    heart = @hearts[i]
+    has_room = @hearts.all(other => other == heart or names_fit(heart, other))
+    rise = if has_room { 14 } else { 0 }
+    <g class="ring-label" transform="translate({heart.pair()})">
+      <circle cy={-rise} r="13"/>
+      <text class="order" y={6 - rise}>"{i + 1} "</text>
+      if has_room {
+        <text class="name" y="17">"{ring.name()} "</text>
+        <text class="year" y="32">{year_of(ring.decade)}</text>
+      }
+    </g>
+  }
 }
+
+// Whether the largest of labels could stand at both points, and not touch.
+fn names_fit(a: Point, b: Point) -> Bool { (a.x - b.x).abs() >= 120.0 or (a.y - b.y).abs() >= 66.0 }
 
 // Engravers drew the sea as lines that follow the shore. Each is the edge of a wide stroke.
 view Ripples(line: Text) {
