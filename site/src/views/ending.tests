@@ -94,3 +94,12 @@ test "a country that's left to sink ends with nothing, and can be tried again" {
   tab.click("Try a new coast")
   expect tab.attribute(css(".shoal.depth-1"), "d") != first_coast
 }
+
+test "a game that was undone back into the last one's ending can be redone" {
+  tab = open_game(List.filled(10, Move.wait))
+  for button in ["Same coast again", "Let ten years pass", "Undo", "Undo", "Redo", "Redo"] {
+    tab.click(button)
+  }
+
+  expect text_of(tab, "#year") == "1610"
+}
