@@ -63,3 +63,26 @@ test "the game goes on when the browser's storage is full" {
   tab.click("Let ten years pass")
   expect saved_moves(tab) == [first_ring, :wait, :wait, :wait]
 }
+
+test "the buttons undo and redo every step, whichever screens it leads through" {
+  set_time_limit(120s)
+  tab = open_game(List.filled(each(8, 9), Move.wait))
+  var saves: List<Text?> = [tab.stored(:local, "game")]
+  for _ in 0..3 {
+    if tab.is_visible("Let ten years pass") and each(true, false) {
+      tab.click("Let ten years pass")
+    } else {
+      tab.click("New game")
+      tab.click("New coast")
+    }
+
+    saves.push(tab.stored(:local, "game"))
+  }
+
+  for (button, expected) in [("Undo", saves.reversed()), ("Redo", saves)] {
+    for save in expected[1..] {
+      tab.click(button)
+      expect tab.stored(:local, "game") == save
+    }
+  }
+}
