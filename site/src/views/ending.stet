@@ -39,6 +39,9 @@ pub view Ending() {
       if session.can_undo {
         <button class="ghost" on.click={session.step_back()}>"Undo"</button>
       }
+      if session.can_redo {
+        <button class="ghost" on.click={session.step_forward()}>"Redo"</button>
+      }
     </div>
   </aside>
 }
