@@ -9,6 +9,12 @@ fn mills_drawn(tab: BrowserTab) -> (Int, Int) {
   (tab.count(css(".built")), tab.count(css(".wanted")))
 }
 
+test "a dike beside the village isn't taken for a polder" {
+  tab = open_game([:work(:dike, [village + 1])])
+  expect text_of(tab, "#survey") == "The flat is 1 level below the sea, and open to the tide."
+  expect mills_drawn(tab) == (0, 0)
+}
+
 test "a closed ring wants a mill" {
   tab = open_game([first_ring])
   expect text_of(tab, "#survey")
