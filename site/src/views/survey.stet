@@ -15,22 +15,23 @@ pub view Survey() {
     none
   }
 
-  live spot = @pointed_at else lowest_ground(session.waters)
+  live subject = @pointed_at else lowest_ground(session.waters)
+  spot = @subject else return
 
   <figure>
-    <Section water={session.waters} spot={@spot}/>
+    <Section water={session.waters} spot={spot}/>
     <figcaption id="survey">
       <b>
         if @pointed_at is not none {
           "This tile"
-        } else if session.waters.is_tidal(@spot) {
+        } else if session.waters.is_tidal(spot) {
           "The flat"
         } else {
           "Your lowest ground"
         }
       </b>
-      " {describe(session.waters, @spot)}"
-      if session.waters.is_drained(@spot) and session.now.next_sinking(@spot) is some(decade) {
+      " {describe(session.waters, spot)}"
+      if session.waters.is_drained(spot) and session.now.next_sinking(spot) is some(decade) {
         " It sinks in {year_of(decade)}."
       }
     </figcaption>
@@ -42,7 +43,13 @@ fn is_low_ground(water: Water, spot: Spot) -> Bool {
 }
 
 // If several are equally low, one that's under water is what needs attention.
-fn lowest_ground(water: Water) -> Spot {
+fn lowest_ground(water: Water) -> Spot? {
+  // What the survey says makes sense only of ground that water could stand on.
+  claim match result {
+    some(spot) => is_low_ground(water, spot)
+    none => every spot: Spot { not is_low_ground(water, spot) }
+  }
+
   enclosed = grid.spots_where(spot => is_low_ground(water, spot) and not water.is_tidal(spot))
   enclosed.max_by(spot => (water.tiles[spot].depth, water.covers(spot))) else (coast.village + 1)
 }
