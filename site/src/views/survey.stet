@@ -50,8 +50,13 @@ fn lowest_ground(water: Water) -> Spot? {
     none => every spot: Spot { not is_low_ground(water, spot) }
   }
 
-  enclosed = grid.spots_where(spot => is_low_ground(water, spot) and not water.is_tidal(spot))
-  enclosed.max_by(spot => (water.tiles[spot].depth, water.covers(spot))) else (coast.village + 1)
+  low = grid.spots_where(spot => is_low_ground(water, spot))
+  enclosed = low.filter(spot => not water.is_tidal(spot))
+  if enclosed.is_empty() {
+    return low.min_by(spot => grid.distance(spot, coast.village))
+  }
+
+  enclosed.max_by(spot => (water.tiles[spot].depth, water.covers(spot)))
 }
 
 fn describe(water: Water, spot: Spot) -> Text {
