@@ -74,6 +74,13 @@ test "every ring is numbered, and no label touches another, wherever the rings l
   expect tab.count(css(".ring-label")) > 1 and not do_labels_overlap(tab)
 }
 
+test "Tab picks a ring out on the map" {
+  tab = open_game(patchwork())
+  wait(10s)
+  tab.press("tab")
+  expect tab.count(css(".lands .dimmed")) == 2
+}
+
 test "the slider stops the playback, and shows the fields as they were" {
   tab = open_game(sample_game.moves)
   tab.click("Fields")
