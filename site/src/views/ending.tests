@@ -81,6 +81,26 @@ test "Tab picks a ring out on the map" {
   expect tab.count(css(".lands .dimmed")) == 2
 }
 
+fn undimmed_rings(tab: BrowserTab) -> List<Int> {
+  decades = List.filled_by(10, decade => decade)
+  decades.filter(decade => tab.count(css(".lands .ring-{decade}:not(.dimmed)")) == 1)
+}
+
+test "the pointer and the keyboard each pick out every ring in turn, and then let go" {
+  set_time_limit(120s)
+  has_pointer = each(true, false)
+  tab = open_game(sample_game.moves)
+  wait(10s)
+  decades: List<Int> = [0, 2, 3, 4, 6, 7, 8]
+  for decade in decades {
+    if has_pointer { tab.hover(css(".rings .ring-{decade}")) } else { tab.press("tab") }
+    expect undimmed_rings(tab) == [decade]
+  }
+
+  if has_pointer { tab.hover("Try a new coast") } else { tab.press("tab") }
+  expect undimmed_rings(tab) == decades
+}
+
 test "the slider stops the playback, and shows the fields as they were" {
   tab = open_game(sample_game.moves)
   tab.click("Fields")
