@@ -97,7 +97,10 @@ view RingList(edit pointed_at: Int?) {
       <li
         class="ring-{ring.decade}"
         class.later={ring.decade > history.decade}
+        tabindex="0"
         on.pointerenter={@pointed_at = ring.decade}
+        on.focus={@pointed_at = ring.decade}
+        on.blur={@pointed_at = none}
       >
         <b>"{i + 1} "</b>
         <i>"{ring.name()} "</i>
