@@ -1,4 +1,4 @@
-import test_tabs { css, open_tab }
+import test_tabs { BrowserTab, css, open_tab }
 import ./player { first_mill, first_ring, hold, marked, open_game, text_of }
 import ./rules/coast { village }
 
@@ -21,6 +21,20 @@ test "the keyboard alone can draw a line, build a mill and answer the question" 
   expect text_of(tab, "#acres") == "18"
   tab.press("ctrl+shift+z")
   expect text_of(tab, "#acres") == "0" and tab.is_disabled("Redo")
+}
+
+// Uses the keys to go west to the sea dike, and asks to remove it.
+fn ask_to_breach(tab: BrowserTab) {
+  tab.focus(css("#board"))
+  for key in ["4", "left", "left", "left", "enter"] { tab.press(key) }
+  expect tab.is_focused("Leave it")
+}
+
+test "after Escape turns down the question, the arrows still move on the map" {
+  tab = open_game([first_ring, first_mill])
+  ask_to_breach(tab)
+  for key in ["escape", "right"] { tab.press(key) }
+  expect marked(tab, "cursor") == [village - 2] and text_of(tab, "#acres") == "18"
 }
 
 test "the left arrow moves a tile west, and stops at the edge of the map" {
