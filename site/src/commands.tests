@@ -37,6 +37,15 @@ test "after Escape turns down the question, the arrows still move on the map" {
   expect marked(tab, "cursor") == [village - 2] and text_of(tab, "#acres") == "18"
 }
 
+test "every shortcut that puts the question away gives the focus back to the map" {
+  set_time_limit(120s)
+  tab = open_game([first_ring, first_mill])
+  for button in ["Let ten years pass", "Let ten years pass", "Undo"] { tab.click(button) }
+  ask_to_breach(tab)
+  tab.press(each(all).keys.replace("mod", "ctrl"))
+  expect not tab.is_visible("Leave it") and tab.is_focused(css("#board"))
+}
+
 test "the left arrow moves a tile west, and stops at the edge of the map" {
   tab = open_tab("/")
   tab.press_in(css("#board"), "left")
