@@ -20,6 +20,9 @@ var listener = shortcuts.Listener()
 
 pub fn press(event: KeyEvent) {
   order = @listener.press(event, all) else return
+
+  // The flood question has the focus, which would be lost when it goes.
+  if hand.is_asking { Window.focus("board") }
   match order {
     :choose(tool) => hand.choose(tool)
     :cancel => hand.cancel()
