@@ -34,6 +34,7 @@ pub Move is Json
 
 pub fn Game.new(tiles: Land, purse: u16 = first_purse) -> Game {
   require tiles.all(tile => tile.age == 0 and tile.won_in is none)
+  claim result.tiles == tiles and result.purse == purse and result.decade == 0
 
   Game { tiles, purse }
 }
@@ -140,6 +141,12 @@ pub fn Game.after(take self, move: Move) -> Game {
       and (old self).refusal(tool, spot) is none {
     result.tiles[spot].work == work_after(tool, old @tiles[spot].work)
       and result.purse == old @purse - price(tool, old @tiles[spot])
+  }
+
+  // Building on a mill never destroys it, and taking one down never opens the dike under it.
+  claim if move is :work(tool, [spot]) and (old @tiles[spot].work).is_mill {
+    (was, now) = (old @tiles[spot].work, result.tiles[spot].work)
+    if tool == :remove { now.is_dike == was.is_dike } else { now.is_mill }
   }
 
   if @is_over() { return self }

@@ -34,6 +34,18 @@ spec fn floods_exactly(now: Game, move: Move, marked: [Spot]) -> Bool {
 pub fn Plan.new(now: Game, tool: Tool, spots: List<Spot>) -> Plan {
   claim result.game == now and result.tool == tool and result.stroke == spots
 
+  // The rest of the preview is true too: the price, the work, and the land that would be won.
+  spec done = now.after(:work(tool, spots))
+  claim now.purse - result.cost == done.purse and result.outcome.tiles == done.tiles
+  claim every spot: Spot {
+    result.changes.has(spot) == (done.tiles[spot].work != now.tiles[spot].work)
+  }
+
+  claim every spot: Spot {
+    result.drains.has(spot)
+      == (Water(now.tiles).covers(spot) and Water(done.tiles).is_drained(spot))
+  }
+
   next = now.after(:work(tool, spots))
   before = Water(now.tiles)
   outcome = Water(next.tiles)

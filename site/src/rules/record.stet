@@ -95,4 +95,8 @@ pub fn Record.during(self, decade: Int) -> Game {
 pub type Replayed { pub readonly record: Record, pub readonly game: Game }
   claim @game == @record.replay()
 
-pub fn Replayed.new(record: Record) -> Replayed { Replayed { record, game: record.replay() } }
+pub fn Replayed.new(record: Record) -> Replayed {
+  claim result.record == record
+
+  Replayed { record, game: record.replay() }
+}
