@@ -4,10 +4,23 @@ A game about winning a small country from a tidal flat. You have from 1600 to 17
 
 It's a page of HTML and SVG, written in Stet. Stet's pages are experimental, and this one has only been tried in Chromium.
 
-    stet run --watch    # serves it on port 8080, and needs Node 22.15 or later
-    stet prove          # proves the claims
-    stet test           # runs the tests, many of them in Chromium
-    stet release        # writes the site to site/dist
+    stet run --watch     # serves it on port 8080, and needs Node 22.15 or later
+    stet prove           # proves the claims
+    stet test            # runs the tests, many of them in Chromium
+    stet test --scripts  # also checks the colors in screenshots, and needs Python 3
+    stet release         # writes the site to site/dist
+
+## Questions for the owner
+
+The first three can cost a player land or work, so they're best settled before a release.
+
+1. **Should Undo and Redo mark what they would flood?** Undoing a dike takes it away with no marks and no question. They only go to a game that you've already had, and each takes back the other until a reload. They could ask as Remove does, but then stepping back through a game would stop at most mills.
+2. **Must the last moves survive a crash?** A browser that's killed can lose a minute of saves, and of two tabs that save within milliseconds, one can lose its move. Storage that outlasts a crash would mend the first, but today's saves would have to be moved to it. The second would take a lock, or one tab at a time.
+3. **Must a saved game outlast a change of rules?** It's a seed and its moves, which are played again when it's opened. So a new price changes it, and a dearer mill could drown a whole country. A test notices such a change. Saves could carry the version of their rules instead.
+4. **Should the page say so when a save can't be read?** It starts a new game without a word, and keeps the old text under the key "game.unread".
+5. **Should a stroke stop at the first tile that's too dear?** It skips that one and builds any cheaper ones beyond, as its preview shows. Stopping would change saved games.
+6. **Should a zoomed map follow the keyboard's cursor?** The cursor can go out of view. Shift+Tab goes to the frame, where the arrows move the map.
+7. **Should the last map show the village?** The ring around it is painted over it, which leaves room for that ring's name.
 
 ## How to play
 
@@ -17,7 +30,7 @@ It's a page of HTML and SVG, written in Stet. Stet's pages are experimental, and
 4. **Let ten years pass,** and spend the harvest. Tulips come up beside running ditches and mills, and then cottages along the walls.
 5. **Keep it dry.** Land sinks a level every thirty years, and then needs another mill.
 
-The Look tool shows every tile's depth, and drags the map when it's zoomed in. The keys 1 to 5 choose a tool, and on the map the arrows and Enter do what the pointer does. Any move can be undone until the page is reloaded. The browser keeps the game.
+The Look tool shows every tile's depth, and drags the map when it's zoomed in. The keys 1 to 5 choose a tool, and on the map the arrows and Enter do what the pointer does. The last thousand moves can be undone, until the page is reloaded or another tab plays. The browser keeps the game.
 
 ## The rules that it keeps
 
@@ -26,37 +39,35 @@ These are proved for every map and every move, in site/src/rules and at the top 
 - **A basin drains only if it's fully enclosed.** No tile is dry if the sea has any way to it that doesn't cross a dike or high ground. Every coast has open sea all around its rim, and inside that a tile touches just the six around it.
 - **It also needs an unbroken chain of lifts to the sea.** Each dry tile has a mill in or beside its basin, and a line of ditches and mills from there to the sea, with a mill for every level that the tile lies below it. Such a chain does drain the tile, unless a shortcut bypasses too many of its mills.
 - **No mill lifts more than one level.** A mill draws from at most one level below any sea, ditch or mill beside it. A ditch lifts nothing, and a basin stands at the level of the mill that drains it.
-- **Exactly the tiles that would flood are picked out** before a dike is removed, or any other work is done: those that are above water now, and under it afterward. They include every dry field that the sea would have a way into.
-- **Work that floods is done only from the flood question,** while that's being asked, and only on the game that its marks were worked out for. No handler or task outside the question can do it. Undo, Redo and starting a new game are outside this proof. That the marks and the question are drawn, that only "Let it flood" says yes, and that the move is then saved are only tested.
+- **Exactly the tiles that would flood are picked out** before a dike is removed, or any other work is done: those that are above water now, and under it afterward. They include every dry field that the sea would have a way into. The preview's price, the tiles that it would work on and those that would drain are exact too.
+- **Work that floods is done only from the flood question,** while that's being asked, and only on the game that its marks were worked out for. No handler or task outside the question can do it, and the game that's passed on to be saved has just that one move more. Undo and Redo are outside this proof, and a new game may be started at any time. That the marks and the question are drawn, that only "Let it flood" says yes, and that the game is then stored are only tested.
 - **A tile belongs to the ring of the first decade that it spent dry,** however many moves follow. The rings are listed oldest first, and none is empty. At the end, every dry tile is in exactly one, and the tile that's chosen for a ring's name is one of its own.
 - **Only dry land sinks,** by one level after each thirty dry years in a row, within the limits given below. The arrows pick out exactly the land that will be under water if ten years pass now. The year that the survey foretells is only tested.
-- **A tool changes only the purse and what stands on the flat under its stroke,** and only Remove takes a dike away. The purse is never overdrawn, and a stroke that's wholly refused changes nothing. Until the game ends, work on one tile is done and paid for unless it's off the flat, too dear, in the way of other work, a mill beside a mill, or a removal of nothing. That a longer stroke is built as far as the money goes is only tested.
+- **A tool changes only the purse and what stands on the flat under its stroke,** and only Remove takes a dike away. Work on one tile never destroys a mill by building on it, or takes down a mill and its dike together. The purse is never overdrawn, and a stroke that's wholly refused changes nothing. Until the game ends, work on one tile is done and paid for unless it's off the flat, too dear, in the way of other work, a mill beside a mill, or a removal of nothing. What a longer stroke builds and costs is only tested.
 - **A saved game replays as its moves in order,** each of which keeps the rules for water, rings, sinking and tools, even if the save was edited by hand. The playback gets each decade as it stood when that decade passed.
 
-No proof says what's drawn. Tests read back where the marks, arrows, fields, mills, rings and their names are, in a few games.
+No proof says what's drawn. Tests read back where the marks, arrows, fields, mills, rings and their names are, in a few games. test/colors.py checks in screenshots that just the tiles that would flood are red, and that each tile of the last map has its own ring's color.
 
-Everything else is only tested. That includes the shape of the coasts, the prices, what each tool leaves on a tile, what grows and what it pays, the advice, saving and undo, and playing in two tabs. The water is also compared with a plain model on generated maps. The animations and the looks have no tests, so none would notice a mark that was made transparent.
+Everything else is only tested. That includes the shape of the coasts, the prices, what each tool leaves on a tile, what grows and what it pays, the advice, saving and undo, and playing in two tabs. The water is also compared with a plain model on generated maps. The animations and the rest of the looks have no tests.
 
 ## What the brief left open
 
 - A basin has one water level, so a short chain uncovers its shallows and leaves a lake. A mill on an inner dike draws from both sides.
 - Water settles at once. If an inner dike is removed, the two basins become one, with the better of their chains.
 - A removed dike's own tile is marked if water would cover it. Tiles that are already under water aren't.
-- Undo and Redo only go to a game that you've already had, so they don't ask, even if that one has more water.
 - Half a second after the flood question appears, the map zooms out to show every mark. It doesn't zoom back in.
-- A tab that has missed another's moves catches up at your next move, Undo, Redo or new game, and drops that step. Two saves within a few milliseconds can still lose one of them.
+- A tab that has missed another's moves catches up at your next move, Undo, Redo or new game, and drops that step.
 - Only a mill can take water across a dike. A mill is refunded when it's taken down, and nothing else is.
 - Flooded land keeps its tulips and cottages if it's drained again before the decade ends.
 - Nothing sinks past five levels, or in the last decade, when there would be no turn left to save it.
 - A country is ranked by its last harvest. Land that's under water at the end is in no ring.
 - Rings that are too close for their names get just their numbers on the last map. The list has every name.
-- A saved game is its seed and its moves, which are played again when it's opened. So changing a price or the coasts changes the games that people have saved.
 
 ## The code
 
 In site/src, rules/ has the game, with no vars or views. Start with water.stet, and see fair_play.stet for what a move may do. picture/ draws it, and views/ has the controls. session.stet keeps the game, and hand.stet the stroke that's being made.
 
-It uses Stet's look, icons, dialog, tooltips, shortcuts, extra/zoomable and extra/undo. It leaves out these parts:
+It uses Stet's look, icons, dialog, tabs, tooltips, shortcuts, extra/zoomable and extra/undo. It leaves out these parts:
 
 - The question before a flood isn't a dialog, which would cover the marks, or a toast, which would go away unanswered.
 - The list of rings isn't an extra/data_table. It's the key to the map, and its one order is the point of it.
