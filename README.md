@@ -10,18 +10,6 @@ It's a page of HTML and SVG, written in Stet. Stet's pages are experimental, and
     stet test --scripts  # also checks the colors in screenshots, and needs Python 3
     stet release         # writes the site to site/dist
 
-## Questions for the owner
-
-The first three can cost a player land or work, so they're best settled before a release.
-
-1. **Should Undo and Redo mark what they would flood?** Undoing a dike takes it away with no marks and no question. They only go to a game that you've already had, and each takes back the other until a reload. They could ask as Remove does, but then stepping back through a game would stop at most mills.
-2. **Must the last moves survive a crash?** A browser that's killed can lose a minute of saves, and of two tabs that save within milliseconds, one can lose its move. Storage that outlasts a crash would mend the first, but today's saves would have to be moved to it. The second would take a lock, or one tab at a time.
-3. **Must a saved game outlast a change of rules?** It's a seed and its moves, which are played again when it's opened. So a new price changes it, and a dearer mill could drown a whole country. A test notices such a change. Saves could carry the version of their rules instead.
-4. **Should the page say so when a save can't be read?** It starts a new game without a word, and keeps the old text under the key "game.unread".
-5. **Should a stroke stop at the first tile that's too dear?** It skips that one and builds any cheaper ones beyond, as its preview shows. Stopping would change saved games.
-6. **Should a zoomed map follow the keyboard's cursor?** The cursor can go out of view. Shift+Tab goes to the frame, where the arrows move the map.
-7. **Should the last map show the village?** The ring around it is painted over it, which leaves room for that ring's name.
-
 ## How to play
 
 1. **Drag a ring of dikes.** Pale water is shallow and cheap. Dunes and the village are walls already.
@@ -32,7 +20,17 @@ The first three can cost a player land or work, so they're best settled before a
 
 The Look tool shows every tile's depth, and drags the map when it's zoomed in. The keys 1 to 5 choose a tool, and on the map the arrows and Enter do what the pointer does. The last thousand moves can be undone, until the page is reloaded or another tab plays. The browser keeps the game.
 
-## The rules that it keeps
+## The rules that always hold
+
+Besides the three in SPEC.md:
+
+- Taking a dike away, by Remove or by undoing or redoing a stroke, never floods a dry acre until exactly the tiles that would flood have been marked and you've said yes, on that very game.
+- A saved game always opens to the same land, purse and year that you left.
+- A saved game outlasts a change of rules: it's always played by the rules that it was begun under. A save is a seed and its moves, and there has only been one set of rules so far. Whoever changes a price, the coasts or any other rule of play has to keep today's rules for today's saves.
+
+Saving has a limit: the last moves can be lost to a crash, or to two tabs that save at once.
+
+## What's proved, and what's tested
 
 These are proved for every map and every move, in site/src/rules and at the top of site/src/app.stet. The proofs cover calls that return. Working out the water is also proved to end, and never to panic.
 
@@ -61,7 +59,8 @@ Everything else is only tested. That includes the shape of the coasts, the price
 - Flooded land keeps its tulips and cottages if it's drained again before the decade ends.
 - Nothing sinks past five levels, or in the last decade, when there would be no turn left to save it.
 - A country is ranked by its last harvest. Land that's under water at the end is in no ring.
-- Rings that are too close for their names get just their numbers on the last map. The list has every name.
+- The last map shows the village as a church, clear of every label.
+- A ring has its number in each basin that it lies in at the end, on one of its own tiles. Its name appears once at most, where there's room. The list has every name.
 
 ## The code
 
