@@ -158,3 +158,27 @@ test "a double click with a tool builds once, and doesn't zoom" {
   wait(1s)
   expect text_of(tab, "#purse") == "ƒ58" and tab.is_disabled("Zoom out")
 }
+
+test "Undo marks the fields and the dikes of a ring, and asks before it floods them" {
+  set_time_limit(120s)
+  tab = open_game([first_mill])
+  use_tool(tab, "Dike", grid.ring_around(village, 3))
+  tab.click("Undo")
+  expect text_of(tab, "#acres") == "18" and text_of(tab, "#purse") == "ƒ9"
+  expect text_of(tab, "#warning") == "The sea would flood the 36 marked tiles."
+  expect marked(tab, "would-flood") == spots_where(spot => distance(spot, village) is 1..=3)
+}
+
+test "Redo asks before it removes a dike again" {
+  set_time_limit(120s)
+  tab = open_game([first_ring, first_mill])
+  use_tool(tab, "Remove", [village - 3])
+  for button in ["Let it flood", "Undo"] { tab.click(button) }
+  expect text_of(tab, "#acres") == "18"
+  tab.click("Redo")
+  expect text_of(tab, "#acres") == "18"
+  expect text_of(tab, "#warning") == "The sea would flood the 19 marked tiles."
+  expect marked(tab, "would-flood") == (first_fields + [village - 3]).sorted()
+  tab.click("Let it flood")
+  expect text_of(tab, "#acres") == "0" and text_of(tab, "#purse") == "ƒ9"
+}
