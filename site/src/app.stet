@@ -1,6 +1,7 @@
 import widgets/tooltips { Tooltips }
 import ./commands
 import ./hand
+import ./rules/breach { is_breach, marks_exactly }
 import ./rules/plan { Plan }
 import ./session
 import ./views/ending { Ending }
@@ -21,12 +22,20 @@ claim before session.go_on(seen, next) {
     }
 }
 
+// An Undo or a Redo is no breach, unless the player is being asked about exactly the tiles that it
+// floods.
+claim before session.step(_, seen, next) {
+  not is_breach(seen, next) or any hand.plan_in_question() returned some(asked) {
+    marks_exactly(seen.replay(), next.replay(), asked.floods)
+  }
+}
+
 // Only a yes to that question can carry it out.
 claim never uses hand.plan_in_question except [hint.let_it_flood]
 claim never uses hint.let_it_flood except [hint.FloodQuestion]
 
 // There's no other way to save a new move.
-claim never uses session.save_over except [session.go_on, session.step_back, session.step_forward]
+claim never uses session.save_over except [session.go_on, session.step]
 
 // Nothing is saved without first checking that this tab has seen what it replaces.
 claim never uses Storage.set except [session.save_over]

@@ -18,15 +18,17 @@ pub const all: List<Command<Order>> = [
 
 var listener = shortcuts.Listener()
 
+fn order_for(event: KeyEvent) -> Order? { @listener.press(event, all) }
+
 pub fn press(event: KeyEvent) {
-  order = @listener.press(event, all) else return
+  order = order_for(event) else return
 
   // The flood question has the focus, which would be lost when it goes.
   if hand.is_asking { Window.focus("board") }
   match order {
     :choose(tool) => hand.choose(tool)
     :cancel => hand.cancel()
-    :undo => session.step_back()
-    :redo => session.step_forward()
+    :undo => hand.step(:back)
+    :redo => hand.step(:forward)
   }
 }

@@ -4,7 +4,7 @@ import ./rules/building { Tool }
 import ./rules/coast
 import ./rules/grid { Spot }
 import ./rules/plan { Plan }
-import ./session
+import ./session { Way }
 
 // A stroke that would flood anything is held, with its marks showing, until it's confirmed.
 type Gesture = resting | drawing(List<Spot>) | held(List<Spot>)
@@ -76,6 +76,12 @@ pub fn toggle(spot: Spot) {
   }
 
   release()
+}
+
+pub fn step(way: Way) {
+  seen = session.replayed
+  next = session.destination(way) else return
+  session.step(way, seen.record, next)
 }
 
 pub fn confirm() {

@@ -15,7 +15,7 @@ var history = History<Record>.new()
 live saved = storage.slot("game", Record { seed: first_seed }, on.outside_change: @history.clear())
 
 pub live log = @saved.value
-live replayed = Replayed(@log)
+pub live replayed = Replayed(@log)
 pub live now = @replayed.game
 pub live waters = Water(@now.tiles)
 pub live sinking = @now.sinking()
@@ -50,12 +50,23 @@ pub fn start_on_new_coast() { start(u32(Random.below(1_000_000))) }
 
 fn start(seed: u32) { go_on(@replayed, Record { seed }) }
 
-pub fn step_back() {
-  var current = copy @saved.value
-  if @history.undo(edit current) { save_over(@log, current) }
+pub type Way = back | forward
+
+// Where Undo or Redo would lead. The history only tells by going there, so it's then turned back.
+pub fn destination(way: Way) -> Record? {
+  var current = copy @log
+  if not turn_history(way, edit current) { return none }
+  found = copy current
+  _ = turn_history(if way == :back { :forward } else { :back }, edit current)
+  found
 }
 
-pub fn step_forward() {
-  var current = copy @saved.value
-  if @history.redo(edit current) { save_over(@log, current) }
+// Undoes or redoes the step from `seen` to its destination, unless the game has changed since.
+pub fn step(way: Way, seen: Record, next: Record) {
+  var current = copy @log
+  if current == seen and turn_history(way, edit current) { save_over(seen, next) }
+}
+
+fn turn_history(way: Way, edit current: Record) -> Bool {
+  if way == :back { @history.undo(edit current) } else { @history.redo(edit current) }
 }

@@ -17,7 +17,7 @@ pub view Tools() {
         aria-label="Undo"
         data-tip="Undo"
         disabled={not session.can_undo}
-        on.click={session.step_back()}
+        on.click={hand.step(:back)}
       >
         <Icon name={icons.undo_2}/>
       </button>
@@ -26,7 +26,7 @@ pub view Tools() {
         aria-label="Redo"
         data-tip="Redo"
         disabled={not session.can_redo}
-        on.click={session.step_forward()}
+        on.click={hand.step(:forward)}
       >
         <Icon name={icons.redo_2}/>
       </button>
