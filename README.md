@@ -38,7 +38,8 @@ These are proved for every map and every move, in site/src/rules and at the top 
 - **It also needs an unbroken chain of lifts to the sea.** Each dry tile has a mill in or beside its basin, and a line of ditches and mills from there to the sea, with a mill for every level that the tile lies below it. Such a chain does drain the tile, unless a shortcut bypasses too many of its mills.
 - **No mill lifts more than one level.** A mill draws from at most one level below any sea, ditch or mill beside it. A ditch lifts nothing, and a basin stands at the level of the mill that drains it.
 - **Exactly the tiles that would flood are picked out** before a dike is removed, or any other work is done: those that are above water now, and under it afterward. They include every dry field that the sea would have a way into. The preview's price, the tiles that it would work on and those that would drain are exact too.
-- **Work that floods is done only from the flood question,** while that's being asked, and only on the game that its marks were worked out for. No handler or task outside the question can do it, and the game that's passed on to be saved has just that one move more. Undo and Redo are outside this proof, and a new game may be started at any time. That the marks and the question are drawn, that only "Let it flood" says yes, and that the game is then stored are only tested.
+- **Work that floods is done only from the flood question,** while that's being asked, and only on the game that its marks were worked out for. No handler or task outside the question can do it, and the game that's passed on to be saved has just that one move more. A new game may be started at any time. That the marks and the question are drawn, that only "Let it flood" says yes, and that the game is then stored, unless another tab has changed it, are only tested.
+- **So is undoing or redoing a stroke, if that takes a dike away and floods a dry acre.** The question is about that very step, and picks out exactly the tiles that it floods. That every other Undo and Redo happens at once, and that a no leaves the same steps to undo and redo, are only tested.
 - **A tile belongs to the ring of the first decade that it spent dry,** however many moves follow. The rings are listed oldest first, and none is empty. At the end, every dry tile is in exactly one, and the tile that's chosen for a ring's name is one of its own.
 - **Only dry land sinks,** by one level after each thirty dry years in a row, within the limits given below. The arrows pick out exactly the land that will be under water if ten years pass now. The year that the survey foretells is only tested.
 - **A tool changes only the purse and what stands on the flat under its stroke,** and only Remove takes a dike away. Work on one tile never destroys a mill by building on it, or takes down a mill and its dike together. The purse is never overdrawn, and a stroke that's wholly refused changes nothing. Until the game ends, work on one tile is done and paid for unless it's off the flat, too dear, in the way of other work, a mill beside a mill, or a removal of nothing. What a longer stroke builds and costs is only tested.
@@ -53,6 +54,7 @@ Everything else is only tested. That includes the shape of the coasts, the price
 - A basin has one water level, so a short chain uncovers its shallows and leaves a lake. A mill on an inner dike draws from both sides.
 - Water settles at once. If an inner dike is removed, the two basins become one, with the better of their chains.
 - A removed dike's own tile is marked if water would cover it. Tiles that are already under water aren't.
+- Pressing Undo or Redo during the flood question does what it would do without it: it asks, or takes a step that needs no question and puts the question away.
 - Half a second after the flood question appears, the map zooms out to show every mark. It doesn't zoom back in.
 - A tab that has missed another's moves catches up at your next move, Undo, Redo or new game, and drops that step.
 - Only a mill can take water across a dike. A mill is refunded when it's taken down, and nothing else is.

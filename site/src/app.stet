@@ -1,7 +1,7 @@
 import widgets/tooltips { Tooltips }
 import ./commands
 import ./hand
-import ./rules/breach { is_breach, marks_exactly }
+import ./rules/breach { is_breach }
 import ./rules/plan { Plan }
 import ./session
 import ./views/ending { Ending }
@@ -22,16 +22,17 @@ claim before session.go_on(seen, next) {
     }
 }
 
-// An Undo or a Redo is no breach, unless the player is being asked about exactly the tiles that it
-// floods.
+// An Undo or a Redo is no breach, unless the player is being asked about that very step. A Breach
+// always has exactly the tiles that its step floods.
 claim before session.step(_, seen, next) {
-  not is_breach(seen, next) or any hand.plan_in_question() returned some(asked) {
-    marks_exactly(seen.replay(), next.replay(), asked.floods)
+  not is_breach(seen, next) or any hand.step_in_question() returned some((_, asked)) {
+    asked.from == seen and asked.to == next
   }
 }
 
 // Only a yes to that question can carry it out.
 claim never uses hand.plan_in_question except [hint.let_it_flood]
+claim never uses hand.step_in_question except [hint.let_it_flood]
 claim never uses hint.let_it_flood except [hint.FloodQuestion]
 
 // There's no other way to save a new move.

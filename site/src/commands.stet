@@ -1,7 +1,7 @@
 import widgets/shortcuts { Command }
 import ./hand
 import ./rules/building { Tool }
-import ./session
+import ./session { Way }
 
 pub type Order = choose(Tool?) | cancel | undo | redo
 
@@ -22,13 +22,21 @@ fn order_for(event: KeyEvent) -> Order? { @listener.press(event, all) }
 
 pub fn press(event: KeyEvent) {
   order = order_for(event) else return
-
-  // The flood question has the focus, which would be lost when it goes.
-  if hand.is_asking { Window.focus("board") }
+  was_asking = hand.is_asking
   match order {
     :choose(tool) => hand.choose(tool)
     :cancel => hand.cancel()
-    :undo => hand.step(:back)
-    :redo => hand.step(:forward)
+    :undo => step(:back)
+    :redo => step(:forward)
   }
+
+  // The flood question had the focus, which would be lost when it goes.
+  if was_asking and not hand.is_asking { Window.focus("board") }
+}
+
+pub fn step(way: Way) {
+  hand.step(way)
+
+  // If a question was showing already, the focus may have moved to its yes.
+  if hand.is_asking { Window.focus("leave-it") }
 }

@@ -1,13 +1,15 @@
 // What the player is doing with the map: the tool that they hold, and the stroke that they're
 // making.
+import ./rules/breach { Breach }
 import ./rules/building { Tool }
 import ./rules/coast
 import ./rules/grid { Spot }
 import ./rules/plan { Plan }
 import ./session { Way }
 
-// A stroke that would flood anything is held, with its marks showing, until it's confirmed.
-type Gesture = resting | drawing(List<Spot>) | held(List<Spot>)
+// A stroke that would flood anything is held, with its marks showing, until it's confirmed. So is
+// an Undo or a Redo that would be a breach.
+type Gesture = resting | drawing(List<Spot>) | held(List<Spot>) | held_step(Way, Breach)
 
 // With no tool, the player is just looking, and dragging moves the map.
 pub var tool: Tool? = :dike
@@ -21,10 +23,12 @@ pub var last_worked: Spot = coast.village
 live draws_lines = @tool is some(:dike | :ditch)
 
 pub live is_drawing = @gesture is :drawing(_)
-pub live is_asking = @gesture is :held(_)
+pub live is_asking = @gesture is :held(_) | :held_step(_, _)
+pub live held_breach: Breach? = if @gesture is :held_step(_, held) { held } else { none }
 
 live stroke: List<Spot> = match @gesture {
   :drawing(spots) | :held(spots) => spots
+  :held_step(_, _) => []
   :resting => if @cursor is some(spot) { [spot] } else { [] }
 }
 
@@ -81,11 +85,20 @@ pub fn toggle(spot: Spot) {
 pub fn step(way: Way) {
   seen = session.replayed
   next = session.destination(way) else return
-  session.step(way, seen.record, next)
+  if Breach.between(seen, next) is some(held) {
+    @gesture = :held_step(way, held)
+  } else {
+    session.step(way, seen.record, next)
+    cancel()
+  }
 }
 
 pub fn confirm() {
   if plan_in_question() is some(planned) { carry_out(planned) }
+  if step_in_question() is some((way, held)) {
+    session.step(way, held.from, held.to)
+    cancel()
+  }
 }
 
 // The board draws its marks from the preview, and the question is worded from it too.
@@ -95,9 +108,16 @@ fn plan_in_question() -> Plan? {
   if @is_asking { @preview } else { none }
 }
 
+// For an Undo or a Redo, they come from the held breach instead.
+fn step_in_question() -> (Way, Breach)? {
+  claim if result is some((_, held)) { @is_asking and @held_breach == held }
+
+  if @gesture is :held_step(way, held) { (way, held) } else { none }
+}
+
 // After an undo, or a move in another tab, a stroke no longer means what it did.
 task drop_stale_stroke {
-  restart on session.now
+  restart on session.log
 
   cancel()
 }

@@ -1,5 +1,8 @@
-import test_tabs { css, open_tab, wait }
-import ./player { first_mill, first_ring, hold, marked, open_game, point_at, text_of, use_tool }
+import test_tabs { BrowserTab, css, open_tab, wait }
+import ./player {
+  acres_and_purse, close_ring_under_mill, first_mill, first_ring, hold, marked, open_game, point_at,
+  text_of, use_tool,
+}
 import ./rules/coast { village }
 import ./rules/game { Move }
 import ./rules/grid { distance, spots_where }
@@ -161,12 +164,17 @@ test "a double click with a tool builds once, and doesn't zoom" {
 
 test "Undo marks the fields and the dikes of a ring, and asks before it floods them" {
   set_time_limit(120s)
-  tab = open_game([first_mill])
-  use_tool(tab, "Dike", grid.ring_around(village, 3))
+  tab = close_ring_under_mill()
   tab.click("Undo")
   expect text_of(tab, "#acres") == "18" and text_of(tab, "#purse") == "ƒ9"
   expect text_of(tab, "#warning") == "The sea would flood the 36 marked tiles."
   expect marked(tab, "would-flood") == spots_where(spot => distance(spot, village) is 1..=3)
+  expect tab.is_focused("Leave it")
+  tab.click("Let it flood")
+  expect acres_and_purse(tab) == "0 ƒ45" and marked(tab, "would-flood") == []
+  expect tab.is_focused(css("#board"))
+  tab.click("Redo")
+  expect acres_and_purse(tab) == "18 ƒ9" and not tab.is_visible("Let it flood")
 }
 
 test "Redo asks before it removes a dike again" {
@@ -181,4 +189,85 @@ test "Redo asks before it removes a dike again" {
   expect marked(tab, "would-flood") == (first_fields + [village - 3]).sorted()
   tab.click("Let it flood")
   expect text_of(tab, "#acres") == "0" and text_of(tab, "#purse") == "ƒ9"
+}
+
+fn hold_keys(tab: BrowserTab, keys: [Str]) {
+  for key in keys { tab.key_down(key) }
+  for _ in 0..4 { tab.key_repeat(keys[keys.size - 1]) }
+  for key in keys { tab.key_up(key) }
+}
+
+test "more presses of Undo are no yes, and a no leaves nothing to redo" {
+  set_time_limit(120s)
+  tab = close_ring_under_mill()
+  for _ in 0..6 { tab.press("ctrl+z") }
+  hold_keys(tab, ["ctrl", "z"])
+  expect acres_and_purse(tab) == "18 ƒ9" and tab.is_focused("Leave it")
+  tab.double_click("Undo")
+  expect acres_and_purse(tab) == "18 ƒ9" and tab.is_focused("Leave it")
+
+  if each(true, false) { tab.click("Leave it") } else { tab.press("escape") }
+  expect acres_and_purse(tab) == "18 ƒ9" and marked(tab, "would-flood") == []
+  expect tab.is_disabled("Redo") and tab.is_focused(css("#board"))
+  for button in ["Undo", "Let it flood"] { tab.click(button) }
+  expect acres_and_purse(tab) == "0 ƒ45" and tab.is_disabled("Undo")
+}
+
+test "holding Redo's keys stops at a breach, and a no keeps the steps on both sides of it" {
+  set_time_limit(120s)
+  tab = open_game([first_ring, first_mill])
+  tab.click("Let ten years pass")
+  use_tool(tab, "Remove", [village - 3])
+  for button in ["Let it flood", "Let ten years pass", "Undo", "Undo", "Undo"] { tab.click(button) }
+  hold_keys(tab, ["ctrl", "shift", "z"])
+  tab.click("Leave it")
+  expect acres_and_purse(tab) == "18 ƒ57"
+
+  tab.click("Undo")
+  expect acres_and_purse(tab) == "18 ƒ9" and tab.is_disabled("Undo")
+  for button in ["Redo", "Redo", "Let it flood", "Redo"] { tab.click(button) }
+  expect acres_and_purse(tab) == "0 ƒ87" and tab.is_disabled("Redo")
+}
+
+test "Undo's marks are the only ones, whatever the tool and wherever it points" {
+  set_time_limit(120s)
+  tab = close_ring_under_mill()
+  for tool in ["Remove", "Dike", "Look"] {
+    tab.click(tool)
+    tab.click("Undo")
+    point_at(tab, if tool == "Dike" { village + 2 } else { village - 3 })
+    expect tab.count(css(".would-flood")) == 36 and tab.count(css(".cross, .sketch")) == 0
+  }
+}
+
+test "a yes answers just the question that was asked last" {
+  set_time_limit(120s)
+  tab = close_ring_under_mill()
+  tab.click("Undo")
+  use_tool(tab, "Remove", [village - 3])
+  expect tab.count(css(".would-flood")) == 19
+  tab.click("Let it flood")
+  expect acres_and_purse(tab) == "0 ƒ9"
+
+  tab.click("Undo")
+  use_tool(tab, "Remove", [village - 3])
+  tab.press_in("Let it flood", "ctrl+z")
+  expect tab.count(css(".would-flood")) == 36 and tab.is_focused("Leave it")
+  tab.press_in("Let it flood", "ctrl+shift+z")
+  expect tab.count(css(".would-flood")) == 19 and tab.is_focused("Leave it")
+  for button in ["Undo", "Let it flood"] { tab.click(button) }
+  expect acres_and_purse(tab) == "0 ƒ45"
+}
+
+test "an inner dike, a mill and a ring with no fields are undone at once" {
+  set_time_limit(120s)
+  tab = open_tab("/")
+  use_tool(tab, "Dike", grid.ring_around(village, 3))
+  use_tool(tab, "Mill", [village + 3])
+  use_tool(tab, "Dike", [village - 2])
+  expect acres_and_purse(tab) == "17 ƒ7"
+  for expected in ["18 ƒ9", "0 ƒ24", "0 ƒ60"] {
+    tab.click("Undo")
+    expect acres_and_purse(tab) == expected and not tab.is_visible("Let it flood")
+  }
 }

@@ -47,6 +47,17 @@ pub fn use_tool(tab: BrowserTab, tool: Str, spots: [Spot]) {
   tab.pointer_up()
 }
 
+// The ring is drawn last, so that undoing it would flood its fields.
+pub fn close_ring_under_mill() -> BrowserTab {
+  tab = open_game([first_mill])
+  use_tool(tab, "Dike", ring_around(village, 3))
+  tab
+}
+
+pub fn acres_and_purse(tab: BrowserTab) -> Text {
+  "{text_of(tab, "#acres")} {text_of(tab, "#purse")}"
+}
+
 pub fn text_of(tab: BrowserTab, selector: Str) -> Text { tab.texts(css(selector)).join(" | ") }
 
 // The tiles that have a mark of this kind, judged by where the marks are drawn.

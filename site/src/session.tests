@@ -1,6 +1,9 @@
 import json
-import test_tabs { BrowserTab }
-import ./player { first_mill, first_ring, hold, open_game, text_of, use_tool }
+import test_tabs { BrowserTab, open_tab }
+import ./player {
+  acres_and_purse, close_ring_under_mill, first_mill, first_ring, hold, open_game, text_of,
+  use_tool,
+}
 import ./rules/coast { village }
 
 with test_tabs
@@ -34,6 +37,26 @@ test "a dike that needed no question doesn't cut off another tab's mill" {
   tab.pointer_up()
   expect saved_moves(tab) == [first_ring, first_mill] and text_of(tab, "#acres") == "18"
   expect tab.is_disabled("Undo")
+}
+
+test "a yes to Undo's question floods nothing in a game that has moved on" {
+  set_time_limit(120s)
+  tab = close_ring_under_mill()
+  tab.click("Undo")
+  save_unheard(tab, [first_mill, first_ring, :wait])
+  tab.click("Let it flood")
+  expect saved_moves(tab) == [first_mill, first_ring, :wait]
+  expect text_of(tab, "#year") == "1610" and acres_and_purse(tab) == "18 ƒ57"
+  expect tab.is_disabled("Undo") and tab.is_disabled("Redo") and not tab.is_visible("Let it flood")
+}
+
+test "a move in another tab withdraws Undo's question" {
+  set_time_limit(120s)
+  first = close_ring_under_mill()
+  first.click("Undo")
+  expect first.is_visible("Let it flood")
+  open_tab("/").click("Let ten years pass")
+  expect not first.is_visible("Let it flood") and acres_and_purse(first) == "18 ƒ57"
 }
 
 test "a tab that has fallen behind catches up, and erases nothing" {

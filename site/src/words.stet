@@ -1,6 +1,8 @@
 // The sentences that describe a move.
 import ./rules/building { Refusal, Tool }
+import ./rules/grid { Spot }
 import ./rules/plan { Plan }
+import ./rules/water { Water }
 
 // A tile is an acre.
 pub fn acres(count: Int) -> Text { count.with_noun("acre", "acres") }
@@ -43,14 +45,17 @@ pub fn summary(plan: Plan) -> Text {
 
   var parts: List<Text> = [work]
   if not plan.drains.is_empty() { parts.push("{acres(plan.drains.size)} would drain.") }
-  if not plan.floods.is_empty() or plan.tool == :remove { parts.push(flood_warning(plan)) }
+  if not plan.floods.is_empty() or plan.tool == :remove {
+    parts.push(flood_warning(plan.floods, plan.outcome))
+  }
+
   parts.join(" ")
 }
 
-pub fn flood_warning(plan: Plan) -> Text {
-  if plan.floods.is_empty() { return "Nothing would flood." }
-  tiles = plan.floods.size.with_noun("marked tile", "marked tiles")
-  if plan.floods.any(spot => plan.outcome.is_tidal(spot)) {
+pub fn flood_warning(floods: [Spot], outcome: Water) -> Text {
+  if floods.is_empty() { return "Nothing would flood." }
+  tiles = floods.size.with_noun("marked tile", "marked tiles")
+  if floods.any(spot => outcome.is_tidal(spot)) {
     "The sea would flood the {tiles}."
   } else {
     "The {tiles} would flood for want of a chain of mills."

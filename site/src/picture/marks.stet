@@ -38,16 +38,20 @@ pub view Chain(water: Water, spot: Spot) {
   <path class="chain" d={sketch(water, water.chain_to(mill))}/>
 }
 
-pub view PlanMarks(water: Water, plan: Plan) {
-  for spot in plan.drains {
-    <path class="would-drain" transform={place(water, spot)} d={hexagon}/>
-  }
-  for spot in plan.floods {
+pub view FloodMarks(water: Water, floods: List<Spot>) {
+  for spot in floods {
     <g class="would-flood" transform={place(water, spot)}>
       <path d={hexagon}/>
       <path class="wave" d="M-12-5q4 5 8 0q4 5 8 0q4 5 8 0M-12 3q4 5 8 0q4 5 8 0q4 5 8 0"/>
     </g>
   }
+}
+
+pub view PlanMarks(water: Water, plan: Plan) {
+  for spot in plan.drains {
+    <path class="would-drain" transform={place(water, spot)} d={hexagon}/>
+  }
+  <FloodMarks water={water} floods={plan.floods}/>
   if plan.tool is :dike | :ditch {
     <path class="sketch sketch-{plan.tool.name}" d={sketch(water, plan.changes)}/>
   }

@@ -1,7 +1,7 @@
 // A breach takes a dike away and floods dry land, so the player has to be asked first.
 import ./game { Game }
-import ./grid { Spot }
-import ./record { Record }
+import ./grid { Spot, spots_where }
+import ./record { Record, Replayed }
 import ./water { Water }
 
 // Whether going from one record to the other makes or takes back one stroke, which takes a dike
@@ -27,8 +27,35 @@ fn adds_a_stroke(earlier: Record, later: Record) -> Bool {
 }
 
 // Whether these are all the tiles that are above water now, and under it next.
-pub spec fn marks_exactly(now: Game, next: Game, marked: [Spot]) -> Bool {
+spec fn marks_exactly(now: Game, next: Game, marked: [Spot]) -> Bool {
   every spot: Spot {
     marked.has(spot) == (not Water(now.tiles).covers(spot) and Water(next.tiles).covers(spot))
   }
+}
+
+// An Undo or a Redo that would be a breach, with the tiles to mark.
+pub type Breach {
+  pub readonly from: Record,
+  pub readonly to: Record,
+  pub readonly outcome: Water,
+  pub readonly floods: List<Spot>,
+}
+  claim marks_exactly(@from.replay(), @to.replay(), @floods)
+
+pub fn Breach.between(from: Replayed, to: Record) -> Breach? {
+  claim (result is not none) == is_breach(from.record, to)
+  claim if result is some(found) {
+    found.from == from.record and found.to == to and found.outcome.tiles == to.replay().tiles
+  }
+
+  if not (adds_a_stroke(from.record, to) or adds_a_stroke(to, from.record)) { return none }
+  (now, next) = (from.game, to.replay())
+  lost = spots_where(spot => now.tiles[spot].work.is_dike and not next.tiles[spot].work.is_dike)
+  if lost.is_empty() { return none }
+  prove lost.has(lost[0])
+
+  (before, outcome) = (Water(now.tiles), Water(next.tiles))
+  floods = spots_where(spot => not before.covers(spot) and outcome.covers(spot))
+  if not floods.any(spot => before.is_drained(spot)) { return none }
+  Breach { from: from.record, to, outcome, floods }
 }

@@ -1,7 +1,9 @@
 import extra/zoomable { Zoom, Zoomable }
 import ../hand
 import ../picture/layout { Point }
-import ../picture/marks { Chain, Cursor, Depths, PlanMarks, SinkingArrow, SuggestedRing }
+import ../picture/marks {
+  Chain, Cursor, Depths, FloodMarks, PlanMarks, SinkingArrow, SuggestedRing,
+}
 import ../picture/scene { Scene }
 import ../rules/coast
 import ../rules/grid { Spot }
@@ -53,6 +55,7 @@ pub view Board() {
   // on the same tile.
   task show_every_mark {
     run while hand.is_asking
+    restart on hand.held_breach
 
     await sleep(500ms)
     @zoom = Zoom()
@@ -91,5 +94,8 @@ view Marks() {
   if session.counsel == :close_a_ring { <SuggestedRing/> }
   for spot in session.sinking { <SinkingArrow water={session.waters} spot={spot}/> }
   if hand.preview is some(plan) { <PlanMarks water={session.waters} plan={plan}/> }
+  if hand.held_breach is some(breach) {
+    <FloodMarks water={session.waters} floods={breach.floods}/>
+  }
   if hand.cursor is some(spot) { <Cursor water={session.waters} spot={spot}/> }
 }

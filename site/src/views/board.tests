@@ -1,5 +1,8 @@
 import test_tabs { BrowserTab, css, wait }
-import ../player { first_mill, first_ring, marked, open_game, placed, point_at, text_of, use_tool }
+import ../player {
+  close_ring_under_mill, first_mill, first_ring, marked, open_game, placed, point_at, text_of,
+  use_tool,
+}
 import ../rules/coast { village }
 import ../rules/game { Move }
 import ../rules/grid { distance, spots_where }
@@ -73,6 +76,19 @@ test "a map that was zoomed in shows every mark that the question counts" {
   wait(2s)
   expect text_of(tab, "#warning") == "The sea would flood the 19 marked tiles."
   expect marks_in_view(tab) == 19
+}
+
+test "Undo's question zooms out too, even when it takes another's place" {
+  set_time_limit(120s)
+  tab = close_ring_under_mill()
+  tab.resize(360, 740)
+  if each(true, false) { use_tool(tab, "Remove", [village - 3]) }
+  wait(1s)
+  for _ in 0..2 { tab.click("Zoom in") }
+  tab.click("Undo")
+  expect marks_in_view(tab) < 36
+  wait(2s)
+  expect marks_in_view(tab) == 36
 }
 
 test "all that any work would flood comes into view, however the map was zoomed and moved" {

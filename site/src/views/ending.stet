@@ -1,6 +1,6 @@
 import icons { Icon }
 import widgets/tabs
-import ../hand
+import ../commands
 import ../history
 import ../picture/atlas { Atlas }
 import ../picture/scene { Scene }
@@ -38,10 +38,10 @@ pub view Ending() {
       <button class="primary" on.click={session.start_on_new_coast()}>"Try a new coast"</button>
       <button on.click={session.start_again()}>"Same coast again"</button>
       if session.can_undo {
-        <button class="ghost" on.click={hand.step(:back)}>"Undo"</button>
+        <button class="ghost" on.click={commands.step(:back)}>"Undo"</button>
       }
       if session.can_redo {
-        <button class="ghost" on.click={hand.step(:forward)}>"Redo"</button>
+        <button class="ghost" on.click={commands.step(:forward)}>"Redo"</button>
       }
     </div>
   </aside>

@@ -4,8 +4,10 @@ import ../words
 // The line under the map, which says what the tool would do.
 pub view Hint() {
   <div class="hint">
-    if hand.is_asking and hand.preview is some(plan) {
-      <FloodQuestion warning={words.flood_warning(plan)}/>
+    if hand.held_breach is some(breach) {
+      <FloodQuestion warning={words.flood_warning(breach.floods, breach.outcome)}/>
+    } else if hand.is_asking and hand.preview is some(plan) {
+      <FloodQuestion warning={words.flood_warning(plan.floods, plan.outcome)}/>
     } else {
       <p id="hint" role="status">{sentences().join(" ")}</p>
     }
@@ -16,7 +18,7 @@ pub view Hint() {
 view FloodQuestion(warning: Str) {
   <div class="question">
     <p id="warning" role="alert">{warning}</p>
-    <button class="small" autofocus on.click={leave_it()}>"Leave it"</button>
+    <button id="leave-it" class="small" autofocus on.click={leave_it()}>"Leave it"</button>
     <button class="small danger" on.click={let_it_flood()}>"Let it flood"</button>
   </div>
 }

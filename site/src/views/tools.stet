@@ -1,4 +1,5 @@
 import icons { Icon }
+import ../commands
 import ../hand
 import ../picture/sprites { Mill }
 import ../rules/building { Tool, dike_price, ditch_price, mill_price }
@@ -17,7 +18,7 @@ pub view Tools() {
         aria-label="Undo"
         data-tip="Undo"
         disabled={not session.can_undo}
-        on.click={hand.step(:back)}
+        on.click={commands.step(:back)}
       >
         <Icon name={icons.undo_2}/>
       </button>
@@ -26,7 +27,7 @@ pub view Tools() {
         aria-label="Redo"
         data-tip="Redo"
         disabled={not session.can_redo}
-        on.click={hand.step(:forward)}
+        on.click={commands.step(:forward)}
       >
         <Icon name={icons.redo_2}/>
       </button>
