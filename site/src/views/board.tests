@@ -1,4 +1,4 @@
-import test_tabs { BrowserTab, css, wait }
+import test_tabs { BoundingBox, BrowserTab, css, wait }
 import ../player {
   close_ring_under_mill, first_mill, first_ring, marked, open_game, placed, point_at, text_of,
   use_tool,
@@ -56,13 +56,15 @@ test "the question and all of its marks can be seen together, on a phone too" {
   }
 }
 
+fn is_inside(box: BoundingBox, frame: BoundingBox) -> Bool {
+  frame.x <= box.x < box.x + box.width <= frame.x + frame.width
+    and frame.y <= box.y < box.y + box.height <= frame.y + frame.height
+}
+
 // How many of the flood marks are wholly inside the map's frame.
 fn marks_in_view(tab: BrowserTab) -> Int {
   frame = tab.bounding_box(css(".window"))
-  tab.bounding_boxes(css(".would-flood")).count(mark => {
-    frame.x <= mark.x < mark.x + mark.width <= frame.x + frame.width
-      and frame.y <= mark.y < mark.y + mark.height <= frame.y + frame.height
-  })
+  tab.bounding_boxes(css(".would-flood")).count(mark => is_inside(mark, frame))
 }
 
 test "a map that was zoomed in shows every mark that the question counts" {
@@ -127,4 +129,20 @@ test "the hint says why a tool can't be used" {
   expect text_of(tab, "#hint")
     == "A ditch can't cut a dike. Put a mill on the dike to carry the water over."
   expect tab.is_disabled("Undo")
+}
+
+test "a zoomed map follows the cursor west, so the keyboard builds in view" {
+  set_time_limit(120s)
+  (width, height) = each((1280, 720), (360, 740))
+  tab = open_game([])
+  tab.resize(width, height)
+  for _ in 0..3 { tab.press_in("Zoom and pan", "+") }
+  zoomed = tab.bounding_box(css("#board")).width
+  for key in List.filled(9, "left") + ["enter", "enter"] {
+    tab.press_in(css("#board"), key)
+    expect is_inside(tab.bounding_box(css(".cursor")), tab.bounding_box(css(".window")))
+    expect (tab.bounding_box(css("#board")).width - zoomed).abs() < 0.01
+  }
+
+  expect marked(tab, "cursor") == [village - 9] and text_of(tab, "#purse") == "ƒ55"
 }
