@@ -1,3 +1,4 @@
+import random
 import test_tabs { BoundingBox, BrowserTab, css, wait }
 import ../player {
   close_ring_under_mill, first_mill, first_ring, marked, open_game, placed, point_at, text_of,
@@ -145,4 +146,76 @@ test "a zoomed map follows the cursor west, so the keyboard builds in view" {
   }
 
   expect marked(tab, "cursor") == [village - 9] and text_of(tab, "#purse") == "ƒ55"
+}
+
+// Whether the cursor's tile is wholly in the frame and the window, with no button over it.
+fn shows_cursor(tab: BrowserTab, width: Int, height: Int) -> Bool {
+  tile = tab.bounding_box(css(".cursor"))
+  is_inside(tile, tab.bounding_box(css(".window")))
+    and is_inside(tile, BoundingBox { x: 0.0, y: 0.0, width: F64(width), height: F64(height) })
+    and not tab.bounding_boxes(css("button")).any(button => button.overlaps(tile))
+}
+
+test "the cursor stays in view all the way to the corners of the map" {
+  set_time_limit(120s)
+  (width, height, zooms) = each((1280, 720, 1), (360, 740, 0), (360, 740, 2))
+  tab = open_game([])
+  tab.resize(width, height)
+  for _ in 0..zooms { tab.click("Zoom in") }
+  tab.focus(css("#board"))
+  for (key, presses) in [("down", 10), ("right", 12), ("up", 20), ("left", 23)] {
+    for _ in 0..presses {
+      tab.press(key)
+      expect shows_cursor(tab, width, height)
+    }
+  }
+}
+
+test "any key shows the cursor, however the map was moved, and moves it only if it has to" {
+  set_time_limit(120s)
+  (width, height) = each((1280, 720), (360, 740), (844, 390))
+  var rng = random.new(u32(width))
+
+  // This game's old fields have sunk, so they're drawn below their places.
+  tab = open_game(sample_game.moves[..sample_game.moves.size - 1])
+  tab.resize(width, height)
+  for button in ["Look", "Zoom in"] { tab.click(button) }
+  for _ in 0..30 {
+    for _ in 0..rng.below(4) {
+      tab.press_in("Zoom and pan", ["+", "+", "-", "left", "right", "up", "down"][rng.below(7)])
+    }
+
+    tab.focus(css("#board"))
+    before = tab.bounding_box(css("#board"))
+    tab.press(["left", "right", "up", "down", "enter", "space"][rng.below(6)])
+    after = tab.bounding_box(css("#board"))
+    expect shows_cursor(tab, width, height) and (after.width - before.width).abs() < 0.01
+
+    tile = tab.bounding_box(css(".cursor"))
+    unmoved = BoundingBox { ..tile, x: tile.x + before.x - after.x, y: tile.y + before.y - after.y }
+    expect after == before or not is_inside(unmoved, tab.bounding_box(css(".window")))
+  }
+}
+
+test "a page that was scrolled away from the map comes back to the cursor" {
+  tab = open_game([])
+  tab.resize(844, 390)
+  tab.press_in(css("#board"), "up")
+  tab.scroll_by(css("html"), 0.0, 300.0)
+  expect not shows_cursor(tab, 844, 390)
+  tab.press("enter")
+  expect shows_cursor(tab, 844, 390)
+}
+
+test "a pointer that rests on the map doesn't take the cursor as the map moves under it" {
+  set_time_limit(120s)
+  tab = open_game([])
+  tab.resize(1280, 720)
+  for _ in 0..2 { tab.click("Zoom in") }
+  tab.point_at(css(".window"), each(10.0, 460.0), 300.0)
+  tab.focus(css("#board"))
+  for _ in 0..12 { tab.press("left") }
+  wait(1s)
+  expect marked(tab, "cursor") == [village - 12]
+  expect shows_cursor(tab, 1280, 720)
 }
