@@ -47,7 +47,7 @@ These are proved for every map and every move, in site/src/rules and at the top 
 
 No proof says what's drawn. Tests read back where the marks, arrows, fields, mills, rings and their names are, in a few games. test/colors.py checks in screenshots that just the tiles that would flood are red, and that each tile of the last map has its own ring's color.
 
-Everything else is only tested. That includes the shape of the coasts, the prices, what each tool leaves on a tile, what grows and what it pays, the advice, saving and undo, and playing in two tabs. The water is also compared with a plain model on generated maps. The animations and the rest of the looks have no tests.
+Everything else is only tested. That includes the shape of the coasts, the prices, what each tool leaves on a tile, what grows and what it pays, the advice, saving and undo, keeping the cursor in view, and playing in two tabs. The water is also compared with a plain model on generated maps. The animations and the rest of the looks have no tests.
 
 ## What the brief left open
 
@@ -55,6 +55,7 @@ Everything else is only tested. That includes the shape of the coasts, the price
 - Water settles at once. If an inner dike is removed, the two basins become one, with the better of their chains.
 - A removed dike's own tile is marked if water would cover it. Tiles that are already under water aren't.
 - Pressing Undo or Redo during the flood question does what it would do without it: it asks, or takes a step that needs no question and puts the question away.
+- After an arrow, Enter or Space on the map, the cursor's whole tile is in view. The map keeps its zoom, and it pans, or the page scrolls, only if that's needed. The zoom buttons move to the other side when the cursor gets under them.
 - Half a second after the flood question appears, the map zooms out to show every mark. It doesn't zoom back in.
 - A tab that has missed another's moves catches up at your next move, Undo, Redo or new game, and drops that step.
 - Only a mill can take water across a dike. A mill is refunded when it's taken down, and nothing else is.

@@ -1,3 +1,4 @@
+import page
 import extra/zoomable { Zoom, Zoomable }
 import ../hand
 import ../picture/layout { Point }
@@ -8,6 +9,10 @@ import ../picture/scene { Scene }
 import ../rules/coast
 import ../rules/grid { Spot }
 import ../session
+import ./following { pan_to_tile }
+
+// The map can slide out from under a resting pointer, which mustn't take the keys' cursor away.
+var is_using_keys = false
 
 fn spot_at(event: PointerEvent) -> Spot {
   scale = layout.width / event.width
@@ -26,7 +31,18 @@ fn press(event: PointerEvent) {
   if hand.is_drawing or event.button != 0 { hand.cancel() } else { hand.press(spot_at(event)) }
 }
 
-fn press_key(event: KeyEvent) {
+fn point(event: PointerEvent) {
+  @is_using_keys = false
+  hand.move_to(spot_at(event))
+}
+
+fn leave(event: PointerEvent) {
+  keeps_cursor = if event.touch { hand.tool is none } else { @is_using_keys }
+  if not keeps_cursor { hand.leave() }
+}
+
+// Returns false if the map has no use for this key.
+fn press_key(event: KeyEvent) -> Bool {
   here = hand.cursor else coast.village
 
   // Nothing lies straight above or below a hexagon, so those keys zigzag.
@@ -37,11 +53,13 @@ fn press_key(event: KeyEvent) {
     "ArrowUp" => step(here, sway, -1)
     "ArrowDown" => step(here, sway, 1)
     "Enter" | " " => if not event.repeat { hand.toggle(here) }
-    else => return
+    else => return false
   }
 
   event.prevent_default()
   event.stop_propagation()
+  @is_using_keys = true
+  true
 }
 
 fn step(from: Spot, columns: Int, rows: Int) {
@@ -50,6 +68,22 @@ fn step(from: Spot, columns: Int, rows: Int) {
 
 pub view Board() {
   var zoom = Zoom()
+  var has_buttons_left = false
+
+  fn show_cursor() {
+    spot = hand.cursor else return
+    frame = page.rect("#frame") else return
+    tile = pan_to_tile(edit @zoom, frame, layout.surface(session.waters, spot))
+
+    // No pan would get a corner of the map out from under the buttons, so they change sides.
+    if page.rect(".zoomable-buttons") is some(buttons) and buttons.overlaps(tile) {
+      @has_buttons_left = not @has_buttons_left
+    }
+
+    if tile.y < 0.0 or tile.y + tile.height > F64(Window.size().1) {
+      Window.scroll_into_view("frame")
+    }
+  }
 
   // A flood can reach far from its cause. The pause is so that both halves of a double click land
   // on the same tile.
@@ -61,7 +95,15 @@ pub view Board() {
     @zoom = Zoom()
   }
 
-  <Zoomable class="window" label="Zoom and pan" zoom={edit @zoom} most={4.0} fills={true}>
+  <Zoomable
+    id="frame"
+    class="window"
+    class.buttons-left={@has_buttons_left}
+    label="Zoom and pan"
+    zoom={edit @zoom}
+    most={4.0}
+    fills={true}
+  >
     <div class="board">
       <Scene water={session.waters} origin={hand.last_worked}/>
       <svg
@@ -70,14 +112,14 @@ pub view Board() {
         role="application"
         aria-label="Map of the tidal flat"
         tabindex="0"
-        on.keydown={press_key(event)}
+        on.keydown={if press_key(event) { show_cursor() }}
         on.blur={if hand.is_drawing { hand.cancel() }}
         on.contextmenu={if event.touch { event.prevent_default() } else { hand.cancel() }}
         on.pointerdown={press(event)}
-        on.pointermove={hand.move_to(spot_at(event))}
+        on.pointermove={point(event)}
         on.pointerup={hand.release()}
         on.pointercancel={hand.cancel()}
-        on.pointerleave={if hand.tool is not none or not event.touch { hand.leave() }}
+        on.pointerleave={leave(event)}
         on.dblclick={keep_from_frame(event)}
       >
         <g pointer-events="none"><Marks/></g>

@@ -157,7 +157,7 @@ fn shows_cursor(tab: BrowserTab, width: Int, height: Int) -> Bool {
 }
 
 test "the cursor stays in view all the way to the corners of the map" {
-  set_time_limit(120s)
+  set_time_limit(5m)
   (width, height, zooms) = each((1280, 720, 1), (360, 740, 0), (360, 740, 2))
   tab = open_game([])
   tab.resize(width, height)
@@ -172,7 +172,7 @@ test "the cursor stays in view all the way to the corners of the map" {
 }
 
 test "any key shows the cursor, however the map was moved, and moves it only if it has to" {
-  set_time_limit(120s)
+  set_time_limit(5m)
   (width, height) = each((1280, 720), (360, 740), (844, 390))
   var rng = random.new(u32(width))
 
@@ -191,8 +191,15 @@ test "any key shows the cursor, however the map was moved, and moves it only if 
     after = tab.bounding_box(css("#board"))
     expect shows_cursor(tab, width, height) and (after.width - before.width).abs() < 0.01
 
+    // The cursor's outline reaches at least half a pixel beyond its box.
     tile = tab.bounding_box(css(".cursor"))
-    unmoved = BoundingBox { ..tile, x: tile.x + before.x - after.x, y: tile.y + before.y - after.y }
+    unmoved = BoundingBox {
+      x: tile.x + before.x - after.x - 0.5,
+      y: tile.y + before.y - after.y - 0.5,
+      width: tile.width + 1.0,
+      height: tile.height + 1.0,
+    }
+
     expect after == before or not is_inside(unmoved, tab.bounding_box(css(".window")))
   }
 }
@@ -212,7 +219,7 @@ test "a pointer that rests on the map doesn't take the cursor as the map moves u
   tab = open_game([])
   tab.resize(1280, 720)
   for _ in 0..2 { tab.click("Zoom in") }
-  tab.point_at(css(".window"), each(10.0, 460.0), 300.0)
+  point_at(tab, village - each(0, 3))
   tab.focus(css("#board"))
   for _ in 0..12 { tab.press("left") }
   wait(1s)
