@@ -109,3 +109,18 @@ test "the buttons undo and redo every step, whichever screens it leads through" 
     }
   }
 }
+
+const unread_notice = "Your saved game couldn't be read, so this is a new one."
+
+test "the page says when a save can't be read, until the next move, and keeps the text" {
+  tab = open_tab("/")
+  expect not tab.is_visible(unread_notice)
+  tab.store(:local, "game", "garbage")
+  tab.reload()
+  expect text_of(tab, "#year") == "1600" and tab.is_visible(unread_notice)
+  tab.click("Let ten years pass")
+  expect not tab.is_visible(unread_notice)
+  tab.reload()
+  expect text_of(tab, "#year") == "1610" and not tab.is_visible(unread_notice)
+  expect tab.stored(:local, "game.unread") == "garbage"
+}
