@@ -1,5 +1,6 @@
 import json
-import test_tabs { BrowserTab, open_tab }
+import random
+import test_tabs { BrowserTab, css, open_tab }
 import ./player {
   acres_and_purse, close_ring_under_mill, first_mill, first_ring, hold, open_game, text_of,
   use_tool,
@@ -123,4 +124,46 @@ test "the page says when a save can't be read, until the next move, and keeps th
   tab.reload()
   expect text_of(tab, "#year") == "1610" and not tab.is_visible(unread_notice)
   expect tab.stored(:local, "game.unread") == "garbage"
+}
+
+test "any damaged save is either opened or owned up to" {
+  set_time_limit(120s)
+  var rng = random.new(1)
+  whole = json.encode(Record { seed: 1, moves: [first_ring, first_mill, :wait] })
+  tab = open_tab("/")
+  for _ in 0..16 {
+    start = rng.below(whole.size - 4)
+    text = whole[..start] + whole[start + 1 + rng.below(4)..]
+    tab.store(:local, "game", text)
+    tab.reload()
+    opened = json.try_decode<Record>(text)
+    expect tab.is_visible(unread_notice) == (opened is none)
+    expect text_of(tab, "#purse") == "ƒ{opened?.replay().purse else 60}"
+  }
+}
+
+test "the notice outlasts all but a move or a new game, even one that can't be saved" {
+  set_time_limit(120s)
+  tab = open_game([first_ring])
+  tab.store(:local, "game", "garbage")
+  if each(true, false) { tab.reload() }
+
+  // Nothing can be built on the village, so this Enter is no move.
+  for key in ["3", "enter", "ctrl+z", "escape", "left"] { tab.press_in(css("#board"), key) }
+  for button in ["New game", "Keep playing"] { tab.click(button) }
+  expect text_of(tab, "#purse") == "ƒ60" and tab.is_visible(unread_notice)
+
+  is_full = each(false, true)
+  tab.set_storage_full(is_full)
+  way = each("a mill", "Same coast", "New coast")
+  if way == "a mill" {
+    tab.press_in(css("#board"), "enter")
+  } else {
+    for button in ["New game", way] { tab.click(button) }
+  }
+
+  expect not tab.is_visible(unread_notice)
+  tab.click("Undo")
+  expect not tab.is_visible(unread_notice)
+  expect tab.stored(:local, if is_full { "game" } else { "game.unread" }) == "garbage"
 }
