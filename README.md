@@ -58,6 +58,7 @@ Everything else is only tested. That includes the shape of the coasts, the price
 - After an arrow, Enter or Space on the map, the cursor's whole tile is in view. The map keeps its zoom, and it pans, or the page scrolls, only if that's needed. The zoom buttons move to the other side when the cursor gets under them.
 - Half a second after the flood question appears, the map zooms out to show every mark. It doesn't zoom back in.
 - A tab that has missed another's moves catches up at your next move, Undo, Redo or new game, and drops that step.
+- A save that can't be read gives a new game, and the page says so until the next move or new game. That's when the old text is moved to the key "game.unread".
 - Only a mill can take water across a dike. A mill is refunded when it's taken down, and nothing else is.
 - Flooded land keeps its tulips and cottages if it's drained again before the decade ends.
 - Nothing sinks past five levels, or in the last decade, when there would be no turn left to save it.

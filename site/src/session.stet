@@ -7,14 +7,22 @@ import ./rules/plan { Plan }
 import ./rules/record { Record, Replayed }
 import ./rules/water { Water }
 
-const first_seed = 1
+const first_game = Record { seed: 1 }
+
+// This stands in while there's no save that can be read. A slot writes only what differs, so it has
+// an empty stroke, or else starting the first game again wouldn't replace an unreadable save.
+const no_save = first_game.after(:work(:dike, []))
+
+fn record_in(stored: Record) -> Record {
+  if stored == no_save { first_game } else { stored }
+}
 
 var history = History<Record>.new()
 
 // If another tab plays, Undo here would erase its moves.
-live saved = storage.slot("game", Record { seed: first_seed }, on.outside_change: @history.clear())
+live saved = storage.slot("game", no_save, on.outside_change: @history.clear())
 
-pub live log = @saved.value
+pub live log = record_in(@saved.value)
 pub live replayed = Replayed(@log)
 pub live now = @replayed.game
 pub live waters = Water(@now.tiles)
@@ -22,6 +30,9 @@ pub live sinking = @now.sinking()
 pub live counsel = advise(@now)
 pub live can_undo = @history.can_undo()
 pub live can_redo = @history.can_redo()
+
+// This ends with the next move or new game, even if there's no room to save that.
+pub live has_lost_save = @saved.is_unreadable and @saved.value == no_save
 
 pub fn pass_decade() { play(@replayed, :wait) }
 
@@ -41,7 +52,7 @@ fn go_on(seen: Replayed, next: Record) {
 // This tab may not have heard of another's moves. A move that was planned without them could flood
 // land that was never marked, and Undo or a new game would erase them, so then it only catches up.
 fn save_over(seen: Record, next: Record) {
-  @saved.change(it => if it == seen { it = copy next })
+  @saved.change(it => if record_in(it) == seen { it = copy next })
 }
 
 pub fn start_again() { start(@log.seed) }

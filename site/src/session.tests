@@ -146,7 +146,10 @@ test "the notice outlasts all but a move or a new game, even one that can't be s
   set_time_limit(120s)
   tab = open_game([first_ring])
   tab.store(:local, "game", "garbage")
-  if each(true, false) { tab.reload() }
+
+  // A tab that's open already still has its game, so nothing is lost until it's reloaded.
+  expect text_of(tab, "#purse") == "ƒ24" and not tab.is_visible(unread_notice)
+  tab.reload()
 
   // Nothing can be built on the village, so this Enter is no move.
   for key in ["3", "enter", "ctrl+z", "escape", "left"] { tab.press_in(css("#board"), key) }

@@ -3,6 +3,8 @@
 
 .hint p { margin: 0 }
 
+.unread { justify-self: center; padding: 1px 8px; border-radius: 6px; background: var(--paper); color: var(--alarm) }
+
 .question {
   display: flex;
   flex-wrap: wrap;

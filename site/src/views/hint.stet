@@ -1,9 +1,13 @@
 import ../hand
+import ../session
 import ../words
 
 // The line under the map, which says what the tool would do.
 pub view Hint() {
   <div class="hint">
+    if session.has_lost_save {
+      <p class="unread" role="alert">"Your saved game couldn't be read, so this is a new one."</p>
+    }
     if hand.held_breach is some(breach) {
       <FloodQuestion warning={words.flood_warning(breach.floods, breach.outcome)}/>
     } else if hand.is_asking and hand.preview is some(plan) {
