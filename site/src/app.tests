@@ -1,4 +1,5 @@
 import test_tabs { css, open_tab }
+import ./picture/earthworks { dike_line }
 import ./player { first_mill, first_ring, hold, open_game, point_at, text_of, use_tool }
 import ./rules/coast { village }
 import ./rules/grid { ring_around }
@@ -43,6 +44,19 @@ test "a stroke is built as far as the money goes" {
   expect text_of(tab, "#hint") == "4 ditches for ƒ8. Your purse runs out at a tile that costs ƒ2."
   tab.pointer_up()
   expect text_of(tab, "#purse") == "ƒ1"
+}
+
+test "a stroke skips the tiles that are too dear, and builds the cheaper ones beyond" {
+  set_time_limit(120s)
+  tab = open_game([first_ring, first_mill])
+  hold(tab, [village - 11, village - 7])
+  expect text_of(tab, "#hint") == "2 dikes for ƒ7. Your purse runs out at a tile that costs ƒ12."
+  tab.pointer_up()
+  expect text_of(tab, "#purse") == "ƒ2"
+
+  var tiles = coast.generate(1)
+  for spot in ring_around(village, 3) + [village - 10, village - 7] { tiles[spot].work = :dike }
+  expect tab.attribute(css(".dike-road"), "d") == dike_line(tiles)
 }
 
 test "a refused click costs nothing, and leaves nothing to undo" {

@@ -28,6 +28,18 @@ spec fn is_only_worked(before: Game, after: Game, tool: Tool, spots: [Spot]) -> 
   }
 }
 
+// The game after a stroke: its last tile is worked with the land and purse that the others left.
+pub spec fn tile_by_tile(before: Game, tool: Tool, spots: [Spot]) -> Game {
+  latest = spots.last() else return before
+  worked(tile_by_tile(before, tool, spots[..spots.size - 1]), tool, latest)
+}
+
+// A spec function can't edit a game itself.
+fn worked(take now: Game, tool: Tool, spot: Spot) -> Game {
+  now.work(tool, spot)
+  now
+}
+
 // Time builds nothing and wears nothing away. The first two lines tell later proofs that those
 // calls don't run out of memory.
 pub spec fn is_ten_years_on(before: Game, after: Game) -> Bool {

@@ -1,6 +1,6 @@
 import json { Json }
 import ./building { Refusal, Tool, price, work_after }
-import ./fair_play { is_fair_move, is_ten_years_on }
+import ./fair_play { is_fair_move, is_ten_years_on, tile_by_tile }
 import ./farming
 import ./grid { Spot, spots_where, tile_count }
 import ./water { Water }
@@ -129,6 +129,11 @@ pub fn Game.next_sinking(self, spot: Spot) -> Int? {
 pub fn Game.after(take self, move: Move) -> Game {
   claim is_fair_move(old self, move, result)
 
+  // A stroke tries each of its tiles in turn, whatever was refused before.
+  claim if move is :work(tool, spots) and not (old self).is_over() {
+    result == tile_by_tile(old self, tool, spots)
+  }
+
   // Refused work changes nothing.
   claim if move is :work(tool, spots)
       and (every spot in spots { (old self).refusal(tool, spot) is not none }) {
@@ -151,7 +156,11 @@ pub fn Game.after(take self, move: Move) -> Game {
 
   if @is_over() { return self }
   match move {
-    :work(tool, spots) => for spot in spots { @work(tool, spot) }
+    :work(tool, spots) => for count, spot in spots {
+      invariant self == tile_by_tile(old self, tool, spots[..count])
+
+      @work(tool, spot)
+    }
     :wait => @pass_decade()
   }
 

@@ -1,4 +1,6 @@
+import random
 import ./helpers { bare_flat, middle, ringed_flat }
+import ./land { Work }
 
 test "a dike costs more in deeper water, and a stroke stops when the money does" {
   stroke = Move.work(:dike, grid.line(middle, middle + 8))
@@ -42,4 +44,47 @@ test "a field that's built on and cleared again keeps its ring, its age and its 
   cleared = built.after(:work(:remove, [middle]))
   expect cleared.tiles[middle] == Tile { ground: :flat, depth: 1, age: 1, won_in: 0 }
   expect cleared.after(:wait).tiles[middle].won_in == 0
+}
+
+// What a tool leaves on a tile and what that costs, from the rules as the player is told them.
+fn offer(tiles: Land, tool: Tool, spot: Spot) -> (Work, Int)? {
+  tile = tiles[spot]
+  if tile.ground != :flat { return none }
+  dike = [2, 5, 12, 12, 12][tile.depth - 1]
+  has_wind = not grid.neighbors(spot).any(next => tiles[next].work is :mill | :mill_on_dike)
+  match (tool, tile.work) {
+    (:dike, :nothing | :ditch) => (:dike, dike)
+    (:dike, :mill) => (:mill_on_dike, dike)
+    (:ditch, :nothing) => (:ditch, 2)
+    (:mill, :nothing | :ditch) if has_wind => (:mill, 15)
+    (:mill, :dike) if has_wind => (:mill_on_dike, 15)
+    (:remove, :dike | :ditch) => (:nothing, 0)
+    (:remove, :mill) => (:nothing, -15)
+    (:remove, :mill_on_dike) => (:dike, -15)
+    else => none
+  }
+}
+
+// Saved games depend on all of this, since they're played again when they're opened.
+test "strokes build and cost what a plain price list says" (seed: u32) {
+  var rng = random.new(seed), tiles = bare_flat(1), purse = rng.below(120)
+  patch = grid.ring_around(middle, 2)
+  for spot in patch { tiles[spot].depth = 1 + rng.below(5) }
+  tiles[patch[0]].ground = :dune
+  tiles[patch[6]].ground = :open_sea
+
+  var game = Game(tiles, purse: u16(purse))
+  for _ in 0..8 {
+    tool = Tool.all[rng.below(4)]
+    spots = List.filled_by(rng.below(16), _ => patch[rng.below(patch.size)])
+    game = game.after(:work(tool, spots))
+    for spot in spots {
+      if offer(tiles, tool, spot) is some((work, cost)) and cost <= purse {
+        tiles[spot].work = work
+        purse -= cost
+      }
+    }
+
+    expect game.purse == purse and game.tiles == tiles
+  }
 }
