@@ -22,7 +22,9 @@ text { fill: var(--ink); font-family: var(--font-heading); text-anchor: middle }
 .parcel, .hill { fill: none; stroke: var(--ink) }
 .dike { fill: none; stroke: var(--ink); stroke-width: 11 }
 .road { fill: none; stroke: #f3e9cf; stroke-width: 7 }
-.dunes { fill: #f3e9cf; stroke: var(--ink); stroke-width: 2 }
+.dunes, .mound { fill: #f3e9cf; stroke: var(--ink); stroke-width: 2 }
+.church { fill: var(--ink); stroke: var(--ink) }
+.openings { stroke: #f3e9cf; stroke-width: 2.2 }
 .mill { fill: var(--ink); stroke: var(--ink); stroke-width: 1.5; opacity: 0.6 }
 
 .ring-label { animation: appear 0.7s }

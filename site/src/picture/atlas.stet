@@ -5,11 +5,11 @@ import ../rules/game { year_of }
 import ../rules/grid { spots_where }
 import ../rules/land { Land }
 import ./earthworks { dike_line }
-import ./layout { Point, center, outline }
+import ./labels { Label }
+import ./layout { center, outline }
 import ./sea { Boat }
-import ./sprites { Village }
 
-pub view Atlas(tiles: Land, rings: List<Ring>, chosen: Int?) {
+pub view Atlas(tiles: Land, rings: List<Ring>, labels: List<Label>, chosen: Int?) {
   <svg
     class="atlas"
     viewBox="-30 -20 {layout.width + 60.0} {layout.height + 40.0}"
@@ -22,7 +22,6 @@ pub view Atlas(tiles: Land, rings: List<Ring>, chosen: Int?) {
       d={outline(spots_where(spot => tiles[spot].ground != :open_sea), is_natural: true)}
     />
     <Ripples line={dike_line(tiles)}/>
-    <g transform="translate({center(coast.village).pair()}) scale(0.8)"><Village/></g>
     <Rings tiles={tiles} rings={rings} chosen={chosen}/>
     <path class="dike" d={dike_line(tiles)}/>
     <path class="road" d={dike_line(tiles)}/>
@@ -30,6 +29,7 @@ pub view Atlas(tiles: Land, rings: List<Ring>, chosen: Int?) {
     for spot in land.spots_of(tiles, :dune) {
       <path class="hill" d="M{center(spot).pair()}m-11 4q8-16 16 0m-3-5q5-4 9 5"/>
     }
+    <Village/>
     for spot in spots_where(spot => tiles[spot].work.is_mill) {
       <path
         class="mill"
@@ -38,7 +38,7 @@ pub view Atlas(tiles: Land, rings: List<Ring>, chosen: Int?) {
       />
     }
     <text class="sea-name" x="1000" y="708">"De Zuiderzee"</text>
-    <RingLabels rings={rings}/>
+    for label in labels { <RingLabel label={label}/> }
   </svg>
 }
 
@@ -64,26 +64,26 @@ view Tints(rings: List<Ring>, chosen: Int?) {
 }
 
 // A ring with no room for its name gets just its number. The list beside the map has the rest.
-view RingLabels(rings: List<Ring>) {
-  live hearts = rings.map(ring => center(ring.heart()))
+view RingLabel(label: Label) {
+  rise = if label.has_name { 14 } else { 0 }
 
-  for i, ring in rings {
-    heart = @hearts[i]
-    has_room = @hearts.all(other => other == heart or names_fit(heart, other))
-    rise = if has_room { 14 } else { 0 }
-    <g class="ring-label" transform="translate({heart.pair()})">
-      <circle cy={-rise} r="13"/>
-      <text class="order" y={6 - rise}>"{i + 1} "</text>
-      if has_room {
-        <text class="name" y="17">"{ring.name()} "</text>
-        <text class="year" y="32">{year_of(ring.decade)}</text>
-      }
-    </g>
-  }
+  <g class="ring-label" transform="translate({center(label.spot).pair()})">
+    <circle cy={-rise} r="13"/>
+    <text class="order" y={6 - rise}>"{label.number} "</text>
+    if label.has_name {
+      <text class="name" y="17">"{label.land.name()} "</text>
+      <text class="year" y="32">{year_of(label.land.decade)}</text>
+    }
+  </g>
 }
 
-// Whether the largest of labels could stand at both points, and not touch.
-fn names_fit(a: Point, b: Point) -> Bool { (a.x - b.x).abs() >= 120.0 or (a.y - b.y).abs() >= 66.0 }
+view Village() {
+  <path class="mound" d={outline([coast.village])}/>
+  <g class="church" transform="translate({center(coast.village).pair()}) scale(0.8)">
+    <path d="M-10 11V-3l4-8 4 8v2H8l4 5v7ZM-6-11v-5m-2 2h4"/>
+    <path class="openings" d="M-6 10V6M-6 0v-1M2 7V5M7 7V5"/>
+  </g>
+}
 
 // Engravers drew the sea as lines that follow the shore. Each is the edge of a wide stroke.
 view Ripples(line: Text) {

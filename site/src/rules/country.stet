@@ -83,13 +83,17 @@ pub fn Ring.name(self) -> Str {
   ring_names[@decade]
 }
 
-// The tile that's best surrounded by the rest of the ring, where there's room for its name.
+// The tile that's best surrounded by the rest of the ring.
 pub fn Ring.heart(self) -> Spot {
   claim never panics
   claim @spots.has(result)
 
-  best = @spots.max_by(spot => @spots.sum(other => closeness(grid.distance(spot, other))))
-  best else panic("a ring is never empty")
+  @heart_where(_ => true) else panic("a ring is never empty")
+}
+
+// The same, among the tiles that are free.
+pub fn Ring.heart_where(self, is_free: pure fn(Spot) -> Bool) -> Spot? {
+  @spots.filter(is_free).max_by(spot => @spots.sum(other => closeness(grid.distance(spot, other))))
 }
 
 table closeness(distance: Int) -> Int {

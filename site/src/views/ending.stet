@@ -24,7 +24,12 @@ pub view Ending() {
   <main>
     <tabs.Panel id="editions" class="stage">
       if @edition == :rings {
-        <Atlas tiles={history.waters_then.tiles} rings={history.rings_so_far} chosen={@pointed_at}/>
+        <Atlas
+          tiles={history.waters_then.tiles}
+          rings={history.rings_so_far}
+          labels={history.labels_so_far}
+          chosen={@pointed_at}
+        />
       } else {
         <div class="board"><Scene water={history.waters_then} origin={coast.village}/></div>
       }

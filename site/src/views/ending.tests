@@ -52,9 +52,17 @@ test "every ring is drawn on the land that was won in its decade, with its numbe
   }
 }
 
+// Whether any label touches another, or the church.
 fn do_labels_overlap(tab: BrowserTab) -> Bool {
-  boxes = tab.bounding_boxes(css(".ring-label"))
+  boxes = tab.bounding_boxes(css(".ring-label")) + [tab.bounding_box(css(".church"))]
   boxes.any(box => boxes.count(other => other.overlaps(box)) > 1)
+}
+
+test "the church stands on the village's tile, and all seven names find room around it" {
+  tab = open_game(sample_game.moves)
+  tab.type("Decade", "9")
+  expect marked(tab, "church") == [village] and not do_labels_overlap(tab)
+  expect tab.texts(css(".ring-label .name")) == tab.texts(css(".rings i"))
 }
 
 test "small rings that lie side by side have labels that can be read" {
