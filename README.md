@@ -40,7 +40,7 @@ These are proved for every map and every move, in site/src/rules and at the top 
 - **Exactly the tiles that would flood are picked out** before a dike is removed, or any other work is done: those that are above water now, and under it afterward. They include every dry field that the sea would have a way into. The preview's price, the tiles that it would work on and those that would drain are exact too.
 - **Work that floods is done only from the flood question,** while that's being asked, and only on the game that its marks were worked out for. No handler or task outside the question can do it, and the game that's passed on to be saved has just that one move more. A new game may be started at any time. That the marks and the question are drawn, that only "Let it flood" says yes, and that the game is then stored, unless another tab has changed it, are only tested.
 - **So is undoing or redoing a stroke, if that takes a dike away and floods a dry acre.** The question is about that very step, and picks out exactly the tiles that it floods. That every other Undo and Redo happens at once, and that a no leaves the same steps to undo and redo, are only tested.
-- **A tile belongs to the ring of the first decade that it spent dry,** however many moves follow. The rings are listed oldest first, and none is empty. At the end, every dry tile is in exactly one, and the tile that's chosen for a ring's name is one of its own.
+- **A tile belongs to the ring of the first decade that it spent dry,** however many moves follow. The rings are listed oldest first, and none is empty. At the end, every dry tile is in exactly one. A ring is divided into its land in each basin, with none left out, and a label stands on a tile of the part that it's for. That each part gets one label, with the right number, clear of the others and the church, is only tested.
 - **Only dry land sinks,** by one level after each thirty dry years in a row, within the limits given below. The arrows pick out exactly the land that will be under water if ten years pass now. The year that the survey foretells is only tested.
 - **A tool changes only the purse and what stands on the flat under its stroke,** and only Remove takes a dike away. Work on one tile never destroys a mill by building on it, or takes down a mill and its dike together. The purse is never overdrawn, and a stroke that's wholly refused changes nothing. Until the game ends, work on one tile is done and paid for unless it's off the flat, too dear, in the way of other work, a mill beside a mill, or a removal of nothing. A longer stroke does just that on each of its tiles in turn, so it skips one that's too dear and builds any cheaper ones beyond. Which tiles a drag passes over is only tested.
 - **A saved game replays as its moves in order,** each of which keeps the rules for water, rings, sinking and tools, even if the save was edited by hand. The playback gets each decade as it stood when that decade passed.

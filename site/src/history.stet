@@ -15,8 +15,8 @@ pub live last_harvest = farming.harvest(Water(session.log.during(last_decade).ti
 
 pub live all_rings = country.rings(session.waters)
 pub live rings_so_far = @all_rings.filter(ring => ring.decade <= @decade)
-live all_labels = labels.place(@all_rings)
-pub live labels_so_far = @all_labels.filter(label => label.land.decade <= @decade)
+live all_labels = labels.place(@all_rings, session.now.tiles)
+pub live labels_so_far = @all_labels.filter(label => label.part.decade <= @decade)
 pub live waters_then = Water(session.log.during(@decade).tiles)
 
 pub action play_back() {

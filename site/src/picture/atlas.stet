@@ -71,8 +71,8 @@ view RingLabel(label: Label) {
     <circle cy={-rise} r="13"/>
     <text class="order" y={6 - rise}>"{label.number} "</text>
     if label.has_name {
-      <text class="name" y="17">"{label.land.name()} "</text>
-      <text class="year" y="32">{year_of(label.land.decade)}</text>
+      <text class="name" y="17">"{label.part.name()} "</text>
+      <text class="year" y="32">{year_of(label.part.decade)}</text>
     }
   </g>
 }

@@ -1,6 +1,8 @@
 // What the player has made: how it ranks, and the rings in which it was won.
+import ./flow { basin_of, share_a_basin }
 import ./game { Game, decade_count }
 import ./grid { Spot, spots_where }
+import ./land { Land }
 import ./water { Water }
 
 // A country is judged by its harvest. If it were by its acres, the best last move would be to dig
@@ -70,6 +72,30 @@ pub proof fn a_finished_country_is_all_in_rings(end: Game, spot: Spot) {
   }
 
   prove end.tiles[spot].won_in is some(decade) and is_in_ring(Water(end.tiles), spot, decade)
+}
+
+// The ring's land in each basin that it lies in.
+pub fn Ring.by_basin(self, tiles: Land) -> List<Ring> {
+  claim every part in result {
+    part.decade == @decade and every spot: Spot {
+      part.spots.has(spot) == (@spots.has(spot) and share_a_basin(tiles, part.spots[0], spot))
+    }
+  }
+
+  // No basin is left out, and none comes twice.
+  claim every spot in @spots { any part in result { part.spots.has(spot) } }
+  claim every later in 0..result.size {
+    every earlier in 0..later { not result[earlier].spots.has(result[later].spots[0]) }
+  }
+
+  var parts = List<Ring>()
+  for first in @spots {
+    if parts.any(part => part.spots.has(first)) { continue }
+    rest = basin_of(tiles, first).filter(spot => spot != first and @spots.has(spot))
+    parts.push(Ring { decade: @decade, spots: [first] + rest })
+  }
+
+  parts
 }
 
 const ring_names: [Str; decade_count] = [

@@ -140,3 +140,25 @@ pub fn find_intakes(tiles: Land, tides: [Route?], chains: [Route?]) -> List<Rout
 
   cheapest(fares)
 }
+
+// Whether there's a way from one tile to the other that meets no wall.
+pub spec fn share_a_basin(tiles: Land, from: Spot, to: Spot) -> Bool {
+  any path: [Spot] {
+    is_unbroken(path)
+      and path[0] == from
+      and path[path.size - 1] == to
+      and every i in 1..path.size { not tiles[path[i]].is_wall() }
+  }
+}
+
+pub fn basin_of(tiles: Land, from: Spot) -> List<Spot> {
+  claim every spot: Spot { result.has(spot) == share_a_basin(tiles, from, spot) }
+  claim result.has(from)
+
+  ways = cheapest(List.filled_by(tile_count, spot => Fare {
+    start: if spot == from { 0 } else { none },
+    toll: if tiles[spot].is_wall() { none } else { 0 },
+  }))
+
+  grid.spots_where(spot => ways[spot] is not none)
+}

@@ -3,6 +3,7 @@ import test_tabs { BrowserTab, css, wait }
 import ../picture/layout
 import ../player { first_mill, first_ring, marked, open_game, patchwork, text_of }
 import ../rules/coast { village }
+import ../rules/flow { basin_of }
 import ../rules/game { Move }
 import ../rules/grid { Spot }
 import ../rules/record { Record }
@@ -43,9 +44,9 @@ test "every ring is drawn on the land that was won in its decade, with its numbe
   tab = open_game(sample_game.moves)
   tab.type("Decade", "9")
   water = Water(Record { seed: 1, moves: sample_game.moves }.replay().tiles)
-  expect text_of(tab, ".ring-label .order") == "1 | 2 | 3 | 4 | 5 | 6 | 7"
+  expect text_of(tab, ".ring-label .order") == "1 | 2 | 3 | 4 | 5 | 5 | 6 | 7"
   labels = marked(tab, "ring-label")
-  for i, decade in [0, 2, 3, 4, 6, 7, 8] {
+  for i, decade in [0, 2, 3, 4, 6, 6, 7, 8] {
     won = water.drained().filter(spot => water.tiles[spot].won_in == decade)
     expect tab.attribute(css(".lands .ring-{decade}"), "d") == layout.outline(won)
     expect won.has(labels[i])
@@ -56,6 +57,23 @@ test "every ring is drawn on the land that was won in its decade, with its numbe
 fn do_labels_overlap(tab: BrowserTab) -> Bool {
   boxes = tab.bounding_boxes(css(".ring-label")) + [tab.bounding_box(css(".church"))]
   boxes.any(box => boxes.count(other => other.overlaps(box)) > 1)
+}
+
+test "the fifth ring has its name in the southern polder, and its number in the western one too" {
+  tab = open_game(sample_game.moves)
+  tab.type("Decade", "9")
+  tiles = Record { seed: 1, moves: sample_game.moves }.replay().tiles
+  expect tab.texts(css(".ring-label"))[4..6] == ["5 Starnmeer 1660", "5"]
+  expect marked(tab, "ring-label")[4..6].map(spot => basin_of(tiles, spot).size) == [40, 18]
+}
+
+test "a ring that a later dike cuts in two is numbered on both sides" {
+  across = Move.work(:dike, [village - 2, village - 1, village + 1, village + 2])
+  mills = Move.work(:mill, [village - 71, village + 71])
+  tab = open_game(List.filled(8, Move.wait) + [first_ring, mills, :wait, across, :wait])
+  tab.type("Decade", "9")
+  expect text_of(tab, ".ring-label") == "1 Koegras 1680 | 1" and not do_labels_overlap(tab)
+  expect marked(tab, "ring-label").map(spot => spot < village) == [true, false]
 }
 
 test "the church stands on the village's tile, and all seven names find room around it" {
