@@ -68,6 +68,10 @@ def faults_in_last_map(photo):
     if confirmed < 0.95 * len(photo["patches"]):
         yield f"only {confirmed} of {len(photo['patches'])} tiles show their color"
 
+    for patch in photo["junctions"]:
+        if any(meanings.get(color) == "water" for color in picture.colors(patch)):
+            yield f"the sea shows through {patch['place']}"
+
 
 def faults_in_marks(photo):
     """Just the tiles that would flood are mostly red."""

@@ -1,6 +1,6 @@
 // Screenshots for test/colors.py, each with what it should show. A test can't read a pixel itself.
 import json { Json }
-import test_tabs { css }
+import test_tabs { BoundingBox, css }
 import ./picture/layout { Point }
 import ./player { first_mill, first_ring, open_game, patchwork, use_tool }
 import ./rules/coast { village }
@@ -15,12 +15,30 @@ import ./rules/water { Water }
 data Patch { place: Text, shows: Text, pixels: List<(F64, F64)> }
 Patch is Json
 
-data Photo { name: Text, legend: List<Patch> = [], patches: List<Patch> }
+data Photo {
+  name: Text,
+  legend: List<Patch> = [],
+  patches: List<Patch>,
+  junctions: List<Patch> = [],
+}
+
 Photo is Json
 
 // Six points that are spread over a tile, clear of its edges.
 fn points_on(spot: Spot) -> List<Point> {
   grid.neighbors(spot).map(next => layout.center(spot).toward(layout.center(next), 0.3))
+}
+
+// Three points that are spread over the middle of the triangle between three tiles.
+fn points_between(corners: [Spot]) -> List<Point> {
+  ends = corners.map(layout.center)
+  middle = ends[0].toward(ends[1], 0.5).toward(ends[2], 1.0 / 3.0)
+  ends.map(end => middle.toward(end, 0.2))
+}
+
+fn on_sheet(sheet: BoundingBox, points: [Point]) -> List<(F64, F64)> {
+  scale = sheet.width / (layout.width + 60.0)
+  points.map(at => (sheet.x + (at.x + 30.0) * scale, sheet.y + (at.y + 20.0) * scale))
 }
 
 fn last_map(name: Str, moves: List<Move>, decade: Int) -> Photo {
@@ -30,7 +48,6 @@ fn last_map(name: Str, moves: List<Move>, decade: Int) -> Photo {
   tab.screenshot(name)
 
   sheet = tab.bounding_box(css(".atlas"))
-  scale = sheet.width / (layout.width + 60.0)
   end = Water(Record { seed: 1, moves }.replay().tiles)
   then = Record { seed: 1, moves }.during(decade).tiles
   var patches = List<Patch>()
@@ -42,10 +59,16 @@ fn last_map(name: Str, moves: List<Move>, decade: Int) -> Photo {
       else => "water"
     }
 
-    pixels =
-      points_on(spot).map(at => (sheet.x + (at.x + 30.0) * scale, sheet.y + (at.y + 20.0) * scale))
+    pixels = on_sheet(sheet, points_on(spot))
     patches.push(Patch { place: "tile {spot}", shows, pixels })
   }
+
+  meetings: List<List<Spot>> = if name == "country-9" { [[292, 315, 316]] } else { [] }
+  junctions = meetings.map(corners => Patch {
+    place: "the junction of tiles {corners[0]}, {corners[1]} and {corners[2]}",
+    shows: "solid",
+    pixels: on_sheet(sheet, points_between(corners)),
+  })
 
   corner = (sheet.x + sheet.width - 20.0, sheet.y + 20.0)
   var legend: List<Patch> = [Patch { place: "the corner", shows: "water", pixels: [corner] }]
@@ -58,7 +81,7 @@ fn last_map(name: Str, moves: List<Move>, decade: Int) -> Photo {
   }
 
   tab.close()
-  Photo { name, legend, patches }
+  Photo { name, legend, patches, junctions }
 }
 
 pub fn last_maps() -> Text {

@@ -83,7 +83,10 @@ pub fn Ring.by_basin(self, tiles: Land) -> List<Ring> {
   }
 
   // No basin is left out, and none comes twice.
-  claim every spot in @spots { any part in result { part.spots.has(spot) } }
+  claim every spot in @spots {
+    any part in result { part.spots.has(spot) }
+  }
+
   claim every later in 0..result.size {
     every earlier in 0..later { not result[earlier].spots.has(result[later].spots[0]) }
   }
