@@ -36,6 +36,22 @@ fn points_between(corners: [Spot]) -> List<Point> {
   ends.map(end => middle.toward(end, 0.2))
 }
 
+// Every three tiles of dike or high ground that all touch.
+fn meeting_walls(tiles: land.Land) -> List<List<Spot>> {
+  walls = grid.spots_where(spot => tiles[spot].is_wall())
+  var found = List<List<Spot>>()
+  for a in walls {
+    beside = walls.filter(other => other > a and grid.distance(a, other) == 1)
+    for b in beside {
+      for c in beside {
+        if c > b and grid.distance(b, c) == 1 { found.push([a, b, c]) }
+      }
+    }
+  }
+
+  found
+}
+
 fn on_sheet(sheet: BoundingBox, points: [Point]) -> List<(F64, F64)> {
   scale = sheet.width / (layout.width + 60.0)
   points.map(at => (sheet.x + (at.x + 30.0) * scale, sheet.y + (at.y + 20.0) * scale))
@@ -63,8 +79,7 @@ fn last_map(name: Str, moves: List<Move>, decade: Int) -> Photo {
     patches.push(Patch { place: "tile {spot}", shows, pixels })
   }
 
-  meetings: List<List<Spot>> = if name == "country-9" { [[292, 315, 316]] } else { [] }
-  junctions = meetings.map(corners => Patch {
+  junctions = meeting_walls(then).map(corners => Patch {
     place: "the junction of tiles {corners[0]}, {corners[1]} and {corners[2]}",
     shows: "solid",
     pixels: on_sheet(sheet, points_between(corners)),
@@ -90,6 +105,11 @@ pub fn last_maps() -> Text {
     photos.push(last_map("country-{decade}", sample_game.moves, decade))
   }
 
+  // These dikes are two thick, and lean on the village.
+  thick = Move.work(:dike, grid.ring_around(village, 1)[..4] + grid.ring_around(village, 2)[..4])
+  photos.push(
+    last_map("thick", List.filled(9, Move.wait) + [first_ring, first_mill, thick, :wait], 9)
+  )
   json.encode(photos)
 }
 
