@@ -45,7 +45,7 @@ These are proved for every map and every move, in site/src/rules and at the top 
 - **A tool changes only the purse and what stands on the flat under its stroke,** and only Remove takes a dike away. Work on one tile never destroys a mill by building on it, or takes down a mill and its dike together. The purse is never overdrawn, and a stroke that's wholly refused changes nothing. Until the game ends, work on one tile is done and paid for unless it's off the flat, too dear, in the way of other work, a mill beside a mill, or a removal of nothing. A longer stroke does just that on each of its tiles in turn, so it skips one that's too dear and builds any cheaper ones beyond. Which tiles a drag passes over is only tested.
 - **A saved game replays as its moves in order,** each of which keeps the rules for water, rings, sinking and tools, even if the save was edited by hand. The playback gets each decade as it stood when that decade passed.
 
-No proof says what's drawn. Tests read back where the marks, arrows, fields, mills, rings and their names are, in a few games. test/colors.py checks in screenshots that just the tiles that would flood are red, and that each tile of the last map has its own ring's color.
+No proof says what's drawn. Tests read back where the marks, arrows, fields, mills, rings, labels and church are, in a few games. test/colors.py checks in screenshots that just the tiles that would flood are red, that each tile of the last map has its own ring's color, and that no sea shows where three walls meet.
 
 Everything else is only tested. That includes the shape of the coasts, the prices, what each tool leaves on a tile, what grows and what it pays, the advice, saving and undo, keeping the cursor in view, and playing in two tabs. The water is also compared with a plain model on generated maps, and random strokes with a plain price list. The animations and the rest of the looks have no tests.
 

@@ -2,7 +2,7 @@
 import ../rules/coast
 import ../rules/country { Ring }
 import ../rules/game { year_of }
-import ../rules/grid { spots_where }
+import ../rules/grid { Spot, spots_where, steps }
 import ../rules/land { Land }
 import ./earthworks { dike_line }
 import ./labels { Label }
@@ -23,8 +23,9 @@ pub view Atlas(tiles: Land, rings: List<Ring>, labels: List<Label>, chosen: Int?
     />
     <Ripples line={dike_line(tiles)}/>
     <Rings tiles={tiles} rings={rings} chosen={chosen}/>
-    <path class="dike" d={dike_line(tiles)}/>
+    <path class="dike" d={dike_line(tiles) + junctions(tiles)}/>
     <path class="road" d={dike_line(tiles)}/>
+    <path class="road junctions" d={junctions(tiles)}/>
     <path class="dunes" d={outline(land.spots_of(tiles, :dune), is_natural: true)}/>
     for spot in land.spots_of(tiles, :dune) {
       <path class="hill" d="M{center(spot).pair()}m-11 4q8-16 16 0m-3-5q5-4 9 5"/>
@@ -40,6 +41,22 @@ pub view Atlas(tiles: Land, rings: List<Ring>, labels: List<Label>, chosen: Int?
     <text class="sea-name" x="1000" y="708">"De Zuiderzee"</text>
     for label in labels { <RingLabel label={label}/> }
   </svg>
+}
+
+// The triangles between three walls that touch, which the dikes' line would leave hollow.
+fn junctions(tiles: Land) -> Text {
+  var path = ""
+  for spot in spots_where(spot => tiles[spot].is_wall()) {
+    // Each is found from its first corner in reading order. No wall is on the rim.
+    for side in 0..2 {
+      corners: List<Spot> = [spot, spot + steps[side], spot + steps[side + 1]]
+      if corners.all(corner => tiles[corner].is_wall()) {
+        path += "M{corners.map(corner => center(corner).pair()).join(" ")}Z"
+      }
+    }
+  }
+
+  path
 }
 
 // A ring's margin carries its color out to the middle of its dikes. Where it has no dike, the
