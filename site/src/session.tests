@@ -111,6 +111,32 @@ test "the buttons undo and redo every step, whichever screens it leads through" 
   }
 }
 
+// The year, the purse, the coast and all that's on it.
+fn all_that_shows(tab: BrowserTab) -> List<Text?> {
+  var shown: List<Text?> = [text_of(tab, ".ledger dd, .harvest li, .figure .lift")]
+  for path in [".shoal.depth-1", ".dike-road", ".ditch-bank"] {
+    shown.push(tab.attribute(css(path), "d"))
+  }
+
+  shown
+}
+
+test "the save opens to the game that shows, after every kind of step and during a question" {
+  set_time_limit(5m)
+  tab = close_ring_under_mill()
+  use_tool(tab, "Ditch", [village + 2])
+  for button in [
+    "Let ten years pass", "Undo", "Undo", "Undo", "Leave it", "Undo", "Let it flood", "Redo",
+    "New coast", "Undo",
+  ] {
+    if button == "New coast" { tab.click("New game") }
+    tab.click(button)
+    opened = open_tab("/")
+    expect all_that_shows(opened) == all_that_shows(tab)
+    opened.close()
+  }
+}
+
 const unread_notice = "Your saved game couldn't be read, so this is a new one."
 
 test "the page says when a save can't be read, until the next move, and keeps the text" {
