@@ -18,7 +18,7 @@ It's a page of HTML and SVG, written in Stet. Stet's pages are experimental, and
 4. **Let ten years pass,** and spend the harvest. Tulips come up beside running ditches and mills, and then cottages along the walls.
 5. **Keep it dry.** Land sinks a level every thirty years, and then needs another mill.
 
-The Look tool shows every tile's depth, and drags the map when it's zoomed in. The keys 1 to 5 choose a tool, and on the map the arrows and Enter do what the pointer does. The last thousand moves can be undone, until the page is reloaded or another tab plays. The browser keeps the game.
+The Look tool shows every tile's depth, and drags the map when it's zoomed in. The keys 1 to 5 choose a tool, and on the map the arrows and Enter do what the pointer does. The last thousand moves can be undone, until the page is reloaded or another tab plays. If undoing or redoing a stroke would take a dike away and flood dry land, you're asked first. The browser keeps the game.
 
 ## The rules that always hold
 
@@ -28,18 +28,18 @@ Besides the three in SPEC.md:
 - A saved game always opens to the same land, purse and year that you left.
 - A saved game outlasts a change of rules: it's always played by the rules that it was begun under. A save is a seed and its moves, and there has only been one set of rules so far. Whoever changes a price, the coasts or any other rule of play has to keep today's rules for today's saves.
 
-Saving has a limit: the last moves can be lost to a crash, or to two tabs that save at once.
+Saving has a limit: the last moves can be lost to a crash, or to two tabs that save at once. If the browser's storage is full, the page says so and play goes on unsaved.
 
 ## What's proved, and what's tested
 
-These are proved for every map and every move, in site/src/rules and at the top of site/src/app.stet. The proofs cover calls that return. Working out the water is also proved to end, and never to panic.
+These are proved for every map and every move, in site/src/rules, site/src/picture/labels.stet and at the top of site/src/app.stet. The proofs cover calls that return. Working out the water is also proved to end, and never to panic.
 
 - **A basin drains only if it's fully enclosed.** No tile is dry if the sea has any way to it that doesn't cross a dike or high ground. Every coast has open sea all around its rim, and inside that a tile touches just the six around it.
 - **It also needs an unbroken chain of lifts to the sea.** Each dry tile has a mill in or beside its basin, and a line of ditches and mills from there to the sea, with a mill for every level that the tile lies below it. Such a chain does drain the tile, unless a shortcut bypasses too many of its mills.
 - **No mill lifts more than one level.** A mill draws from at most one level below any sea, ditch or mill beside it. A ditch lifts nothing, and a basin stands at the level of the mill that drains it.
 - **Exactly the tiles that would flood are picked out** before a dike is removed, or any other work is done: those that are above water now, and under it afterward. They include every dry field that the sea would have a way into. The preview's price, the tiles that it would work on and those that would drain are exact too.
-- **Work that floods is done only from the flood question,** while that's being asked, and only on the game that its marks were worked out for. No handler or task outside the question can do it, and the game that's passed on to be saved has just that one move more. A new game may be started at any time. That the marks and the question are drawn, that only "Let it flood" says yes, and that the game is then stored, unless another tab has changed it, are only tested.
-- **So is undoing or redoing a stroke, if that takes a dike away and floods a dry acre.** The question is about that very step, and picks out exactly the tiles that it floods. That every other Undo and Redo happens at once, and that a no leaves the same steps to undo and redo, are only tested.
+- **New work that floods is done only from the flood question,** while that's being asked, and only on the game that its marks were worked out for. No handler or task outside the question can do it, and the game that's passed on to be saved has just that one move more. A new game may be started at any time. That the marks and the question are drawn, that only "Let it flood" says yes, and that the game is then stored, unless another tab has changed it, are only tested.
+- **So is undoing or redoing a stroke, if that takes a dike away and floods a dry acre.** The question is about that very step, and picks out exactly the tiles that it floods. Every other Undo and Redo happens at once, even one that floods, as a mill's can. That's only tested, and so is that a no leaves the same steps to undo and redo.
 - **A tile belongs to the ring of the first decade that it spent dry,** however many moves follow. The rings are listed oldest first, and none is empty. At the end, every dry tile is in exactly one. A ring is divided into its land in each basin, with none left out, and a label stands on a tile of the part that it's for. That each part gets one label, with the right number, clear of the others and the church, is only tested.
 - **Only dry land sinks,** by one level after each thirty dry years in a row, within the limits given below. The arrows pick out exactly the land that will be under water if ten years pass now. The year that the survey foretells is only tested.
 - **A tool changes only the purse and what stands on the flat under its stroke,** and only Remove takes a dike away. Work on one tile never destroys a mill by building on it, or takes down a mill and its dike together. The purse is never overdrawn, and a stroke that's wholly refused changes nothing. Until the game ends, work on one tile is done and paid for unless it's off the flat, too dear, in the way of other work, a mill beside a mill, or a removal of nothing. A longer stroke does just that on each of its tiles in turn, so it skips one that's too dear and builds any cheaper ones beyond. Which tiles a drag passes over is only tested.
@@ -68,7 +68,7 @@ Everything else is only tested. That includes the shape of the coasts, the price
 
 ## The code
 
-In site/src, rules/ has the game, with no vars or views. Start with water.stet, and see fair_play.stet for what a move may do. picture/ draws it, and views/ has the controls. session.stet keeps the game, and hand.stet the stroke that's being made.
+In site/src, rules/ has the game, with no vars or views. Start with water.stet, and see fair_play.stet for what a move may do. picture/ draws it, and views/ has the controls. session.stet keeps the game, and hand.stet the stroke that's being made or the step that's being asked about. rules/breach.stet says which steps those are.
 
 It uses Stet's look, icons, dialog, tabs, tooltips, shortcuts, extra/zoomable and extra/undo. It leaves out these parts:
 
