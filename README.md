@@ -17,16 +17,28 @@ It's a page of HTML and SVG, written in Stet. Stet's pages are experimental, and
 3. **To go deeper, dig a ditch from that mill to another.** A mill's number is how deep it drains. Mills can't stand side by side.
 4. **Let ten years pass,** and spend the harvest. Tulips come up beside running ditches and mills, and then cottages along the walls.
 5. **Keep it dry.** Land sinks a level every thirty years, and then needs another mill.
+6. **Stand the storms.** They come from the west in the 1630s, from the northeast in the 1660s, and from both northwest and southwest in the 1690s. Drag Stone along the dikes that are picked out, at ƒ5 each, or shelter them behind a dune or another dike.
 
-The Look tool shows every tile's depth, and drags the map when it's zoomed in. The keys 1 to 5 choose a tool, and on the map the arrows and Enter do what the pointer does. The last thousand moves can be undone, until the page is reloaded or another tab plays. If undoing or redoing a stroke would take a dike away and flood dry land, you're asked first. The browser keeps the game.
+The Look tool shows every tile's depth, and drags the map when it's zoomed in. The keys 1 to 6 choose a tool, and on the map the arrows and Enter do what the pointer does. The last thousand moves can be undone, until the page is reloaded or another tab plays. If undoing or redoing a stroke would take a dike away and flood dry land, you're asked first. The browser keeps the game.
+
+## Storms
+
+- A dike is exposed if, for one of the storm's winds, the next three tiles straight upwind are all open to the tide. Beyond the map counts as open.
+- The storm strikes first when its decade passes, and takes every exposed dike without stone. All are judged at once. Mills and ditches stay. The harvest, the rings, growing and sinking follow, on the land that's left. The playback shows each decade after its storm.
+- A faced dike never breaks. Removing it takes its stone too, with no refund.
+- The page names the next storm. With Stone in hand, the dikes that it would break are picked out. In its own turn they're picked out with any tool, along with the tiles that it would flood. The arrows and the harvest allow for it, and the reeve warns of it if dry acres are at risk.
+- If it would flood a dry acre, letting those years pass asks the flood question, and so does redoing them. Undoing them is immediate.
+- A golden republic takes a harvest of ƒ275. A game that was saved before there were storms has no storms or Stone to its end, and its golden republic takes ƒ340.
 
 ## The rules that always hold
 
 Besides the three in SPEC.md:
 
 - Taking a dike away, by Remove or by undoing or redoing a stroke, never floods a dry acre until exactly the tiles that would flood have been marked and you've said yes, on that very game.
+- When ten years pass, exactly the tiles that the forecast or the arrows picked out go under. No storm floods a dry acre until you've said yes, on that very game.
+- A storm takes every exposed dike without stone, and nothing else that you built.
 - A saved game always opens to the same land, purse and year that you left.
-- A saved game outlasts a change of rules: it's always played by the rules that it was begun under. A save is a seed and its moves, and there has only been one set of rules so far. Whoever changes a price, the coasts or any other rule of play has to keep today's rules for today's saves.
+- A saved game outlasts a change of rules: it's always played by the rules that it was begun under. A save is a seed, its moves and the name of its rules. One that names none is from before the storms. Whoever changes a price, the coasts or any other rule of play has to keep today's rules for today's saves.
 
 Saving has a limit: the last moves can be lost to a crash, or to two tabs that save at once. If the browser's storage is full, the page says so and play goes on unsaved.
 
@@ -54,6 +66,7 @@ Everything else is only tested. That includes the shape of the coasts, the price
 - A basin has one water level, so a short chain uncovers its shallows and leaves a lake. A mill on an inner dike draws from both sides.
 - Water settles at once. If an inner dike is removed, the two basins become one, with the better of their chains.
 - A removed dike's own tile is marked if water would cover it. Tiles that are already under water aren't.
+- In a flood question, the tiles that the sea takes look different from those that only lose their chain of mills. If there are both, it counts each.
 - Pressing Undo or Redo during the flood question does what it would do without it: it asks, or takes a step that needs no question and puts the question away.
 - After an arrow, Enter or Space on the map, the cursor's whole tile is in view. The map keeps its zoom, and it pans, or the page scrolls, only if that's needed. The zoom buttons move to the other side when the cursor gets under them.
 - Half a second after the flood question appears, the map zooms out to show every mark. It doesn't zoom back in.
