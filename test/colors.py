@@ -74,12 +74,13 @@ def faults_in_last_map(photo):
 
 
 def faults_in_marks(photo):
-    """Just the tiles that would flood are mostly red."""
+    """Just the tiles that the sea would flood are mostly red, and those that lose their chain violet."""
     picture = Screenshot(photo["name"])
     for patch in photo["patches"]:
         colors = picture.colors(patch)
         is_red = 2 * sum(red - max(green, blue) > 60 for red, green, blue in colors) > len(colors)
-        if is_red != (patch["shows"] == "marked"):
+        is_violet = 2 * sum(blue - red > 30 and red > green for red, green, blue in colors) > len(colors)
+        if (is_red, is_violet) != (patch["shows"] == "marked", patch["shows"] == "unchained"):
             yield f"{patch['place']} should be {patch['shows']}, but has the colors {colors}"
 
 

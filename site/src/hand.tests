@@ -4,8 +4,11 @@ import ./player {
   text_of, use_tool,
 }
 import ./rules/coast { village }
+import ./rules/flow { basin_of }
 import ./rules/game { Move }
 import ./rules/grid { distance, spots_where }
+import ./rules/record { Record }
+import ./rules/sample_game
 
 with test_tabs
 
@@ -49,6 +52,27 @@ test "a breach also marks the fields behind a sound dike, if it drowns their cha
   tab = open_game([first_ring, first_mill, :wait, :wait, :wait, pocket] + outlet)
   use_tool(tab, "Remove", [village + 28])
   expect marked(tab, "would-flood") == (first_fields + [village + 4, village + 28]).sorted()
+}
+
+test "the question tells the tiles that the sea takes from those that lose their chain" {
+  set_time_limit(120s)
+  tab = open_game(sample_game.moves[..42])
+  expect text_of(tab, "#year") == "1660" and acres_and_purse(tab) == "136 ƒ10"
+  dike = village - 2 * 47 + 5
+  use_tool(tab, "Remove", [dike])
+  for is_redo in [false, true] {
+    if is_redo {
+      for button in ["Let it flood", "Undo", "Redo"] { tab.click(button) }
+    }
+
+    expect text_of(tab, "#warning")
+      == "The sea would flood 22 of the marked tiles, and the other 51 would lose their chain of mills."
+    expect tab.count(css(".would-flood .wave")) == 22 and tab.count(css(".would-flood .link")) == 51
+
+    // The sea gets just the polder behind that dike.
+    tiles = Record { seed: 1, moves: sample_game.moves[..42] }.replay().tiles
+    expect marked(tab, "would-flood:has(.wave)") == (basin_of(tiles, dike + 23) + [dike]).sorted()
+  }
 }
 
 test "the question goes away unanswered with Leave it, another tool, Undo or ten years" {
@@ -100,6 +124,7 @@ test "building is held too, if it would cut a mill off" {
   use_tool(tab, "Dike", [village + 2])
   expect text_of(tab, "#warning") == "The 17 marked tiles would flood for want of a chain of mills."
   expect marked(tab, "would-flood") == first_fields.filter(spot => spot != village + 2)
+  expect tab.count(css(".link")) == 17 and tab.count(css(".wave")) == 0
   expect text_of(tab, "#purse") == "ƒ9"
 }
 

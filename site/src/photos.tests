@@ -2,7 +2,7 @@
 import json { Json }
 import test_tabs { BoundingBox, css }
 import ./picture/layout { Point }
-import ./player { first_mill, first_ring, open_game, patchwork, use_tool }
+import ./player { first_mill, first_ring, marked, open_game, patchwork, use_tool }
 import ./rules/coast { village }
 import ./rules/game { Move }
 import ./rules/grid { Spot }
@@ -113,6 +113,36 @@ pub fn last_maps() -> Text {
   json.encode(photos)
 }
 
+fn on_board(board: BoundingBox, points: [Point]) -> List<(F64, F64)> {
+  scale = board.width / layout.width
+  points.map(at => (board.x + at.x * scale, board.y + at.y * scale))
+}
+
+// The marks of a question in which the sea takes some tiles, and others lose their chain.
+fn mixed_question() -> Photo {
+  tab = open_game(sample_game.moves[..42])
+  tab.set_reduced_motion(true)
+  use_tool(tab, "Remove", [village - 2 * 47 + 5])
+  tab.screenshot("mixed")
+
+  water = Water(Record { seed: 1, moves: sample_game.moves[..42] }.replay().tiles)
+  board = tab.bounding_box(css("#board"))
+  unchained = marked(tab, "unchained")
+  var patches = List<Patch>()
+  for spot in marked(tab, "would-flood") {
+    // These points lie above and below the mark's symbol.
+    at = layout.surface(water, spot)
+    points = [(-8.0, -12.0), (8.0, -12.0), (-8.0, 12.0), (8.0, 12.0), (0.0, 16.0)].map(
+      ((x, y)) => Point { x: at.x + x, y: at.y + y }
+    )
+    shows = if unchained.has(spot) { "unchained" } else { "marked" }
+    patches.push(Patch { place: "tile {spot}", shows, pixels: on_board(board, points) })
+  }
+
+  tab.close()
+  Photo { name: "mixed", patches }
+}
+
 pub fn flood_question() -> Text {
   tab = open_game([first_ring, first_mill])
   tab.set_reduced_motion(true)
@@ -121,13 +151,13 @@ pub fn flood_question() -> Text {
   tab.screenshot("question")
 
   board = tab.bounding_box(css("#board"))
-  scale = board.width / layout.width
   patches = land.spots_of(coast.generate(1), :flat).map(spot => Patch {
     place: "tile {spot}",
     shows: if spot == breach or grid.distance(spot, village) < 3 { "marked" } else { "unmarked" },
-    pixels: points_on(spot).map(at => (board.x + at.x * scale, board.y + at.y * scale)),
+    pixels: on_board(board, points_on(spot)),
   })
 
-  photos: List<Photo> = [Photo { name: "question", patches }]
+  tab.close()
+  photos: List<Photo> = [Photo { name: "question", patches }, mixed_question()]
   json.encode(photos)
 }

@@ -55,9 +55,13 @@ pub fn summary(plan: Plan) -> Text {
 pub fn flood_warning(floods: [Spot], outcome: Water) -> Text {
   if floods.is_empty() { return "Nothing would flood." }
   tiles = floods.size.with_noun("marked tile", "marked tiles")
-  if floods.any(spot => outcome.is_tidal(spot)) {
-    "The sea would flood the {tiles}."
-  } else {
-    "The {tiles} would flood for want of a chain of mills."
+  by_sea = floods.count(spot => outcome.is_tidal(spot))
+  others = floods.size - by_sea
+  if others == 0 { return "The sea would flood the {tiles}." }
+  if by_sea == 0 {
+    return "The {tiles} would flood for want of a chain of mills."
   }
+
+  whose = if others == 1 { "its" } else { "their" }
+  "The sea would flood {by_sea} of the marked tiles, and the other {others} would lose {whose} chain of mills."
 }

@@ -2,7 +2,8 @@ path { stroke-linecap: round; stroke-linejoin: round }
 .cursor { fill: #ffffff22; stroke: #fff; stroke-width: 2.5 }
 .would-drain { fill: #b9ec6f; fill-opacity: 0.5; stroke: #e9ffc9; stroke-opacity: 0.7 }
 .would-flood { fill: #d3123a; fill-opacity: 0.7; stroke: #ffe2d9; stroke-width: 1.5 }
-.wave { fill: none; stroke: #fff; stroke-width: 2 }
+.unchained { fill: #5b21b6; fill-opacity: 0.8; stroke: #eadcff }
+.wave, .link { fill: none; stroke: #fff; stroke-width: 2 }
 .sketch { fill: none; opacity: 0.8 }
 .sketch-dike { stroke: #fff3c9; stroke-width: 20 }
 .sketch-ditch { stroke: #c5efff; stroke-width: 10 }

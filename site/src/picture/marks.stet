@@ -38,11 +38,17 @@ pub view Chain(water: Water, spot: Spot) {
   <path class="chain" d={sketch(water, water.chain_to(mill))}/>
 }
 
-pub view FloodMarks(water: Water, floods: List<Spot>) {
+// A tile that the sea would take has waves, and one that would only lose its chain a broken link.
+pub view FloodMarks(water: Water, floods: List<Spot>, outcome: Water) {
   for spot in floods {
-    <g class="would-flood" transform={place(water, spot)}>
+    is_tidal = outcome.is_tidal(spot)
+    <g class="would-flood" class.unchained={not is_tidal} transform={place(water, spot)}>
       <path d={hexagon}/>
-      <path class="wave" d="M-12-5q4 5 8 0q4 5 8 0q4 5 8 0M-12 3q4 5 8 0q4 5 8 0q4 5 8 0"/>
+      if is_tidal {
+        <path class="wave" d="M-12-5q4 5 8 0q4 5 8 0q4 5 8 0M-12 3q4 5 8 0q4 5 8 0q4 5 8 0"/>
+      } else {
+        <path class="link" d="M-5-5h-5a5 5 0 0 0 0 10h5M5-5h5a5 5 0 0 1 0 10h-5M2-11-2 11"/>
+      }
     </g>
   }
 }
@@ -51,7 +57,7 @@ pub view PlanMarks(water: Water, plan: Plan) {
   for spot in plan.drains {
     <path class="would-drain" transform={place(water, spot)} d={hexagon}/>
   }
-  <FloodMarks water={water} floods={plan.floods}/>
+  <FloodMarks water={water} floods={plan.floods} outcome={plan.outcome}/>
   if plan.tool is :dike | :ditch {
     <path class="sketch sketch-{plan.tool.name}" d={sketch(water, plan.changes)}/>
   }

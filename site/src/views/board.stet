@@ -137,7 +137,7 @@ view Marks() {
   for spot in session.sinking { <SinkingArrow water={session.waters} spot={spot}/> }
   if hand.preview is some(plan) { <PlanMarks water={session.waters} plan={plan}/> }
   if hand.held_breach is some(breach) {
-    <FloodMarks water={session.waters} floods={breach.floods}/>
+    <FloodMarks water={session.waters} floods={breach.floods} outcome={breach.outcome}/>
   }
   if hand.cursor is some(spot) { <Cursor water={session.waters} spot={spot}/> }
 }

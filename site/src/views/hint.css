@@ -7,7 +7,6 @@
 
 .question {
   display: flex;
-  flex-wrap: wrap;
   align-items: center;
   justify-content: center;
   gap: 4px 8px;
@@ -18,4 +17,11 @@
   font-weight: 600;
 }
 
-@media (width < 640px) { .hint { height: 5.4rem; font-size: 0.85rem } }
+.question button { flex: none }
+
+@media (width < 1200px) { .question p { font-size: 0.85rem; line-height: 1.1 } }
+
+@media (width < 640px) {
+  .hint { height: 6rem; font-size: 0.85rem }
+  .question { flex-wrap: wrap; padding-inline: 6px }
+}
