@@ -25,7 +25,7 @@ main { grid-area: map; display: grid; grid-template: minmax(0, 1fr) auto auto / 
 
 aside { grid-area: side; display: flex; flex-direction: column; gap: 14px; padding: 0 20px 16px; overflow-y: auto; background: var(--paper) }
 
-.board { position: relative; width: min(100cqw, 100cqh * 1104 / 714); aspect-ratio: 1104 / 714; user-select: none }
+.board { position: relative; width: min(100cqw, 100cqh * 1104 / 714); aspect-ratio: 1104 / 714; user-select: none; isolation: isolate }
 
 .tray {
   display: flex;

@@ -84,7 +84,23 @@ def faults_in_marks(photo):
             yield f"{patch['place']} should be {patch['shows']}, but has the colors {colors}"
 
 
-checks = {"photos.last_maps()": faults_in_last_map, "photos.flood_question()": faults_in_marks}
+def faults_in_playing_map(photo):
+    """Each junction is paved all over, and nothing lies across the blue of a mill's number."""
+    picture = Screenshot(photo["name"])
+    for patch in photo["junctions"]:
+        if set(picture.colors(patch)) != {(0xF0, 0xE3, 0xB8)}:
+            yield f"{patch['place']} is hollow"
+
+    for patch in photo["patches"]:
+        if not all(blue - red > 40 for red, _, blue in picture.colors(patch)):
+            yield f"the number of {patch['place']} is hidden: {picture.colors(patch)}"
+
+
+checks = {
+    "photos.last_maps()": faults_in_last_map,
+    "photos.flood_question()": faults_in_marks,
+    "photos.playing_map()": faults_in_playing_map,
+}
 faults = [
     f"{photo['name']}.png: {fault}"
     for call, faults_in in checks.items()

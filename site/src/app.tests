@@ -23,7 +23,7 @@ test "a ring and a mill win the first eighteen acres" {
   tab.pointer_up()
   expect text_of(tab, "#purse") == "ƒ9" and text_of(tab, "#acres") == "18"
   expect tab.count(css(".pond.shown")) == 0 and tab.count(css(".plot.shown")) == 18
-  expect text_of(tab, ".figure .lift") == "1" and tab.count(css(".figure .turning")) == 1
+  expect text_of(tab, ".number .lift") == "1" and tab.count(css(".figure .turning")) == 1
 }
 
 test "a mill inside the ring stands idle, and says so" {
@@ -33,7 +33,7 @@ test "a mill inside the ring stands idle, and says so" {
   hold(tab, [village + 2])
   expect text_of(tab, "#hint") == "A mill for ƒ15, which would stand idle."
   tab.pointer_up()
-  expect text_of(tab, ".figure .lift") == "!" and tab.count(css(".figure .turning")) == 0
+  expect text_of(tab, ".number .lift") == "!" and tab.count(css(".figure .turning")) == 0
 }
 
 test "a stroke is built as far as the money goes" {
@@ -128,7 +128,7 @@ test "old fields are marked, then sink, and doing as the reeve says brings them 
 
   use_tool(tab, "Ditch", [village + 3, village + 2])
   use_tool(tab, "Mill", [village + 1])
-  expect text_of(tab, "#acres") == "18" and text_of(tab, ".figure .lift") == "2 | 1"
+  expect text_of(tab, "#acres") == "18" and text_of(tab, ".number .lift") == "2 | 1"
   expect tab.count(css(".awash")) == 0
 }
 

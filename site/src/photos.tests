@@ -143,6 +143,39 @@ fn mixed_question() -> Photo {
   Photo { name: "mixed", patches }
 }
 
+// The playing map, with a point in the middle of each junction and points on each mill's number.
+pub fn playing_map() -> Text {
+  moves = sample_game.moves[..sample_game.moves.size - 1]
+  tab = open_game(moves)
+  tab.set_reduced_motion(true)
+  tab.screenshot("playing")
+
+  water = Water(Record { seed: 1, moves }.replay().tiles)
+  board = tab.bounding_box(css("#board"))
+  var patches = List<Patch>()
+  for spot in grid.spots_where(spot => water.tiles[spot].work.is_mill) {
+    at = layout.surface(water, spot)
+    points = [(11.0, 3.0), (21.0, 3.0), (20.0, 0.0), (20.0, 6.0)].map(((x, y)) => Point {
+      x: at.x + x,
+      y: at.y + y,
+    })
+
+    patches.push(Patch { place: "mill {spot}", shows: "number", pixels: on_board(board, points) })
+  }
+
+  // A mill or high ground may be drawn over a junction. The road lies five above the dike's middle.
+  bare = meeting_walls(water.tiles)
+    .filter(corners => corners.all(spot => water.tiles[spot].work == :dike))
+  junctions = bare.map(corners => Patch {
+    place: "the junction of tiles {corners[0]}, {corners[1]} and {corners[2]}",
+    shows: "solid",
+    pixels: on_board(board, points_between(corners).map(at => Point { ..at, y: at.y - 5.0 })),
+  })
+
+  photos: List<Photo> = [Photo { name: "playing", patches, junctions }]
+  json.encode(photos)
+}
+
 pub fn flood_question() -> Text {
   tab = open_game([first_ring, first_mill])
   tab.set_reduced_motion(true)

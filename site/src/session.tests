@@ -113,7 +113,7 @@ test "the buttons undo and redo every step, whichever screens it leads through" 
 
 // The year, the purse, the coast and all that's on it.
 fn all_that_shows(tab: BrowserTab) -> List<Text?> {
-  var shown: List<Text?> = [text_of(tab, ".ledger dd, .harvest li, .figure .lift")]
+  var shown: List<Text?> = [text_of(tab, ".ledger dd, .harvest li, .number .lift")]
   for path in [".shoal.depth-1", ".dike-road", ".ditch-bank"] {
     shown.push(tab.attribute(css(path), "d"))
   }

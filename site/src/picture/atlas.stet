@@ -2,9 +2,9 @@
 import ../rules/coast
 import ../rules/country { Ring }
 import ../rules/game { year_of }
-import ../rules/grid { Spot, spots_where, steps }
+import ../rules/grid { spots_where }
 import ../rules/land { Land }
-import ./earthworks { dike_line }
+import ./earthworks { dike_line, junctions }
 import ./labels { Label }
 import ./layout { center, outline }
 import ./sea { Boat }
@@ -41,22 +41,6 @@ pub view Atlas(tiles: Land, rings: List<Ring>, labels: List<Label>, chosen: Int?
     <text class="sea-name" x="1000" y="708">"De Zuiderzee"</text>
     for label in labels { <RingLabel label={label}/> }
   </svg>
-}
-
-// The triangles between three walls that touch, which the dikes' line would leave hollow.
-fn junctions(tiles: Land) -> Text {
-  var path = ""
-  for spot in spots_where(spot => tiles[spot].is_wall()) {
-    // Each is found from its first corner in reading order. No wall is on the rim.
-    for side in 0..2 {
-      corners: List<Spot> = [spot, spot + steps[side], spot + steps[side + 1]]
-      if corners.all(corner => tiles[corner].is_wall()) {
-        path += "M{corners.map(corner => center(corner).pair()).join(" ")}Z"
-      }
-    }
-  }
-
-  path
 }
 
 // A ring's margin carries its color out to the middle of its dikes. Where it has no dike, the

@@ -1,18 +1,21 @@
-import ../rules/grid { Spot, neighbors, spots_where }
+import ../rules/grid { Spot, neighbors, spots_where, steps }
 import ../rules/land { Land, spots_of }
 import ../rules/water { Water }
 import ./layout { center, junction, outline, surface }
 
 // One line through all the dikes is stroked several times, from the foot up to the road on top.
 pub view Dikes(tiles: Land) {
-  live line = dike_line(tiles)
+  live road = dike_line(tiles)
+  live squares = junctions(tiles)
+  live line = @road + @squares
 
   <g class="dikes">
     <path class="dike-shadow" d={@line}/>
     <path class="dike-foot" d={@line}/>
     <path class="dike-face" d={@line}/>
     <path class="dike-crest" d={@line}/>
-    <path class="dike-road" d={@line}/>
+    <path class="dike-road" d={@road}/>
+    <path class="dike-square" d={@squares}/>
   </g>
 }
 
@@ -22,6 +25,22 @@ pub fn dike_line(tiles: Land) -> Text {
   })
 
   pieces.join("")
+}
+
+// The triangles between three walls that touch, which the dikes' line would leave hollow.
+pub fn junctions(tiles: Land) -> Text {
+  var path = ""
+  for spot in spots_where(spot => tiles[spot].is_wall()) {
+    // Each is found from its first corner in reading order. No wall is on the rim.
+    for side in 0..2 {
+      corners: List<Spot> = [spot, spot + steps[side], spot + steps[side + 1]]
+      if corners.all(corner => tiles[corner].is_wall()) {
+        path += "M{corners.map(corner => center(corner).pair()).join(" ")}Z"
+      }
+    }
+  }
+
+  path
 }
 
 pub view HighGround(tiles: Land) {

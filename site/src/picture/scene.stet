@@ -8,8 +8,13 @@ import ./sea { Sea }
 import ./sprites { Cottage, Cow, LiftBadge, Mill, Village }
 
 // The picture is a stack of layers, so that a turning sail doesn't repaint the fields under it.
-view Layer(children: view()) {
-  <svg class="layer" viewBox="0 0 {layout.width} {layout.height}" aria-hidden="true">
+view Layer(children: view(), is_foremost: Bool = false) {
+  <svg
+    class="layer"
+    class.foremost={is_foremost}
+    viewBox="0 0 {layout.width} {layout.height}"
+    aria-hidden="true"
+  >
     children()
   </svg>
 }
@@ -26,6 +31,7 @@ pub view Scene(water: Water, origin: Spot) {
     <HighGround tiles={water.tiles}/>
   </Layer>
   <Layer><Buildings water={water}/></Layer>
+  <Layer is_foremost={true}><MillNumbers water={water}/></Layer>
 }
 
 type Figure = village | mill | cottage | cow
@@ -53,11 +59,18 @@ view Buildings(water: Water) {
         :cottage => <g class="cottage" class.awash={water.covers(spot)}>
           <Cottage kind={variety(spot, 3)}/>
         </g>
-        :mill => {
-          <Mill is_turning={water.lift(spot) is not none}/>
-          <g transform="translate(16 3)"><LiftBadge lift={water.lift(spot)}/></g>
-        }
+        :mill => <Mill is_turning={water.lift(spot) is not none}/>
       }
+    </g>
+  }
+}
+
+// These have a layer of their own, where no sail can pass in front of them.
+view MillNumbers(water: Water) {
+  for spot in spots_where(spot => water.tiles[spot].work.is_mill) {
+    at = surface(water, spot)
+    <g class="number" style.translate="{at.x + 16.0}px {at.y + 3.0}px">
+      <LiftBadge lift={water.lift(spot)}/>
     </g>
   }
 }
