@@ -9,10 +9,10 @@ import ./views/hint
 import ./views/masthead { Masthead }
 import ./views/playing { Playing }
 
-// A step begins a new game, lets ten years pass, or follows a plan that was made for this very
+// A step begins a new game with storms, lets ten years pass, or follows a plan that was made for this very
 // game. Either that plan floods nothing, or it's the one that the player is being asked about.
 claim before session.go_on(seen, next) {
-  next.moves.is_empty()
+  (next.moves.is_empty() and next.rules == :stormy)
     or next.follows(seen.record, :wait)
     or any Plan.move_in(plan, game) returned some(planned) {
       next.follows(seen.record, planned)

@@ -84,7 +84,7 @@ test "Same coast keeps the coast, whichever it is" {
   expect text_of(tab, "#year") == "1610"
   tab.click("New game")
   tab.click("Same coast")
-  expect tab.stored(:local, "game") == `{"seed":7,"moves":[]}`
+  expect tab.stored(:local, "game") == `{"seed":7,"moves":[],"rules":"stormy"}`
 }
 
 test "the rules can be read and put away" {

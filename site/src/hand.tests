@@ -1,6 +1,6 @@
 import test_tabs { BrowserTab, css, open_tab, wait }
 import ./player {
-  acres_and_purse, close_ring_under_mill, first_mill, first_ring, hold, marked, open_game, point_at,
+  acres_and_purse, close_ring_under_mill, first_mill, first_ring, hold, marked, open_game, open_old_save, point_at,
   text_of, use_tool,
 }
 import ./rules/coast { village }
@@ -56,7 +56,7 @@ test "a breach also marks the fields behind a sound dike, if it drowns their cha
 
 test "the question tells the tiles that the sea takes from those that lose their chain" {
   set_time_limit(120s)
-  tab = open_game(sample_game.moves[..42])
+  tab = open_old_save(sample_game.moves[..42])
   expect text_of(tab, "#year") == "1660" and acres_and_purse(tab) == "136 ƒ10"
   dike = village - 2 * 47 + 5
   use_tool(tab, "Remove", [dike])

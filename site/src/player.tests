@@ -3,7 +3,7 @@ import json
 import test_tabs { BrowserTab, css, open_blank_tab }
 import ./picture/layout
 import ./rules/coast { village }
-import ./rules/game { Move }
+import ./rules/game { Move, Rules }
 import ./rules/grid { Spot, ring_around }
 import ./rules/record { Record }
 
@@ -22,9 +22,18 @@ pub fn patchwork(dikes: List<Spot> = [village - 47, village - 46]) -> List<Move>
   moves + List.filled(7 - dikes.size, Move.wait)
 }
 
-pub fn open_game(moves: List<Move>) -> BrowserTab {
+pub fn open_game(moves: List<Move>, rules: Rules = :calm) -> BrowserTab {
+  open_save(json.encode(Record { seed: 1, moves, rules }))
+}
+
+// Opens a game as the page saved it before there were storms.
+pub fn open_old_save(moves: List<Move>) -> BrowserTab {
+  open_save(json.fill(`{"seed":1,"moves":?}`, moves))
+}
+
+fn open_save(text: Str) -> BrowserTab {
   tab = open_blank_tab()
-  tab.store(:local, "game", json.encode(Record { seed: 1, moves }))
+  tab.store(:local, "game", text)
   tab.visit("/")
   tab
 }

@@ -2,10 +2,11 @@ import json
 import random
 import test_tabs { BrowserTab, css, open_tab }
 import ./player {
-  acres_and_purse, close_ring_under_mill, first_mill, first_ring, hold, open_game, text_of,
-  use_tool,
+  acres_and_purse, close_ring_under_mill, first_mill, first_ring, hold, open_game, open_old_save,
+  text_of, use_tool,
 }
 import ./rules/coast { village }
+import ./rules/game { Rules }
 
 with test_tabs
 
@@ -135,6 +136,31 @@ test "the save opens to the game that shows, after every kind of step and during
     expect all_that_shows(opened) == all_that_shows(tab)
     opened.close()
   }
+}
+
+fn saved_rules(tab: BrowserTab) -> Rules? {
+  json.try_decode<Record>(try tab.stored(:local, "game"))?.rules
+}
+
+test "an old save keeps its rules through every step, and every new game has storms" {
+  tab = open_old_save(each([], [first_ring]))
+  for button in ["Let ten years pass", "Undo"] {
+    tab.click(button)
+    expect saved_rules(tab) == :calm
+  }
+
+  for button in ["New game", each("Same coast", "New coast")] { tab.click(button) }
+  expect saved_rules(tab) == :stormy
+  tab.click("Undo")
+  expect saved_rules(tab) == :calm
+  for button in ["Redo", "Let ten years pass"] { tab.click(button) }
+  expect saved_rules(tab) == :stormy
+}
+
+test "a first visit begins a game with storms" {
+  tab = open_tab("/")
+  tab.click("Let ten years pass")
+  expect saved_rules(tab) == :stormy
 }
 
 const unread_notice = "Your saved game couldn't be read, so this is a new one."

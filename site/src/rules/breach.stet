@@ -22,6 +22,7 @@ fn adds_a_stroke(earlier: Record, later: Record) -> Bool {
     == (later.moves.last() is some(move) and move != :wait and later.follows(earlier, move))
 
   later.seed == earlier.seed
+    and later.rules == earlier.rules
     and later.moves is [.., :work(_, _)]
     and later.moves[..later.moves.size - 1] == earlier.moves
 }

@@ -1,27 +1,31 @@
 // What the player has made: how it ranks, and the rings in which it was won.
 import ./flow { basin_of, share_a_basin }
-import ./game { Game, decade_count }
+import ./game { Game, Rules, decade_count }
 import ./grid { Spot, spots_where }
 import ./land { Land }
 import ./water { Water }
 
 // A country is judged by its harvest. If it were by its acres, the best last move would be to dig
 // away all of its inner rings.
-pub table Rank | title: Str          | least_harvest: Int {
-  village      | "A fishing village" | 0
-  farm         | "A farm"            | 45
-  parish       | "A parish"          | 90
-  province     | "A province"        | 150
-  country      | "A small country"   | 220
-  republic     | "A golden republic" | 340
+pub table Rank | title: Str          | if_calm: Int | if_stormy: Int {
+  village      | "A fishing village" | 0            | 0
+  farm         | "A farm"            | 45           | 45
+  parish       | "A parish"          | 90           | 90
+  province     | "A province"        | 150          | 150
+  country      | "A small country"   | 220          | 220
+  republic     | "A golden republic" | 340          | 275
 }
 
-pub fn rank_for(harvest: Int) -> Rank {
-  Rank.all.last_where(rank => rank.least_harvest <= harvest) else :village
+pub fn Rank.least_harvest(self, rules: Rules) -> Int {
+  if rules == :calm { @if_calm } else { @if_stormy }
 }
 
-pub fn next_rank(harvest: Int) -> Rank? {
-  Rank.all.first_where(rank => rank.least_harvest > harvest)
+pub fn rank_for(harvest: Int, rules: Rules) -> Rank {
+  Rank.all.last_where(rank => rank.least_harvest(rules) <= harvest) else :village
+}
+
+pub fn next_rank(harvest: Int, rules: Rules) -> Rank? {
+  Rank.all.first_where(rank => rank.least_harvest(rules) > harvest)
 }
 
 // The land that was won in one decade, and is still dry.

@@ -4,8 +4,16 @@ import ./helpers { middle, ringed_flat }
 import ./record { Record }
 import ./sample_game
 
-expect rank_for(44) == :village and rank_for(45) == :farm and rank_for(999) == :republic
-expect next_rank(45) == :parish and next_rank(340) is none
+test "only the golden republic's harvest depends on the rules" {
+  (rules, golden) = each((Rules.calm, 340), (Rules.stormy, 275))
+  for i, least in [45, 90, 150, 220, golden] {
+    expect rank_for(least - 1, rules) == Rank.all[i] and rank_for(least, rules) == Rank.all[i + 1]
+    expect next_rank(least - 1, rules) == Rank.all[i + 1]
+  }
+
+  expect rank_for(999, rules) == :republic and next_rank(golden, rules) is none
+  expect next_rank(45, rules) == :parish
+}
 
 // These figures were worked out by a separate program.
 test "a whole game leaves its rings in the order that they were won" {

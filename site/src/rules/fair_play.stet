@@ -11,7 +11,7 @@ pub spec fn is_fair_move(before: Game, move: Move, after: Game) -> Bool {
   opaque
 
   if before.is_over() { return after == before }
-  match move {
+  after.rules == before.rules and match move {
     :work(tool, spots) => is_only_worked(before, after, tool, spots)
     :wait => is_ten_years_on(before, after)
   }

@@ -11,7 +11,16 @@ pub const decade_count = 10
 
 pub fn year_of(decade: Int) -> Int { 1600 + 10 * decade }
 
-pub type Game { pub readonly tiles: Land, pub readonly purse: Int, pub readonly decade: Int = 0 }
+// A game keeps the rules that it was begun under. Only those from before the storms are calm.
+pub type Rules = calm | stormy
+pub Rules is Json
+
+pub type Game {
+  pub readonly rules: Rules,
+  pub readonly tiles: Land,
+  pub readonly purse: Int,
+  pub readonly decade: Int = 0,
+}
   claim @purse >= 0
   claim 0 <= @decade <= decade_count
   claim every spot: Spot { @tiles[spot].age >= 0 }
@@ -32,11 +41,12 @@ spec fn all_dry_land_is_won(tiles: Land) -> Bool {
 pub type Move = work(tool: Tool, spots: List<Spot>) | wait
 pub Move is Json
 
-pub fn Game.new(tiles: Land, purse: u16 = first_purse) -> Game {
+pub fn Game.new(tiles: Land, purse: u16 = first_purse, rules: Rules = :calm) -> Game {
   require tiles.all(tile => tile.age == 0 and tile.won_in is none)
   claim result.tiles == tiles and result.purse == purse and result.decade == 0
+  claim result.rules == rules
 
-  Game { tiles, purse }
+  Game { rules, tiles, purse }
 }
 
 pub fn Game.refusal(self, tool: Tool, spot: Spot) -> Refusal? {

@@ -1,24 +1,24 @@
 import json { Json }
 import ./coast
 import ./fair_play { is_fair_move }
-import ./game { Game, Move }
+import ./game { Game, Move, Rules }
 import ./grid { Spot }
 
 // All that has to be kept of a game. Playing the moves again gives the rest, so even a record that
-// was edited by hand can't break a rule.
-pub data Record { seed: u32, moves: List<Move> = [] }
+// was edited by hand can't break a rule. A save from before the storms names no rules.
+pub data Record { seed: u32, moves: List<Move> = [], rules: Rules = :calm }
 pub Record is Json
 
 // The game after the first `count` moves.
 pub spec fn Record.at(self, count: Int) -> Game {
   require 0 <= count <= @moves.size
 
-  played(@seed, @moves[..count])
+  played(@seed, @rules, @moves[..count])
 }
 
-spec fn played(seed: u32, moves: [Move]) -> Game {
-  latest = moves.last() else return Game(coast.generate(seed))
-  played(seed, moves[..moves.size - 1]).after(latest)
+spec fn played(seed: u32, rules: Rules, moves: [Move]) -> Game {
+  latest = moves.last() else return Game(coast.generate(seed), rules: rules)
+  played(seed, rules, moves[..moves.size - 1]).after(latest)
 }
 
 // Each of the first `count` moves did only what a move may do.
@@ -38,12 +38,16 @@ pub fn Record.replay(self) -> Game {
   claim result == @at(@moves.size)
   claim @is_fair_up_to(@moves.size)
 
+  // Every move is played by the rules that the game was begun under.
+  claim every i in 0..=@moves.size { @at(i).rules == @rules }
+
   // A tile keeps its ring, however many moves follow.
   claim every i in 0..@moves.size { keeps_rings(@at(i), result) }
 
-  var now = Game(coast.generate(@seed))
+  var now = Game(coast.generate(@seed), rules: @rules)
   for count, move in @moves {
     invariant now == @at(count) and @is_fair_up_to(count)
+    invariant every i in 0..=count { @at(i).rules == @rules }
     invariant every i in 0..count { keeps_rings(@at(i), now) }
 
     now = now.after(move)
@@ -55,7 +59,7 @@ pub fn Record.replay(self) -> Game {
 
 // Whether this is the same game as `earlier`, with just one more move.
 pub spec fn Record.follows(self, earlier: Record, move: Move) -> Bool {
-  @seed == earlier.seed and @moves == earlier.moves + [move]
+  @seed == earlier.seed and @rules == earlier.rules and @moves == earlier.moves + [move]
 }
 
 pub fn Record.after(self, move: Move) -> Record {
@@ -79,7 +83,7 @@ pub fn Record.during(self, decade: Int) -> Game {
       and every i in 0..count { not @passes(i, decade) }
   }
 
-  var now = Game(coast.generate(@seed))
+  var now = Game(coast.generate(@seed), rules: @rules)
   for count, move in @moves {
     invariant now == @at(count)
     invariant every i in 0..count { not @passes(i, decade) }

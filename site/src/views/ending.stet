@@ -86,7 +86,7 @@ view Verdict() {
 
   <section class="verdict">
     <small>"Anno {year_of(decade_count)}"</small>
-    <h2 id="rank" tabindex="-1" autofocus>{rank_for(harvest).title}</h2>
+    <h2 id="rank" tabindex="-1" autofocus>{rank_for(harvest, session.now.rules).title}</h2>
     <p id="verdict">
       if history.all_rings.is_empty() {
         "After a hundred years, the sea has every acre. It takes a closed ring and a turning mill."

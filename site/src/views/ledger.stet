@@ -13,17 +13,15 @@ pub view Ledger() {
 
 pub view Standing() {
   harvest = farming.harvest(session.waters)
-  rank = country.rank_for(harvest)
+  rules = session.now.rules
+  rank = country.rank_for(harvest, rules)
 
   <section class="standing">
     <h2 id="rank">{rank.title}</h2>
-    if country.next_rank(harvest) is some(next) {
-      <progress
-        aria-labelledby="goal"
-        value={harvest - rank.least_harvest}
-        max={next.least_harvest - rank.least_harvest}
-      ></progress>
-      <small id="goal">"{next.title} takes a harvest of ƒ{next.least_harvest}."</small>
+    if country.next_rank(harvest, rules) is some(next) {
+      (least, goal) = (rank.least_harvest(rules), next.least_harvest(rules))
+      <progress aria-labelledby="goal" value={harvest - least} max={goal - least}></progress>
+      <small id="goal">"{next.title} takes a harvest of ƒ{goal}."</small>
     }
   </section>
 }
