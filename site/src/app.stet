@@ -9,8 +9,9 @@ import ./views/hint
 import ./views/masthead { Masthead }
 import ./views/playing { Playing }
 
-// A step begins a new game with storms, lets ten years pass, or follows a plan that was made for this very
-// game. Either that plan floods nothing, or it's the one that the player is being asked about.
+// A step begins a new game with storms, lets ten years pass, or follows a plan that was made for
+// this very game. Either that plan floods nothing, or it's the one that the player is being asked
+// about.
 claim before session.go_on(seen, next) {
   (next.moves.is_empty() and next.rules == :stormy)
     or next.follows(seen.record, :wait)

@@ -1,7 +1,7 @@
 import test_tabs { BrowserTab, css, open_tab, wait }
 import ./player {
-  acres_and_purse, close_ring_under_mill, first_mill, first_ring, hold, marked, open_game, open_old_save, point_at,
-  text_of, use_tool,
+  acres_and_purse, close_ring_under_mill, first_mill, first_ring, hold, marked, open_game,
+  open_old_save, point_at, text_of, use_tool,
 }
 import ./rules/coast { village }
 import ./rules/flow { basin_of }

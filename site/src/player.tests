@@ -11,6 +11,17 @@ import ./rules/record { Record }
 pub const first_ring = Move.work(:dike, ring_around(village, 3))
 pub const first_mill = Move.work(:mill, [village + 3])
 
+// The first ring in 1630, with a second mill that keeps its sunken fields dry.
+pub const farm: List<Move> = [
+  first_ring,
+  first_mill,
+  :wait,
+  :wait,
+  :work(:ditch, [village + 2]),
+  :work(:mill, [village + 1]),
+  :wait,
+]
+
 // A whole game in the first ring, with up to four dikes inside it. They're dug away in different
 // decades, so each leaves a small ring of its own.
 pub fn patchwork(dikes: List<Spot> = [village - 47, village - 46]) -> List<Move> {

@@ -26,6 +26,9 @@ pub live log = record_in(@saved.value)
 pub live replayed = Replayed(@log)
 pub live now = @replayed.game
 pub live waters = Water(@now.tiles)
+
+// The water once any storm of this decade has struck, which is what the harvest is paid on.
+pub live harvest_waters = Water(@now.after_storm().tiles)
 pub live sinking = @now.sinking()
 pub live counsel = advise(@now)
 pub live can_undo = @history.can_undo()

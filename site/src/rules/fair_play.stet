@@ -1,9 +1,10 @@
 // What a move may do, as the game's claims state it. None of this runs.
 import ./building { Tool }
 import ./farming
+import ./flow { tide_reaches }
 import ./game { Game, Move }
-import ./grid { Spot }
-import ./land { Tile }
+import ./grid { Spot, column_of, row_of }
+import ./land { Land, Tile }
 import ./water { Water }
 
 // All that one move may do.
@@ -13,7 +14,9 @@ pub spec fn is_fair_move(before: Game, move: Move, after: Game) -> Bool {
   if before.is_over() { return after == before }
   after.rules == before.rules and match move {
     :work(tool, spots) => is_only_worked(before, after, tool, spots)
-    :wait => is_ten_years_on(before, after)
+    :wait => before.after_storm() returns _
+      and is_struck(before, before.after_storm())
+      and is_ten_years_on(before.after_storm(), after)
   }
 }
 
@@ -40,8 +43,46 @@ fn worked(take now: Game, tool: Tool, spot: Spot) -> Game {
   now
 }
 
-// Time builds nothing and wears nothing away. The first two lines tell later proofs that those
-// calls don't run out of memory.
+// A storm takes every exposed dike, and nothing else. Each is judged by the land as it was before.
+pub spec fn is_struck(before: Game, after: Game) -> Bool {
+  (after.rules, after.purse, after.decade) == (before.rules, before.purse, before.decade)
+    and every spot: Spot {
+      (was, now) = (before.tiles[spot], after.tiles[spot])
+      if was.work.is_dike and is_exposed(before, spot) {
+        now == Tile { ..was, work: if was.work.is_mill { :mill } else { :nothing } }
+      } else {
+        now == was
+      }
+    }
+}
+
+// The winds are the west in the 1630s, the northeast in the 1660s, and both the northwest and the
+// southwest in the 1690s. Columns are half a tile wide, and run east, and rows run south.
+pub spec fn is_exposed(now: Game, spot: Spot) -> Bool {
+  now.rules == :stormy and match now.decade {
+    3 => faces_open_water(now.tiles, spot, -2, 0)
+    6 => faces_open_water(now.tiles, spot, 1, -1)
+    9 => faces_open_water(now.tiles, spot, -1, -1) or faces_open_water(now.tiles, spot, -1, 1)
+    else => false
+  }
+}
+
+// Whether the tide reaches each of the next three tiles in this direction that's on the map.
+spec fn faces_open_water(tiles: Land, spot: Spot, east: Int, south: Int) -> Bool {
+  (column, row) = (column_of(spot), row_of(spot))
+  is_open(tiles, column + east, row + south)
+    and is_open(tiles, column + 2 * east, row + 2 * south)
+    and is_open(tiles, column + 3 * east, row + 3 * south)
+}
+
+spec fn is_open(tiles: Land, column: Int, row: Int) -> Bool {
+  every spot: Spot {
+    if column_of(spot) == column and row_of(spot) == row { tide_reaches(tiles, spot) }
+  }
+}
+
+// After the storm, time builds nothing and wears nothing away. The first two lines tell later
+// proofs that those calls don't run out of memory.
 pub spec fn is_ten_years_on(before: Game, after: Game) -> Bool {
   Water(before.tiles) returns _
     and farming.harvest(Water(before.tiles)) returns _

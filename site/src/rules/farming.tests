@@ -77,3 +77,13 @@ test "ground five levels down sinks no further" {
   expect deep.next_sinking(middle) is none
   expect Water(later(deep, 3).tiles).drained().size == 61
 }
+
+test "drowned land pays nothing, doesn't sink, and loses its tulips and cottages" {
+  bare = Game(ringed_flat(1, 2), purse: 15, rules: :stormy)
+  before = later(later(bare, 1).after(:work(:mill, [middle + 2])), 2)
+  expect census(before) == [4, 1, 2] and before.sinking() == []
+  drowned = before.after(:wait)
+  expect drowned.purse == before.purse + 30
+  expect drowned.tiles[middle] == Tile { ground: :flat, depth: 1, age: 0, won_in: 1 }
+  expect census(drowned.after(:work(:dike, grid.ring_around(middle, 2)))) == [7, 0, 0]
+}

@@ -1,8 +1,9 @@
 import json { Json }
 import ./building { Refusal, Tool, price, work_after }
-import ./fair_play { is_fair_move, is_ten_years_on, tile_by_tile }
+import ./fair_play { is_fair_move, is_struck, is_ten_years_on, tile_by_tile }
 import ./farming
 import ./grid { Spot, spots_where, tile_count }
+import ./storm { Storm, storms }
 import ./water { Water }
 import ./land { Land, Tile }
 
@@ -75,6 +76,31 @@ pub fn Game.work(edit self, tool: Tool, spot: Spot) {
 
 pub fn Game.is_over(self) -> Bool { @decade == decade_count }
 
+// The first storm that hasn't struck yet.
+pub fn Game.next_storm(self) -> Storm? {
+  if @rules == :calm { none } else { storms.first_where(storm => storm.decade >= @decade) }
+}
+
+// The storm that strikes when this decade passes.
+pub fn Game.storm_due(self) -> Storm? {
+  storm = try @next_storm()
+  if storm.decade == @decade { storm } else { none }
+}
+
+// The game once this decade's storm has struck, if it has one, and before anything else happens.
+pub fn Game.after_storm(self) -> Game {
+  claim is_struck(self, result)
+
+  storm = @storm_due() else return self
+  broken = storm.breaks(Water(@tiles))
+  tiles = List.filled_by(tile_count, spot => {
+    tile = @tiles[spot]
+    if broken.has(spot) { Tile { ..tile, work: tile.work.without_dike() } } else { tile }
+  })
+
+  Game { ..self, tiles }
+}
+
 fn Game.pass_decade(edit self) {
   proved require not @is_over()
   claim is_ten_years_on(old self, self)
@@ -102,27 +128,32 @@ fn ten_years_on(tile: Tile, is_dry: Bool, decade: Int) -> Tile {
   next
 }
 
-// The dry land that will have sunk under the water in ten years, unless its chain gets another
-// mill.
+// The dry land that will outlast any storm and then sink under the water in ten years, unless its
+// chain gets another mill.
 pub fn Game.sinking(self) -> List<Spot> {
   spec today = Water(@tiles)
+  spec struck = Water(@after_storm().tiles)
   spec next = @after(:wait)
 
-  // Exactly the land that will go under is picked out.
+  // Exactly the land that will go under is picked out, apart from what the storm takes.
   claim every spot: Spot {
-    result.has(spot) == (not today.covers(spot) and Water(next.tiles).covers(spot))
+    result.has(spot)
+      == (not today.covers(spot) and not struck.covers(spot) and Water(next.tiles).covers(spot))
   }
 
   // That's the land which sinks when its chain has no mill to spare.
   claim every spot: Spot {
     result.has(spot)
-      == (next.tiles[spot].depth > @tiles[spot].depth and @tiles[spot].depth == today.level(spot))
+      == (today.is_drained(spot)
+        and next.tiles[spot].depth > @tiles[spot].depth
+        and @tiles[spot].depth == struck.level(spot))
   }
 
   now = Water(@tiles)
+  spared = Water(@after_storm().tiles)
   later = Water(@after(:wait).tiles)
-  proof water.the_same_works_keep_the_same_levels(now, later)
-  spots_where(spot => now.is_drained(spot) and later.covers(spot))
+  proof water.the_same_works_keep_the_same_levels(spared, later)
+  spots_where(spot => now.is_drained(spot) and spared.is_drained(spot) and later.covers(spot))
 }
 
 // The decade by whose start this tile will have sunk again, if it's kept dry and there's time.
@@ -171,7 +202,10 @@ pub fn Game.after(take self, move: Move) -> Game {
 
       @work(tool, spot)
     }
-    :wait => @pass_decade()
+    :wait => {
+      self = @after_storm()
+      @pass_decade()
+    }
   }
 
   self

@@ -17,6 +17,13 @@ claim every work: Work {
     and work.carries_water == (work == :ditch or work.is_mill)
 }
 
+// What's left once the dike has gone.
+pub fn Work.without_dike(self) -> Work {
+  require @is_dike
+
+  if @is_mill { :mill } else { :nothing }
+}
+
 pub const deepest = 5
 
 // How many levels the ground lies below the sea.

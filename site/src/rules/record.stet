@@ -75,12 +75,15 @@ spec fn Record.passes(self, index: Int, decade: Int) -> Bool {
   @moves[index] == :wait and @at(index).decade == decade
 }
 
-// The game as it stood while this decade passed, or as it stands now if that's still to come.
+// The game as it stood while this decade passed, after its storm, or as it stands now if that's
+// still to come.
 pub fn Record.during(self, decade: Int) -> Game {
   claim any count in 0..=@moves.size {
-    result == @at(count)
-      and (count == @moves.size or @passes(count, decade))
-      and every i in 0..count { not @passes(i, decade) }
+    (if count == @moves.size {
+      result == @at(count)
+    } else {
+      @passes(count, decade) and result == @at(count).after_storm()
+    }) and every i in 0..count { not @passes(i, decade) }
   }
 
   var now = Game(coast.generate(@seed), rules: @rules)
@@ -88,7 +91,7 @@ pub fn Record.during(self, decade: Int) -> Game {
     invariant now == @at(count)
     invariant every i in 0..count { not @passes(i, decade) }
 
-    if move == :wait and now.decade == decade { break }
+    if move == :wait and now.decade == decade { return now.after_storm() }
     now = now.after(move)
   }
 

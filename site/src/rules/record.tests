@@ -16,3 +16,11 @@ test "moves that were added by hand after the end change nothing" {
   expect Record { seed: 1, moves: whole + extra }.replay()
     == Record { seed: 1, moves: whole }.replay()
 }
+
+test "a storm's decade is shown after its storm, once it has passed" {
+  waits = List.filled(3, Move.wait)
+  coming = Record { seed: 1, moves: waits + [ring], rules: :stormy }
+  expect coming.during(3).tiles.count(tile => tile.work.is_dike) == 18
+  struck = coming.after(:wait).during(3)
+  expect struck.decade == 3 and struck.tiles.count(tile => tile.work.is_dike) == 12
+}

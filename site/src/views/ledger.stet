@@ -12,7 +12,7 @@ pub view Ledger() {
 }
 
 pub view Standing() {
-  harvest = farming.harvest(session.waters)
+  harvest = farming.harvest(session.harvest_waters)
   rules = session.now.rules
   rank = country.rank_for(harvest, rules)
 
@@ -35,7 +35,7 @@ fn count_of(crop: Crop, count: Int) -> Text {
 }
 
 pub view Harvest() {
-  live crops = farming.crops(session.waters)
+  live crops = farming.crops(session.harvest_waters)
 
   <ul class="harvest" aria-label="The next harvest">
     <li><span class="swatch"></span>"Fishing "<b>"ƒ{farming.fishing}"</b></li>
@@ -56,7 +56,7 @@ pub view NextDecade() {
   <button class="primary next" aria-label="Let ten years pass" on.click={session.pass_decade()}>
     "Let ten years pass"
     <small id="harvest">
-      "Harvest ƒ{farming.harvest(session.waters)} · {left.with_noun("decade", "decades")} left"
+      "Harvest ƒ{farming.harvest(session.harvest_waters)} · {left.with_noun("decade", "decades")} left"
     </small>
   </button>
 }
