@@ -10,11 +10,14 @@ import ./views/masthead { Masthead }
 import ./views/playing { Playing }
 
 // A step begins a new game with storms, lets ten years pass, or follows a plan that was made for
-// this very game. Either that plan floods nothing, or it's the one that the player is being asked
-// about.
+// this very game. Either the storm floods no dry acre, or the plan nothing, or else it's the one
+// that the player is being asked about.
 claim before session.go_on(seen, next) {
   (next.moves.is_empty() and next.rules == :stormy)
-    or next.follows(seen.record, :wait)
+    or (next.follows(seen.record, :wait)
+      and (not is_breach(seen.record, next) or any hand.decade_in_question() returned some(asked) {
+        asked.from == seen.record and asked.to == next
+      }))
     or any Plan.move_in(plan, game) returned some(planned) {
       next.follows(seen.record, planned)
         and game == seen.game
@@ -34,6 +37,7 @@ claim before session.step(_, seen, next) {
 // Only a yes to that question can carry it out.
 claim never uses hand.plan_in_question except [hint.let_it_flood]
 claim never uses hand.step_in_question except [hint.let_it_flood]
+claim never uses hand.decade_in_question except [hint.let_it_flood]
 claim never uses hint.let_it_flood except [hint.FloodQuestion]
 
 // There's no other way to save a new move.

@@ -36,7 +36,15 @@ pub fn press(event: KeyEvent) {
 
 pub fn step(way: Way) {
   hand.step(way)
+  focus_on_no()
+}
 
-  // If a question was showing already, the focus may have moved to its yes.
+pub fn pass_decade() {
+  hand.pass_decade()
+  focus_on_no()
+}
+
+// If a question was showing already, the focus may have moved to its yes.
+fn focus_on_no() {
   if hand.is_asking { Window.focus("leave-it") }
 }

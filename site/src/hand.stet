@@ -8,8 +8,13 @@ import ./rules/plan { Plan }
 import ./session { Way }
 
 // A stroke that would flood anything is held, with its marks showing, until it's confirmed. So is
-// an Undo or a Redo that would be a breach.
-type Gesture = resting | drawing(List<Spot>) | held(List<Spot>) | held_step(Way, Breach)
+// an Undo, a Redo or ten years that would be a breach.
+type Gesture =
+  | resting
+  | drawing(List<Spot>)
+  | held(List<Spot>)
+  | held_step(Way, Breach)
+  | held_decade(Breach)
 
 // With no tool, the player is just looking, and dragging moves the map.
 pub var tool: Tool? = :dike
@@ -23,12 +28,16 @@ pub var last_worked: Spot = coast.village
 live draws_lines = @tool is some(:dike | :ditch)
 
 pub live is_drawing = @gesture is :drawing(_)
-pub live is_asking = @gesture is :held(_) | :held_step(_, _)
-pub live held_breach: Breach? = if @gesture is :held_step(_, held) { held } else { none }
+pub live is_asking = @gesture is :held(_) | :held_step(_, _) | :held_decade(_)
+
+pub live held_breach: Breach? = match @gesture {
+  :held_step(_, held) | :held_decade(held) => held
+  else => none
+}
 
 live stroke: List<Spot> = match @gesture {
   :drawing(spots) | :held(spots) => spots
-  :held_step(_, _) => []
+  :held_step(_, _) | :held_decade(_) => []
   :resting => if @cursor is some(spot) { [spot] } else { [] }
 }
 
@@ -93,10 +102,24 @@ pub fn step(way: Way) {
   }
 }
 
+pub fn pass_decade() {
+  seen = session.replayed
+  if Breach.between(seen, seen.record.after(:wait)) is some(held) {
+    @gesture = :held_decade(held)
+  } else {
+    session.pass_decade(seen.record)
+  }
+}
+
 pub fn confirm() {
   if plan_in_question() is some(planned) { carry_out(planned) }
   if step_in_question() is some((way, held)) {
     session.step(way, held.from, held.to)
+    cancel()
+  }
+
+  if decade_in_question() is some(held) {
+    session.pass_decade(held.from)
     cancel()
   }
 }
@@ -113,6 +136,15 @@ fn step_in_question() -> (Way, Breach)? {
   claim if result is some((_, held)) { @is_asking and @held_breach == held }
 
   if @gesture is :held_step(way, held) { (way, held) } else { none }
+}
+
+// They do for ten years too.
+fn decade_in_question() -> Breach? {
+  claim if result is some(held) {
+    @is_asking and @held_breach == held and held.to.follows(held.from, :wait)
+  }
+
+  if @gesture is :held_decade(held) and held.to == held.from.after(:wait) { held } else { none }
 }
 
 // After an undo, or a move in another tab, a stroke no longer means what it did.

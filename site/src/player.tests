@@ -74,6 +74,14 @@ pub fn close_ring_under_mill() -> BrowserTab {
   tab
 }
 
+pub fn year_acres_and_purse(tab: BrowserTab) -> Text { text_of(tab, ".ledger dd") }
+
+// Each dike is a tile of its own in the line that's drawn, with one curve or one dot.
+pub fn dikes_drawn(tab: BrowserTab) -> Int {
+  line = tab.attribute(css(".dike-road"), "d") else ""
+  line.bytes.count(c => c is 'Q' | 'h')
+}
+
 pub fn acres_and_purse(tab: BrowserTab) -> Text {
   "{text_of(tab, "#acres")} {text_of(tab, "#purse")}"
 }

@@ -2,6 +2,7 @@
 import storage
 import extra/undo { History }
 import ./rules/advice { advise }
+import ./rules/forecast { Forecast }
 import ./rules/game { Move }
 import ./rules/plan { Plan }
 import ./rules/record { Record, Replayed }
@@ -26,9 +27,7 @@ pub live log = record_in(@saved.value)
 pub live replayed = Replayed(@log)
 pub live now = @replayed.game
 pub live waters = Water(@now.tiles)
-
-// The water once any storm of this decade has struck, which is what the harvest is paid on.
-pub live harvest_waters = Water(@now.after_storm().tiles)
+pub live outlook = Forecast(@now)
 pub live sinking = @now.sinking()
 pub live counsel = advise(@now)
 pub live can_undo = @history.can_undo()
@@ -37,7 +36,11 @@ pub live can_redo = @history.can_redo()
 // This ends with the next move or new game, even if there's no room to save that.
 pub live has_lost_save = @saved.is_unreadable and @saved.value == no_save
 
-pub fn pass_decade() { play(@replayed, :wait) }
+// Lets ten years pass, unless the game has changed since it was `seen`.
+pub fn pass_decade(seen: Record) {
+  current = @replayed
+  if current.record == seen { play(current, :wait) }
+}
 
 pub fn work(plan: Plan) {
   seen = @replayed

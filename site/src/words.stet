@@ -1,4 +1,5 @@
 // The sentences that describe a move.
+import ./rules/breach { Breach }
 import ./rules/building { Refusal, Tool }
 import ./rules/grid { Spot }
 import ./rules/plan { Plan }
@@ -50,6 +51,12 @@ pub fn summary(plan: Plan) -> Text {
   }
 
   parts.join(" ")
+}
+
+pub fn breach_warning(breach: Breach) -> Text {
+  flood = flood_warning(breach.floods, breach.outcome)
+  if breach.storm_breaks.is_empty() { return flood }
+  "The storm would break {breach.storm_breaks.size.with_noun("dike", "dikes")}. {flood}"
 }
 
 pub fn flood_warning(floods: [Spot], outcome: Water) -> Text {

@@ -1,12 +1,24 @@
 // A breach takes a dike away and floods dry land, so the player has to be asked first.
+import ./forecast { Forecast }
 import ./game { Game }
 import ./grid { Spot, spots_where }
 import ./record { Record, Replayed }
 import ./water { Water }
 
-// Whether going from one record to the other makes or takes back one stroke, which takes a dike
-// away and floods a dry acre.
 pub spec fn is_breach(from: Record, to: Record) -> Bool {
+  is_breach_by_stroke(from, to) or is_breach_by_storm(from, to)
+}
+
+// Whether going from one record to the other lets ten years pass, whose storm floods a dry acre.
+spec fn is_breach_by_storm(from: Record, to: Record) -> Bool {
+  now = from.replay()
+  to.follows(from, :wait) and any spot: Spot {
+    Water(now.tiles).is_drained(spot) and Water(now.after_storm().tiles).covers(spot)
+  }
+}
+
+// Whether it makes or takes back one stroke, which takes a dike away and floods a dry acre.
+spec fn is_breach_by_stroke(from: Record, to: Record) -> Bool {
   (now, next) = (from.replay(), to.replay())
   (adds_a_stroke(from, to) or adds_a_stroke(to, from))
     and (any spot: Spot {
@@ -34,21 +46,31 @@ spec fn marks_exactly(now: Game, next: Game, marked: [Spot]) -> Bool {
   }
 }
 
-// An Undo or a Redo that would be a breach, with the tiles to mark.
+// The game whose flood is asked about. For ten years that's the storm's, and not what sinks later.
+spec fn breached(from: Record, to: Record) -> Game {
+  if to.follows(from, :wait) { from.replay().after_storm() } else { to.replay() }
+}
+
+// An Undo, a Redo or ten years that would be a breach, with the tiles to mark.
 pub type Breach {
   pub readonly from: Record,
   pub readonly to: Record,
   pub readonly outcome: Water,
   pub readonly floods: List<Spot>,
+  // The dikes that the storm breaks. A stroke has none.
+  pub readonly storm_breaks: List<Spot> = [],
 }
-  claim marks_exactly(@from.replay(), @to.replay(), @floods)
+  claim marks_exactly(@from.replay(), breached(@from, @to), @floods)
 
 pub fn Breach.between(from: Replayed, to: Record) -> Breach? {
   claim (result is not none) == is_breach(from.record, to)
   claim if result is some(found) {
-    found.from == from.record and found.to == to and found.outcome.tiles == to.replay().tiles
+    found.from == from.record
+      and found.to == to
+      and found.outcome.tiles == breached(from.record, to).tiles
   }
 
+  if to == from.record.after(:wait) { return by_storm(from, to) }
   if not (adds_a_stroke(from.record, to) or adds_a_stroke(to, from.record)) { return none }
   (now, next) = (from.game, to.replay())
   lost = spots_where(spot => now.tiles[spot].work.is_dike and not next.tiles[spot].work.is_dike)
@@ -59,4 +81,20 @@ pub fn Breach.between(from: Replayed, to: Record) -> Breach? {
   floods = spots_where(spot => not before.covers(spot) and outcome.covers(spot))
   if not floods.any(spot => before.is_drained(spot)) { return none }
   Breach { from: from.record, to, outcome, floods }
+}
+
+fn by_storm(from: Replayed, to: Record) -> Breach? {
+  proved require to.follows(from.record, :wait)
+
+  storm = Forecast(from.game)
+  if storm.lost_acres.is_empty() { return none }
+  prove storm.lost_acres.has(storm.lost_acres[0])
+
+  Breach {
+    from: from.record,
+    to,
+    outcome: storm.outcome,
+    floods: storm.floods,
+    storm_breaks: storm.breaks,
+  }
 }

@@ -31,3 +31,15 @@ test "nor is a new game, or losing a dike that keeps no acre dry" {
   expect marks([ring], [ring, :work(:remove, [village - 3])]) is none
   expect marks([ring, mill, :work(:dike, [village - 4])], [ring, mill]) is none
 }
+
+fn stormy(moves: List<Move>) -> Record { Record { seed: 1, moves, rules: :stormy } }
+
+test "a storm is a breach if it floods a dry acre, and undoing it never is" {
+  waits = List.filled(3, Move.wait)
+  drained = stormy(waits + [ring, mill])
+  expect Breach.between(Replayed(drained), drained.after(:wait))?.floods.size == 24
+  expect Breach.between(Replayed(drained.after(:wait)), drained) is none
+
+  still_wet = stormy(waits + [ring])
+  expect Breach.between(Replayed(still_wet), still_wet.after(:wait)) is none
+}

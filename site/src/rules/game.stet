@@ -88,17 +88,17 @@ pub fn Game.storm_due(self) -> Storm? {
 }
 
 // The game once this decade's storm has struck, if it has one, and before anything else happens.
-pub fn Game.after_storm(self) -> Game {
-  claim is_struck(self, result)
+pub fn Game.after_storm(take self) -> Game {
+  claim is_struck(old self, result)
 
   storm = @storm_due() else return self
   broken = storm.breaks(Water(@tiles))
-  tiles = List.filled_by(tile_count, spot => {
+  @tiles = List.filled_by(tile_count, spot => {
     tile = @tiles[spot]
     if broken.has(spot) { Tile { ..tile, work: tile.work.without_dike() } } else { tile }
   })
 
-  Game { ..self, tiles }
+  self
 }
 
 fn Game.pass_decade(edit self) {

@@ -93,6 +93,12 @@ pub view Board() {
 
     await sleep(500ms)
     @zoom = Zoom()
+
+    // On a small screen, the button that lets a storm come is a long way below the map.
+    is_storm = hand.held_breach is some(breach) and not breach.storm_breaks.is_empty()
+    if is_storm and page.rect("#frame") is some(frame) and frame.y < 0.0 {
+      Window.scroll_into_view("frame")
+    }
   }
 
   <Zoomable

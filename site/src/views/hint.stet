@@ -9,7 +9,7 @@ pub view Hint() {
       <p class="unread" role="alert">"Your saved game couldn't be read, so this is a new one."</p>
     }
     if hand.held_breach is some(breach) {
-      <FloodQuestion warning={words.flood_warning(breach.floods, breach.outcome)}/>
+      <FloodQuestion warning={words.breach_warning(breach)}/>
     } else if hand.is_asking and hand.preview is some(plan) {
       <FloodQuestion warning={words.flood_warning(plan.floods, plan.outcome)}/>
     } else {

@@ -1,3 +1,4 @@
+import ../commands
 import ../rules/country
 import ../rules/farming { Crop }
 import ../rules/game { decade_count, year_of }
@@ -12,7 +13,7 @@ pub view Ledger() {
 }
 
 pub view Standing() {
-  harvest = farming.harvest(session.harvest_waters)
+  harvest = farming.harvest(session.outlook.outcome)
   rules = session.now.rules
   rank = country.rank_for(harvest, rules)
 
@@ -35,7 +36,7 @@ fn count_of(crop: Crop, count: Int) -> Text {
 }
 
 pub view Harvest() {
-  live crops = farming.crops(session.harvest_waters)
+  live crops = farming.crops(session.outlook.outcome)
 
   <ul class="harvest" aria-label="The next harvest">
     <li><span class="swatch"></span>"Fishing "<b>"ƒ{farming.fishing}"</b></li>
@@ -53,10 +54,10 @@ pub view Harvest() {
 pub view NextDecade() {
   left = decade_count - session.now.decade
 
-  <button class="primary next" aria-label="Let ten years pass" on.click={session.pass_decade()}>
+  <button class="primary next" aria-label="Let ten years pass" on.click={commands.pass_decade()}>
     "Let ten years pass"
     <small id="harvest">
-      "Harvest ƒ{farming.harvest(session.harvest_waters)} · {left.with_noun("decade", "decades")} left"
+      "Harvest ƒ{farming.harvest(session.outlook.outcome)} · {left.with_noun("decade", "decades")} left"
     </small>
   </button>
 }
