@@ -5,20 +5,24 @@ import ./session { Way }
 
 pub type Order = choose(Tool?) | cancel | undo | redo
 
-pub const all: List<Command<Order>> = [
+const all: List<Command<Order>> = [
   Command { id: :choose(:dike), label: "Dike", keys: "1" },
   Command { id: :choose(:ditch), label: "Ditch", keys: "2" },
   Command { id: :choose(:mill), label: "Mill", keys: "3" },
   Command { id: :choose(:remove), label: "Remove", keys: "4" },
   Command { id: :choose(none), label: "Look", keys: "5" },
+  Command { id: :choose(:stone), label: "Stone", keys: "6" },
   Command { id: :cancel, label: "Call off a stroke", keys: "escape" },
   Command { id: :undo, label: "Undo", keys: "mod+z" },
   Command { id: :redo, label: "Redo", keys: "mod+shift+z" },
 ]
 
+pub live offered =
+  all.filter(command => command.id is not :choose(some(tool)) or session.now.rules.offers(tool))
+
 var listener = shortcuts.Listener()
 
-fn order_for(event: KeyEvent) -> Order? { @listener.press(event, all) }
+fn order_for(event: KeyEvent) -> Order? { @listener.press(event, @offered) }
 
 pub fn press(event: KeyEvent) {
   order = order_for(event) else return

@@ -39,7 +39,7 @@ test "after Escape turns down the question, the arrows still move on the map" {
 
 test "every shortcut that puts the question away gives the focus back to the map" {
   set_time_limit(120s)
-  tab = open_game([first_ring, first_mill])
+  tab = open_game([first_ring, first_mill], rules: :stormy)
   for button in ["Let ten years pass", "Let ten years pass", "Undo"] { tab.click(button) }
   ask_to_breach(tab)
   tab.press(each(all).keys.replace("mod", "ctrl"))

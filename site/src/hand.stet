@@ -1,7 +1,7 @@
 // What the player is doing with the map: the tool that they hold, and the stroke that they're
 // making.
 import ./rules/breach { Breach }
-import ./rules/building { Tool }
+import ./rules/building { Refusal, Tool }
 import ./rules/coast
 import ./rules/grid { Spot }
 import ./rules/plan { Plan }
@@ -17,15 +17,24 @@ type Gesture =
   | held_decade(Breach)
 
 // With no tool, the player is just looking, and dragging moves the map.
-pub var tool: Tool? = :dike
+var chosen: Tool? = :dike
+
+// Undo or another tab can lead to a game that has no Stone.
+pub live tool: Tool? = if @chosen is some(held) and not session.now.rules.offers(held) {
+  :dike
+} else {
+  @chosen
+}
+
 pub var cursor: Spot? = none
 var gesture = Gesture.resting
 
 // Where the last work was done, from which the water is seen to come or go.
 pub var last_worked: Spot = coast.village
 
-// Dikes and ditches are drawn in lines. The other tools work on the one tile where they're let go.
-live draws_lines = @tool is some(:dike | :ditch)
+// Dikes, ditches and stone are drawn in lines. The other tools work on the one tile where they're
+// let go.
+live draws_lines = @tool is some(:dike | :ditch | :stone)
 
 pub live is_drawing = @gesture is :drawing(_)
 pub live is_asking = @gesture is :held(_) | :held_step(_, _) | :held_decade(_)
@@ -47,15 +56,15 @@ pub live preview: Plan? = if @tool is some(tool) and not @stroke.is_empty() {
   none
 }
 
-pub live obstacle = if @preview is some(planned) {
-  plan.obstacle(session.now, planned.tool, @stroke)
+pub live obstacles: List<Refusal> = if @preview is some(planned) {
+  plan.obstacles(session.now, planned.tool, @stroke)
 } else {
-  none
+  []
 }
 
 pub fn choose(choice: Tool?) {
   cancel()
-  @tool = choice
+  @chosen = choice
 }
 
 pub fn cancel() { @gesture = :resting }

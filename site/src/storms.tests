@@ -2,13 +2,16 @@
 import json
 import test_tabs { BrowserTab, css, wait }
 import ./player {
-  dikes_drawn, farm, first_ring, marked, open_game, placed, text_of, use_tool, year_acres_and_purse,
+  dikes_drawn, farm, first_ring, hold, marked, open_game, open_old_save, placed, text_of, use_tool,
+  year_acres_and_purse,
 }
 import ./rules/coast { village }
+import ./rules/farming
 import ./rules/game { Move }
 import ./rules/grid { Spot, distance, spots_where }
 import ./rules/record { Record }
 import ./rules/sample_game
+import ./rules/water { Water }
 
 with test_tabs
 
@@ -126,5 +129,147 @@ test "pressing again in the same place is no yes, and the marks come into view o
   expect year_acres_and_purse(tab) == "1630 | ƒ150 | 18"
   for box in tab.bounding_boxes(css(".would-flood, .question")) {
     expect 0.0 <= box.y < box.y + box.height <= F64(height)
+  }
+}
+
+const face_the_west = Move.work(:stone, western_dikes)
+
+// Where each of the other storms would break the first ring.
+const northeastern_dikes: List<Spot> = [175, 176, 177, 178, 202, 226, 250]
+
+test "Stone is dragged like a dike, and a faced ring stands the storm" {
+  set_time_limit(120s)
+  tab = open_farm()
+  tab.press("6")
+  hold(tab, [175, west_corner])
+  expect text_of(tab, "#hint") == "Stone on 4 dikes for ƒ20."
+  tab.pointer_up()
+  use_tool(tab, "Stone", [292, 316])
+  expect marked(tab, "faced") == western_dikes and text_of(tab, "#purse") == "ƒ120"
+  expect text_of(tab, "#harvest") == "Harvest ƒ61 · 7 decades left"
+
+  use_tool(tab, "Stone", [175, west_corner])
+  expect text_of(tab, "#purse") == "ƒ120"
+  expect text_of(tab, "#hint") == "A dike that's faced already needs no more."
+  tab.click(pass)
+  expect year_acres_and_purse(tab) == "1640 | ƒ181 | 18"
+  tab.reload()
+  expect year_acres_and_purse(tab) == "1640 | ƒ181 | 18" and marked(tab, "faced") == western_dikes
+}
+
+test "the hint gives every reason why Stone skips a tile" {
+  set_time_limit(120s)
+  tab = open_game([first_ring, :work(:stone, [175, 176, 177])], rules: :stormy)
+  tab.click("Stone")
+  hold(tab, [174, 178, 250])
+  expect text_of(tab, "#hint")
+    == "Stone on 1 dike for ƒ5. Only a dike can be faced. A dike that's faced already needs no more. "
+      + "Your purse runs out at a tile that costs ƒ5."
+  tab.pointer_up()
+  expect text_of(tab, "#purse") == "ƒ4" and marked(tab, "faced") == [175, 176, 177, 178]
+}
+
+test "a faced dike that's removed and built again has lost its stone" {
+  tab = open_farm([face_the_west, :work(:remove, [west_corner]), :work(:dike, [west_corner])])
+  tab.click(pass)
+  expect text_of(tab, "#purse") == "ƒ118"
+  expect text_of(tab, "#warning")
+    == "The storm would break 1 dike. The sea would flood the 19 marked tiles."
+}
+
+fn open_farm_with_breakwater(tiles_west: Int) -> BrowserTab {
+  open_farm([
+    :work(:stone, western_dikes.filter(spot => spot != west_corner)),
+    :work(:dike, [village - tiles_west]),
+  ])
+}
+
+test "a dike three tiles upwind is lost in the corner's place, with no question" {
+  tab = open_farm_with_breakwater(6)
+  expect text_of(tab, "#purse") == "ƒ123"
+  tab.click(pass)
+  expect year_acres_and_purse(tab) == "1640 | ƒ184 | 18" and dikes_drawn(tab) == 18
+}
+
+test "a dike four tiles upwind shelters nothing" {
+  tab = open_farm_with_breakwater(7)
+  tab.click(pass)
+  expect text_of(tab, "#warning")
+    == "The storm would break 2 dikes. The sea would flood the 20 marked tiles."
+  tab.click("Let it flood")
+  expect year_acres_and_purse(tab) == "1640 | ƒ153 | 0"
+}
+
+test "fields that stand the storm get their arrows, and sink with no question" {
+  tab = open_farm([:wait, first_ring, :wait, :wait, :work(:stone, northeastern_dikes)])
+  expect text_of(tab, "#purse") == "ƒ229" and marked(tab, "sinking") == first_fields
+  tab.click(pass)
+  expect year_acres_and_purse(tab) == "1670 | ƒ290 | 0"
+}
+
+const longer_chain: List<Move> = [
+  :work(:ditch, [village - 23]),
+  :work(:mill, [village - 24]),
+  :work(:ditch, [village - 1]),
+  :work(:mill, [village + 23]),
+]
+
+// The farm in 1690, with two storms behind it.
+const old_farm: List<Move> = [face_the_west, Move.wait]
+  + longer_chain
+  + [Move.wait, Move.wait, Move.work(:stone, northeastern_dikes), Move.wait, Move.wait, Move.wait]
+
+test "the last storm decides the last harvest" {
+  expect text_of(open_farm([face_the_west, Move.wait] + longer_chain), "#purse") == "ƒ147"
+  tab = open_farm(old_farm)
+  expect year_acres_and_purse(tab) == "1690 | ƒ402 | 18"
+  tab.click(pass)
+  expect text_of(tab, "#warning")
+    == "The storm would break 4 dikes. The sea would flood the 22 marked tiles."
+  at_risk = marked(tab, "would-flood").filter(spot => not first_fields.has(spot))
+  tab.click("Let it flood")
+  expect tab.count(css(".rings li")) == 0 and tab.is_focused(css("#rank"))
+  expect farming.harvest(Water(saved_game(tab).during(9).tiles)) == 30
+  expect text_of(tab, "#rank") == "A fishing village"
+
+  faced = open_farm(old_farm + [Move.work(:stone, at_risk)])
+  faced.click(pass)
+  expect text_of(faced, "#verdict")
+    == "You won 18 acres from the sea, in 1 ring. The last harvest was ƒ57."
+}
+
+test "a finished game from before the storms opens as it was left" {
+  tab = open_old_save(sample_game.moves)
+  expect text_of(tab, "#rank") == "A small country"
+  expect text_of(tab, "#verdict")
+    == "You won 177 acres from the sea, in 7 rings. The last harvest was ƒ294."
+}
+
+test "an unfinished one goes on with no storms or Stone, which the next game has" {
+  tab = open_old_save(sample_game.moves[..18])
+  for key in ["2", "6"] { tab.press(key) }
+  expect not tab.is_visible("Stone") and text_of(tab, "[aria-pressed=true] b") == "Ditch"
+  tab.click(pass)
+  expect year_acres_and_purse(tab) == "1640 | ƒ110 | 57"
+  tab.reload()
+  expect year_acres_and_purse(tab) == "1640 | ƒ110 | 57"
+
+  for button in ["New game", "Same coast", "Stone"] { tab.click(button) }
+  expect text_of(tab, "[aria-pressed=true] b") == "Stone"
+  tab.click("Undo")
+  expect year_acres_and_purse(tab) == "1640 | ƒ110 | 57"
+  expect not tab.is_visible("Stone") and text_of(tab, "[aria-pressed=true] b") == "Dike"
+}
+
+test "all six tools fit a phone, side by side" {
+  set_time_limit(120s)
+  width = each(320, 360)
+  tab = open_farm()
+  tab.resize(width, 740)
+  tools = tab.bounding_boxes(css(".tool"))
+  expect tools.size == 6 and not tab.overflows_horizontally(css("html"))
+  for i, label in tab.bounding_boxes(css(".tool span")) {
+    expect tools[i].y == tools[0].y and tools[i].width >= 44.0
+    expect tools[i].x <= label.x and label.x + label.width <= tools[i].x + tools[i].width
   }
 }

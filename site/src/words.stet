@@ -14,6 +14,7 @@ pub table how_to_use(tool: Tool?) -> Str {
   some(:ditch)  => "Drag from a mill to dig a ditch."
   some(:mill)   => "Put a mill on a sea dike, or beside a ditch that leads to one."
   some(:remove) => "Point at a dike, a ditch or a mill to see what would flood without it."
+  some(:stone)  => "Drag along a dike to face it with stone, which no storm can break."
 }
 
 pub fn explain(refusal: Refusal) -> Text {
@@ -24,6 +25,9 @@ pub fn explain(refusal: Refusal) -> Text {
     :dike_in_the_way => "A ditch can't cut a dike. Put a mill on the dike to carry the water over."
     :nothing_there => "There's nothing here to remove."
     :no_wind => "Mills side by side steal each other's wind. Leave room for a ditch."
+    :no_storms => "This game has no storms, and no stone."
+    :no_dike => "Only a dike can be faced."
+    :already_faced => "A dike that's faced already needs no more."
     :too_dear(price) => "Your purse runs out at a tile that costs ƒ{price}."
   }
 }
@@ -42,6 +46,7 @@ pub fn summary(plan: Plan) -> Text {
     } else {
       "Dig this away."
     }
+    :stone => "Stone on {count.with_noun("dike", "dikes")} for ƒ{plan.cost}."
   }
 
   var parts: List<Text> = [work]

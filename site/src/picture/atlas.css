@@ -22,6 +22,7 @@ text { fill: var(--ink); font-family: var(--font-heading); text-anchor: middle }
 .parcel, .hill { fill: none; stroke: var(--ink) }
 .dike { fill: none; stroke: var(--ink); stroke-width: 11 }
 .road { fill: none; stroke: #f3e9cf; stroke-width: 7 }
+.stones { fill: none; stroke: var(--ink); stroke-width: 4.5; stroke-dasharray: 0 8 }
 .junctions { fill: #f3e9cf }
 .dunes, .mound { fill: #f3e9cf; stroke: var(--ink); stroke-width: 2 }
 .church { fill: var(--ink); stroke: var(--ink) }

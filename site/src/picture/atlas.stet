@@ -4,7 +4,7 @@ import ../rules/country { Ring }
 import ../rules/game { year_of }
 import ../rules/grid { spots_where }
 import ../rules/land { Land }
-import ./earthworks { dike_line, junctions }
+import ./earthworks { dike_line, junctions, stone_line }
 import ./labels { Label }
 import ./layout { center, outline }
 import ./sea { Boat }
@@ -26,6 +26,7 @@ pub view Atlas(tiles: Land, rings: List<Ring>, labels: List<Label>, chosen: Int?
     <path class="dike" d={dike_line(tiles) + junctions(tiles)}/>
     <path class="road" d={dike_line(tiles)}/>
     <path class="road junctions" d={junctions(tiles)}/>
+    <path class="stones" d={stone_line(tiles)}/>
     <path class="dunes" d={outline(land.spots_of(tiles, :dune), is_natural: true)}/>
     for spot in land.spots_of(tiles, :dune) {
       <path class="hill" d="M{center(spot).pair()}m-11 4q8-16 16 0m-3-5q5-4 9 5"/>

@@ -8,6 +8,11 @@ path { stroke-linecap: round; stroke-linejoin: round }
 .dike-road, .dike-square { stroke: #f0e3b8; stroke-width: 4; translate: 0 -5px }
 .dike-square { fill: #f0e3b8 }
 
+.faced { fill: url(#masonry) }
+.facing { stroke: url(#masonry); stroke-width: 34; stroke-linecap: butt }
+.block { fill: #b4b9c0 }
+.joints { fill: none; stroke: #4c535e; stroke-width: 1.3 }
+
 .dune-foot { fill: #c4aa72; stroke: #c9b27c; stroke-width: 14; translate: 0 3px }
 .dune { fill: #eddcaa; stroke: #eddcaa; stroke-width: 12 }
 .marram { fill: none; stroke: #7f9a4e; stroke-width: 1.3 }

@@ -14,17 +14,34 @@ pub view Dikes(tiles: Land) {
     <path class="dike-foot" d={@line}/>
     <path class="dike-face" d={@line}/>
     <path class="dike-crest" d={@line}/>
-    <path class="dike-road" d={@road}/>
     <path class="dike-square" d={@squares}/>
+    <Stone tiles={tiles}/>
+    <path class="dike-road" d={@road}/>
   </g>
 }
 
-pub fn dike_line(tiles: Land) -> Text {
-  pieces = spots_where(spot => tiles[spot].work.is_dike).map(spot => {
-    junction(center(spot), neighbors(spot).filter(next => tiles[next].is_wall()).map(center))
-  })
+// Stone covers its tile's share of the dike, and no more, so that a gap in it shows.
+view Stone(tiles: Land) {
+  <pattern id="masonry" width="12" height="14" patternUnits="userSpaceOnUse">
+    <rect class="block" width="12" height="14"/>
+    <path class="joints" d="M0 1h12M0 8h12M3 1v7M9 8v6M9 0v1"/>
+  </pattern>
+  for spot in spots_where(spot => tiles[spot].work.is_faced) {
+    <circle class="faced" transform="translate({center(spot).pair()})" r="16"/>
+  }
+  <path class="facing" d={stone_line(tiles)}/>
+}
 
-  pieces.join("")
+pub fn dike_line(tiles: Land) -> Text {
+  spots_where(spot => tiles[spot].work.is_dike).map(spot => share_of_dike(tiles, spot)).join("")
+}
+
+pub fn stone_line(tiles: Land) -> Text {
+  spots_where(spot => tiles[spot].work.is_faced).map(spot => share_of_dike(tiles, spot)).join("")
+}
+
+fn share_of_dike(tiles: Land, spot: Spot) -> Text {
+  junction(center(spot), neighbors(spot).filter(next => tiles[next].is_wall()).map(center))
 }
 
 // The triangles between three walls that touch, which the dikes' line would leave hollow.

@@ -6,6 +6,7 @@ path { stroke-linecap: round; stroke-linejoin: round }
 .wave, .link { fill: none; stroke: #fff; stroke-width: 2 }
 .sketch { fill: none; opacity: 0.8 }
 .sketch-dike { stroke: #fff3c9; stroke-width: 20 }
+.sketch-stone { stroke: #dde2e8; stroke-width: 28 }
 .sketch-ditch { stroke: #c5efff; stroke-width: 10 }
 .cross { stroke: #fff; stroke-width: 4.5; filter: drop-shadow(0 0 2px #7a1408) }
 .depth { fill: #fff; paint-order: stroke; stroke: #123a52; stroke-width: 4; stroke-linejoin: round; font-size: 16px; font-weight: 700; text-anchor: middle }

@@ -58,7 +58,7 @@ pub view PlanMarks(water: Water, plan: Plan) {
     <path class="would-drain" transform={place(water, spot)} d={hexagon}/>
   }
   <FloodMarks water={water} floods={plan.floods} outcome={plan.outcome}/>
-  if plan.tool is :dike | :ditch {
+  if plan.tool is :dike | :ditch | :stone {
     <path class="sketch sketch-{plan.tool.name}" d={sketch(water, plan.changes)}/>
   }
   for spot in plan.changes {

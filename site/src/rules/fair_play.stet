@@ -21,13 +21,17 @@ pub spec fn is_fair_move(before: Game, move: Move, after: Game) -> Bool {
 }
 
 // A tool changes only what stands on the flat under its stroke, so never a ring or a depth. Only
-// Remove takes a dike away.
+// Remove takes a dike or its stone away, and only Stone faces one, in a game that has storms.
 spec fn is_only_worked(before: Game, after: Game, tool: Tool, spots: [Spot]) -> Bool {
   after.decade == before.decade and every spot: Spot {
     (was, now) = (before.tiles[spot], after.tiles[spot])
     now == Tile { ..was, work: now.work }
       and (now.work == was.work or (spots.has(spot) and was.ground == :flat))
       and (if was.work.is_dike and tool != :remove { now.work.is_dike })
+      and (if was.work.is_faced and tool != :remove { now.work.is_faced })
+      and (if now.work.is_faced and not was.work.is_faced {
+        tool == :stone and before.rules == :stormy
+      })
   }
 }
 
@@ -43,12 +47,13 @@ fn worked(take now: Game, tool: Tool, spot: Spot) -> Game {
   now
 }
 
-// A storm takes every exposed dike, and nothing else. Each is judged by the land as it was before.
+// A storm takes every exposed dike without stone, and nothing else. Each is judged by the land as
+// it was before.
 pub spec fn is_struck(before: Game, after: Game) -> Bool {
   (after.rules, after.purse, after.decade) == (before.rules, before.purse, before.decade)
     and every spot: Spot {
       (was, now) = (before.tiles[spot], after.tiles[spot])
-      if was.work.is_dike and is_exposed(before, spot) {
+      if was.work.is_dike and not was.work.is_faced and is_exposed(before, spot) {
         now == Tile { ..was, work: if was.work.is_mill { :mill } else { :nothing } }
       } else {
         now == was

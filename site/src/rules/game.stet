@@ -16,6 +16,8 @@ pub fn year_of(decade: Int) -> Int { 1600 + 10 * decade }
 pub type Rules = calm | stormy
 pub Rules is Json
 
+pub fn Rules.offers(self, tool: Tool) -> Bool { self == :stormy or tool != :stone }
+
 pub type Game {
   pub readonly rules: Rules,
   pub readonly tiles: Land,
@@ -51,6 +53,7 @@ pub fn Game.new(tiles: Land, purse: u16 = first_purse, rules: Rules = :calm) -> 
 }
 
 pub fn Game.refusal(self, tool: Tool, spot: Spot) -> Refusal? {
+  if not @rules.offers(tool) { return :no_storms }
   building.refusal(@tiles, @purse, tool, spot)
 }
 
@@ -193,6 +196,11 @@ pub fn Game.after(take self, move: Move) -> Game {
   claim if move is :work(tool, [spot]) and (old @tiles[spot].work).is_mill {
     (was, now) = (old @tiles[spot].work, result.tiles[spot].work)
     if tool == :remove { now.is_dike == was.is_dike } else { now.is_mill }
+  }
+
+  // Nor does it take the stone off that dike.
+  claim if move is :work(_, [spot]) and old @tiles[spot].work == :mill_on_faced_dike {
+    result.tiles[spot].work.is_faced
   }
 
   if @is_over() { return self }

@@ -46,40 +46,65 @@ test "a field that's built on and cleared again keeps its ring, its age and its 
   expect cleared.after(:wait).tiles[middle].won_in == 0
 }
 
+test "stone stays on a dike as a mill comes and goes, and goes with the dike for nothing" {
+  var game = Game(bare_flat(1), rules: :stormy)
+  for (tool, work, purse) in [
+    (Tool.stone, Work.nothing, 60),
+    (Tool.dike, Work.dike, 58),
+    (Tool.mill, Work.mill_on_dike, 43),
+    (Tool.stone, Work.mill_on_faced_dike, 38),
+    (Tool.remove, Work.faced_dike, 53),
+    (Tool.stone, Work.faced_dike, 53),
+    (Tool.dike, Work.faced_dike, 53),
+    (Tool.ditch, Work.faced_dike, 53),
+    (Tool.mill, Work.mill_on_faced_dike, 38),
+    (Tool.remove, Work.faced_dike, 53),
+    (Tool.remove, Work.nothing, 53),
+  ] {
+    game.work(tool, middle)
+    expect game.tiles[middle].work == work and game.purse == purse
+  }
+}
+
 // What a tool leaves on a tile and what that costs, from the rules as the player is told them.
-fn offer(tiles: Land, tool: Tool, spot: Spot) -> (Work, Int)? {
+fn offer(rules: Rules, tiles: Land, tool: Tool, spot: Spot) -> (Work, Int)? {
   tile = tiles[spot]
   if tile.ground != :flat { return none }
   dike = [2, 5, 12, 12, 12][tile.depth - 1]
-  has_wind = not grid.neighbors(spot).any(next => tiles[next].work is :mill | :mill_on_dike)
+  has_wind = not grid.neighbors(spot)
+    .any(next => tiles[next].work is :mill | :mill_on_dike | :mill_on_faced_dike)
   match (tool, tile.work) {
     (:dike, :nothing | :ditch) => (:dike, dike)
     (:dike, :mill) => (:mill_on_dike, dike)
     (:ditch, :nothing) => (:ditch, 2)
     (:mill, :nothing | :ditch) if has_wind => (:mill, 15)
     (:mill, :dike) if has_wind => (:mill_on_dike, 15)
-    (:remove, :dike | :ditch) => (:nothing, 0)
+    (:mill, :faced_dike) if has_wind => (:mill_on_faced_dike, 15)
+    (:remove, :dike | :faced_dike | :ditch) => (:nothing, 0)
     (:remove, :mill) => (:nothing, -15)
     (:remove, :mill_on_dike) => (:dike, -15)
+    (:remove, :mill_on_faced_dike) => (:faced_dike, -15)
+    (:stone, :dike) if rules == :stormy => (:faced_dike, 5)
+    (:stone, :mill_on_dike) if rules == :stormy => (:mill_on_faced_dike, 5)
     else => none
   }
 }
 
 // Saved games depend on all of this, since they're played again when they're opened.
-test "strokes build and cost what a plain price list says" (seed: u32) {
+test "strokes build and cost what a plain price list says" (seed: u32, rules: Rules) {
   var rng = random.new(seed), tiles = bare_flat(1), purse = rng.below(120)
   patch = grid.ring_around(middle, 2)
   for spot in patch { tiles[spot].depth = 1 + rng.below(5) }
   tiles[patch[0]].ground = :dune
   tiles[patch[6]].ground = :open_sea
 
-  var game = Game(tiles, purse: u16(purse))
-  for _ in 0..8 {
-    tool = Tool.all[rng.below(4)]
+  var game = Game(tiles, purse: u16(purse), rules: rules)
+  for _ in 0..10 {
+    tool = Tool.all[rng.below(Tool.all.size)]
     spots = List.filled_by(rng.below(16), _ => patch[rng.below(patch.size)])
     game = game.after(:work(tool, spots))
     for spot in spots {
-      if offer(tiles, tool, spot) is some((work, cost)) and cost <= purse {
+      if offer(rules, tiles, tool, spot) is some((work, cost)) and cost <= purse {
         tiles[spot].work = work
         purse -= cost
       }

@@ -3,17 +3,21 @@ import ./grid { Spot, spots_where, tile_count }
 // Nothing can be built in the open sea or on high ground, and high ground never floods.
 pub type Ground = open_sea | flat | dune | village
 
-pub table Work | is_dike: Bool | is_mill: Bool | carries_water: Bool {
-  nothing      | false         | false         | false
-  dike         | true          | false         | false
-  ditch        | false         | false         | true
-  mill         | false         | true          | true
-  mill_on_dike | true          | true          | true
+// A faced dike has stone on it.
+pub table Work       | is_dike: Bool | is_faced: Bool | is_mill: Bool | carries_water: Bool {
+  nothing            | false         | false          | false         | false
+  dike               | true          | false          | false         | false
+  ditch              | false         | false          | false         | true
+  mill               | false         | false          | true          | true
+  mill_on_dike       | true          | false          | true          | true
+  faced_dike         | true          | true           | false         | false
+  mill_on_faced_dike | true          | true           | true          | true
 }
 
 claim every work: Work {
-  work.is_dike == (work is :dike | :mill_on_dike)
-    and work.is_mill == (work is :mill | :mill_on_dike)
+  work.is_dike == (work is :dike | :mill_on_dike | :faced_dike | :mill_on_faced_dike)
+    and work.is_faced == (work is :faced_dike | :mill_on_faced_dike)
+    and work.is_mill == (work is :mill | :mill_on_dike | :mill_on_faced_dike)
     and work.carries_water == (work == :ditch or work.is_mill)
 }
 
@@ -43,7 +47,9 @@ pub fn Tile.is_high_ground(self) -> Bool { @ground is :dune | :village }
 
 // Whether this tile holds water back.
 pub fn Tile.is_wall(self) -> Bool {
-  claim result == (@ground is :dune | :village or @work is :dike | :mill_on_dike)
+  claim result
+    == (@ground is :dune | :village
+      or @work is :dike | :mill_on_dike | :faced_dike | :mill_on_faced_dike)
 
   @is_high_ground() or @work.is_dike
 }

@@ -80,13 +80,19 @@ pub proof fn no_field_is_lost_unmarked(now: Game, tool: Tool, spots: List<Spot>,
   claim Plan(now, tool, spots).floods.has(path[path.size - 1])
 }
 
-// Why some of a stroke would be left undone. Drawing over what's already built is no mistake.
-pub fn obstacle(now: Game, tool: Tool, spots: [Spot]) -> Refusal? {
-  var next = now
-  for spot in spots {
-    if next.refusal(tool, spot) is some(reason) and reason != :already_there { return reason }
+// Why some of a stroke would be left undone. Drawing over what's already built is no mistake. Stone
+// is often drawn along a whole ring, so it gives every reason, and the other tools just the first.
+pub fn obstacles(now: Game, tool: Tool, spots: [Spot]) -> List<Refusal> {
+  var next = now, reasons = List<Refusal>()
+  for i, spot in spots {
+    if spots[..i].has(spot) { continue }
+    if next.refusal(tool, spot) is some(reason) and reason != :already_there {
+      if tool != :stone { return [reason] }
+      if not reasons.has(reason) { reasons.push(reason) }
+    }
+
     next.work(tool, spot)
   }
 
-  none
+  reasons
 }

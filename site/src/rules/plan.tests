@@ -43,9 +43,17 @@ test "a plan counts what it costs and what it drains" {
 }
 
 test "a stroke may cross its own kind, but says what else is in its way" {
-  expect obstacle(two_rings(), :dike, [middle - 4, middle - 5]) is none
-  expect obstacle(two_rings(), :dike, [middle - 4]) is none
-  expect obstacle(two_rings(), :ditch, [middle - 3, middle - 4]) == :dike_in_the_way
+  expect obstacles(two_rings(), :dike, [middle - 4, middle - 5]) == []
+  expect obstacles(two_rings(), :dike, [middle - 4]) == []
+  expect obstacles(two_rings(), :ditch, [middle - 3, middle - 4]) == [:dike_in_the_way]
+}
+
+test "Stone gives each reason for skipping once, and doesn't trip over its own work" {
+  ringed = Game(ringed_flat(1, 2), purse: 14, rules: :stormy)
+  ring = ring_around(middle, 2)
+  expect obstacles(ringed, :stone, [ring[0], ring[1], ring[0]]) == []
+  expect obstacles(ringed.after(:work(:stone, [ring[0]])), :stone, ring + [middle, 0])
+    == [:already_faced, :too_dear(5), :no_dike]
 }
 
 test "a plan gives its move only in the game that it was made for" {

@@ -24,7 +24,8 @@ pub const fetch = 3
 // The dikes that this storm would break, with the tide as it stands.
 pub fn Storm.breaks(self, water: Water) -> List<Spot> {
   spots_where(
-    spot => water.tiles[spot].work.is_dike and @winds.any(wind => wind.has_a_run_at(water, spot))
+    spot => water.tiles[spot].work is :dike | :mill_on_dike
+      and @winds.any(wind => wind.has_a_run_at(water, spot))
   )
 }
 

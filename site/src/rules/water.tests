@@ -99,7 +99,9 @@ test "the levels match a plain model, whatever is built in and on a ring" (seed:
   var rng = random.new(seed), tiles = ringed_flat(1, 4)
   for spot in all_spots {
     away = grid.distance(spot, middle)
-    if away < 4 or (away < 6 and rng.below(20) == 0) { tiles[spot].work = Work.all[rng.below(5)] }
+    if away < 4 or (away < 6 and rng.below(20) == 0) {
+      tiles[spot].work = Work.all[rng.below(Work.all.size)]
+    }
   }
 
   tiles[middle + 4].work = :mill_on_dike

@@ -34,13 +34,15 @@ fn leave_it() {
 
 fn let_it_flood() {
   hand.confirm()
-  Window.focus("board")
+
+  // The last storm ends the game, and the verdict takes the focus.
+  if not session.now.is_over() { Window.focus("board") }
 }
 
 fn sentences() -> List<Text> {
   plan = hand.preview else return [words.how_to_use(hand.tool)]
   var parts = List<Text>()
   if not plan.changes.is_empty() { parts.push(words.summary(plan)) }
-  if hand.obstacle is some(reason) { parts.push(words.explain(reason)) }
+  for reason in hand.obstacles { parts.push(words.explain(reason)) }
   if parts.is_empty() { [words.how_to_use(hand.tool)] } else { parts }
 }

@@ -92,7 +92,7 @@ view Help(on.close) {
       </li>
     </ol>
     <p>"On the map, the arrow keys move, and Enter begins and ends a line or places a mill."</p>
-    <shortcuts.Sheet commands={commands.all}/>
+    <shortcuts.Sheet commands={commands.offered}/>
     <footer><button class="primary" on.click={on.close()}>"Back to the flat"</button></footer>
   </Dialog>
 }

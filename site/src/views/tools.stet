@@ -2,7 +2,7 @@ import icons { Icon }
 import ../commands
 import ../hand
 import ../picture/sprites { Mill }
-import ../rules/building { Tool, dike_price, ditch_price, mill_price }
+import ../rules/building { Tool, dike_price, ditch_price, mill_price, stone_price }
 import ../session
 
 pub view Tools() {
@@ -12,6 +12,9 @@ pub view Tools() {
     <ToolButton tool={:mill} label="Mill" detail="ƒ{mill_price}"/>
     <ToolButton tool={:remove} label="Remove" detail="free"/>
     <ToolButton tool={none} label="Look" detail="depths"/>
+    if session.now.rules.offers(:stone) {
+      <ToolButton tool={:stone} label="Stone" detail="ƒ{stone_price}"/>
+    }
     <div class="extras">
       <button
         class="ghost icon"
@@ -68,6 +71,16 @@ view ToolPicture(tool: Tool?) {
       some(:remove) => {
         <path d="M31 8 17 22M28 5l7 7" stroke="#8a6240" stroke-width="3.5" stroke-linecap="round"/>
         <path d="m13 18 9 9q-7 10-17 8-2-10 8-17" fill="#7c8896"/>
+      }
+      some(:stone) => {
+        <path d="M0 17q4-3 8 0t8 0v17H0z" fill="#529fb0"/>
+        <path d="M3 34 14 9h12l11 25z" fill="#b4b9c0"/>
+        <path
+          d="M11 17h18M7 25.5h26M20 9v8m-4 0v8.5m8-8.5v8.5M12 26v8m8-8v8m8-8v8"
+          stroke="#4c535e"
+          stroke-width="1.4"
+        />
+        <path d="M14 9h12" stroke="#d8c48a" stroke-width="3" stroke-linecap="round"/>
       }
     }
   </svg>
