@@ -4,6 +4,7 @@ import extra/undo { History }
 import ./rules/advice { advise }
 import ./rules/forecast { Forecast }
 import ./rules/game { Move }
+import ./rules/grid { Spot }
 import ./rules/plan { Plan }
 import ./rules/record { Record, Replayed }
 import ./rules/water { Water }
@@ -28,6 +29,9 @@ pub live replayed = Replayed(@log)
 pub live now = @replayed.game
 pub live waters = Water(@now.tiles)
 pub live outlook = Forecast(@now)
+
+// The dikes that the next storm would break as things stand, even if it's decades away.
+pub live weak_dikes: List<Spot> = @now.next_storm()?.breaks(@waters) else []
 pub live sinking = @now.sinking()
 pub live counsel = advise(@now)
 pub live can_undo = @history.can_undo()

@@ -1,6 +1,6 @@
 // Whole storms, as the player meets them.
 import json
-import test_tabs { BrowserTab, css, wait }
+import test_tabs { BrowserTab, css, open_tab, wait }
 import ./player {
   dikes_drawn, farm, first_ring, hold, marked, open_game, open_old_save, placed, text_of, use_tool,
   year_acres_and_purse,
@@ -21,9 +21,63 @@ const west_corner: Spot = village - 3
 // The ring's two western sides, less the dike south of the corner, which a dune shelters.
 const western_dikes: List<Spot> = [175, 198, 221, west_corner, 292, 316]
 
+// Its northern and northeastern sides.
+const northeastern_dikes: List<Spot> = [175, 176, 177, 178, 202, 226, 250]
+
 const pass = "Let ten years pass"
 
 fn open_farm(more: List<Move> = []) -> BrowserTab { open_game(farm + more, rules: :stormy) }
+
+// The dikes that are picked out, and the tiles of the forecast.
+fn forecast(tab: BrowserTab) -> (List<Spot>, List<Spot>) {
+  (marked(tab, "would-break"), marked(tab, "forecast"))
+}
+
+const nothing: (List<Spot>, List<Spot>) = ([], [])
+
+test "the page names the next storm in every decade" {
+  tab = open_tab("/")
+  for storm in [
+    "1630s, from the west.",
+    "1660s, from the northeast.",
+    "1690s, from the northwest and the southwest.",
+  ] {
+    for _ in 0..(if storm.starts_with("1630") { 3 } else { 2 }) {
+      expect text_of(tab, "#weather") == "Next storm: {storm}"
+      tab.click(pass)
+    }
+
+    expect text_of(tab, "#weather") == "Storm this turn: {storm}"
+    tab.click(pass)
+  }
+
+  expect tab.count(css("#weather")) == 0
+}
+
+test "before a storm's turn, only Stone picks out the dikes that it would break" {
+  tab = open_game([first_ring, player.first_mill], rules: :stormy)
+  expect text_of(tab, "#weather") == "Next storm: 1630s, from the west. It would break 6 dikes."
+  expect forecast(tab) == nothing and text_of(tab, "#advice") == "Wait for the harvest"
+  tab.click("Stone")
+  expect forecast(tab) == (western_dikes, [])
+}
+
+test "in its turn the forecast shows with any tool, and hides during any flood question" {
+  tab = open_farm()
+  expect text_of(tab, "#advice") == "The storm would drown 18 acres"
+  for tool in ["Ditch", "Mill", "Remove", "Look", "Stone", "Dike"] {
+    tab.click(tool)
+    expect forecast(tab) == (western_dikes, (first_fields + western_dikes).sorted())
+    expect marked(tab, "would-flood") == []
+    tab.click(pass)
+    expect forecast(tab) == nothing
+  }
+
+  for key in ["4", "left", "left", "left", "enter"] { tab.press_in(css("#board"), key) }
+  expect tab.count(css(".would-flood")) == 19 and forecast(tab) == nothing
+  tab.click("Leave it")
+  expect tab.count(css(".forecast")) == 24
+}
 
 test "the first storm is asked about, floods the farm on a yes, and can be undone" {
   tab = open_farm()
@@ -53,6 +107,7 @@ test "the second storm leaves a mill standing where its dike was" {
   expect year_acres_and_purse(tab) == "1640 | ƒ168 | 18"
   for _ in 0..2 { tab.click(pass) }
   expect text_of(tab, "#year") == "1660" and marked(tab, "sinking") == []
+  expect forecast(tab) == (northeastern_dikes, (first_fields + northeastern_dikes).sorted())
   tab.click(pass)
   expect text_of(tab, "#warning")
     == "The storm would break 7 dikes. The sea would flood the 25 marked tiles."
@@ -69,6 +124,8 @@ test "an inner ring holds when the outer one breaks, and what drowned isn't won"
   tab = open_game(sample_game.moves[..18], rules: :stormy)
   expect year_acres_and_purse(tab) == "1630 | ƒ15 | 57"
   expect text_of(tab, "#harvest") == "Harvest ƒ61 · 7 decades left"
+  expect text_of(tab, "#advice") == "The storm would drown 39 acres"
+  expect tab.count(css(".would-break")) == 8 and tab.count(css(".forecast")) == 47
   tab.click(pass)
   expect text_of(tab, "#warning")
     == "The storm would break 8 dikes. The sea would flood the 47 marked tiles."
@@ -134,9 +191,6 @@ test "pressing again in the same place is no yes, and the marks come into view o
 
 const face_the_west = Move.work(:stone, western_dikes)
 
-// Where each of the other storms would break the first ring.
-const northeastern_dikes: List<Spot> = [175, 176, 177, 178, 202, 226, 250]
-
 test "Stone is dragged like a dike, and a faced ring stands the storm" {
   set_time_limit(120s)
   tab = open_farm()
@@ -146,7 +200,7 @@ test "Stone is dragged like a dike, and a faced ring stands the storm" {
   tab.pointer_up()
   use_tool(tab, "Stone", [292, 316])
   expect marked(tab, "faced") == western_dikes and text_of(tab, "#purse") == "ƒ120"
-  expect text_of(tab, "#harvest") == "Harvest ƒ61 · 7 decades left"
+  expect text_of(tab, "#harvest") == "Harvest ƒ61 · 7 decades left" and forecast(tab) == nothing
 
   use_tool(tab, "Stone", [175, west_corner])
   expect text_of(tab, "#purse") == "ƒ120"
@@ -186,7 +240,8 @@ fn open_farm_with_breakwater(tiles_west: Int) -> BrowserTab {
 
 test "a dike three tiles upwind is lost in the corner's place, with no question" {
   tab = open_farm_with_breakwater(6)
-  expect text_of(tab, "#purse") == "ƒ123"
+  expect text_of(tab, "#purse") == "ƒ123" and forecast(tab) == ([village - 6], [village - 6])
+  expect text_of(tab, "#advice") == "Win another ring"
   tab.click(pass)
   expect year_acres_and_purse(tab) == "1640 | ƒ184 | 18" and dikes_drawn(tab) == 18
 }
@@ -203,6 +258,7 @@ test "a dike four tiles upwind shelters nothing" {
 test "fields that stand the storm get their arrows, and sink with no question" {
   tab = open_farm([:wait, first_ring, :wait, :wait, :work(:stone, northeastern_dikes)])
   expect text_of(tab, "#purse") == "ƒ229" and marked(tab, "sinking") == first_fields
+  expect forecast(tab) == nothing
   tab.click(pass)
   expect year_acres_and_purse(tab) == "1670 | ƒ290 | 0"
 }
@@ -220,7 +276,11 @@ const old_farm: List<Move> = [face_the_west, Move.wait]
   + [Move.wait, Move.wait, Move.work(:stone, northeastern_dikes), Move.wait, Move.wait, Move.wait]
 
 test "the last storm decides the last harvest" {
-  expect text_of(open_farm([face_the_west, Move.wait] + longer_chain), "#purse") == "ƒ147"
+  early = open_farm([face_the_west, Move.wait] + longer_chain)
+  expect text_of(early, "#purse") == "ƒ147"
+  for _ in 0..2 { early.click(pass) }
+  expect marked(early, "would-break") == northeastern_dikes[1..]
+
   tab = open_farm(old_farm)
   expect year_acres_and_purse(tab) == "1690 | ƒ402 | 18"
   tab.click(pass)
@@ -238,15 +298,18 @@ test "the last storm decides the last harvest" {
     == "You won 18 acres from the sea, in 1 ring. The last harvest was ƒ57."
 }
 
+const no_storms = "This game was begun before there were storms. A new game would have them."
+
 test "a finished game from before the storms opens as it was left" {
   tab = open_old_save(sample_game.moves)
-  expect text_of(tab, "#rank") == "A small country"
+  expect text_of(tab, "#rank") == "A small country" and text_of(tab, "#weather") == no_storms
   expect text_of(tab, "#verdict")
     == "You won 177 acres from the sea, in 7 rings. The last harvest was ƒ294."
 }
 
 test "an unfinished one goes on with no storms or Stone, which the next game has" {
   tab = open_old_save(sample_game.moves[..18])
+  expect forecast(tab) == nothing and text_of(tab, "#weather") == no_storms
   for key in ["2", "6"] { tab.press(key) }
   expect not tab.is_visible("Stone") and text_of(tab, "[aria-pressed=true] b") == "Ditch"
   tab.click(pass)
@@ -256,6 +319,7 @@ test "an unfinished one goes on with no storms or Stone, which the next game has
 
   for button in ["New game", "Same coast", "Stone"] { tab.click(button) }
   expect text_of(tab, "[aria-pressed=true] b") == "Stone"
+  expect text_of(tab, "#weather") == "Next storm: 1630s, from the west."
   tab.click("Undo")
   expect year_acres_and_purse(tab) == "1640 | ƒ110 | 57"
   expect not tab.is_visible("Stone") and text_of(tab, "[aria-pressed=true] b") == "Dike"

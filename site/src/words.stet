@@ -3,10 +3,17 @@ import ./rules/breach { Breach }
 import ./rules/building { Refusal, Tool }
 import ./rules/grid { Spot }
 import ./rules/plan { Plan }
+import ./rules/storm { Storm }
 import ./rules/water { Water }
+
+pub fn dikes(count: Int) -> Text { count.with_noun("dike", "dikes") }
 
 // A tile is an acre.
 pub fn acres(count: Int) -> Text { count.with_noun("acre", "acres") }
+
+pub fn winds(storm: Storm) -> Text {
+  "from the {storm.winds.map(wind => Text(wind.name)).join(" and the ")}"
+}
 
 pub table how_to_use(tool: Tool?) -> Str {
   none          => "Each number is how many mills that tile needs. Zoom in, and drag to look around."
@@ -35,7 +42,7 @@ pub fn explain(refusal: Refusal) -> Text {
 pub fn summary(plan: Plan) -> Text {
   count = plan.changes.size
   work = match plan.tool {
-    :dike => "{count.with_noun("dike", "dikes")} for ƒ{plan.cost}."
+    :dike => "{dikes(count)} for ƒ{plan.cost}."
     :ditch => "{count.with_noun("ditch", "ditches")} for ƒ{plan.cost}."
     :mill => match plan.outcome.lift(plan.changes[0]) {
       some(number) => "Mill {number} of its chain, for ƒ{plan.cost}."
@@ -46,7 +53,7 @@ pub fn summary(plan: Plan) -> Text {
     } else {
       "Dig this away."
     }
-    :stone => "Stone on {count.with_noun("dike", "dikes")} for ƒ{plan.cost}."
+    :stone => "Stone on {dikes(count)} for ƒ{plan.cost}."
   }
 
   var parts: List<Text> = [work]
@@ -61,7 +68,7 @@ pub fn summary(plan: Plan) -> Text {
 pub fn breach_warning(breach: Breach) -> Text {
   flood = flood_warning(breach.floods, breach.outcome)
   if breach.storm_breaks.is_empty() { return flood }
-  "The storm would break {breach.storm_breaks.size.with_noun("dike", "dikes")}. {flood}"
+  "The storm would break {dikes(breach.storm_breaks.size)}. {flood}"
 }
 
 pub fn flood_warning(floods: [Spot], outcome: Water) -> Text {

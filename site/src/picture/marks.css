@@ -4,6 +4,10 @@ path { stroke-linecap: round; stroke-linejoin: round }
 .would-flood { fill: #d3123a; fill-opacity: 0.7; stroke: #ffe2d9; stroke-width: 1.5 }
 .unchained { fill: #5b21b6; fill-opacity: 0.8; stroke: #eadcff }
 .wave, .link { fill: none; stroke: #fff; stroke-width: 2 }
+.edge { fill: none; stroke: #0b3d91; stroke-width: 2.2 }
+.drop { fill: #1565e0; stroke: #fff; stroke-width: 1.5 }
+.would-break { fill: #ffe14d; stroke: #0d2a5c; stroke-width: 2 }
+.bolt { fill: #0d2a5c; stroke: none }
 .sketch { fill: none; opacity: 0.8 }
 .sketch-dike { stroke: #fff3c9; stroke-width: 20 }
 .sketch-stone { stroke: #dde2e8; stroke-width: 28 }

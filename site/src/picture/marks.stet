@@ -23,6 +23,22 @@ pub view SinkingArrow(water: Water, spot: Spot) {
   <path class="sinking" transform={place(water, spot)} d="M-2.5 3h5v6h4.5L0 17-7 9h4.5Z"/>
 }
 
+// Unlike a flood mark, the forecast fills no tile, so the fields can still be read.
+pub view StormMarks(water: Water, breaks: List<Spot>, floods: List<Spot>) {
+  for spot in floods {
+    <g class="forecast" transform={place(water, spot)}>
+      <path class="edge" d={hexagon}/>
+      <path class="drop" d="M-14-13q5 7 5 10a5 5 0 0 1-10 0q0-3 5-10"/>
+    </g>
+  }
+  for spot in breaks {
+    <g class="would-break" transform={place(water, spot)}>
+      <circle r="12"/>
+      <path class="bolt" d="M3-9-6 2h5l-2 7 9-11H1Z"/>
+    </g>
+  }
+}
+
 pub view Depths(water: Water) {
   for spot in land.spots_of(water.tiles, :flat) {
     if water.tiles[spot].work is :nothing | :ditch {

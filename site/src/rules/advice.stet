@@ -1,12 +1,14 @@
 // Picks the one thing that the player most needs to hear.
 import ./building { mill_price }
+import ./forecast { Forecast }
 import ./game { Game, decade_count }
-import ./grid { all_spots, spots_where }
+import ./grid { Spot, all_spots, spots_where }
 import ./water { Water }
 
 pub type Advice =
   | close_a_ring
   | mend_the_dike
+  | storm_would_drown(acres: Int)
   | connect_the_mill
   | build_a_mill
   | fields_sank(acres: Int)
@@ -20,10 +22,21 @@ pub type Advice =
 const largest_puddle = 2
 
 pub fn advise(now: Game) -> Advice {
+  // If the storm would flood a dry acre, only the sea that's in the fields already comes first.
+  spec today = Water(now.tiles)
+  spec is_sea_in = any spot: Spot { today.is_tidal(spot) and now.tiles[spot].age > 0 }
+  claim (result is :storm_would_drown(_))
+    == (not is_sea_in and any spot: Spot {
+      today.is_drained(spot) and Water(now.after_storm().tiles).covers(spot)
+    })
+
   water = Water(now.tiles)
   if all_spots.any(spot => water.is_tidal(spot) and now.tiles[spot].age > 0) {
     return :mend_the_dike
   }
+
+  at_risk = Forecast(now).lost_acres
+  if not at_risk.is_empty() { return :storm_would_drown(at_risk.size) }
 
   // Most problems take a mill to put right, so they can wait until there's one to be had.
   if (now.purse >= mill_price or has_idle_mill(water)) and problem(now, water) is some(found) {

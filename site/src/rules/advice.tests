@@ -1,4 +1,5 @@
 import ./helpers { bare_flat, middle, ringed_flat }
+import ./land
 
 test "the advice follows a first polder through its life" {
   expect advise(Game(bare_flat(1))) == :close_a_ring
@@ -31,4 +32,18 @@ test "an empty purse means waiting, unless no decade is left in which to spend t
   expect advise(now) == :gather_the_harvest
   for _ in 0..9 { now = now.after(:wait) }
   expect advise(now.after(:work(:dike, grid.ring_around(middle, 5)))) == :last_decade
+}
+
+test "a storm that would drown fields comes before all but the sea that's in others already" {
+  var tiles = ringed_flat(1, 2)
+  for spot in grid.ring_around(middle + 6, 1) { tiles[spot].work = :dike }
+  var now = Game(tiles, purse: 0, rules: :stormy).after(:wait)
+  now = now.after(:work(:mill, [middle + 2, middle + 7])).after(:wait)
+  expect advise(now) == :win_more_land
+
+  now = now.after(:wait)
+  expect advise(now) == :storm_would_drown(7 + 1)
+  penniless = now.after(:work(:ditch, land.spots_of(tiles, :flat)[..60]))
+  expect penniless.purse < 2 and advise(penniless) == :storm_would_drown(7 + 1)
+  expect advise(now.after(:work(:remove, [middle + 30]))) == :mend_the_dike
 }

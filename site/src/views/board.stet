@@ -3,7 +3,7 @@ import extra/zoomable { Zoom, Zoomable }
 import ../hand
 import ../picture/layout { Point }
 import ../picture/marks {
-  Chain, Cursor, Depths, FloodMarks, PlanMarks, SinkingArrow, SuggestedRing,
+  Chain, Cursor, Depths, FloodMarks, PlanMarks, SinkingArrow, StormMarks, SuggestedRing,
 }
 import ../picture/scene { Scene }
 import ../rules/coast
@@ -135,6 +135,13 @@ pub view Board() {
 }
 
 view Marks() {
+  if not hand.is_asking {
+    <StormMarks
+      water={session.waters}
+      breaks={if hand.tool == :stone { session.weak_dikes } else { session.outlook.breaks }}
+      floods={session.outlook.floods}
+    />
+  }
   if hand.tool is none {
     if hand.cursor is some(spot) { <Chain water={session.waters} spot={spot}/> }
     <Depths water={session.waters}/>

@@ -9,6 +9,7 @@ import ../rules/country { rank_for }
 import ../rules/game { decade_count, year_of }
 import ../session
 import ../words { acres }
+import ./weather { Weather }
 
 table Edition | label: Str {
   rings       | "Rings"
@@ -39,6 +40,7 @@ pub view Ending() {
   <aside>
     <Verdict/>
     <RingList pointed_at={edit @pointed_at}/>
+    <Weather/>
     <div class="again">
       <button class="primary" on.click={session.start_on_new_coast()}>"Try a new coast"</button>
       <button on.click={session.start_again()}>"Same coast again"</button>

@@ -4,6 +4,7 @@ import ./ledger { Harvest, Ledger, NextDecade, Standing }
 import ./reeve { Reeve }
 import ./survey { Survey }
 import ./tools { Tools }
+import ./weather { Weather }
 
 pub view Playing() {
   <main>
@@ -13,6 +14,7 @@ pub view Playing() {
   </main>
   <aside>
     <Ledger/>
+    <Weather/>
     <Reeve/>
     <Survey/>
     <Standing/>

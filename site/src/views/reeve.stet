@@ -9,7 +9,7 @@ pub view Reeve() {
 
   <section
     class="reeve"
-    class.urgent={session.counsel is :mend_the_dike | :fields_sank(_)}
+    class.urgent={session.counsel is :mend_the_dike | :storm_would_drown(_) | :fields_sank(_)}
     aria-live="polite"
   >
     <h2 id="advice">{title}</h2>
@@ -27,6 +27,10 @@ fn wording(advice: Advice) -> (Text, Text) {
     :mend_the_dike => (
       "The sea is in your fields",
       "Close the gap before the decade ends, or their tulips and cottages will be lost.",
+    )
+    :storm_would_drown(count) => (
+      "The storm would drown {acres(count)}",
+      "Dikes with a bolt would break, and tiles with a drop would flood. Face those dikes with Stone, or shelter them behind another.",
     )
     :connect_the_mill => (
       "A mill is standing idle",
