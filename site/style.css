@@ -21,7 +21,7 @@ h2 { font-family: var(--font-heading) }
 h1 { flex: 1; margin: 0; color: var(--delft); font-size: 1.55rem; font-style: italic }
 
 main { grid-area: map; display: grid; grid-template: minmax(0, 1fr) auto auto / minmax(0, 1fr); padding-bottom: 14px; overflow: hidden; background: var(--sea) }
-.stage { display: grid; place-items: center; container-type: size }
+.stage { position: relative; display: grid; place-items: center; container-type: size }
 
 aside { grid-area: side; display: flex; flex-direction: column; gap: 14px; padding: 0 20px 16px; overflow-y: auto; background: var(--paper) }
 

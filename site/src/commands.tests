@@ -1,6 +1,7 @@
 import test_tabs { BrowserTab, css, open_tab }
 import ./player { first_mill, first_ring, hold, marked, open_game, text_of }
 import ./rules/coast { village }
+import ./rules/game { Rules }
 
 with test_tabs
 
@@ -95,9 +96,27 @@ test "the rules can be read and put away" {
   expect tab.count(css("dialog")) == 0
 }
 
+test "the rules teach storms, and list Stone's key only in a game that has it" {
+  rules = each(Rules.all)
+  tab = open_game([], rules: rules)
+  tab.click("How to play")
+  expect tab.has_text(
+    css("dialog"),
+    "in the 1630s from the west, then in the 1660s from the northeast",
+  )
+  expect tab.has_text(css("dialog"), "It costs ƒ5 a dike")
+  expect tab.has_text(css("dl.shortcuts"), "Stone") == (rules == :stormy)
+  expect tab.has_text(css("dialog"), "A new game would have them.") == (rules == :calm)
+}
+
 test "pressing things at random breaks nothing" {
   set_time_limit(120s)
-  tab = open_game([first_ring, first_mill])
+  tab = if each(true, false) {
+    open_game([first_ring, first_mill])
+  } else {
+    open_game(player.farm, rules: :stormy)
+  }
+
   tab.run_random_steps(40)
   expect tab.count(css("#rank")) == 1
 }

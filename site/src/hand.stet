@@ -29,7 +29,7 @@ pub live tool: Tool? = if @chosen is some(held) and not session.now.rules.offers
 pub var cursor: Spot? = none
 var gesture = Gesture.resting
 
-// Where the last work was done, from which the water is seen to come or go.
+// Where the last work was done or a dike broke, from which the water is seen to come or go.
 pub var last_worked: Spot = coast.village
 
 // Dikes, ditches and stone are drawn in lines. The other tools work on the one tile where they're
@@ -121,6 +121,7 @@ pub fn pass_decade() {
 }
 
 pub fn confirm() {
+  if @held_breach?.storm_breaks.first() is some(dike) { @last_worked = dike }
   if plan_in_question() is some(planned) { carry_out(planned) }
   if step_in_question() is some((way, held)) {
     session.step(way, held.from, held.to)

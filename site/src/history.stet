@@ -17,7 +17,9 @@ pub live all_rings = country.rings(session.waters)
 pub live rings_so_far = @all_rings.filter(ring => ring.decade <= @decade)
 live all_labels = labels.place(@all_rings, session.now.tiles)
 pub live labels_so_far = @all_labels.filter(label => label.part.decade <= @decade)
-pub live waters_then = Water(session.log.during(@decade).tiles)
+live game_then = session.log.during(@decade)
+pub live waters_then = Water(@game_then.tiles)
+pub live storm_then = @game_then.storm_due()
 
 pub action play_back() {
   restart if running

@@ -11,6 +11,8 @@ pub fn dikes(count: Int) -> Text { count.with_noun("dike", "dikes") }
 // A tile is an acre.
 pub fn acres(count: Int) -> Text { count.with_noun("acre", "acres") }
 
+pub const no_storms = "This game was begun before there were storms. A new game would have them."
+
 pub fn winds(storm: Storm) -> Text {
   "from the {storm.winds.map(wind => Text(wind.name)).join(" and the ")}"
 }

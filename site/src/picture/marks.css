@@ -8,6 +8,8 @@ path { stroke-linecap: round; stroke-linejoin: round }
 .drop { fill: #1565e0; stroke: #fff; stroke-width: 1.5 }
 .would-break { fill: #ffe14d; stroke: #0d2a5c; stroke-width: 2 }
 .bolt { fill: #0d2a5c; stroke: none }
+.foam { fill: #ffffff88; stroke: #fff; stroke-width: 4; stroke-dasharray: 5 6; animation: burst 0.8s ease-out 3 }
+.clods { stroke: #457a3c; stroke-width: 6 }
 .sketch { fill: none; opacity: 0.8 }
 .sketch-dike { stroke: #fff3c9; stroke-width: 20 }
 .sketch-stone { stroke: #dde2e8; stroke-width: 28 }
@@ -18,4 +20,5 @@ path { stroke-linecap: round; stroke-linejoin: round }
 .sinking { fill: #ffb020; stroke: #5c3200; stroke-width: 1.3 }
 .suggestion { fill: none; stroke: #1d4788; stroke-width: 5; stroke-linecap: round; stroke-dasharray: 0 12; animation: march 1s linear infinite }
 
+@keyframes burst { from { scale: 0.3 } 70% { scale: 1.6 } }
 @keyframes march { to { stroke-dashoffset: -12 } }

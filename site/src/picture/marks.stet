@@ -39,6 +39,14 @@ pub view StormMarks(water: Water, breaks: List<Spot>, floods: List<Spot>) {
   }
 }
 
+// The foam where a storm has just taken a dike.
+pub view Wreck(water: Water, spot: Spot) {
+  <g class="wreck" transform={place(water, spot)}>
+    <ellipse class="foam" rx="20" ry="14"/>
+    <path class="clods" d="M-9-3h3M2-6h2M7 3h2M-3 5h1"/>
+  </g>
+}
+
 pub view Depths(water: Water) {
   for spot in land.spots_of(water.tiles, :flat) {
     if water.tiles[spot].work is :nothing | :ditch {

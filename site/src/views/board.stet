@@ -3,12 +3,13 @@ import extra/zoomable { Zoom, Zoomable }
 import ../hand
 import ../picture/layout { Point }
 import ../picture/marks {
-  Chain, Cursor, Depths, FloodMarks, PlanMarks, SinkingArrow, StormMarks, SuggestedRing,
+  Chain, Cursor, Depths, FloodMarks, PlanMarks, SinkingArrow, StormMarks, SuggestedRing, Wreck,
 }
 import ../picture/scene { Scene }
 import ../rules/coast
 import ../rules/grid { Spot }
 import ../session
+import ../strike
 import ./following { pan_to_tile }
 
 // The map can slide out from under a resting pointer, which mustn't take the keys' cursor away.
@@ -135,6 +136,9 @@ pub view Board() {
 }
 
 view Marks() {
+  if strike.latest is some(struck) {
+    for spot in struck.breaks { <Wreck water={session.waters} spot={spot}/> }
+  }
   if not hand.is_asking {
     <StormMarks
       water={session.waters}

@@ -3,13 +3,14 @@ import widgets/tabs
 import ../commands
 import ../history
 import ../picture/atlas { Atlas }
+import ../picture/gale { Gale }
 import ../picture/scene { Scene }
 import ../rules/coast
 import ../rules/country { rank_for }
 import ../rules/game { decade_count, year_of }
 import ../session
 import ../words { acres }
-import ./weather { Weather }
+import ./weather { Striking, Weather }
 
 table Edition | label: Str {
   rings       | "Rings"
@@ -34,6 +35,8 @@ pub view Ending() {
       } else {
         <div class="board"><Scene water={history.waters_then} origin={coast.village}/></div>
       }
+      if history.storm_then is some(storm) { <Gale key={storm.decade} storm={storm}/> }
+      <Striking/>
     </tabs.Panel>
     <Timeline edition={edit @edition}/>
   </main>

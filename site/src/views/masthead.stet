@@ -2,9 +2,12 @@ import icons { Icon }
 import widgets/dialog { Dialog }
 import widgets/shortcuts
 import ../commands
-import ../rules/building { dike_price }
+import ../rules/building { dike_price, stone_price }
 import ../rules/farming { Crop }
+import ../rules/game { year_of }
+import ../rules/storm
 import ../session
+import ../words
 
 type Notice = help | new_game
 
@@ -61,6 +64,10 @@ view NewGame(on.close) {
   </Dialog>
 }
 
+fn storm_list() -> Text {
+  storm.storms.map(next => "in the {year_of(next.decade)}s {words.winds(next)}").join(", then ")
+}
+
 view Help(on.close) {
   <Dialog class="help" aria-label="The rules" on.close={on.close()}>
     <h2 tabindex="-1" autofocus>"Dry land takes a wall, and somewhere to send the water"</h2>
@@ -90,7 +97,20 @@ view Help(on.close) {
         "Dry land sinks a level every thirty years. You have until 1700, and are judged by your "
         "last harvest."
       </li>
+      <li>
+        <b>"Stand the storms. "</b>
+        "They come {storm_list()}. A storm breaks each dike that has {storm.fetch} tiles of tidal "
+        "water straight upwind, so a dune or another dike is shelter. It strikes before the "
+        "harvest, and drowned land pays nothing."
+      </li>
+      <li>
+        <b>"Face dikes with stone. "</b>
+        "It costs ƒ{stone_price} a dike, and a faced dike never breaks. Choose Stone to see a bolt "
+        "on each dike that the next storm would break. In a storm's own turn, a drop marks each "
+        "tile that it would flood."
+      </li>
     </ol>
+    if session.now.rules == :calm { <p><b>{words.no_storms}</b></p> }
     <p>"On the map, the arrow keys move, and Enter begins and ends a line or places a mill."</p>
     <shortcuts.Sheet commands={commands.offered}/>
     <footer><button class="primary" on.click={on.close()}>"Back to the flat"</button></footer>

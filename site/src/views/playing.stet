@@ -4,11 +4,11 @@ import ./ledger { Harvest, Ledger, NextDecade, Standing }
 import ./reeve { Reeve }
 import ./survey { Survey }
 import ./tools { Tools }
-import ./weather { Weather }
+import ./weather { Striking, Weather }
 
 pub view Playing() {
   <main>
-    <div class="stage"><Board/></div>
+    <div class="stage"><Board/><Striking/></div>
     <Hint/>
     <Tools/>
   </main>
