@@ -327,13 +327,49 @@ test "an unfinished one goes on with no storms or Stone, which the next game has
 
 test "all six tools fit a phone, side by side" {
   set_time_limit(120s)
-  width = each(320, 360)
+  (width, height) = each((320, 640), (360, 740), (667, 375), (844, 390))
   tab = open_farm()
-  tab.resize(width, 740)
+  tab.resize(width, height)
   tools = tab.bounding_boxes(css(".tool"))
   expect tools.size == 6 and not tab.overflows_horizontally(css("html"))
   for i, label in tab.bounding_boxes(css(".tool span")) {
     expect tools[i].y == tools[0].y and tools[i].width >= 44.0
     expect tools[i].x <= label.x and label.x + label.width <= tools[i].x + tools[i].width
+  }
+}
+
+// The first ring has sunk, and its second lift is through a pocket to the east that has no stone.
+// A dune shelters all but the pocket's two northern dikes from the second storm.
+const ring_and_pocket: List<Move> = [
+  first_ring,
+  player.first_mill,
+  :wait,
+  :wait,
+  :wait,
+  face_the_west,
+  :work(:dike, grid.ring_around(village + 4, 1)),
+  :work(:ditch, [village + 4]),
+  :work(:mill, [village + 5]),
+  :wait,
+  :work(:ditch, [village + 2]),
+  :work(:mill, [village + 1]),
+  :wait,
+  :wait,
+  :work(:stone, northeastern_dikes),
+]
+
+test "a storm's question tells the sea from a lost chain too, and fits between the map and the tools" {
+  set_time_limit(120s)
+  tab = open_game(ring_and_pocket, rules: :stormy)
+  tab.click(pass)
+  expect text_of(tab, "#warning")
+    == "The storm would break 2 dikes. The sea would flood 2 of the marked tiles, and the other 18 would lose their chain of mills."
+  expect marked(tab, "would-flood:has(.wave)") == [227, 228]
+    and marked(tab, "unchained") == first_fields
+  for (width, height) in [(1280, 720), (960, 600), (844, 390), (640, 800), (360, 740), (320, 640)] {
+    tab.resize(width, height)
+    question = tab.bounding_box(css(".question"))
+    expect not tab.bounding_boxes(css(".window, .tools")).any(box => box.overlaps(question))
+    expect not tab.overflows_horizontally(css("html"))
   }
 }

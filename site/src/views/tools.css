@@ -6,6 +6,13 @@
 .picture { width: 36px; height: 36px }
 .extras { display: flex; align-items: center; padding-inline: 4px }
 
+/* Here the map is too narrow for a row of six tools at their full size. */
+@media (640px <= width < 800px) or (960px <= width < 1140px) {
+  .tools { gap: 0 }
+  .tool { gap: 3px; padding-inline: 3px 6px }
+  .picture { width: 26px; height: 26px }
+}
+
 @media (width < 640px) {
   .tools { justify-self: stretch; gap: 0 }
   .tool { flex: 1 1 0; flex-direction: column; gap: 0; padding: 4px 0 }
