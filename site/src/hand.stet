@@ -148,7 +148,7 @@ fn step_in_question() -> (Way, Breach)? {
   if @gesture is :held_step(way, held) { (way, held) } else { none }
 }
 
-// They do for ten years too.
+// So do those for a storm, if the breach is for letting just these ten years pass.
 fn decade_in_question() -> Breach? {
   claim if result is some(held) {
     @is_asking and @held_breach == held and held.to.follows(held.from, :wait)

@@ -31,12 +31,17 @@ pub fn advise(now: Game) -> Advice {
     })
 
   water = Water(now.tiles)
-  if all_spots.any(spot => water.is_tidal(spot) and now.tiles[spot].age > 0) {
+  drowning = spots_where(spot => water.is_tidal(spot) and now.tiles[spot].age > 0)
+  if not drowning.is_empty() {
+    prove drowning.has(drowning[0])
     return :mend_the_dike
   }
 
   at_risk = Forecast(now).lost_acres
-  if not at_risk.is_empty() { return :storm_would_drown(at_risk.size) }
+  if not at_risk.is_empty() {
+    prove at_risk.has(at_risk[0])
+    return :storm_would_drown(at_risk.size)
+  }
 
   // Most problems take a mill to put right, so they can wait until there's one to be had.
   if (now.purse >= mill_price or has_idle_mill(water)) and problem(now, water) is some(found) {

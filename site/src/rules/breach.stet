@@ -46,9 +46,9 @@ spec fn marks_exactly(now: Game, next: Game, marked: [Spot]) -> Bool {
   }
 }
 
-// The game whose flood is asked about. For ten years that's the storm's, and not what sinks later.
-spec fn breached(from: Record, to: Record) -> Game {
-  if to.follows(from, :wait) { from.replay().after_storm() } else { to.replay() }
+// For ten years the marks are the storm's flood, and not what sinks later.
+spec fn marks_the_storm(now: Game, marked: [Spot]) -> Bool {
+  now.after_storm() returns _ and marks_exactly(now, now.after_storm(), marked)
 }
 
 // An Undo, a Redo or ten years that would be a breach, with the tiles to mark.
@@ -60,14 +60,23 @@ pub type Breach {
   // The dikes that the storm breaks. A stroke has none.
   pub readonly storm_breaks: List<Spot> = [],
 }
-  claim marks_exactly(@from.replay(), breached(@from, @to), @floods)
+  claim if @to.follows(@from, :wait) {
+    marks_the_storm(@from.replay(), @floods)
+  } else {
+    marks_exactly(@from.replay(), @to.replay(), @floods)
+  }
 
 pub fn Breach.between(from: Replayed, to: Record) -> Breach? {
   claim (result is not none) == is_breach(from.record, to)
   claim if result is some(found) {
     found.from == from.record
       and found.to == to
-      and found.outcome.tiles == breached(from.record, to).tiles
+      and found.outcome.tiles
+        == (if to.follows(from.record, :wait) {
+          from.game.after_storm().tiles
+        } else {
+          to.replay().tiles
+        })
   }
 
   if to == from.record.after(:wait) { return by_storm(from, to) }
@@ -85,6 +94,7 @@ pub fn Breach.between(from: Replayed, to: Record) -> Breach? {
 
 fn by_storm(from: Replayed, to: Record) -> Breach? {
   proved require to.follows(from.record, :wait)
+  claim (result is not none) == is_breach_by_storm(from.record, to)
 
   storm = Forecast(from.game)
   if storm.lost_acres.is_empty() { return none }

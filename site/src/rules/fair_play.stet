@@ -63,7 +63,7 @@ pub spec fn is_struck(before: Game, after: Game) -> Bool {
 
 // The winds are the west in the 1630s, the northeast in the 1660s, and both the northwest and the
 // southwest in the 1690s. Columns are half a tile wide, and run east, and rows run south.
-pub spec fn is_exposed(now: Game, spot: Spot) -> Bool {
+spec fn is_exposed(now: Game, spot: Spot) -> Bool {
   now.rules == :stormy and match now.decade {
     3 => faces_open_water(now.tiles, spot, -2, 0)
     6 => faces_open_water(now.tiles, spot, 1, -1)
@@ -73,7 +73,7 @@ pub spec fn is_exposed(now: Game, spot: Spot) -> Bool {
 }
 
 // Whether the tide reaches each of the next three tiles in this direction that's on the map.
-spec fn faces_open_water(tiles: Land, spot: Spot, east: Int, south: Int) -> Bool {
+pub spec fn faces_open_water(tiles: Land, spot: Spot, east: Int, south: Int) -> Bool {
   (column, row) = (column_of(spot), row_of(spot))
   is_open(tiles, column + east, row + south)
     and is_open(tiles, column + 2 * east, row + 2 * south)

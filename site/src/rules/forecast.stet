@@ -51,5 +51,7 @@ pub proof fn ten_years_go_as_foretold(now: Game, spot: Spot) {
   claim foretold.breaks.has(spot) == (next.tiles[spot].work != now.tiles[spot].work)
   claim next.purse == now.purse + farming.harvest(foretold.outcome)
 
-  water.the_same_works_keep_the_same_levels(foretold.outcome, Water(next.tiles))
+  if now.after(:wait) returns _ and Forecast(now) returns _ and Water(next.tiles) returns _ {
+    water.the_same_works_keep_the_same_levels(foretold.outcome, Water(next.tiles))
+  }
 }

@@ -86,6 +86,15 @@ pub fn Game.next_storm(self) -> Storm? {
 
 // The storm that strikes when this decade passes.
 pub fn Game.storm_due(self) -> Storm? {
+  claim (result is not none) == (@rules == :stormy and @decade is 3 | 6 | 9)
+  claim if result is some(storm) {
+    match @decade {
+      3 => storm.winds == [:west]
+      6 => storm.winds == [:northeast]
+      else => storm.winds == [:northwest, :southwest]
+    }
+  }
+
   storm = try @next_storm()
   if storm.decade == @decade { storm } else { none }
 }
@@ -147,7 +156,7 @@ pub fn Game.sinking(self) -> List<Spot> {
   // That's the land which sinks when its chain has no mill to spare.
   claim every spot: Spot {
     result.has(spot)
-      == (today.is_drained(spot)
+      == (not today.covers(spot)
         and next.tiles[spot].depth > @tiles[spot].depth
         and @tiles[spot].depth == struck.level(spot))
   }
@@ -156,7 +165,7 @@ pub fn Game.sinking(self) -> List<Spot> {
   spared = Water(@after_storm().tiles)
   later = Water(@after(:wait).tiles)
   proof water.the_same_works_keep_the_same_levels(spared, later)
-  spots_where(spot => now.is_drained(spot) and spared.is_drained(spot) and later.covers(spot))
+  spots_where(spot => not now.covers(spot) and not spared.covers(spot) and later.covers(spot))
 }
 
 // The decade by whose start this tile will have sunk again, if it's kept dry and there's time.

@@ -45,6 +45,10 @@ pub fn row_of(spot: Spot) -> Int { 2 * spot / (short_row + long_row) }
 pub fn column_of(spot: Spot) -> Int { 2 * spot % (short_row + long_row) }
 
 pub fn spot_at(column: Int, row: Int) -> Spot? {
+  claim every spot: Spot {
+    (result == spot) == (column_of(spot) == column and row_of(spot) == row)
+  }
+
   if not (0 <= column < short_row + long_row) or (column + row) % 2 != 0 { return none }
   Spot.of((row * (short_row + long_row) + column) / 2)
 }

@@ -1,4 +1,5 @@
 // When the storms come, and which dikes they break.
+import ./fair_play { faces_open_water }
 import ./grid { Spot, column_of, row_of, spot_at, spots_where }
 import ./water { Water }
 
@@ -23,6 +24,12 @@ pub const fetch = 3
 
 // The dikes that this storm would break, with the tide as it stands.
 pub fn Storm.breaks(self, water: Water) -> List<Spot> {
+  claim every spot: Spot {
+    result.has(spot)
+      == (water.tiles[spot].work is :dike | :mill_on_dike
+        and any wind in @winds { faces_open_water(water.tiles, spot, wind.columns, wind.rows) })
+  }
+
   spots_where(
     spot => water.tiles[spot].work is :dike | :mill_on_dike
       and @winds.any(wind => wind.has_a_run_at(water, spot))
@@ -30,6 +37,8 @@ pub fn Storm.breaks(self, water: Water) -> List<Spot> {
 }
 
 fn Wind.has_a_run_at(self, water: Water, spot: Spot) -> Bool {
+  claim result == faces_open_water(water.tiles, spot, @columns, @rows)
+
   for away in 1..=fetch {
     // Beyond the map is open sea.
     upwind = spot_at(column_of(spot) + away * @columns, row_of(spot) + away * @rows) else continue

@@ -30,7 +30,8 @@ pub view Weather() {
   }
 }
 
-// This lies over the map as a storm strikes. The news gives way to a question, whose marks it could hide.
+// This lies over the map as a storm strikes. The news gives way to a question, whose marks it could
+// hide.
 pub view Striking() {
   if strike.latest?.storm is some(storm) { <Gale storm={storm}/> }
   <div class="news" role="status">
