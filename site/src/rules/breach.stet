@@ -79,7 +79,19 @@ pub fn Breach.between(from: Replayed, to: Record) -> Breach? {
         })
   }
 
-  if to == from.record.after(:wait) { return by_storm(from, to) }
+  if to == from.record.after(:wait) {
+    prove not is_breach_by_stroke(from.record, to)
+    by_storm(from, to)
+  } else {
+    prove not to.follows(from.record, :wait)
+    by_stroke(from, to)
+  }
+}
+
+fn by_stroke(from: Replayed, to: Record) -> Breach? {
+  proved require not to.follows(from.record, :wait)
+  claim (result is not none) == is_breach_by_stroke(from.record, to)
+
   if not (adds_a_stroke(from.record, to) or adds_a_stroke(to, from.record)) { return none }
   (now, next) = (from.game, to.replay())
   lost = spots_where(spot => now.tiles[spot].work.is_dike and not next.tiles[spot].work.is_dike)

@@ -215,6 +215,7 @@ pub fn Game.after(take self, move: Move) -> Game {
   if @is_over() { return self }
   match move {
     :work(tool, spots) => for count, spot in spots {
+      // So far, the stroke has done what its first tiles would do alone.
       invariant self == tile_by_tile(old self, tool, spots[..count])
 
       @work(tool, spot)
