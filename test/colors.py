@@ -5,6 +5,7 @@ import struct
 import subprocess
 import sys
 import zlib
+from concurrent.futures import ProcessPoolExecutor
 
 
 def take_photos(call):
@@ -96,15 +97,38 @@ def faults_in_playing_map(photo):
             yield f"the number of {patch['place']} is hidden: {picture.colors(patch)}"
 
 
+def faults_in_forecast(photo):
+    """Most of each field looks just as it does in a game without storms."""
+    if photo["name"] == "farm-calm":
+        return
+
+    picture, plain = Screenshot(photo["name"]), Screenshot("farm-calm")
+    unchanged = 0
+    for patch in photo["patches"]:
+        same = sum(a == b for a, b in zip(picture.colors(patch), plain.colors(patch)))
+        unchanged += same == len(patch["pixels"])
+        if 2 * same <= len(patch["pixels"]):
+            yield f"the forecast hides {patch['place']}"
+
+    if unchanged == len(photo["patches"]):
+        yield "the forecast doesn't show"
+
+
 checks = {
     "photos.last_maps()": faults_in_last_map,
     "photos.flood_question()": faults_in_marks,
     "photos.playing_map()": faults_in_playing_map,
+    "photos.forecast()": faults_in_forecast,
 }
-faults = [
-    f"{photo['name']}.png: {fault}"
-    for call, faults_in in checks.items()
-    for photo in take_photos(call)
-    for fault in faults_in(photo)
-]
-sys.exit("\n".join(faults) or 0)
+
+
+def faults_of(call, photo):
+    return [f"{photo['name']}.png: {fault}" for fault in checks[call](photo)]
+
+
+if __name__ == "__main__":
+    # Reading a screenshot is slow, so that goes on while the next are being taken.
+    with ProcessPoolExecutor() as pool:
+        jobs = [pool.submit(faults_of, call, photo) for call in checks for photo in take_photos(call)]
+        faults = [fault for job in jobs for fault in job.result()]
+    sys.exit("\n".join(faults) or 0)

@@ -2,9 +2,9 @@
 import json { Json }
 import test_tabs { BoundingBox, css }
 import ./picture/layout { Point }
-import ./player { first_mill, first_ring, marked, open_game, patchwork, use_tool }
+import ./player { farm, first_mill, first_ring, marked, open_game, patchwork, use_tool }
 import ./rules/coast { village }
-import ./rules/game { Move }
+import ./rules/game { Move, Rules }
 import ./rules/grid { Spot }
 import ./rules/land
 import ./rules/record { Record }
@@ -173,6 +173,29 @@ pub fn playing_map() -> Text {
   })
 
   photos: List<Photo> = [Photo { name: "playing", patches, junctions }]
+  json.encode(photos)
+}
+
+// The farm's fields under a forecast, and as they'd look without one.
+pub fn forecast() -> Text {
+  var photos = List<Photo>()
+  for rules in Rules.all {
+    tab = open_game(farm, rules: rules)
+    tab.set_reduced_motion(true)
+    tab.screenshot("farm-{rules.name}")
+
+    water = Water(Record { seed: 1, moves: farm, rules }.replay().tiles)
+    board = tab.bounding_box(css("#board"))
+    patches = water.drained().map(spot => {
+      at = layout.surface(water, spot)
+      points = grid.steps.map(step => at.toward(layout.center(spot + step), 0.25))
+      Patch { place: "tile {spot}", shows: "field", pixels: on_board(board, points) }
+    })
+
+    tab.close()
+    photos.push(Photo { name: "farm-{rules.name}", patches })
+  }
+
   json.encode(photos)
 }
 
