@@ -1,5 +1,6 @@
+import random
 import ../rules/storm { Storm, Wind }
-import ./layout { Point, variety }
+import ./layout { Point }
 
 const middle = Point { x: layout.width / 2.0, y: layout.height / 2.0 }
 
@@ -30,9 +31,7 @@ pub view Gale(storm: Storm) {
 
 // Copies of a shape, over a band that's long enough to keep the map covered as it blows by.
 fn scattered(count: Int, shape: Str) -> Text {
-  copies = List.filled_by(count, i => {
-    "M{3 * variety(i + count, 1000) - 2200} {1400 * i / count - 700}{shape}"
-  })
-
-  copies.join("")
+  var rng = random.new(1), path = ""
+  for _ in 0..count { path += "M{rng.below(3000) - 2200} {rng.below(1400) - 700}{shape}" }
+  path
 }
