@@ -51,7 +51,7 @@ These are proved for every map and every move, in site/src/rules, site/src/pictu
 - **No mill lifts more than one level.** A mill draws from at most one level below any sea, ditch or mill beside it. A ditch lifts nothing, and a basin stands at the level of the mill that drains it.
 - **Exactly the tiles that would flood are picked out** before a dike is removed, or any other work is done: those that are above water now, and under it afterward. They include every dry field that the sea would have a way into. The preview's price, the tiles that it would work on and those that would drain are exact too.
 - **New work that floods is done only from the flood question,** while that's being asked, and only on the game that its marks were worked out for. No handler or task outside the question can do it, and the game that's passed on to be saved has just that one move more. A new game may be started at any time. That the marks and the question are drawn, that only "Let it flood" says yes, and that the game is then stored, unless another tab has changed it, are only tested.
-- **So is undoing or redoing a stroke, if that takes a dike away and floods a dry acre.** The question is about that very step, and picks out exactly the tiles that it floods. Every other Undo and Redo happens at once, even one that floods, as a mill's can. That's only tested, and so is that a no leaves the same steps to undo and redo.
+- **So is undoing or redoing a stroke, if that takes a dike away and floods a dry acre.** The question is about that very step, and picks out exactly the tiles that it floods. Apart from redoing a storm, every other Undo and Redo happens at once, even one that floods, as a mill's can. That's only tested, and so is that a no leaves the same steps to undo and redo.
 - **So are ten years whose storm would flood a dry acre,** whether they're new or redone. The question picks out exactly the storm's flood, on that very game. That other years pass at once, that undoing a storm does too, and the count of dikes in the question, are only tested.
 - **A storm takes every exposed dike without stone, and changes nothing else.** It comes in just the three decades, from those winds, and each dike is judged by the tide as it stood before. The harvest, the rings and sinking go by the land that it leaves.
 - **When ten years pass, exactly the tiles that the forecast or the arrows picked out go under,** and no tile has both. Just the dikes in the forecast are lost, and the harvest that's paid is the one on the forecast's land. The reeve warns of a storm exactly when it's due and would flood a dry acre, unless the sea is in a field already. Which storm the page names, and so which dikes Stone picks out in earlier turns, is only tested.

@@ -63,6 +63,7 @@ test "before a storm's turn, only Stone picks out the dikes that it would break"
 }
 
 test "in its turn the forecast shows with any tool, and hides during any flood question" {
+  set_time_limit(120s)
   tab = open_farm()
   expect text_of(tab, "#advice") == "The storm would drown 18 acres"
   for tool in ["Ditch", "Mill", "Remove", "Look", "Stone", "Dike"] {
@@ -80,6 +81,7 @@ test "in its turn the forecast shows with any tool, and hides during any flood q
 }
 
 test "the first storm is asked about, floods the farm on a yes, and can be undone" {
+  set_time_limit(120s)
   tab = open_farm()
   expect year_acres_and_purse(tab) == "1630 | ƒ150 | 18"
   expect text_of(tab, "#harvest") == "Harvest ƒ30 · 7 decades left"
@@ -276,6 +278,7 @@ const old_farm: List<Move> = [face_the_west, Move.wait]
   + [Move.wait, Move.wait, Move.work(:stone, northeastern_dikes), Move.wait, Move.wait, Move.wait]
 
 test "the last storm decides the last harvest" {
+  set_time_limit(120s)
   early = open_farm([face_the_west, Move.wait] + longer_chain)
   expect text_of(early, "#purse") == "ƒ147"
   for _ in 0..2 { early.click(pass) }

@@ -32,6 +32,9 @@ pub view Gale(storm: Storm) {
 // Copies of a shape, over a band that's long enough to keep the map covered as it blows by.
 fn scattered(count: Int, shape: Str) -> Text {
   var rng = random.new(1), path = ""
-  for _ in 0..count { path += "M{rng.below(3000) - 2200} {rng.below(1400) - 700}{shape}" }
+  for _ in 0..count {
+    path += "M{rng.below(3000) - 2200} {rng.below(1400) - 700}{shape}"
+  }
+
   path
 }
