@@ -117,6 +117,7 @@ pub fn pass_decade() {
     @gesture = :held_decade(held)
   } else {
     session.pass_decade(seen.record)
+    cancel()
   }
 }
 
