@@ -18,6 +18,7 @@ It's a page of HTML and SVG, written in Stet. Stet's pages are experimental, and
 4. **Let ten years pass,** and spend the harvest. Tulips come up beside running ditches and mills, and then cottages along the walls.
 5. **Keep it dry.** Land sinks a level every thirty years, and then needs another mill.
 6. **Stand the storms.** They come from the west in the 1630s, from the northeast in the 1660s, and from both northwest and southwest in the 1690s. Drag Stone along the dikes that are picked out, at ƒ5 each, or shelter them behind a dune or another dike.
+7. **Build again on the stumps.** A dike that a storm breaks leaves a stump, and a dike on a stump costs ƒ1.
 
 The Look tool shows every tile's depth, and drags the map when it's zoomed in. The keys 1 to 6 choose a tool, and on the map the arrows and Enter do what the pointer does. The last thousand moves can be undone, until the page is reloaded or another tab plays. If undoing or redoing a stroke would take a dike away and flood dry land, you're asked first. The browser keeps the game.
 
@@ -30,6 +31,14 @@ The Look tool shows every tile's depth, and drags the map when it's zoomed in. T
 - If it would flood a dry acre, letting those years pass asks the flood question, and so does redoing them. Undoing them is immediate.
 - A golden republic takes a harvest of ƒ275. A game that was saved before there were storms has no storms or Stone to its end, and its golden republic takes ƒ340.
 
+## Stumps
+
+- Every dike that a storm breaks leaves a stump. One that you remove leaves none.
+- A dike on a stump costs ƒ1, at any depth. It uses the stump up, and is then an ordinary dike without stone.
+- A stump stays until then. Otherwise its tile is like any other: ditches and mills come and go there at their usual prices, crops grow, and Remove finds nothing on a bare one.
+- The playing map shows every stump. While there's one, the hint on how to use Dike gives its price.
+- A game that was begun before there were stumps has none to its end, since cheaper dikes would change its purse and its land. Its help says so.
+
 ## The rules that always hold
 
 Besides the three in SPEC.md:
@@ -37,6 +46,9 @@ Besides the three in SPEC.md:
 - Taking a dike away, by Remove or by undoing or redoing a stroke, never floods a dry acre until exactly the tiles that would flood have been marked and you've said yes, on that very game.
 - When ten years pass, exactly the tiles that the forecast or the arrows picked out go under. No storm floods a dry acre until you've said yes, on that very game.
 - A storm takes every exposed dike without stone, and nothing else that you built.
+- A stump holds no water back, and shelters nothing.
+- Only a storm leaves a stump, and each is good for just one dike at ƒ1.
+- The price that the hint gives for a stroke is what you pay.
 - A saved game always opens to the same land, purse and year that you left.
 - A saved game outlasts a change of rules: it's always played by the rules that it was begun under. A save is a seed, its moves and the name of its rules. One that names none is from before the storms. Whoever changes a price, the coasts or any other rule of play has to keep today's rules for today's saves.
 
