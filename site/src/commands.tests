@@ -105,7 +105,7 @@ test "the rules teach storms, and list Stone's key only in a game that has it" {
     "in the 1630s from the west, then in the 1660s from the northeast",
   )
   expect tab.has_text(css("dialog"), "It costs ƒ5 a dike")
-  expect tab.has_text(css("dl.shortcuts"), "Stone") == (rules == :stormy)
+  expect tab.has_text(css("dl.shortcuts"), "Stone") == (rules != :calm)
   expect tab.has_text(css("dialog"), "A new game would have them.") == (rules == :calm)
 }
 

@@ -179,7 +179,7 @@ pub fn playing_map() -> Text {
 // The farm's fields under a forecast, and as they'd look without one.
 pub fn forecast() -> Text {
   var photos = List<Photo>()
-  for rules in Rules.all {
+  for rules in [Rules.calm, Rules.stormy] {
     tab = open_game(farm, rules: rules)
     tab.set_reduced_motion(true)
     tab.screenshot("farm-{rules.name}")

@@ -21,6 +21,7 @@ pub type Refusal =
 pub const ditch_price = 2
 pub const mill_price = 15
 pub const stone_price = 5
+pub const dike_on_stump_price = 1
 
 pub table dike_price(depth: Depth) -> Int {
   1    => 2
@@ -31,7 +32,7 @@ pub table dike_price(depth: Depth) -> Int {
 // A mill is refunded when it's taken down, so that a chain can be laid out again.
 pub fn price(tool: Tool, tile: Tile) -> Int {
   match tool {
-    :dike => dike_price(tile.depth)
+    :dike => if tile.has_stump { dike_on_stump_price } else { dike_price(tile.depth) }
     :ditch => ditch_price
     :mill => mill_price
     :remove => if tile.work.is_mill { -mill_price } else { 0 }

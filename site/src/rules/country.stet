@@ -17,7 +17,7 @@ pub table Rank | title: Str          | if_calm: Int | if_stormy: Int {
 }
 
 pub fn Rank.least_harvest(self, rules: Rules) -> Int {
-  if rules == :calm { @if_calm } else { @if_stormy }
+  if rules.has_storms { @if_stormy } else { @if_calm }
 }
 
 pub fn rank_for(harvest: Int, rules: Rules) -> Rank {

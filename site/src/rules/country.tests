@@ -5,7 +5,7 @@ import ./record { Record }
 import ./sample_game
 
 test "only the golden republic's harvest depends on the rules" {
-  (rules, golden) = each((Rules.calm, 340), (Rules.stormy, 275))
+  (rules, golden) = each((Rules.calm, 340), (Rules.stormy, 275), (Rules.stormy_with_stumps, 275))
   for i, least in [45, 90, 150, 220, golden] {
     expect rank_for(least - 1, rules) == Rank.all[i] and rank_for(least, rules) == Rank.all[i + 1]
     expect next_rank(least - 1, rules) == Rank.all[i + 1]

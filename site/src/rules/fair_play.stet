@@ -21,16 +21,17 @@ pub spec fn is_fair_move(before: Game, move: Move, after: Game) -> Bool {
 }
 
 // A tool changes only what stands on the flat under its stroke, so never a ring or a depth. Only
-// Remove takes a dike or its stone away, and only Stone faces one, in a game that has storms.
+// Remove takes a dike or its stone away, and only Stone faces one, in a game that has storms. No
+// tool leaves a stump, and one goes just when a dike is built on it.
 spec fn is_only_worked(before: Game, after: Game, tool: Tool, spots: [Spot]) -> Bool {
   after.decade == before.decade and every spot: Spot {
     (was, now) = (before.tiles[spot], after.tiles[spot])
-    now == Tile { ..was, work: now.work }
+    now == Tile { ..was, work: now.work, has_stump: was.has_stump and not now.work.is_dike }
       and (now.work == was.work or (spots.has(spot) and was.ground == :flat))
       and (if was.work.is_dike and tool != :remove { now.work.is_dike })
       and (if was.work.is_faced and tool != :remove { now.work.is_faced })
       and (if now.work.is_faced and not was.work.is_faced {
-        tool == :stone and before.rules == :stormy
+        tool == :stone and before.rules != :calm
       })
   }
 }
@@ -48,13 +49,17 @@ fn worked(take now: Game, tool: Tool, spot: Spot) -> Game {
 }
 
 // A storm takes every exposed dike without stone, and nothing else. Each is judged by the land as
-// it was before.
+// it was before, and leaves a stump, unless the game is from before there were any.
 pub spec fn is_struck(before: Game, after: Game) -> Bool {
   (after.rules, after.purse, after.decade) == (before.rules, before.purse, before.decade)
     and every spot: Spot {
       (was, now) = (before.tiles[spot], after.tiles[spot])
       if was.work.is_dike and not was.work.is_faced and is_exposed(before, spot) {
-        now == Tile { ..was, work: if was.work.is_mill { :mill } else { :nothing } }
+        now == Tile {
+          ..was,
+          work: if was.work.is_mill { :mill } else { :nothing },
+          has_stump: before.rules == :stormy_with_stumps,
+        }
       } else {
         now == was
       }
@@ -64,7 +69,7 @@ pub spec fn is_struck(before: Game, after: Game) -> Bool {
 // The winds are the west in the 1630s, the northeast in the 1660s, and both the northwest and the
 // southwest in the 1690s. Columns are half a tile wide, and run east, and rows run south.
 spec fn is_exposed(now: Game, spot: Spot) -> Bool {
-  now.rules == :stormy and match now.decade {
+  now.rules != :calm and match now.decade {
     3 => faces_open_water(now.tiles, spot, -2, 0)
     6 => faces_open_water(now.tiles, spot, 1, -1)
     9 => faces_open_water(now.tiles, spot, -1, -1) or faces_open_water(now.tiles, spot, -1, 1)
@@ -99,6 +104,7 @@ pub spec fn is_ten_years_on(before: Game, after: Game) -> Bool {
     and every spot: Spot {
       after.tiles[spot].ground == before.tiles[spot].ground
         and after.tiles[spot].work == before.tiles[spot].work
+        and after.tiles[spot].has_stump == before.tiles[spot].has_stump
     }
 }
 

@@ -12,11 +12,16 @@ pub const decade_count = 10
 
 pub fn year_of(decade: Int) -> Int { 1600 + 10 * decade }
 
-// A game keeps the rules that it was begun under. Only those from before the storms are calm.
-pub type Rules = calm | stormy
+// A game keeps the rules that it was begun under, so these are all that there have been, in order.
+pub table Rules      | has_storms: Bool | has_stumps: Bool {
+  calm               | false            | false
+  stormy             | true             | false
+  stormy_with_stumps | true             | true
+}
+
 pub Rules is Json
 
-pub fn Rules.offers(self, tool: Tool) -> Bool { self == :stormy or tool != :stone }
+pub fn Rules.offers(self, tool: Tool) -> Bool { @has_storms or tool != :stone }
 
 pub type Game {
   pub readonly rules: Rules,
@@ -61,8 +66,11 @@ pub fn Game.refusal(self, tool: Tool, spot: Spot) -> Refusal? {
 pub fn Game.work(edit self, tool: Tool, spot: Spot) {
   spec before = old @tiles[spot]
   claim if not (old self).is_over() and (old self).refusal(tool, spot) is none {
-    @tiles[spot] == Tile { ..before, work: work_after(tool, before.work) }
-      and @purse == old @purse - price(tool, before)
+    @tiles[spot] == Tile {
+      ..before,
+      work: work_after(tool, before.work),
+      has_stump: before.has_stump and tool != :dike,
+    } and @purse == old @purse - price(tool, before)
   } else {
     identical(self, old self)
   }
@@ -75,18 +83,19 @@ pub fn Game.work(edit self, tool: Tool, spot: Spot) {
   if @is_over() or @refusal(tool, spot) is not none { return }
   @purse -= price(tool, @tiles[spot])
   @tiles[spot].work = work_after(tool, @tiles[spot].work)
+  if tool == :dike { @tiles[spot].has_stump = false }
 }
 
 pub fn Game.is_over(self) -> Bool { @decade == decade_count }
 
 // The first storm that hasn't struck yet.
 pub fn Game.next_storm(self) -> Storm? {
-  if @rules == :calm { none } else { storms.first_where(storm => storm.decade >= @decade) }
+  if @rules.has_storms { storms.first_where(storm => storm.decade >= @decade) } else { none }
 }
 
 // The storm that strikes when this decade passes.
 pub fn Game.storm_due(self) -> Storm? {
-  claim (result is not none) == (@rules == :stormy and @decade is 3 | 6 | 9)
+  claim (result is not none) == (@rules != :calm and @decade is 3 | 6 | 9)
   claim if result is some(storm) {
     match @decade {
       3 => storm.winds == [:west]
@@ -107,7 +116,11 @@ pub fn Game.after_storm(take self) -> Game {
   broken = storm.breaks(Water(@tiles))
   @tiles = List.filled_by(tile_count, spot => {
     tile = @tiles[spot]
-    if broken.has(spot) { Tile { ..tile, work: tile.work.without_dike() } } else { tile }
+    if broken.has(spot) {
+      Tile { ..tile, work: tile.work.without_dike(), has_stump: @rules.has_stumps }
+    } else {
+      tile
+    }
   })
 
   self

@@ -70,7 +70,7 @@ test "stone stays on a dike as a mill comes and goes, and goes with the dike for
 fn offer(rules: Rules, tiles: Land, tool: Tool, spot: Spot) -> (Work, Int)? {
   tile = tiles[spot]
   if tile.ground != :flat { return none }
-  dike = [2, 5, 12, 12, 12][tile.depth - 1]
+  dike = if tile.has_stump { 1 } else { [2, 5, 12, 12, 12][tile.depth - 1] }
   has_wind = not grid.neighbors(spot)
     .any(next => tiles[next].work is :mill | :mill_on_dike | :mill_on_faced_dike)
   match (tool, tile.work) {
@@ -84,8 +84,8 @@ fn offer(rules: Rules, tiles: Land, tool: Tool, spot: Spot) -> (Work, Int)? {
     (:remove, :mill) => (:nothing, -15)
     (:remove, :mill_on_dike) => (:dike, -15)
     (:remove, :mill_on_faced_dike) => (:faced_dike, -15)
-    (:stone, :dike) if rules == :stormy => (:faced_dike, 5)
-    (:stone, :mill_on_dike) if rules == :stormy => (:mill_on_faced_dike, 5)
+    (:stone, :dike) if rules != :calm => (:faced_dike, 5)
+    (:stone, :mill_on_dike) if rules != :calm => (:mill_on_faced_dike, 5)
     else => none
   }
 }
@@ -98,6 +98,11 @@ test "strokes build and cost what a plain price list says" (seed: u32, rules: Ru
   tiles[patch[0]].ground = :dune
   tiles[patch[6]].ground = :open_sea
 
+  // A game with stumps is given some to begin with.
+  if rules == :stormy_with_stumps {
+    for spot in patch[7..] + patch[1..3] { tiles[spot].has_stump = true }
+  }
+
   var game = Game(tiles, purse: u16(purse), rules: rules)
   for _ in 0..10 {
     tool = Tool.all[rng.below(Tool.all.size)]
@@ -106,6 +111,7 @@ test "strokes build and cost what a plain price list says" (seed: u32, rules: Ru
     for spot in spots {
       if offer(rules, tiles, tool, spot) is some((work, cost)) and cost <= purse {
         tiles[spot].work = work
+        if work is :dike | :mill_on_dike { tiles[spot].has_stump = false }
         purse -= cost
       }
     }

@@ -37,6 +37,8 @@ pub data Tile {
   ground: Ground,
   depth: Depth = 1,
   work: Work = :nothing,
+  // What a storm has left of a dike. It only makes the next dike here cheaper.
+  has_stump: Bool = false,
   // How many decades in a row it has been dry.
   age: Int = 0,
   // The first decade that it spent dry, which decides the ring that it belongs to.
