@@ -9,11 +9,11 @@ import ./views/hint
 import ./views/masthead { Masthead }
 import ./views/playing { Playing }
 
-// A step begins a new game with storms, lets ten years pass, or follows a plan that was made for
-// this very game. Either the storm floods no dry acre, or the plan nothing, or else it's the one
-// that the player is being asked about.
+// A step begins a new game with storms and stumps, lets ten years pass, or follows a plan that was
+// made for this very game. Either the storm floods no dry acre, or the plan nothing, or else it's
+// the one that the player is being asked about.
 claim before session.go_on(seen, next) {
-  (next.moves.is_empty() and next.rules == :stormy)
+  (next.moves.is_empty() and next.rules == :stormy_with_stumps)
     or (next.follows(seen.record, :wait)
       and (not is_breach(seen.record, next) or any hand.decade_in_question() returned some(asked) {
         asked.from == seen.record and asked.to == next

@@ -85,7 +85,7 @@ test "Same coast keeps the coast, whichever it is" {
   expect text_of(tab, "#year") == "1610"
   tab.click("New game")
   tab.click("Same coast")
-  expect tab.stored(:local, "game") == `{"seed":7,"moves":[],"rules":"stormy"}`
+  expect tab.stored(:local, "game") == `{"seed":7,"moves":[],"rules":"stormy_with_stumps"}`
 }
 
 test "the rules can be read and put away" {
@@ -114,7 +114,7 @@ test "pressing things at random breaks nothing" {
   tab = if each(true, false) {
     open_game([first_ring, first_mill])
   } else {
-    open_game(player.farm, rules: :stormy)
+    open_game(player.farm, rules: :stormy_with_stumps)
   }
 
   tab.run_random_steps(40)

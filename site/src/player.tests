@@ -42,6 +42,11 @@ pub fn open_old_save(moves: List<Move>) -> BrowserTab {
   open_save(json.fill(`{"seed":1,"moves":?}`, moves))
 }
 
+// Opens one as the page saved it once there were storms, but no stumps yet.
+pub fn open_save_before_stumps(moves: List<Move>) -> BrowserTab {
+  open_save(json.fill(`{"seed":1,"moves":?,"rules":"stormy"}`, moves))
+}
+
 fn open_save(text: Str) -> BrowserTab {
   tab = open_blank_tab()
   tab.store(:local, "game", text)

@@ -9,7 +9,7 @@ import ./rules/plan { Plan }
 import ./rules/record { Record, Replayed }
 import ./rules/water { Water }
 
-const first_game = Record { seed: 1, rules: :stormy }
+const first_game = Record { seed: 1, rules: :stormy_with_stumps }
 
 // This stands in while there's no save that can be read. A slot writes only what differs, so it has
 // an empty stroke, or else starting the first game again wouldn't replace an unreadable save.
@@ -69,7 +69,9 @@ pub fn start_again() { start(@log.seed) }
 
 pub fn start_on_new_coast() { start(u32(Random.below(1_000_000))) }
 
-fn start(seed: u32) { go_on(@replayed, Record { seed, rules: :stormy }) }
+fn start(seed: u32) {
+  go_on(@replayed, Record { seed, rules: :stormy_with_stumps })
+}
 
 pub type Way = back | forward
 

@@ -3,7 +3,7 @@ import random
 import test_tabs { BrowserTab, css, open_tab }
 import ./player {
   acres_and_purse, close_ring_under_mill, first_mill, first_ring, hold, open_game, open_old_save,
-  text_of, use_tool,
+  open_save_before_stumps, text_of, use_tool,
 }
 import ./rules/coast { village }
 import ./rules/game { Rules }
@@ -142,25 +142,28 @@ fn saved_rules(tab: BrowserTab) -> Rules? {
   json.try_decode<Record>(try tab.stored(:local, "game"))?.rules
 }
 
-test "an old save keeps its rules through every step, and every new game has storms" {
-  tab = open_old_save(each([], [first_ring]))
+test "an old save keeps its rules through every step, and every new game has storms and stumps" {
+  set_time_limit(120s)
+  moves: List<Move> = each([], [first_ring])
+  old_rules = each(Rules.calm, Rules.stormy)
+  tab = if old_rules == :calm { open_old_save(moves) } else { open_save_before_stumps(moves) }
   for button in ["Let ten years pass", "Undo"] {
     tab.click(button)
-    expect saved_rules(tab) == :calm
+    expect saved_rules(tab) == old_rules
   }
 
   for button in ["New game", each("Same coast", "New coast")] { tab.click(button) }
-  expect saved_rules(tab) == :stormy
+  expect saved_rules(tab) == :stormy_with_stumps
   tab.click("Undo")
-  expect saved_rules(tab) == :calm
+  expect saved_rules(tab) == old_rules
   for button in ["Redo", "Let ten years pass"] { tab.click(button) }
-  expect saved_rules(tab) == :stormy
+  expect saved_rules(tab) == :stormy_with_stumps
 }
 
-test "a first visit begins a game with storms" {
+test "a first visit begins a game with storms and stumps" {
   tab = open_tab("/")
   tab.click("Let ten years pass")
-  expect saved_rules(tab) == :stormy
+  expect saved_rules(tab) == :stormy_with_stumps
 }
 
 const unread_notice = "Your saved game couldn't be read, so this is a new one."

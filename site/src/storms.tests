@@ -2,8 +2,8 @@
 import json
 import test_tabs { BrowserTab, css, open_tab, wait }
 import ./player {
-  dikes_drawn, farm, first_ring, hold, marked, open_game, open_old_save, placed, text_of, use_tool,
-  year_acres_and_purse,
+  dikes_drawn, farm, first_ring, hold, marked, open_game, open_old_save, open_save_before_stumps,
+  placed, text_of, use_tool, year_acres_and_purse,
 }
 import ./rules/coast { village }
 import ./rules/farming
@@ -26,7 +26,9 @@ const northeastern_dikes: List<Spot> = [175, 176, 177, 178, 202, 226, 250]
 
 const pass = "Let ten years pass"
 
-fn open_farm(more: List<Move> = []) -> BrowserTab { open_game(farm + more, rules: :stormy) }
+fn open_farm(more: List<Move> = []) -> BrowserTab {
+  open_game(farm + more, rules: :stormy_with_stumps)
+}
 
 // The dikes that are picked out, and the tiles of the forecast.
 fn forecast(tab: BrowserTab) -> (List<Spot>, List<Spot>) {
@@ -55,7 +57,7 @@ test "the page names the next storm in every decade" {
 }
 
 test "before a storm's turn, only Stone picks out the dikes that it would break" {
-  tab = open_game([first_ring, player.first_mill], rules: :stormy)
+  tab = open_game([first_ring, player.first_mill], rules: :stormy_with_stumps)
   expect text_of(tab, "#weather") == "Next storm: 1630s, from the west. It would break 6 dikes."
   expect forecast(tab) == nothing and text_of(tab, "#advice") == "Wait for the harvest"
   tab.click("Stone")
@@ -106,7 +108,7 @@ test "the first storm is asked about, floods the farm on a yes, and can be undon
 
 test "the second storm leaves a mill standing where its dike was" {
   tab = open_farm([:wait, first_ring])
-  expect year_acres_and_purse(tab) == "1640 | ƒ168 | 18"
+  expect year_acres_and_purse(tab) == "1640 | ƒ174 | 18"
   for _ in 0..2 { tab.click(pass) }
   expect text_of(tab, "#year") == "1660" and marked(tab, "sinking") == []
   expect forecast(tab) == (northeastern_dikes, (first_fields + northeastern_dikes).sorted())
@@ -114,7 +116,7 @@ test "the second storm leaves a mill standing where its dike was" {
   expect text_of(tab, "#warning")
     == "The storm would break 7 dikes. The sea would flood the 25 marked tiles."
   tab.click("Let it flood")
-  expect year_acres_and_purse(tab) == "1670 | ƒ294 | 0" and placed(tab, "figure").has(village + 3)
+  expect year_acres_and_purse(tab) == "1670 | ƒ300 | 0" and placed(tab, "figure").has(village + 3)
   expect saved_game(tab).replay().tiles[village + 3].work == :mill
 }
 
@@ -123,7 +125,7 @@ fn saved_game(tab: BrowserTab) -> Record {
 }
 
 test "an inner ring holds when the outer one breaks, and what drowned isn't won" {
-  tab = open_game(sample_game.moves[..18], rules: :stormy)
+  tab = open_game(sample_game.moves[..18], rules: :stormy_with_stumps)
   expect year_acres_and_purse(tab) == "1630 | ƒ15 | 57"
   expect text_of(tab, "#harvest") == "Harvest ƒ61 · 7 decades left"
   expect text_of(tab, "#advice") == "The storm would drown 39 acres"
@@ -143,7 +145,12 @@ test "an inner ring holds when the outer one breaks, and what drowned isn't won"
 test "a yes lets no storm into a game that another tab has changed" {
   tab = open_farm()
   tab.click(pass)
-  changed = Record { seed: 1, moves: farm + [Move.work(:dike, [village + 9])], rules: :stormy }
+  changed = Record {
+    seed: 1,
+    moves: farm + [Move.work(:dike, [village + 9])],
+    rules: :stormy_with_stumps,
+  }
+
   is_heard = each(true, false)
   tab.store(:local, "game", json.encode(changed), is_heard: is_heard)
   if not is_heard { tab.click("Let it flood") }
@@ -153,8 +160,8 @@ test "a yes lets no storm into a game that another tab has changed" {
 
 test "years that looked harmless bring no storm to fields that another tab has drained" {
   wet: List<Move> = [first_ring, :wait, :wait, :wait]
-  tab = open_game(wet, rules: :stormy)
-  drained = Record { seed: 1, moves: wet + [player.first_mill], rules: :stormy }
+  tab = open_game(wet, rules: :stormy_with_stumps)
+  drained = Record { seed: 1, moves: wet + [player.first_mill], rules: :stormy_with_stumps }
   tab.store(:local, "game", json.encode(drained), is_heard: false)
   tab.click(pass)
   expect saved_game(tab) == drained and text_of(tab, "#acres") == "18"
@@ -215,7 +222,7 @@ test "Stone is dragged like a dike, and a faced ring stands the storm" {
 
 test "the hint gives every reason why Stone skips a tile" {
   set_time_limit(120s)
-  tab = open_game([first_ring, :work(:stone, [175, 176, 177])], rules: :stormy)
+  tab = open_game([first_ring, :work(:stone, [175, 176, 177])], rules: :stormy_with_stumps)
   tab.click("Stone")
   hold(tab, [174, 178, 250])
   expect text_of(tab, "#hint")
@@ -259,10 +266,10 @@ test "a dike four tiles upwind shelters nothing" {
 
 test "fields that stand the storm get their arrows, and sink with no question" {
   tab = open_farm([:wait, first_ring, :wait, :wait, :work(:stone, northeastern_dikes)])
-  expect text_of(tab, "#purse") == "ƒ229" and marked(tab, "sinking") == first_fields
+  expect text_of(tab, "#purse") == "ƒ235" and marked(tab, "sinking") == first_fields
   expect forecast(tab) == nothing
   tab.click(pass)
-  expect year_acres_and_purse(tab) == "1670 | ƒ290 | 0"
+  expect year_acres_and_purse(tab) == "1670 | ƒ296 | 0"
 }
 
 const longer_chain: List<Move> = [
@@ -328,6 +335,24 @@ test "an unfinished one goes on with no storms or Stone, which the next game has
   expect not tab.is_visible("Stone") and text_of(tab, "[aria-pressed=true] b") == "Dike"
 }
 
+test "a game from before the stumps opens as it was left, and goes on at full price" {
+  set_time_limit(120s)
+  rebuilt = farm + [Move.wait, first_ring]
+  tab = open_save_before_stumps(rebuilt)
+  expect year_acres_and_purse(tab) == "1640 | ƒ168 | 18"
+  for button in [pass, pass, pass, "Let it flood"] { tab.click(button) }
+  expect year_acres_and_purse(tab) == "1670 | ƒ294 | 0"
+  tab.reload()
+  expect year_acres_and_purse(tab) == "1670 | ƒ294 | 0"
+  expect saved_game(tab).after(first_ring).replay().purse == 294 - 7 * 2
+
+  faced =
+    open_save_before_stumps(rebuilt + [Move.wait, Move.wait, Move.work(:stone, northeastern_dikes)])
+  expect text_of(faced, "#purse") == "ƒ229"
+  faced.click(pass)
+  expect year_acres_and_purse(faced) == "1670 | ƒ290 | 0"
+}
+
 test "all six tools fit a phone, side by side" {
   set_time_limit(120s)
   (width, height) = each((320, 640), (360, 740), (667, 375), (844, 390))
@@ -363,7 +388,7 @@ const ring_and_pocket: List<Move> = [
 
 test "a storm's question tells the sea from a lost chain too, and fits between the map and the tools" {
   set_time_limit(120s)
-  tab = open_game(ring_and_pocket, rules: :stormy)
+  tab = open_game(ring_and_pocket, rules: :stormy_with_stumps)
   tab.click(pass)
   expect text_of(tab, "#warning")
     == "The storm would break 2 dikes. The sea would flood 2 of the marked tiles, and the other 18 would lose their chain of mills."

@@ -5,7 +5,7 @@ import ./rules/game { Move }
 with test_tabs
 
 test "a storm is seen to strike, again on Redo, but not on Undo or a reload" {
-  tab = open_game(farm, rules: :stormy)
+  tab = open_game(farm, rules: :stormy_with_stumps)
   at_risk = marked(tab, "would-break")
   for button in ["Let ten years pass", "Redo"] {
     tab.click(button)
@@ -29,7 +29,7 @@ test "a storm is seen to strike, again on Redo, but not on Undo or a reload" {
 }
 
 test "the last storm strikes over the ending, and an old game has none" {
-  tab = open_game(List.filled(9, Move.wait), rules: :stormy)
+  tab = open_game(List.filled(9, Move.wait), rules: :stormy_with_stumps)
   tab.click("Let ten years pass")
   expect text_of(tab, "#news") == "The storm of the 1690s broke no dike."
   expect tab.count(css(".wind-northwest, .wind-southwest")) == 2
@@ -41,7 +41,10 @@ test "the last storm strikes over the ending, and an old game has none" {
 }
 
 test "the playback shows each decade after its storm" {
-  tab = open_game(farm + [Move.wait, first_ring] + List.filled(6, Move.wait), rules: :stormy)
+  tab = open_game(
+    farm + [Move.wait, first_ring] + List.filled(6, Move.wait),
+    rules: :stormy_with_stumps,
+  )
   tab.click("Fields")
   for (decade, acres, dikes, winds) in [
     (2, 18, 18, 0), (3, 0, 12, 1), (5, 18, 18, 0), (6, 0, 11, 1),
