@@ -114,11 +114,24 @@ def faults_in_forecast(photo):
         yield "the forecast doesn't show"
 
 
+def faults_in_stumps(photo):
+    """Most of each stump's piles show, whatever else is on its tile, and no other tile has their color."""
+    picture = Screenshot(photo["name"])
+    for patch in photo["patches"]:
+        piles = picture.colors(patch).count((0xCF, 0x92, 0x47))
+        if piles < 2 if patch["shows"] == "stump" else piles > 0:
+            yield f"{patch['place']} has {patch['shows']}, but {piles} piles show"
+
+    if not any(patch["shows"] == "stump" for patch in photo["patches"]):
+        yield "there's no stump to look for"
+
+
 checks = {
     "photos.last_maps()": faults_in_last_map,
     "photos.flood_question()": faults_in_marks,
     "photos.playing_map()": faults_in_playing_map,
     "photos.forecast()": faults_in_forecast,
+    "photos.stumps()": faults_in_stumps,
 }
 
 

@@ -199,6 +199,41 @@ pub fn forecast() -> Text {
   json.encode(photos)
 }
 
+// These stumps lie inside a later ring, under cottages, tulips, a ditch, a mill and the sails of
+// another. In 1650 they're dry, in 1660 under the forecast too, and in 1670 under the sea.
+pub fn stumps() -> Text {
+  lost = Move.work(:dike, [199, 222, 245, 269, 293])
+  var moves = List.filled(3, Move.wait) + [lost, Move.wait, first_ring, first_mill]
+  moves.extend([:work(:ditch, [222]), :work(:mill, [245, 292])])
+
+  var photos = List<Photo>()
+  for year in [1650, 1660, 1670] {
+    moves.push(:wait)
+    tab = open_game(moves, rules: :stormy_with_stumps)
+    tab.set_reduced_motion(true)
+    tab.screenshot("stumps-{year}")
+
+    water = Water(Record { seed: 1, moves, rules: :stormy_with_stumps }.replay().tiles)
+    board = tab.bounding_box(css("#board"))
+    patches = land.spots_of(water.tiles, :flat).map(spot => {
+      // There's one point on each of a stump's three piles.
+      at = layout.surface(water, spot)
+      points = [(-13.0, 7.0), (-2.0, 12.0), (9.0, 12.5)].map(((x, y)) => Point {
+        x: at.x + x,
+        y: at.y + y,
+      })
+
+      shows = if water.tiles[spot].has_stump { "stump" } else { "no stump" }
+      Patch { place: "tile {spot}", shows, pixels: on_board(board, points) }
+    })
+
+    tab.close()
+    photos.push(Photo { name: "stumps-{year}", patches })
+  }
+
+  json.encode(photos)
+}
+
 pub fn flood_question() -> Text {
   tab = open_game([first_ring, first_mill])
   tab.set_reduced_motion(true)

@@ -3,7 +3,7 @@
 /* This is in front of the marks too, since the mill that's about to be placed has sails. */
 .foremost { z-index: 1 }
 
-.figure, .number { transition: translate 0.9s ease-in-out; animation: rise 0.5s cubic-bezier(0.3, 1.5, 0.6, 1) }
+.figure, .stump, .number { transition: translate 0.9s ease-in-out; animation: rise 0.5s cubic-bezier(0.3, 1.5, 0.6, 1) }
 
 /* Only the roof of a flooded cottage shows. */
 .awash { clip-path: inset(0 0 46% 0); translate: 0 6px }

@@ -5,7 +5,7 @@ import ./earthworks { Current, Dikes, Ditches, HighGround }
 import ./ground { Ground }
 import ./layout { surface, variety }
 import ./sea { Sea }
-import ./sprites { Cottage, Cow, LiftBadge, Mill, Village }
+import ./sprites { Cottage, Cow, LiftBadge, Mill, Stump, Village }
 
 // The picture is a stack of layers, so that a turning sail doesn't repaint the fields under it.
 view Layer(children: view(), is_foremost: Bool = false) {
@@ -30,7 +30,10 @@ pub view Scene(water: Water, origin: Spot) {
     <Dikes tiles={water.tiles}/>
     <HighGround tiles={water.tiles}/>
   </Layer>
-  <Layer><Buildings water={water}/></Layer>
+  <Layer>
+    <Buildings water={water}/>
+    <Stumps water={water}/>
+  </Layer>
   <Layer is_foremost={true}><MillNumbers water={water}/></Layer>
 }
 
@@ -62,6 +65,14 @@ view Buildings(water: Water) {
         :mill => <Mill is_turning={water.lift(spot) is not none}/>
       }
     </g>
+  }
+}
+
+// These come after all the buildings, so that no mill, sail or cottage can hide one.
+view Stumps(water: Water) {
+  for spot in spots_where(spot => water.tiles[spot].has_stump) {
+    at = surface(water, spot)
+    <g class="stump" style.translate="{at.x}px {at.y}px"><Stump/></g>
   }
 }
 

@@ -12,6 +12,9 @@
 .house.kind-2 .wall { fill: #a9543b }
 .house.kind-2 .roof { fill: #4d5a6b }
 
+.pile { fill: #cf9247; stroke: #2e1a0b; stroke-width: 1.4; stroke-linejoin: round }
+.splinters { fill: #fdeec9 }
+
 .lift circle { fill: #1d4788; stroke: #fff; stroke-width: 1.5 }
 .lift.idle circle { fill: #c2371f }
 .lift text { fill: #fff; font: 700 11px var(--font-sans); text-anchor: middle }

@@ -63,6 +63,17 @@ pub view Cow() {
   <path d="M-3-5h4l-1 4h-3zM4-4h3l1 4h-4z" fill="#333"/>
 }
 
+// The snapped piles of a dike. They stand toward the front of the tile, at the foot of any mill.
+pub view Stump() {
+  <ellipse class="shadow" cx="-2" cy="11" rx="18" ry="5.5"/>
+  for (x, y, height) in [(-13, 10, 13), (9, 13, 7), (-2, 14, 10)] key x {
+    <g transform="translate({x} {y})">
+      <path class="pile" d="M-4 0v{-height}l3 3 2-4 3 4V0q-4 3-8 0z"/>
+      <path class="splinters" d="M-4 {-height}l3 3 2-4 3 4v2h-8z"/>
+    </g>
+  }
+}
+
 // The number of a mill in its chain, counted from the sea. An idle mill has none.
 pub view LiftBadge(lift: Int?) {
   <g class="lift" class.idle={lift is none}>
