@@ -96,7 +96,7 @@ test "the rules can be read and put away" {
   expect tab.count(css("dialog")) == 0
 }
 
-test "the rules teach storms, and list Stone's key only in a game that has it" {
+test "the rules teach storms and stumps, and list Stone's key only in a game that has it" {
   rules = each(Rules.all)
   tab = open_game([], rules: rules)
   tab.click("How to play")
@@ -107,6 +107,8 @@ test "the rules teach storms, and list Stone's key only in a game that has it" {
   expect tab.has_text(css("dialog"), "It costs ƒ5 a dike")
   expect tab.has_text(css("dl.shortcuts"), "Stone") == (rules != :calm)
   expect tab.has_text(css("dialog"), "A new game would have them.") == (rules == :calm)
+  expect tab.has_text(css("dialog"), "A dike on a stump costs ƒ1.")
+  expect tab.has_text(css("dialog"), "its storms leave none") == (rules == :stormy)
 }
 
 test "pressing things at random breaks nothing" {

@@ -1,7 +1,7 @@
 // Picking up after a storm, as the player does it.
 import test_tabs { BrowserTab, css, wait }
 import ./player {
-  dikes_drawn, farm, first_ring, hold, marked, open_game, placed, text_of, use_tool,
+  dikes_drawn, farm, first_ring, hold, marked, open_game, placed, point_at, text_of, use_tool,
   year_acres_and_purse,
 }
 import ./rules/coast { village }
@@ -142,7 +142,28 @@ test "the last guilder buys the dike on a stump, past a tile that's too dear" {
   expect stumps(tab) == outer_stumps.filter(spot => spot != westernmost)
 }
 
-test "a game from before the stumps shows none" {
+const how_to_dike = "Drag across the map to raise a dike."
+
+test "the hint on how to use Dike gives the price on a stump, while there is one" {
+  set_time_limit(120s)
+  tab = open(flooded_farm)
+  expect text_of(tab, "#hint") == "{how_to_dike} A dike on a stump costs ƒ1."
+  for tool in ["Ditch", "Mill", "Remove", "Look", "Stone"] {
+    tab.click(tool)
+    expect not tab.has_text(css("#hint"), "stump")
+  }
+
+  // There's nothing else to say of a dike that's there already.
+  tab.click("Dike")
+  point_at(tab, village + 3)
+  expect text_of(tab, "#hint") == "{how_to_dike} A dike on a stump costs ƒ1."
+  point_at(tab, west_corner)
+  expect text_of(tab, "#hint") == "1 dike for ƒ1."
+  use_tool(tab, "Dike", ring_around(village, 3))
+  expect text_of(tab, "#hint") == how_to_dike
+}
+
+test "a game from before the stumps shows none, and offers none" {
   tab = player.open_save_before_stumps(flooded_farm)
-  expect dikes_drawn(tab) == 12 and stumps(tab) == []
+  expect dikes_drawn(tab) == 12 and stumps(tab) == [] and text_of(tab, "#hint") == how_to_dike
 }

@@ -1,6 +1,6 @@
 // The sentences that describe a move.
 import ./rules/breach { Breach }
-import ./rules/building { Refusal, Tool }
+import ./rules/building { Refusal, Tool, dike_on_stump_price }
 import ./rules/grid { Spot }
 import ./rules/plan { Plan }
 import ./rules/storm { Storm }
@@ -12,6 +12,10 @@ pub fn dikes(count: Int) -> Text { count.with_noun("dike", "dikes") }
 pub fn acres(count: Int) -> Text { count.with_noun("acre", "acres") }
 
 pub const no_storms = "This game was begun before there were storms. A new game would have them."
+
+pub const no_stumps = "This game was begun before there were stumps, so its storms leave none."
+
+pub const stump_offer: Text = "A dike on a stump costs ƒ{dike_on_stump_price}."
 
 pub fn winds(storm: Storm) -> Text {
   "from the {storm.winds.map(wind => Text(wind.name)).join(" and the ")}"

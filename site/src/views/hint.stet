@@ -40,9 +40,18 @@ fn let_it_flood() {
 }
 
 fn sentences() -> List<Text> {
-  plan = hand.preview else return [words.how_to_use(hand.tool)]
+  plan = hand.preview else return instructions()
   var parts = List<Text>()
   if not plan.changes.is_empty() { parts.push(words.summary(plan)) }
   for reason in hand.obstacles { parts.push(words.explain(reason)) }
-  if parts.is_empty() { [words.how_to_use(hand.tool)] } else { parts }
+  if parts.is_empty() { instructions() } else { parts }
+}
+
+fn instructions() -> List<Text> {
+  var parts: List<Text> = [words.how_to_use(hand.tool)]
+  if hand.tool == :dike and session.now.tiles.any(tile => tile.has_stump) {
+    parts.push(words.stump_offer)
+  }
+
+  parts
 }

@@ -109,8 +109,14 @@ view Help(on.close) {
         "on each dike that the next storm would break. In a storm's own turn, a drop marks each "
         "tile that it would flood."
       </li>
+      <li>
+        <b>"Build again on the stumps. "</b>
+        "Each dike that a storm breaks leaves a stump of broken piles, which holds no water back and "
+        "shelters nothing. {words.stump_offer}"
+      </li>
     </ol>
     if session.now.rules == :calm { <p><b>{words.no_storms}</b></p> }
+    if session.now.rules == :stormy { <p><b>{words.no_stumps}</b></p> }
     <p>"On the map, the arrow keys move, and Enter begins and ends a line or places a mill."</p>
     <shortcuts.Sheet commands={commands.offered}/>
     <footer><button class="primary" on.click={on.close()}>"Back to the flat"</button></footer>
