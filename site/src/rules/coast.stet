@@ -18,7 +18,7 @@ data Shape { phases: List<F64> }
 
 pub fn generate(seed: u32) -> Land {
   claim every tile in result {
-    tile.work == :nothing and tile.age == 0 and tile.won_in is none
+    tile.work == :nothing and not tile.has_stump and tile.age == 0 and tile.won_in is none
   }
 
   // The sea surrounds the flat, so no basin can use the edge of the map as a wall.

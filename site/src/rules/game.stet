@@ -36,6 +36,12 @@ pub type Game {
     if @tiles[spot].won_in is some(won_in) { 0 <= won_in < @decade }
   }
   claim if @decade == decade_count { all_dry_land_is_won(@tiles) }
+  // No stump is hidden under a dike, and a game from before there were any never gets one.
+  claim every spot: Spot {
+    if @tiles[spot].has_stump {
+      @rules == :stormy_with_stumps and not @tiles[spot].work.is_dike
+    }
+  }
 
 spec fn all_dry_land_is_won(tiles: Land) -> Bool {
   if Water(tiles) returns water {
@@ -51,6 +57,7 @@ pub Move is Json
 
 pub fn Game.new(tiles: Land, purse: u16 = first_purse, rules: Rules = :calm) -> Game {
   require tiles.all(tile => tile.age == 0 and tile.won_in is none)
+  require tiles.all(tile => not tile.has_stump or (rules.has_stumps and not tile.work.is_dike))
   claim result.tiles == tiles and result.purse == purse and result.decade == 0
   claim result.rules == rules
 

@@ -19,6 +19,8 @@ pub type Plan {
 }
   // Exactly the tiles that the move would flood are marked.
   claim floods_exactly(@game, :work(@tool, @stroke), @floods)
+  // The price is what the move would take from the purse.
+  claim @game.after(:work(@tool, @stroke)).purse == @game.purse - @cost
 
 // Whether these are all the tiles that are above water before the move, and under it afterward.
 spec fn floods_exactly(now: Game, move: Move, marked: [Spot]) -> Bool {
@@ -66,7 +68,9 @@ pub fn Plan.new(now: Game, tool: Tool, spots: List<Spot>) -> Plan {
 pub fn Plan.move_in(self, now: Game) -> Move? {
   claim (result is none) == (now != @game)
   claim if result is some(move) {
-    move == :work(@tool, @stroke) and floods_exactly(now, move, @floods)
+    move == :work(@tool, @stroke)
+      and floods_exactly(now, move, @floods)
+      and now.after(move).purse == now.purse - @cost
   }
 
   if now == @game { :work(@tool, @stroke) } else { none }
