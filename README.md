@@ -56,27 +56,56 @@ Saving has a limit: the last moves can be lost to a crash, or to two tabs that s
 
 ## What's proved, and what's tested
 
-These are proved for every map and every move, in site/src/rules, site/src/picture/labels.stet and at the top of site/src/app.stet. The proofs cover calls that return. Working out the water is also proved to end, and never to panic.
+These rules are proved for every map and every move. The claims are in site/src/rules, site/src/picture/labels.stet and at the top of site/src/app.stet. They cover what the game works out, and not what the page shows.
 
-- **A basin drains only if it's fully enclosed.** No tile is dry if the sea has any way to it that doesn't cross a dike or high ground. Every coast has open sea all around its rim, and inside that a tile touches just the six around it.
-- **It also needs an unbroken chain of lifts to the sea.** Each dry tile has a mill in or beside its basin, and a line of ditches and mills from there to the sea, with a mill for every level that the tile lies below it. Such a chain does drain the tile, unless a shortcut bypasses too many of its mills.
-- **No mill lifts more than one level.** A mill draws from at most one level below any sea, ditch or mill beside it. A ditch lifts nothing, and a basin stands at the level of the mill that drains it.
-- **Exactly the tiles that would flood are picked out** before a dike is removed, or any other work is done: those that are above water now, and under it afterward. They include every dry field that the sea would have a way into. The tiles that the preview would work on and those that would drain are exact too, and its price is what the move takes from the purse. That the hint prints that price is only tested.
-- **New work that floods is done only from the flood question,** while that's being asked, and only on the game that its marks were worked out for. No handler or task outside the question can do it, and the game that's passed on to be saved has just that one move more. A new game may be started at any time. That the marks and the question are drawn, that only "Let it flood" says yes, and that the game is then stored, unless another tab has changed it, are only tested.
-- **So is undoing or redoing a stroke, if that takes a dike away and floods a dry acre.** The question is about that very step, and picks out exactly the tiles that it floods. Apart from redoing a storm, every other Undo and Redo happens at once, even one that floods, as a mill's can. That's only tested, and so is that a no leaves the same steps to undo and redo.
-- **So are ten years whose storm would flood a dry acre,** whether they're new or redone. The question picks out exactly the storm's flood, on that very game. That other years pass at once, that undoing a storm does too, and the count of dikes in the question, are only tested.
-- **A storm takes every exposed dike without stone, and changes nothing else but to leave their stumps.** It comes in just the three decades, from those winds, and each dike is judged by the tide as it stood before. The harvest, the rings and sinking go by the land that it leaves.
-- **Only a storm leaves a stump, and each is good for just one dike at ƒ1.** Every dike that a storm breaks leaves one, except in a game from before the stumps, which never has any. It stays through every move until a dike is built on it, and is then gone. That dike takes ƒ1 at any depth and has no stone, and every other dike takes more.
-- **A stump holds no water back, and shelters nothing.** With or without any stumps, the same tiles are tidal, wet and dry, and a storm breaks the same dikes. That a stump's tile is farmed as usual, and takes ditches and mills at their usual prices, is only tested.
-- **When ten years pass, exactly the tiles that the forecast or the arrows picked out go under,** and no tile has both. Just the dikes in the forecast are lost, and the harvest that's paid is the one on the forecast's land. The reeve warns of a storm exactly when it's due and would flood a dry acre, unless the sea is in a field already. Which storm the page names, and so which dikes Stone picks out in earlier turns, is only tested.
-- **A tile belongs to the ring of the first decade that it spent dry,** however many moves follow. The rings are listed oldest first, and none is empty. At the end, every dry tile is in exactly one. A ring is divided into its land in each basin, with none left out, and a label stands on a tile of the part that it's for. That each part gets one label, with the right number, clear of the others and the church, is only tested.
-- **Only dry land sinks,** by one level after each thirty dry years in a row, within the limits given below. The arrows pick out exactly the land that would outlast any storm, and still be under water if ten years pass now. The year that the survey foretells is only tested.
-- **A tool changes only the purse and what stands on the flat under its stroke,** and of the tools only Remove takes a dike or its stone away. Only Stone faces a dike, and only in a game with storms. Work on one tile never destroys a mill by building on it, or takes down a mill and its dike together. The purse is never overdrawn, and a stroke that's wholly refused changes nothing. Until the game ends, work on one tile is done and paid for unless it's off the flat, too dear, in the way of other work, a mill beside a mill, a removal of nothing, or stone for anything but an unfaced dike in a game with storms. A longer stroke does just that on each of its tiles in turn, so it skips one that's too dear and builds any cheaper ones beyond. Which tiles a drag passes over is only tested.
-- **A saved game replays as its moves in order,** each of which keeps the rules for water, storms, rings, sinking and tools, even if the save was edited by hand. Every move is played by the rules that the save names, no move changes those, and every new game that's started from the page has storms and stumps. That a first visit's has them too, that a save which names no rules has neither, and the ranks, are only tested. The playback gets each decade as it stood after its storm.
+**Water**
 
-No proof says what's drawn. Tests read back where the marks, the forecast, arrows, stone, stumps, fields, mills, rings, labels and church are, in a few games. test/colors.py checks in screenshots that just the tiles that the sea would flood are red, that those which lose their chain are violet, that the forecast leaves most of each field as it was, that no sail hides a mill's number, that no mill, ditch, crop or forecast hides a stump, that each tile of the last map has its own ring's color, and that junctions are solid on both maps.
+- **A basin drains only if it's fully enclosed.** No tile is dry if the sea can reach it without crossing a dike or high ground. Every coast has open sea all around it.
+- **It also needs an unbroken chain of lifts to the sea.** A line of ditches and mills leads from each dry tile's basin to the sea, with a mill for every level of that tile's depth. Such a chain does drain the tile, unless a shortcut bypasses too many of its mills.
+- **No mill lifts more than one level.** A ditch lifts nothing, and a basin stands at the level of the mill that drains it.
 
-Everything else is only tested. That includes the shape of the coasts, the other prices, what each tool leaves on a tile, what grows and what it pays, the rest of the advice, saving and undo, keeping the cursor in view, and playing in two tabs. The water and the storms are also compared with plain models on generated maps, and random strokes with a plain price list. Tests see when a storm is shown striking, but the animations and the rest of the looks have none.
+**Floods**
+
+- **Exactly the tiles that would flood are picked out,** before a dike is removed or any other work is done. They're those that are above water now, and under it afterward.
+- **The flood question comes first.** These three are done only from the question, and only on the game that its marks were worked out for:
+  - work with a tool that floods any tile
+  - undoing or redoing a stroke, if that takes a dike away and floods a dry acre
+  - ten years, new or redone, whose storm floods a dry acre
+- **When ten years pass, exactly the tiles that the forecast or the arrows picked out go under.** No tile has both. Just the dikes in the forecast are lost, and the harvest is paid on the land that the forecast leaves.
+
+**Storms and stumps**
+
+- **A storm takes every exposed dike without stone, and nothing else.** Storms come in just the three decades, from the winds given above, and judge all the dikes at once. The harvest, the rings and sinking go by the land that's left.
+- **The reeve warns of a storm exactly when it's due and would flood a dry acre,** unless the sea is in a field already.
+- **Only a storm leaves a stump.** Every dike that it breaks leaves one, except in a game from before the stumps. The stump stays until a dike is built on it.
+- **A stump is good for just one dike at ƒ1,** at any depth. That dike has no stone, and every other dike costs more.
+- **A stump holds no water back, and shelters nothing.**
+
+**Tools**
+
+- **The preview is exact:** the tiles that would be worked on, those that would drain, and what the move takes from the purse.
+- **A tool changes only the purse and what stands under its stroke.** The purse is never overdrawn, and work that's refused changes nothing.
+- **Of the tools, only Remove takes away a dike or its stone.** Only Stone faces a dike, and only in a game with storms. Work on one tile never builds over a mill, or takes down a mill and its dike together.
+- **A stroke tries each of its tiles in turn.** Work that isn't refused is done and paid for, so a stroke skips a tile that's too dear and builds cheaper ones beyond. That work is refused only for a good reason, such as its price or a mill next door, is only tested.
+
+**The years, and saves**
+
+- **Only dry land sinks,** by one level after each thirty dry years in a row. Nothing sinks past five levels, or in the last decade.
+- **A tile belongs to the ring of the first decade that it spent dry.** At the end, every dry tile is in exactly one ring. The rings are listed oldest first, none is empty, and a label stands on its own ring's land.
+- **A saved game replays as its moves in order,** by the rules that the save names. Each move keeps the rules above for water, storms, tools and years, even if the save was edited by hand.
+- **Starting a new game gives one with storms and stumps.**
+
+The proofs cover calls that return. Working out the water is also proved to end, and never to panic.
+
+**Everything else is only tested.** The rules above depend on these parts:
+
+- **What the page shows.** That means all drawing and wording, including the marks, the hint's price and the last map's labels. It also means that the forecast, the arrows and the playback are given the right game and decade. Tests read these back in a few games, and test/colors.py checks their colors in screenshots. The animations and the rest of the looks have no tests.
+- **The controls:** which tiles a drag passes over, that only "Let it flood" says yes, and that the cursor stays in view.
+- **Undo and Redo:** that they lead only to games that you've had, and that a no leaves their steps as they were. An Undo or Redo that isn't listed under Floods happens at once, even if it floods, as undoing a mill can.
+- **Saving:** that a move is stored, that two tabs don't overwrite each other, and which rules a first visit or an old save gets.
+- **The other rules of play:** the coasts' shapes, the other prices, what each tool leaves on a tile, what grows and what it pays, how a stump's tile is farmed and built on, the ranks, which storm is next, and the rest of the advice.
+
+The water and the storms are also compared with plain models on generated maps, and random strokes with a plain price list. REVIEWS.md has the bugs that are known.
 
 ## What the brief left open
 
