@@ -46,3 +46,43 @@ In a scratch copy, I made each of these slips, and all 130 claims were still pro
 - `Game.refusal` refuses every tool but Dike. README.md had called it proved that work is done unless one of a list of reasons applies.
 - A handler hands `session.step` the removal of a mill as if it were an Undo, which would flood land unasked. README.md had said that no handler outside the question could do that.
 - The page works out its forecast from an earlier game, and the playback always asks for the first decade. The claims are about the functions, and not about what the page gives them.
+
+## 2027-01-08, a second look, at a54339f
+
+I looked where the review above didn't, mostly in the released page, in Chromium. Its bugs and questions aren't repeated here, and I didn't check what's called proved.
+
+I read the reeve's advice in games that had gone wrong, and looked at what lies under a second press as a dialog closes, a storm asks or the game ends. That last part was on 19 screens, including phones held sideways. These showed no fault:
+
+- 20,000 coasts, each of which is open to the tide at first, and gives 18 acres for the dotted ring and a mill
+- Undo and Redo after 1,010 moves, which reach just the last thousand
+- going Back to a page after another tab has played, and storage that's blocked or cleared
+- shortcuts with Caps Lock or a Russian keyboard, held keys, and the focus around the ending
+- turning a phone during a question, dark mode, forced colors, and the longest hints on narrow screens
+
+I found two small bugs, and neither is in the rules of play. Each case is on the first coast.
+
+### Bugs
+
+**1. A double click in the New game dialog builds or removes on the map behind it.**
+- Input: at 1280 by 720, let the farm flood, and Undo. With Dike in hand, open New game, and double-click "Keep playing".
+- Right: the dialog closes, and the game is as it was, with ƒ150 and ten years to redo. The player has only said that nothing should change.
+- Seen: a dike is built where the button was, which leaves ƒ145. Undo takes it back, but the ten years can't be redone any more.
+- With Remove in hand, in the sample game's 1690, the same double click digs away an inner dike, unasked. One on "Same coast" or "New coast" begins the game with a stray dike, for ƒ2 to ƒ12 of its ƒ60, and the first Undo then doesn't bring the old game back.
+
+**2. The reeve says to wait for the harvest while the first ring still has a gap.**
+- Input: in a new game, draw 17 of the dotted ring's 18 dikes, and put a mill on the ring three tiles east of the village. That leaves ƒ11 and no dry acre.
+- Right: the reeve goes on saying "Close a ring of dikes", and the dotted line stays. The last dike costs ƒ2 and drains 18 acres, so that 1610 would have ƒ57.
+- Seen: the dotted line vanishes, and the reeve says "Wait for the harvest. Let ten years pass to fill your purse. Tulips come up beside running ditches…". A newcomer who does so has ƒ41 and no land in 1610, and is only then told to close the ring again. If the mill is built first, the advice changes at the 16th dike, with ƒ13 left.
+
+### For the owner to decide
+
+1. **Should the ending's buttons lie where "Let ten years pass" was?** This adds to question 4 above. On a phone of 390 by 664, take a country of one ring to 1670, scroll to the foot of the page, and tap that button four times, about a second apart. The fourth tap lands on "Try a new coast", and the country is replaced unasked. After a reload it's gone. A quick double tap is ignored.
+2. **Should the ending bring its map into view?** On a phone that's held sideways, at 844 by 390, end the sample game from the foot of the page. Nine tenths of the map are above the screen for the whole playback. Opening the finished game again scrolls three quarters of it away. Upright, most or all of it shows.
+3. **Should a refused tap leave its reason showing?** On a phone, tap with Mill beside another mill. "Mills side by side steal each other's wind" shows only while the finger is down, so the tap seems to do nothing. With a mouse, the reason stays.
+4. **Should Dike say that the money ran out, even if the stroke began on a dune?** The reeve suggests beginning there. With the first ring, its mill and ƒ9, drag six tiles onward from the northeastern dune. The hint says "4 dikes for ƒ8. High ground already holds the sea back, and can't be built on.", and the line stops short with no word of the purse. Begun one tile off the dune, it says "Your purse runs out".
+
+### Looks
+
+- At 1366 by 650, where the side panel has a scroll bar, the last line of the farm's storm warning spills out of the reeve's box.
+- On a phone that's 360 wide, the zoom buttons partly cover up to three tiles in the southeast, and any flood marks on them. That was so on 5 of 12 coasts.
+- A very fast drag straight down bends to the east. On a slowed phone, it strayed by two tiles.
