@@ -47,8 +47,17 @@ pub fn open_save_before_stumps(moves: List<Move>) -> BrowserTab {
   open_save(json.fill(`{"seed":1,"moves":?,"rules":"stormy"}`, moves))
 }
 
-fn open_save(text: Str) -> BrowserTab {
+// Opens a game under today's rules, on a touch screen.
+pub fn open_on_phone(moves: List<Move> = []) -> BrowserTab {
   tab = open_blank_tab()
+  tab.add_touch_screen()
+  tab.resize(390, 664)
+  open_in(tab, json.encode(Record { seed: 1, moves, rules: :stormy_with_stumps }))
+}
+
+fn open_save(text: Str) -> BrowserTab { open_in(open_blank_tab(), text) }
+
+fn open_in(tab: BrowserTab, text: Str) -> BrowserTab {
   tab.store(:local, "game", text)
   tab.visit("/")
   tab
@@ -57,6 +66,11 @@ fn open_save(text: Str) -> BrowserTab {
 pub fn point_at(tab: BrowserTab, spot: Spot) {
   at = layout.center(spot)
   tab.point_at(css("#board"), at.x, at.y + 4.0)
+}
+
+pub fn touch(tab: BrowserTab, spot: Spot, finger: Int = 1) {
+  at = layout.center(spot)
+  tab.finger_down(css("#board"), at.x, at.y + 4.0, finger: finger)
 }
 
 // Presses on the first spot and moves through the rest, without letting go.
