@@ -1,7 +1,7 @@
 // Steps and questions that the page tests share.
 import json
 import test_tabs { BrowserTab, css, open_blank_tab }
-import ./picture/layout
+import ./picture/layout { Point }
 import ./rules/coast { village }
 import ./rules/game { Move, Rules }
 import ./rules/grid { Spot, ring_around }
@@ -63,14 +63,17 @@ fn open_in(tab: BrowserTab, text: Str) -> BrowserTab {
   tab
 }
 
+// A point that's on this tile however far it has sunk.
+pub fn aim_at(spot: Spot) -> Point { Point { ..layout.center(spot), y: layout.center(spot).y + 4.0 } }
+
 pub fn point_at(tab: BrowserTab, spot: Spot) {
-  at = layout.center(spot)
-  tab.point_at(css("#board"), at.x, at.y + 4.0)
+  at = aim_at(spot)
+  tab.point_at(css("#board"), at.x, at.y)
 }
 
 pub fn touch(tab: BrowserTab, spot: Spot, finger: Int = 1) {
-  at = layout.center(spot)
-  tab.finger_down(css("#board"), at.x, at.y + 4.0, finger: finger)
+  at = aim_at(spot)
+  tab.finger_down(css("#board"), at.x, at.y, finger: finger)
 }
 
 // Presses on the first spot and moves through the rest, without letting go.
