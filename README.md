@@ -22,6 +22,8 @@ It's a page of HTML and SVG, written in Stet. Stet's pages are experimental, and
 
 The Look tool shows every tile's depth, and drags the map when it's zoomed in. The keys 1 to 6 choose a tool, and on the map the arrows and Enter do what the pointer does. The last thousand moves can be undone, until the page is reloaded or another tab plays. If undoing or redoing a stroke would take a dike away and flood dry land, you're asked first. The browser keeps the game.
 
+A drag with Dike, Ditch or Stone skips every tile that's wholly out of view, and leaves it out of the hint's price. Mill and Remove do nothing if they're let go outside the map. The map doesn't pan during a drag. A line that's drawn by the keys is built whole.
+
 ## Storms
 
 - A dike is exposed if, for one of the storm's winds, the next three tiles straight upwind are all open to the tide. Beyond the map counts as open.
@@ -48,6 +50,7 @@ Besides the three in SPEC.md:
 - A storm takes every exposed dike without stone, and nothing else that you built.
 - A stump holds no water back, and shelters nothing.
 - Only a storm leaves a stump, and each is good for just one dike at ƒ1.
+- A drag works only on tiles that you can see.
 - The price that the hint gives for a stroke is what you pay.
 - A saved game always opens to the same land, purse and year that you left.
 - A saved game outlasts a change of rules: it's always played by the rules that it was begun under. A save is a seed, its moves and the name of its rules. One that names none is from before the storms. Whoever changes a price, the coasts or any other rule of play has to keep today's rules for today's saves.
@@ -100,12 +103,12 @@ The proofs cover calls that return. Working out the water is also proved to end,
 **Everything else is only tested.** The rules above depend on these parts:
 
 - **What the page shows.** That means all drawing and wording, including the marks, the hint's price and the last map's labels. It also means that the forecast, the arrows and the playback are given the right game and decade. Tests read these back in a few games, and test/colors.py checks their colors in screenshots. The animations and the rest of the looks have no tests.
-- **The controls:** which tiles a drag passes over, that only "Let it flood" says yes, and that the cursor stays in view.
+- **The controls:** which tiles a drag passes over and which of those are in view, that only "Let it flood" says yes, and that the cursor stays in view.
 - **Undo and Redo:** that they lead only to games that you've had, and that a no leaves their steps as they were. An Undo or Redo that isn't listed under Floods happens at once, even if it floods, as undoing a mill can.
 - **Saving:** that a move is stored, that two tabs don't overwrite each other, and which rules a first visit or an old save gets.
 - **The other rules of play:** the coasts' shapes, the other prices, what each tool leaves on a tile, what grows and what it pays, how a stump's tile is farmed and built on, the ranks, which storm is next, and the rest of the advice.
 
-The water and the storms are also compared with plain models on generated maps, and random strokes with a plain price list. REVIEWS.md has the bugs that are known.
+The water and the storms are also compared with plain models on generated maps, random strokes with a plain price list, and random drags with a plain model of what's in view. REVIEWS.md has the bugs that are known.
 
 ## What the brief left open
 
@@ -120,7 +123,8 @@ The water and the storms are also compared with plain models on generated maps, 
 - A stump is three snapped piles, drawn in front of whatever else is on its tile. The ending's Fields show them too, and its Rings don't. The Dike button gives the prices by depth alone.
 - Taking a mill off a faced dike leaves the stone. If a game without Stone comes back while it's in hand, the tool is Dike.
 - Pressing Undo or Redo during the flood question does what it would do without it: it asks, or takes a step that needs no question and puts the question away.
-- After an arrow, Enter or Space on the map, the cursor's whole tile is in view. The map keeps its zoom, and it pans, or the page scrolls, only if that's needed. The zoom buttons move to the other side when the cursor gets under them.
+- The map is in view where it's inside both its frame and the window, and not under the zoom buttons or a storm's news. A drag goes by what's in view when it's let go.
+- After an arrow, Enter or Space on the map, the cursor's whole tile is in view, except during a drag. The map keeps its zoom, and it pans, or the page scrolls, only if that's needed. The zoom buttons move to the other side when the cursor gets under them.
 - Half a second after the flood question appears, the map zooms out to show every mark. It doesn't zoom back in. For a storm, the page also scrolls back up to the map.
 - A tab that has missed another's moves catches up at your next move, Undo, Redo or new game, and drops that step.
 - A save that can't be read gives a new game, and the page says so until the next move or new game. That's when the old text is moved to the key "game.unread".
@@ -133,7 +137,7 @@ The water and the storms are also compared with plain models on generated maps, 
 
 ## The code
 
-In site/src, rules/ has the game, with no vars or views. Start with water.stet, and see fair_play.stet for what a move may do. picture/ draws it, and views/ has the controls. session.stet keeps the game, and hand.stet the stroke that's being made or the step that's being asked about. rules/breach.stet says which steps those are. rules/storm.stet has the storms, and rules/forecast.stet what one would do if the years passed now. rules/stumps.stet has the claims about stumps.
+In site/src, rules/ has the game, with no vars or views. Start with water.stet, and see fair_play.stet for what a move may do. picture/ draws it, picture/sight.stet says what's in view, and views/ has the controls. session.stet keeps the game, and hand.stet the stroke that's being made or the step that's being asked about. rules/breach.stet says which steps those are. rules/storm.stet has the storms, and rules/forecast.stet what one would do if the years passed now. rules/stumps.stet has the claims about stumps.
 
 It uses Stet's look, icons, dialog, tabs, tooltips, shortcuts, extra/zoomable and extra/undo. It leaves out these parts:
 

@@ -4,7 +4,8 @@ import random
 import test_tabs { BoundingBox, BrowserTab, css, wait }
 import ./picture/layout { Point }
 import ./player {
-  aim_at, dikes_drawn, farm, hold, marked, open_game, open_on_phone, text_of, touch, use_tool,
+  aim_at, dikes_drawn, farm, hold, marked, open_game, open_on_phone, point_at, text_of, touch,
+  use_tool,
 }
 import ./rules/building { Tool }
 import ./rules/coast { village }
@@ -111,14 +112,17 @@ fn Screen.tiles_worked(self, water: Water, tool: Tool, path: [Spot]) -> List<Spo
   line.filter(spot => @shows_tile(layout.surface(water, spot)))
 }
 
-// Begins on the map, strays off it if there's room, and ends along the long dike.
-fn Screen.random_path(self, edit rng: random.Rng) -> List<Spot> {
+fn Screen.random_start(self, edit rng: random.Rng) -> Spot {
+  rng.choice(all_spots.filter(spot => @shows_point(aim_at(spot)))) else panic("the map shows")
+}
+
+// Strays off the map if there's room, and ends along the long dike.
+fn Screen.random_path(self, start: Spot, edit rng: random.Rng) -> List<Spot> {
   reachable = all_spots.filter(spot => @draws_in(@window, aim_at(spot)))
-  on_map = reachable.filter(spot => @shows_point(aim_at(spot)))
-  off_map = reachable.filter(spot => not on_map.has(spot))
+  off_map = reachable.filter(spot => not @shows_point(aim_at(spot)))
   on_dike = reachable.filter(spot => long_dike.has(spot))
-  var path = List<Spot>()
-  for choices in [on_map, off_map, on_dike, on_dike] {
+  var path: List<Spot> = [start]
+  for choices in [off_map, on_dike, on_dike] {
     if rng.choice(choices) is some(spot) { path.push(spot) }
   }
 
@@ -162,8 +166,12 @@ test "any drag works on just its tiles that are in view, and costs what the hint
       }
 
       wait(1s)
+      start = screen_of(tab, width, height).random_start(edit rng)
+
+      // This step may scroll the page to get at the tile, so the screen is measured again.
+      point_at(tab, start)
       screen = screen_of(tab, width, height)
-      path = screen.random_path(edit rng)
+      path = screen.random_path(start, edit rng)
       hold(tab, path)
       price = price_in(text_of(tab, "#hint"))
       expect tab.bounding_box(css("#board")) == screen.map

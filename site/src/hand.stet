@@ -1,5 +1,7 @@
 // What the player is doing with the map: the tool that they hold, and the stroke that they're
 // making.
+import ./picture/layout { Point }
+import ./picture/sight { Sight }
 import ./rules/breach { Breach }
 import ./rules/building { Refusal, Tool }
 import ./rules/coast
@@ -7,11 +9,15 @@ import ./rules/grid { Spot }
 import ./rules/plan { Plan }
 import ./session { Way }
 
-// A stroke that would flood anything is held, with its marks showing, until it's confirmed. So is
-// an Undo, a Redo or ten years that would be a breach.
+// A stroke that's made with the pointer, which is at this pixel of the window.
+data Drag { spots: List<Spot>, pointer: Point, sight: Sight }
+
+// The keys draw, and the pointer drags. A stroke that would flood anything is held, with its marks
+// showing, until it's confirmed. So is an Undo, a Redo or ten years that would be a breach.
 type Gesture =
   | resting
   | drawing(List<Spot>)
+  | dragging(Drag)
   | held(List<Spot>)
   | held_step(Way, Breach)
   | held_decade(Breach)
@@ -36,7 +42,8 @@ pub var last_worked: Spot = coast.village
 // let go.
 live draws_lines = @tool is some(:dike | :ditch | :stone)
 
-pub live is_drawing = @gesture is :drawing(_)
+pub live is_drawing = @gesture is :drawing(_) | :dragging(_)
+pub live is_dragging = @gesture is :dragging(_)
 pub live is_asking = @gesture is :held(_) | :held_step(_, _) | :held_decade(_)
 
 pub live held_breach: Breach? = match @gesture {
@@ -46,6 +53,11 @@ pub live held_breach: Breach? = match @gesture {
 
 live stroke: List<Spot> = match @gesture {
   :drawing(spots) | :held(spots) => spots
+  :dragging(drag) => if @draws_lines or drag.sight.shows_pixel(drag.pointer) {
+    drag.spots.filter(spot => drag.sight.shows_tile(layout.surface(session.waters, spot)))
+  } else {
+    []
+  }
   :held_step(_, _) | :held_decade(_) => []
   :resting => if @cursor is some(spot) { [spot] } else { [] }
 }
@@ -71,20 +83,37 @@ pub fn cancel() { @gesture = :resting }
 
 pub fn leave() { @cursor = none }
 
-pub fn press(spot: Spot) {
+pub fn press(spot: Spot, pointer: Point, sight: Sight) {
+  begin(spot, :dragging(Drag { spots: [spot], pointer, sight }))
+}
+
+fn begin(spot: Spot, start: Gesture) {
   @cursor = spot
-  if @tool is not none { @gesture = :drawing([spot]) }
+  if @tool is not none { @gesture = start }
 }
 
 pub fn move_to(spot: Spot) {
   if @cursor == spot { return }
   @cursor = spot
-  if edit @gesture is :drawing(spots) {
+  if edit @gesture is :drawing(spots) | :dragging(Drag { spots, .. }) {
     if @draws_lines { grid.extend_stroke(edit spots, spot) } else { spots = [spot] }
   }
 }
 
-pub fn release() {
+pub fn follow_pointer(pointer: Point) {
+  if edit @gesture is :dragging(drag) { drag.pointer = pointer }
+}
+
+pub fn follow_view(sight: Sight) {
+  if edit @gesture is :dragging(drag) { drag.sight = sight }
+}
+
+pub fn let_go(pointer: Point) {
+  follow_pointer(pointer)
+  if @is_dragging { release() }
+}
+
+fn release() {
   if not @is_drawing { return }
   planned = @preview else return cancel()
   if planned.floods.is_empty() { carry_out(planned) } else { @gesture = :held(@stroke) }
@@ -93,7 +122,7 @@ pub fn release() {
 // A key can't drag, so one press begins a line and the next ends it.
 pub fn toggle(spot: Spot) {
   if not @is_drawing {
-    press(spot)
+    begin(spot, :drawing([spot]))
     if @draws_lines { return }
   }
 

@@ -13,6 +13,10 @@ pub const height = row_height * F64(grid.row_count)
 // A tile, around its own center.
 pub const hexagon = "M0-22.7 24-11.3V11.3L0 22.7-24 11.3V-11.3Z"
 
+pub fn is_in_hexagon(x: F64, y: F64) -> Bool {
+  x.abs() < half_width and y.abs() < 22.7 - 11.4 * x.abs() / half_width
+}
+
 pub data Point { x: F64, y: F64 }
 
 pub fn Point.pair(self) -> Text { "{@x.to_fixed(1)} {@y.to_fixed(1)}" }

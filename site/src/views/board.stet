@@ -1,4 +1,4 @@
-import page
+import page { Rect }
 import extra/zoomable { Zoom, Zoomable }
 import ../hand
 import ../picture/layout { Point }
@@ -6,6 +6,7 @@ import ../picture/marks {
   Chain, Cursor, Depths, FloodMarks, PlanMarks, SinkingArrow, StormMarks, SuggestedRing, Wreck,
 }
 import ../picture/scene { Scene }
+import ../picture/sight { Sight }
 import ../rules/coast
 import ../rules/grid { Spot }
 import ../session
@@ -20,6 +21,18 @@ fn spot_at(event: PointerEvent) -> Spot {
   layout.spot_under(session.waters, Point { x: event.x * scale, y: event.y * scale })
 }
 
+fn pixel_at(event: PointerEvent) -> Point { Point { x: event.client_x, y: event.client_y } }
+
+fn measure_sight() -> Sight {
+  (width, height) = Window.size()
+  Sight(
+    page.rect("#board") else panic("the map is drawn"),
+    page.rect("#frame") else panic("the map is drawn"),
+    Rect { x: 0.0, y: 0.0, width: F64(width), height: F64(height) },
+    [".zoomable-buttons", "#news"].filter_map(cover => page.rect(cover)),
+  )
+}
+
 // While a tool is held, the frame around the map mustn't take a stroke for a pan or a zoom.
 fn keep_from_frame(event: PointerEvent) {
   if hand.tool is not none { event.stop_propagation() }
@@ -29,12 +42,14 @@ fn press(event: PointerEvent) {
   keep_from_frame(event)
 
   // A second finger or another button means that the stroke wasn't meant.
-  if hand.is_drawing or event.button != 0 { hand.cancel() } else { hand.press(spot_at(event)) }
+  if hand.is_drawing or event.button != 0 { return hand.cancel() }
+  hand.press(spot_at(event), pixel_at(event), measure_sight())
 }
 
 fn point(event: PointerEvent) {
   @is_using_keys = false
   hand.move_to(spot_at(event))
+  hand.follow_pointer(pixel_at(event))
 }
 
 fn leave(event: PointerEvent) {
@@ -86,6 +101,16 @@ pub view Board() {
     }
   }
 
+  // The wheel and the keys can zoom the map or scroll the page in the middle of a drag.
+  task watch_the_view {
+    run while hand.is_dragging
+
+    loop {
+      _ = await Window.next_frame()
+      hand.follow_view(measure_sight())
+    }
+  }
+
   // A flood can reach far from its cause. The pause is so that both halves of a double click land
   // on the same tile.
   task show_every_mark {
@@ -119,12 +144,12 @@ pub view Board() {
         role="application"
         aria-label="Map of the tidal flat"
         tabindex="0"
-        on.keydown={if press_key(event) { show_cursor() }}
+        on.keydown={if press_key(event) and not hand.is_dragging { show_cursor() }}
         on.blur={if hand.is_drawing { hand.cancel() }}
         on.contextmenu={if event.touch { event.prevent_default() } else { hand.cancel() }}
         on.pointerdown={press(event)}
         on.pointermove={point(event)}
-        on.pointerup={hand.release()}
+        on.pointerup={hand.let_go(pixel_at(event))}
         on.pointercancel={hand.cancel()}
         on.pointerleave={leave(event)}
         on.dblclick={keep_from_frame(event)}
