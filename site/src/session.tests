@@ -2,11 +2,12 @@ import json
 import random
 import test_tabs { BrowserTab, css, open_tab }
 import ./player {
-  acres_and_purse, close_ring_under_mill, first_mill, first_ring, hold, open_game, open_old_save,
-  open_save_before_stumps, text_of, use_tool,
+  acres_and_purse, close_ring_under_mill, farm, first_mill, first_ring, hold, open_game,
+  open_old_save, open_save_before_stumps, text_of, use_tool, year_acres_and_purse,
 }
 import ./rules/coast { village }
 import ./rules/game { Rules }
+import ./rules/grid { ring_around }
 
 with test_tabs
 
@@ -87,6 +88,43 @@ test "the game goes on when the browser's storage is full" {
   tab.set_storage_full(false)
   tab.click("Let ten years pass")
   expect saved_moves(tab) == [first_ring, :wait, :wait, :wait]
+}
+
+const pass = "Let ten years pass"
+
+// The farm's ring is faced with stone while the storage is full, and then there's room again.
+fn farm_with_unsaved_stone() -> BrowserTab {
+  tab = open_game(farm, rules: :stormy_with_stumps)
+  tab.set_storage_full(true)
+  use_tool(tab, "Stone", ring_around(village, 3))
+  expect text_of(tab, "#purse") == "ƒ60"
+  tab.click("Dismiss")
+  tab.set_storage_full(false)
+  tab
+}
+
+test "a tab with an unsaved move gives way to another tab's game, and saves from then on" {
+  set_time_limit(120s)
+  tab = farm_with_unsaved_stone()
+  use_tool(open_tab("/"), "Ditch", [village - 1])
+  tab.click(pass)
+  expect year_acres_and_purse(tab) == "1630 | ƒ148 | 18" and tab.is_disabled("Undo")
+  expect tab.has_text(css("#weather"), "It would break 6 dikes.")
+
+  use_tool(tab, "Stone", ring_around(village, 3))
+  tab.click(pass)
+  expect year_acres_and_purse(tab) == "1640 | ƒ118 | 18"
+  tab.reload()
+  expect year_acres_and_purse(tab) == "1640 | ƒ118 | 18"
+}
+
+test "with no other tab, an unsaved move is saved along with the next" {
+  set_time_limit(120s)
+  tab = farm_with_unsaved_stone()
+  tab.click(pass)
+  expect year_acres_and_purse(tab) == "1640 | ƒ121 | 18"
+  tab.reload()
+  expect year_acres_and_purse(tab) == "1640 | ƒ121 | 18"
 }
 
 test "the buttons undo and redo every step, whichever screens it leads through" {
