@@ -127,6 +127,47 @@ test "with no other tab, an unsaved move is saved along with the next" {
   expect year_acres_and_purse(tab) == "1640 | ƒ121 | 18"
 }
 
+fn year_shown(tab: BrowserTab) -> Int? { text_of(tab, "#year").to_int() }
+
+// These games have no work in them, so the year tells them apart.
+fn year_saved(tab: BrowserTab) -> Int? { game.year_of((try saved_moves(tab)).size) }
+
+test "while there's room, every step is saved or gives way to a save that the tab had missed" {
+  set_time_limit(5m)
+  var rng = random.new(each(1, 2, 3))
+  tabs = [open_tab("/"), open_tab("/")]
+
+  // What was in storage after each tab's last step.
+  var known: List<Int?> = [none, none], is_full = false
+  for _ in 0..50 {
+    which = rng.below(2)
+    tab = tabs[which]
+    if not is_full and rng.below(8) == 0 {
+      tab.store(:local, "game", if rng.below(2) == 0 { none } else { "garbage" })
+    }
+
+    if rng.below(3) == 0 { is_full = not is_full }
+    tab.set_storage_full(is_full)
+    (shown, stored) = (year_shown(tab) else 0, year_saved(tab))
+    buttons = [pass, pass, "Undo", "Redo", "New game"].filter(button => tab.is_enabled(button))
+    button = if shown == 1690 { "New game" } else { buttons[rng.below(buttons.size)] }
+    tab.click(button)
+    if button == "New game" { tab.click("Same coast") }
+
+    if stored is some(year) and year != shown and stored != known[which] {
+      expect year_shown(tab) == year and year_saved(tab) == year
+      expect tab.is_disabled("Undo") and tab.is_disabled("Redo")
+    } else if button == pass {
+      expect year_shown(tab) == shown + 10
+    } else if button == "New game" {
+      expect year_shown(tab) == 1600
+    }
+
+    expect is_full or year_saved(tab) == year_shown(tab)
+    known[which] = year_saved(tab)
+  }
+}
+
 test "the buttons undo and redo every step, whichever screens it leads through" {
   set_time_limit(120s)
   tab = open_game(List.filled(each(8, 9), Move.wait))
