@@ -52,10 +52,11 @@ Besides the three in SPEC.md:
 - Only a storm leaves a stump, and each is good for just one dike at ƒ1.
 - A drag works only on tiles that you can see.
 - The price that the hint gives for a stroke is what you pay.
+- While there's room in storage, every move that the page carries out is saved.
 - A saved game always opens to the same land, purse and year that you left.
 - A saved game outlasts a change of rules: it's always played by the rules that it was begun under. A save is a seed, its moves and the name of its rules. One that names none is from before the storms. Whoever changes a price, the coasts or any other rule of play has to keep today's rules for today's saves.
 
-Saving has a limit: the last moves can be lost to a crash, or to two tabs that save at once. If the browser's storage is full, the page says so and play goes on unsaved. And the page as it was before the storms, in a tab that's been open since or after a rollback, knows nothing of them: it plays a new game's save without storms, or can't read it once it has stone. The page from between the storms and the stumps can't read a new game's save at all, so a move there replaces it, and keeps its text under the key "game.unread".
+Saving has a limit: the last moves can be lost to a crash, or to two tabs that save at once. If the browser's storage is full, the page says so and play goes on unsaved. Those moves are saved with the first step for which there's room, unless another tab has saved a game meanwhile, and then they give way to that. And the page as it was before the storms, in a tab that's been open since or after a rollback, knows nothing of them: it plays a new game's save without storms, or can't read it once it has stone. The page from between the storms and the stumps can't read a new game's save at all, so a move there replaces it, and keeps its text under the key "game.unread".
 
 ## What's proved, and what's tested
 
@@ -105,7 +106,7 @@ The proofs cover calls that return. Working out the water is also proved to end,
 - **What the page shows.** That means all drawing and wording, including the marks, the hint's price and the last map's labels. It also means that the forecast, the arrows and the playback are given the right game and decade. Tests read these back in a few games, and test/colors.py checks their colors in screenshots. The animations and the rest of the looks have no tests.
 - **The controls:** which tiles a drag passes over and which of those are in view, that only "Let it flood" says yes, and that the cursor stays in view.
 - **Undo and Redo:** that they lead only to games that you've had, and that a no leaves their steps as they were. An Undo or Redo that isn't listed under Floods happens at once, even if it floods, as undoing a mill can.
-- **Saving:** that a move is stored, that two tabs don't overwrite each other, and which rules a first visit or an old save gets.
+- **Saving:** that a move is stored, also after the storage has been full, that two tabs don't overwrite each other, and which rules a first visit or an old save gets.
 - **The other rules of play:** the coasts' shapes, the other prices, what each tool leaves on a tile, what grows and what it pays, how a stump's tile is farmed and built on, the ranks, which storm is next, and the rest of the advice.
 
 The water and the storms are also compared with plain models on generated maps, random strokes with a plain price list, and random drags with a plain model of what's in view. REVIEWS.md has the bugs that are known.
@@ -126,7 +127,7 @@ The water and the storms are also compared with plain models on generated maps, 
 - The map is in view where it's inside both its frame and the window, and not under the zoom buttons or a storm's news. A drag goes by what's in view when it's let go.
 - After an arrow, Enter or Space on the map, the cursor's whole tile is in view, except during a drag. The map keeps its zoom, and it pans, or the page scrolls, only if that's needed. The zoom buttons move to the other side when the cursor gets under them.
 - Half a second after the flood question appears, the map zooms out to show every mark. It doesn't zoom back in. For a storm, the page also scrolls back up to the map.
-- A tab that has missed another's moves catches up at your next move, Undo, Redo or new game, and drops that step.
+- A tab that has missed another's moves catches up at your next move, Undo, Redo or new game, and drops that step. If the save was only cleared or damaged, a tab with unsaved moves keeps its game, and saves that.
 - A save that can't be read gives a new game, and the page says so until the next move or new game. That's when the old text is moved to the key "game.unread".
 - Only a mill can take water across a dike. A mill is refunded when it's taken down, and nothing else is.
 - Flooded land keeps its tulips and cottages if it's drained again before the decade ends.

@@ -1,4 +1,5 @@
 // The game that's being played, which the browser keeps between visits.
+import json
 import storage
 import extra/undo { History }
 import ./rules/advice { advise }
@@ -23,6 +24,9 @@ var history = History<Record>.new()
 
 // If another tab plays, Undo here would erase its moves.
 live saved = storage.slot("game", no_save, on.outside_change: @history.clear())
+
+// While there are moves that couldn't be saved, this is the save that they were to replace.
+var left_in_storage: Text? = none
 
 pub live log = record_in(@saved.value)
 pub live replayed = Replayed(@log)
@@ -62,7 +66,23 @@ fn go_on(seen: Replayed, next: Record) {
 // This tab may not have heard of another's moves. A move that was planned without them could flood
 // land that was never marked, and Undo or a new game would erase them, so then it only catches up.
 fn save_over(seen: Record, next: Record) {
-  @saved.change(it => if record_in(it) == seen { it = copy next })
+  if not @saved.has_failed {
+    @saved.change(it => if record_in(it) == seen { it = copy next })
+  } else if missed_save() is some(theirs) and theirs != seen {
+    @history.clear()
+    @saved.set(theirs)
+  } else {
+    @saved.set(next)
+  }
+
+  @left_in_storage = if @saved.has_failed { Storage.get(:local, "game") } else { none }
+}
+
+// The game that another tab has saved since this one failed to. The slot doesn't take that in by
+// itself, and once anything else has touched the save, only `set` gets it to write again.
+fn missed_save() -> Record? {
+  text = try Storage.get(:local, "game")
+  if text == @left_in_storage { none } else { json.try_decode<Record>(text) }
 }
 
 pub fn start_again() { start(@log.seed) }
