@@ -1,6 +1,8 @@
+import json
 import test_tabs { BrowserTab, css, wait }
-import ../player { dikes_drawn, farm, open_game, use_tool, year_acres_and_purse }
+import ../player { dikes_drawn, farm, open_game, open_on_phone, use_tool, year_acres_and_purse }
 import ../rules/coast { village }
+import ../rules/record { Record }
 
 with test_tabs
 
@@ -29,4 +31,65 @@ test "a double click on Same coast or New coast begins a bare game, which is one
   expect year_acres_and_purse(tab) == "1600 | ƒ60 | 0" and dikes_drawn(tab) == 0
   tab.click("Undo")
   expect year_acres_and_purse(tab) == "1630 | ƒ150 | 18"
+}
+
+// The second of two taps seldom lands just where the first did.
+fn press(tab: BrowserTab, button: Str, is_touch: Bool, is_double: Bool) {
+  if not is_touch {
+    return if is_double { tab.double_click(button) } else { tab.click(button) }
+  }
+
+  tab.focus(button)
+  box = tab.bounding_box(button)
+  tab.tap(button)
+  if not is_double { return }
+  wait(300ms)
+  tab.finger_down(css("html"), box.x + box.width / 2.0 - 10.0, box.y + box.height / 2.0 - 15.0)
+  tab.finger_up()
+}
+
+// Opens a dialog over the farm, closes it by this button, and describes all that came of that.
+fn outcome(tab: BrowserTab, opener: Str, button: Str, is_touch: Bool, is_double: Bool) -> Text {
+  tab.store(:local, "game", json.encode(Record {
+    seed: 1,
+    moves: farm,
+    rules: :stormy_with_stumps,
+  }))
+
+  tab.click(opener)
+  press(tab, button, is_touch, is_double)
+  wait(1s)
+  moves = json.decode<Record>(tab.stored(:local, "game") else "").moves.size
+  asks = tab.count(css("dialog, .question"))
+  "{moves} moves, {asks} asking, whole map {tab.is_disabled("Zoom out")}, focus {tab.is_focused(opener)}"
+}
+
+test "a double click or tap on any button of any dialog does what a single one does, with any tool" {
+  set_time_limit(5m)
+  is_touch = each(false, true)
+  tab = if is_touch { open_on_phone() } else { open_farm() }
+  tab.set_frame_rate(1)
+  for opener in ["How to play", "New game"] {
+    tab.click(opener)
+    buttons = tab.texts(css("dialog button"))
+    tab.press("escape")
+    expect not buttons.is_empty()
+    for button in buttons {
+      single = outcome(tab, opener, button, is_touch, false)
+      for tool in ["Dike", "Ditch", "Mill", "Remove", "Look", "Stone"] {
+        tab.click(tool)
+        expect outcome(tab, opener, button, is_touch, true) == single
+        expect tab.attribute(tool, "aria-pressed") == "true"
+      }
+    }
+  }
+}
+
+test "a double click beside a dialog only closes it" {
+  set_time_limit(120s)
+  tab = open_farm()
+  tab.click(each("How to play", "New game"))
+  tab.point_at(css("dialog"), -40.0, 100.0)
+  tab.double_click(css("dialog"))
+  expect tab.count(css("dialog")) == 0 and year_acres_and_purse(tab) == "1630 | ƒ150 | 18"
 }
