@@ -104,7 +104,7 @@ The proofs cover calls that return. Working out the water is also proved to end,
 **Everything else is only tested.** The rules above depend on these parts:
 
 - **What the page shows.** That means all drawing and wording, including the marks, the hint's price and the last map's labels. It also means that the forecast, the arrows and the playback are given the right game and decade. Tests read these back in a few games, and test/colors.py checks their colors in screenshots. The animations and the rest of the looks have no tests.
-- **The controls:** which tiles a drag passes over and which of those are in view, that only "Let it flood" says yes, and that the cursor stays in view.
+- **The controls:** which tiles a drag passes over and which of those are in view, that a double click stops at a dialog, that only "Let it flood" says yes, and that the cursor stays in view.
 - **Undo and Redo:** that they lead only to games that you've had, and that a no leaves their steps as they were. An Undo or Redo that isn't listed under Floods happens at once, even if it floods, as undoing a mill can.
 - **Saving:** that a move is stored, also after the storage has been full, that two tabs don't overwrite each other, and which rules a first visit or an old save gets.
 - **The other rules of play:** the coasts' shapes, the other prices, what each tool leaves on a tile, what grows and what it pays, how a stump's tile is farmed and built on, the ranks, which storm is next, and the rest of the advice.
@@ -123,6 +123,7 @@ The water and the storms are also compared with plain models on generated maps, 
 - A storm is shown striking for a few seconds, also on Redo and in the playback, but not after Undo or a reload.
 - A stump is three snapped piles, drawn in front of whatever else is on its tile. The ending's Fields show them too, and its Rings don't. The Dike button gives the prices by depth alone.
 - Taking a mill off a faced dike leaves the stone. If a game without Stone comes back while it's in hand, the tool is Dike.
+- For half a second after a click or tap closes a dialog, another at the same place does nothing. So it is after the flood question, if the page is scrolled.
 - Pressing Undo or Redo during the flood question does what it would do without it: it asks, or takes a step that needs no question and puts the question away.
 - The map is in view where it's inside both its frame and the window, and not under the zoom buttons or a storm's news. A drag goes by what's in view when it's let go.
 - After an arrow, Enter or Space on the map, the cursor's whole tile is in view, except during a drag. The map keeps its zoom, and it pans, or the page scrolls, only if that's needed. The zoom buttons move to the other side when the cursor gets under them.

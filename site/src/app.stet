@@ -8,6 +8,7 @@ import ./views/ending { Ending }
 import ./views/hint
 import ./views/masthead { Masthead }
 import ./views/playing { Playing }
+import ./views/shield { Shield }
 
 // A step begins a new game with storms and stumps, lets ten years pass, or follows a plan that was
 // made for this very game. Either the storm floods no dry acre, or the plan nothing, or else it's
@@ -50,6 +51,7 @@ view Page() {
   <div class="game light" on.keydown={commands.press(event)}>
     <Masthead/>
     if session.now.is_over() { <Ending/> } else { <Playing/> }
+    <Shield/>
     <Tooltips/>
   </div>
 }

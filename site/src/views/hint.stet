@@ -1,6 +1,8 @@
+import page
 import ../hand
 import ../session
 import ../words
+import ./shield
 
 // The line under the map, which says what the tool would do.
 pub view Hint() {
@@ -20,12 +22,15 @@ pub view Hint() {
 
 // This isn't a dialog, which would hide the marks that it asks about.
 view FloodQuestion(warning: Str) {
-  <div class="question">
+  <div class="question" on.click={if is_page_scrolled() { shield.raise(event) }}>
     <p id="warning" role="alert">{warning}</p>
     <button id="leave-it" class="small" autofocus on.click={leave_it()}>"Leave it"</button>
     <button class="small danger" on.click={let_it_flood()}>"Let it flood"</button>
   </div>
 }
+
+// An answer gives the map the focus, which may then scroll it back under the pointer.
+fn is_page_scrolled() -> Bool { page.rect("html") is some(whole) and whole.y < 0.0 }
 
 fn leave_it() {
   hand.cancel()

@@ -8,6 +8,7 @@ import ../rules/game { year_of }
 import ../rules/storm
 import ../session
 import ../words
+import ./shield
 
 type Notice = help | new_game
 
@@ -38,7 +39,7 @@ pub view Masthead() {
 }
 
 view NewGame(on.close) {
-  <Dialog aria-label="Start over" on.close={on.close()}>
+  <Dialog aria-label="Start over" on.click={shield.raise(event)} on.close={on.close()}>
     <h2>"Give it all back to the sea?"</h2>
     <p>"You'll begin again in 1600, with a village and a bare flat."</p>
     <footer>
@@ -69,7 +70,7 @@ fn storm_list() -> Text {
 }
 
 view Help(on.close) {
-  <Dialog class="help" aria-label="The rules" on.close={on.close()}>
+  <Dialog class="help" aria-label="The rules" on.click={shield.raise(event)} on.close={on.close()}>
     <h2 tabindex="-1" autofocus>"Dry land takes a wall, and somewhere to send the water"</h2>
     <ol>
       <li>
