@@ -76,6 +76,11 @@ pub fn touch(tab: BrowserTab, spot: Spot, finger: Int = 1) {
   tab.finger_down(css("#board"), at.x, at.y, finger: finger)
 }
 
+pub fn slide(tab: BrowserTab, spot: Spot, finger: Int = 1) {
+  at = aim_at(spot)
+  tab.finger_move(css("#board"), at.x, at.y, finger: finger)
+}
+
 // Presses on the first spot and moves through the rest, without letting go.
 pub fn hold(tab: BrowserTab, spots: [Spot]) {
   point_at(tab, spots[0])
