@@ -22,7 +22,7 @@ It's a page of HTML and SVG, written in Stet. Stet's pages are experimental, and
 
 The Look tool shows every tile's depth, and drags the map when it's zoomed in. The keys 1 to 6 choose a tool, and on the map the arrows and Enter do what the pointer does. The last thousand moves can be undone, until the page is reloaded or another tab plays. If undoing or redoing a stroke would take a dike away and flood dry land, you're asked first. The browser keeps the game.
 
-A drag with Dike, Ditch or Stone skips every tile that's wholly out of view, and leaves it out of the hint's price. Mill and Remove do nothing if they're let go outside the map. The map doesn't pan during a drag. A line that's drawn by the keys is built whole.
+A drag with Dike, Ditch or Stone skips every tile that's wholly out of view, and leaves it out of the hint's price. Mill and Remove do nothing if they're let go outside the map. The map doesn't pan during a drag. A line that's drawn by the keys is built whole. Once a second finger is down, on the map or beside it, no tool does anything until every finger has lifted.
 
 ## Storms
 
@@ -104,7 +104,7 @@ The proofs cover calls that return. Working out the water is also proved to end,
 **Everything else is only tested.** The rules above depend on these parts:
 
 - **What the page shows.** That means all drawing and wording, including the marks, the hint's price and the last map's labels. It also means that the forecast, the arrows and the playback are given the right game and decade. Tests read these back in a few games, and test/colors.py checks their colors in screenshots. The animations and the rest of the looks have no tests.
-- **The controls:** which tiles a drag passes over and which of those are in view, that a double click stops at a dialog, that only "Let it flood" says yes, and that the cursor stays in view.
+- **The controls:** which tiles a drag passes over and which of those are in view, that a second finger calls it off, that a double click stops at a dialog, that only "Let it flood" says yes, and that the cursor stays in view.
 - **Undo and Redo:** that they lead only to games that you've had, and that a no leaves their steps as they were. An Undo or Redo that isn't listed under Floods happens at once, even if it floods, as undoing a mill can.
 - **Saving:** that a move is stored, also after the storage has been full, that two tabs don't overwrite each other, and which rules a first visit or an old save gets.
 - **The other rules of play:** the coasts' shapes, the other prices, what each tool leaves on a tile, what grows and what it pays, how a stump's tile is farmed and built on, the ranks, which storm is next, and the rest of the advice.

@@ -1,3 +1,4 @@
+import browser
 import page { Rect }
 import extra/zoomable { Zoom, Zoomable }
 import ../hand
@@ -42,11 +43,25 @@ fn press(event: PointerEvent) {
   keep_from_frame(event)
 
   // A second finger or another button means that the stroke wasn't meant.
+  if hand.tool is not none and is_extra_finger(event) { return call_off() }
   if hand.is_drawing or event.button != 0 { return hand.cancel() }
   hand.press(spot_at(event), pixel_at(event), measure_sight())
 }
 
+// Whether another finger was down already, anywhere on the page.
+fn is_extra_finger(event: PointerEvent) -> Bool {
+  event.touch and browser.event_of(event.handle)?.as<browser.PointerEvent>()?.is_primary == false
+}
+
+// Without a cursor, the hint doesn't offer work that lifting the fingers wouldn't do.
+fn call_off() {
+  if hand.is_drawing { hand.cancel() }
+  hand.leave()
+}
+
 fn point(event: PointerEvent) {
+  // A finger that holds a tool points only while it drags.
+  if event.touch and hand.tool is not none and not hand.is_dragging { return }
   @is_using_keys = false
   hand.move_to(spot_at(event))
   hand.follow_pointer(pixel_at(event))
@@ -109,6 +124,14 @@ pub view Board() {
       _ = await Window.next_frame()
       hand.follow_view(measure_sight())
     }
+  }
+
+  // The map doesn't hear of a second finger that lands beside it.
+  task watch_for_other_fingers {
+    run while hand.is_dragging
+
+    await Window.wait_for_press_outside("#board")
+    call_off()
   }
 
   // A flood can reach far from its cause. The pause is so that both halves of a double click land
