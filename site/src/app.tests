@@ -1,7 +1,10 @@
-import test_tabs { css, open_tab }
+import test_tabs { BrowserTab, css, open_tab }
 import ./picture/earthworks { dike_line }
-import ./player { first_mill, first_ring, hold, open_game, point_at, text_of, use_tool }
+import ./player {
+  acres_and_purse, first_mill, first_ring, hold, open_game, point_at, text_of, use_tool,
+}
 import ./rules/coast { village }
+import ./rules/game { Move }
 import ./rules/grid { ring_around }
 import ./rules/sample_game
 
@@ -152,4 +155,37 @@ test "a ring is drawn unbroken under its mill, and only a joined ditch is drawn 
   expect curves == 18
   expect tab.attribute(css(".stagnant"), "d") == "M480.0 360.5h0"
   expect tab.count(css(".current")) == 2
+}
+
+// The dotted ring but for its west corner, and a mill.
+const ring_with_a_gap: List<Move> = [
+  :work(:dike, ring_around(village, 3).filter(spot => spot != village - 3)),
+  first_mill,
+]
+
+fn advice_and_dotted_lines(tab: BrowserTab) -> (Text, Int) {
+  (text_of(tab, "#advice"), tab.count(css(".suggestion")))
+}
+
+test "the reeve asks for the first ring's last dike, though there's no money for a mill" {
+  set_time_limit(120s)
+  tab = open_game(ring_with_a_gap, rules: :stormy_with_stumps)
+  expect text_of(tab, "#purse") == "ƒ11"
+  expect advice_and_dotted_lines(tab) == ("Close a ring of dikes", 1)
+  use_tool(tab, "Dike", [village - 3])
+  expect acres_and_purse(tab) == "18 ƒ9"
+  expect advice_and_dotted_lines(tab) == ("Wait for the harvest", 0)
+  tab.click("Let ten years pass")
+  expect text_of(tab, "#purse") == "ƒ57"
+}
+
+test "he goes on asking for it until no dike can be paid for" {
+  set_time_limit(120s)
+  tab = open_game(ring_with_a_gap, rules: :stormy_with_stumps)
+  use_tool(tab, "Ditch", ring_around(village, 2)[..4])
+  expect text_of(tab, "#purse") == "ƒ3"
+  expect advice_and_dotted_lines(tab) == ("Close a ring of dikes", 1)
+  use_tool(tab, "Ditch", [village - 1])
+  expect text_of(tab, "#purse") == "ƒ1"
+  expect advice_and_dotted_lines(tab) == ("Wait for the harvest", 0)
 }

@@ -34,6 +34,17 @@ test "an empty purse means waiting, unless no decade is left in which to spend t
   expect advise(now.after(:work(:dike, grid.ring_around(middle, 5)))) == :last_decade
 }
 
+test "a ring is asked for while the purse holds a dike, which on a stump is a guilder" {
+  var tiles = bare_flat(1)
+  has_stump = each(false, true)
+  tiles[middle].has_stump = has_stump
+  for purse in 0..=15 {
+    is_enough = purse >= 2 or (purse == 1 and has_stump)
+    expect advise(Game(tiles, purse: u16(purse), rules: :stormy_with_stumps))
+      == if is_enough { :close_a_ring } else { :gather_the_harvest }
+  }
+}
+
 test "a storm that would drown fields comes before all but the sea that's in others already" {
   var tiles = ringed_flat(1, 2)
   for spot in grid.ring_around(middle + 6, 1) { tiles[spot].work = :dike }
