@@ -30,6 +30,17 @@ pub fn advise(now: Game) -> Advice {
       today.is_drained(spot) and Water(now.after_storm().tiles).covers(spot)
     })
 
+  // He asks for a ring while nothing is enclosed, if there's a dike's price or a mill to sell.
+  spec is_all_open = every spot: Spot { now.tiles[spot].is_wall() or today.is_tidal(spot) }
+  spec has_stump = any spot: Spot { now.tiles[spot].has_stump }
+  spec has_means = now.purse >= 2 or (now.purse >= 1 and has_stump) or has_idle_mill(today)
+  claim (result == :close_a_ring) == (not is_sea_in and is_all_open and has_means)
+
+  // He never has a player with no ring wait, if there's anywhere that they could build a dike.
+  claim if result == :gather_the_harvest and is_all_open {
+    every spot: Spot { now.refusal(:dike, spot) is not none }
+  }
+
   water = Water(now.tiles)
   drowning = spots_where(spot => water.is_tidal(spot) and now.tiles[spot].age > 0)
   if not drowning.is_empty() {
