@@ -92,6 +92,11 @@ These rules are proved for every map and every move. The claims are in site/src/
 - **Of the tools, only Remove takes away a dike or its stone.** Only Stone faces a dike, and only in a game with storms. Work on one tile never builds over a mill, or takes down a mill and its dike together.
 - **A stroke tries each of its tiles in turn.** Work that isn't refused is done and paid for, so a stroke skips a tile that's too dear and builds cheaper ones beyond. That work is refused only for a good reason, such as its price or a mill next door, is only tested.
 
+**The first ring**
+
+- **The reeve says to close a ring exactly when nothing is enclosed, and you can afford a dike or have an idle mill,** unless the sea is in a field. A dike takes ƒ2, or ƒ1 while there's a stump. Which mills he counts as idle is only tested.
+- **While nothing is enclosed, he says to wait for the harvest only if no tile would take a dike.**
+
 **The years, and saves**
 
 - **Only dry land sinks,** by one level after each thirty dry years in a row. Nothing sinks past five levels, or in the last decade.
@@ -103,7 +108,7 @@ The proofs cover calls that return. Working out the water is also proved to end,
 
 **Everything else is only tested.** The rules above depend on these parts:
 
-- **What the page shows.** That means all drawing and wording, including the marks, the hint's price and the last map's labels. It also means that the forecast, the arrows and the playback are given the right game and decade. Tests read these back in a few games, and test/colors.py checks their colors in screenshots. The animations and the rest of the looks have no tests.
+- **What the page shows.** That means all drawing and wording, including the marks, the dotted line, the hint's price and the last map's labels. It also means that the forecast, the arrows and the playback are given the right game and decade. Tests read these back in a few games, and test/colors.py checks their colors in screenshots. The animations and the rest of the looks have no tests.
 - **The controls:** which tiles a drag passes over and which of those are in view, that a second finger calls it off, that a double click stops at a dialog, that only "Let it flood" says yes, and that the cursor stays in view.
 - **Undo and Redo:** that they lead only to games that you've had, and that a no leaves their steps as they were. An Undo or Redo that isn't listed under Floods happens at once, even if it floods, as undoing a mill can.
 - **Saving:** that a move is stored, also after the storage has been full, that two tabs don't overwrite each other, and which rules a first visit or an old save gets.
@@ -117,6 +122,7 @@ The water and the storms are also compared with plain models on generated maps, 
 - Water settles at once. If an inner dike is removed, the two basins become one, with the better of their chains.
 - A removed dike's own tile is marked if water would cover it. Tiles that are already under water aren't.
 - In a flood question, the tiles that the sea takes look different from those that only lose their chain of mills. If there are both, it counts each.
+- The dotted line shows whenever the reeve says to close a ring. With an idle mill he says so even on an empty purse, since the mill can be sold.
 - The reeve warns of a storm in its own turn only, so as not to drown out the advice of the decades before. The line that names the next storm always says how many dikes it would break.
 - A storm's forecast and its question include the broken dikes' own tiles. The arrows stay during its question, and the dikes that Stone picks out don't.
 - The rank that's shown during play goes by the harvest that would really be paid.

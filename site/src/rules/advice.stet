@@ -1,5 +1,5 @@
 // Picks the one thing that the player most needs to hear.
-import ./building { mill_price }
+import ./building { dike_on_stump_price, dike_price, mill_price }
 import ./forecast { Forecast }
 import ./game { Game, decade_count }
 import ./grid { Spot, all_spots, spots_where }
@@ -54,13 +54,25 @@ pub fn advise(now: Game) -> Advice {
     return :storm_would_drown(at_risk.size)
   }
 
-  // Most problems take a mill to put right, so they can wait until there's one to be had.
-  if (now.purse >= mill_price or has_idle_mill(water)) and problem(now, water) is some(found) {
-    return found
+  can_get_mill = now.purse >= mill_price or has_idle_mill(water)
+  if not has_ring(water) and (can_get_mill or now.purse >= cheapest_dike(now)) {
+    return :close_a_ring
   }
 
+  // The other problems take a mill to put right, so they can wait until there's one to be had.
+  if can_get_mill and problem(now, water) is some(found) { return found }
   if now.decade == decade_count - 1 { return :last_decade }
   if now.purse < mill_price { :gather_the_harvest } else { :win_more_land }
+}
+
+fn has_ring(water: Water) -> Bool {
+  enclosed = spots_where(spot => not water.tiles[spot].is_wall() and not water.is_tidal(spot))
+  prove if not enclosed.is_empty() { enclosed.has(enclosed[0]) }
+  not enclosed.is_empty()
+}
+
+fn cheapest_dike(now: Game) -> Int {
+  if now.tiles.any(tile => tile.has_stump) { dike_on_stump_price } else { dike_price(1) }
 }
 
 fn has_idle_mill(water: Water) -> Bool {
@@ -70,7 +82,6 @@ fn has_idle_mill(water: Water) -> Bool {
 fn problem(now: Game, water: Water) -> Advice? {
   lakes = spots_where(spot => water.covers(spot) and not water.is_tidal(spot))
   has_land = not water.drained().is_empty()
-  if lakes.is_empty() and not has_land { return :close_a_ring }
   sunk = lakes.count(spot => now.tiles[spot].age > 0 and water.level(spot) > 0)
   if sunk > 0 { return :fields_sank(sunk) }
   if lakes.count(spot => water.level(spot) == 0) > (if has_land { largest_puddle } else { 0 }) {

@@ -31,7 +31,9 @@ test "an empty purse means waiting, unless no decade is left in which to spend t
   var now = Game(bare_flat(3), purse: 0)
   expect advise(now) == :gather_the_harvest
   for _ in 0..9 { now = now.after(:wait) }
-  expect advise(now.after(:work(:dike, grid.ring_around(middle, 5)))) == :last_decade
+  now = now.after(:work(:dike, grid.ring_around(middle, 5)))
+  expect now.purse == 6 and advise(now) == :close_a_ring
+  expect advise(now.after(:work(:ditch, grid.ring_around(middle, 1)))) == :last_decade
 }
 
 test "a ring is asked for while the purse holds a dike, which on a stump is a guilder" {
