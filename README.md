@@ -27,7 +27,7 @@ A drag with Dike, Ditch or Stone skips every tile that's wholly out of view, and
 ## Storms
 
 - A dike is exposed if, for one of the storm's winds, the next three tiles straight upwind are all open to the tide. Beyond the map counts as open.
-- The storm strikes first when its decade passes, and takes every exposed dike without stone. All are judged at once. Mills and ditches stay. The harvest, the rings, growing and sinking follow, on the land that's left. The playback shows each decade after its storm.
+- The storm strikes first when its decade passes, and takes every exposed dike without stone. All are judged at once. Mills and ditches stay. The harvest, the rings, growing and sinking follow, on the land that's left. The playback's Fields show each decade after its storm.
 - A faced dike never breaks. Removing it takes its stone too, with no refund.
 - The page names the next storm. With Stone in hand, the dikes that it would break are picked out. In its own turn they're picked out with any tool, along with the tiles that it would flood. The arrows and the harvest allow for it, and the reeve warns of it if dry acres are at risk.
 - If it would flood a dry acre, letting those years pass asks the flood question, and so does redoing them. Undoing them is immediate.
@@ -57,6 +57,13 @@ Besides the three in SPEC.md:
 - A saved game outlasts a change of rules: it's always played by the rules that it was begun under. A save is a seed, its moves and the name of its rules. One that names none is from before the storms. Whoever changes a price, the coasts or any other rule of play has to keep today's rules for today's saves.
 
 Saving has a limit: the last moves can be lost to a crash, or to two tabs that save at once. If the browser's storage is full, the page says so and play goes on unsaved. Those moves are saved with the first step for which there's room, unless another tab has saved a game meanwhile, and then they give way to that. And the page as it was before the storms, in a tab that's been open since or after a rollback, knows nothing of them: it plays a new game's save without storms, or can't read it once it has stone. The page from between the storms and the stumps can't read a new game's save at all, so a move there replaces it, and keeps its text under the key "game.unread".
+
+## Limits
+
+- Rings colors the land that's kept at the end, from the decade when it was won, even in a decade that it spent under water. Fields shows each decade as it was.
+- A drag cuts corners, with Stone too.
+- The ending's buttons start a new game unasked, and Undo brings the country back only until a reload.
+- On a small screen, Undo's question and the ending don't scroll to the map.
 
 ## What's proved, and what's tested
 
@@ -114,7 +121,7 @@ The proofs cover calls that return. Working out the water is also proved to end,
 - **Saving:** that a move is stored, also after the storage has been full, that two tabs don't overwrite each other, and which rules a first visit or an old save gets.
 - **The other rules of play:** the coasts' shapes, the other prices, what each tool leaves on a tile, what grows and what it pays, how a stump's tile is farmed and built on, the ranks, which storm is next, and the rest of the advice.
 
-The water and the storms are also compared with plain models on generated maps, random strokes with a plain price list, and random drags with a plain model of what's in view. REVIEWS.md has the bugs that are known.
+The water and the storms are also compared with plain models on generated maps, random strokes with a plain price list, and random drags with a plain model of what's in view. REVIEWS.md has what two reviews found, and what came of it.
 
 ## What the brief left open
 

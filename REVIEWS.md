@@ -1,5 +1,7 @@
 # Reviews
 
+Five of the six bugs below have since been fixed. On the playback's Rings, the nine questions and the three looks, the owner decided that the game stays as it is, and README.md gives the limits.
+
 ## 2027-01-08, at d571520
 
 I played the built page in Chromium, by mouse, keys and touch. A separate model, written for this review, followed 129 random games on six coasts and under all three sets of rules, with countries of up to 178 acres. Over some 10,000 steps, with Undo, Redo and reloads, it never disagreed on the purse, the hint's price, fields, flood marks, questions, forecast, arrows, stumps, harvest or rings.
