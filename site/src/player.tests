@@ -64,7 +64,9 @@ fn open_in(tab: BrowserTab, text: Str) -> BrowserTab {
 }
 
 // A point that's on this tile however far it has sunk.
-pub fn aim_at(spot: Spot) -> Point { Point { ..layout.center(spot), y: layout.center(spot).y + 4.0 } }
+pub fn aim_at(spot: Spot) -> Point {
+  Point { ..layout.center(spot), y: layout.center(spot).y + 4.0 }
+}
 
 pub fn point_at(tab: BrowserTab, spot: Spot) {
   at = aim_at(spot)

@@ -66,6 +66,8 @@ pub fn advise(now: Game) -> Advice {
 }
 
 fn has_ring(water: Water) -> Bool {
+  claim result == any spot: Spot { not water.tiles[spot].is_wall() and not water.is_tidal(spot) }
+
   enclosed = spots_where(spot => not water.tiles[spot].is_wall() and not water.is_tidal(spot))
   prove if not enclosed.is_empty() { enclosed.has(enclosed[0]) }
   not enclosed.is_empty()

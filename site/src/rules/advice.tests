@@ -47,6 +47,11 @@ test "a ring is asked for while the purse holds a dike, which on a stump is a gu
   }
 }
 
+test "an idle mill could be sold for dikes, so a ring is asked for on an empty purse" {
+  now = Game(bare_flat(1), purse: 15).after(:work(:mill, [middle]))
+  expect now.purse == 0 and advise(now) == :close_a_ring
+}
+
 test "a storm that would drown fields comes before all but the sea that's in others already" {
   var tiles = ringed_flat(1, 2)
   for spot in grid.ring_around(middle + 6, 1) { tiles[spot].work = :dike }

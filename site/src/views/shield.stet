@@ -8,7 +8,12 @@ var middle: Point? = none
 pub action raise(click: PointerEvent) {
   restart if running
 
-  @middle = if click.click_count > 0 { Point { x: click.client_x, y: click.client_y } } else { none }
+  @middle = if click.click_count > 0 {
+    Point { x: click.client_x, y: click.client_y }
+  } else {
+    none
+  }
+
   await sleep(500ms)
   @middle = none
 }
