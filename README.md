@@ -61,6 +61,7 @@ Saving has a limit: the last moves can be lost to a crash, or to two tabs that s
 ## Limits
 
 - Rings colors the land that's kept at the end, from the decade when it was won, even in a decade that it spent under water. Fields shows each decade as it was.
+- While the storage stays full, a notice that was dismissed doesn't come back.
 - A drag cuts corners, with Stone too.
 - The ending's buttons start a new game unasked, and Undo brings the country back only until a reload.
 - On a small screen, Undo's question and the ending don't scroll to the map.
