@@ -1,7 +1,7 @@
 import test_tabs { BrowserTab, css, open_tab }
 import ./picture/earthworks { dike_line }
 import ./player {
-  acres_and_purse, first_mill, first_ring, hold, open_game, point_at, text_of, use_tool,
+  acres_and_purse, first_mill, first_ring, hold, open_game, pass, text_of, use_tool,
 }
 import ./rules/coast { village }
 import ./rules/game { Move }
@@ -108,11 +108,11 @@ test "the harvest adds up, and is paid" {
   tab = open_game([first_ring, first_mill])
   expect text_of(tab, "#harvest") == "Harvest ƒ48 · 10 decades left"
   use_tool(tab, "Ditch", [village + 2, village + 1])
-  tab.click("Let ten years pass")
+  tab.click(pass)
   expect text_of(tab, "#year") == "1610" and text_of(tab, "#purse") == "ƒ{5 + 30 + 16}"
   expect tab.count(css(".tulips")) == 4 and tab.count(css(".cottage")) == 0
 
-  tab.click("Let ten years pass")
+  tab.click(pass)
   expect tab.texts(css(".harvest li"))
     == ["Fishing ƒ30", "7 fields ƒ7", "3 tulip beds ƒ6", "6 cottages ƒ18"]
   expect text_of(tab, "#harvest") == "Harvest ƒ61 · 8 decades left"
@@ -123,9 +123,9 @@ test "old fields are marked, then sink, and doing as the reeve says brings them 
   set_time_limit(120s)
   tab = open_game([first_ring, first_mill, :wait])
   expect tab.count(css(".sinking")) == 0
-  tab.click("Let ten years pass")
+  tab.click(pass)
   expect text_of(tab, "#advice") == "18 acres about to sink" and tab.count(css(".sinking")) == 18
-  tab.click("Let ten years pass")
+  tab.click(pass)
   expect text_of(tab, "#advice") == "18 acres sank under water" and text_of(tab, "#acres") == "0"
   expect tab.count(css(".awash")) == 6
 
@@ -140,7 +140,7 @@ test "the game and its ending fit a phone" {
   tab = open_game(sample_game.moves[..sample_game.moves.size - 1])
   tab.resize(360, 740)
   expect not tab.overflows_horizontally(css("html"))
-  tab.click("Let ten years pass")
+  tab.click(pass)
   expect tab.is_visible("Watch it grow") and not tab.overflows_horizontally(css("html"))
 }
 
@@ -175,7 +175,7 @@ test "the reeve asks for the first ring's last dike, though there's no money for
   use_tool(tab, "Dike", [village - 3])
   expect acres_and_purse(tab) == "18 ƒ9"
   expect advice_and_dotted_lines(tab) == ("Wait for the harvest", 0)
-  tab.click("Let ten years pass")
+  tab.click(pass)
   expect text_of(tab, "#purse") == "ƒ57"
 }
 

@@ -1,5 +1,5 @@
 import test_tabs { BrowserTab, css, open_tab }
-import ./player { first_mill, first_ring, hold, marked, open_game, text_of }
+import ./player { first_mill, first_ring, hold, marked, open_farm, open_game, pass, text_of }
 import ./rules/coast { village }
 import ./rules/game { Rules }
 
@@ -41,7 +41,7 @@ test "after Escape turns down the question, the arrows still move on the map" {
 test "every shortcut that puts the question away gives the focus back to the map" {
   set_time_limit(120s)
   tab = open_game([first_ring, first_mill], rules: :stormy)
-  for button in ["Let ten years pass", "Let ten years pass", "Undo"] { tab.click(button) }
+  for button in [pass, pass, "Undo"] { tab.click(button) }
   ask_to_breach(tab)
   tab.press(each(all).keys.replace("mod", "ctrl"))
   expect not tab.is_visible("Leave it") and tab.is_focused(css("#board"))
@@ -113,11 +113,7 @@ test "the rules teach storms and stumps, and list Stone's key only in a game tha
 
 test "pressing things at random breaks nothing" {
   set_time_limit(120s)
-  tab = if each(true, false) {
-    open_game([first_ring, first_mill])
-  } else {
-    open_game(player.farm, rules: :stormy_with_stumps)
-  }
+  tab = if each(true, false) { open_game([first_ring, first_mill]) } else { open_farm() }
 
   tab.run_random_steps(40)
   expect tab.count(css("#rank")) == 1

@@ -4,8 +4,8 @@ import random
 import test_tabs { BoundingBox, BrowserTab, css, wait }
 import ./picture/layout { Point }
 import ./player {
-  aim_at, dikes_drawn, farm, hold, marked, open_game, open_on_phone, point_at, text_of, touch,
-  use_tool,
+  aim_at, dikes_drawn, farm, hold, marked, open_game, open_on_phone, point_at, saved_game, text_of,
+  touch, use_tool,
 }
 import ./rules/building { Tool }
 import ./rules/coast { village }
@@ -178,7 +178,7 @@ test "any drag works on just its tiles that are in view, and costs what the hint
       tab.pointer_up()
       if tab.is_visible("Let it flood") { tab.click("Let it flood") }
 
-      after = json.decode<Record>(tab.stored(:local, "game") else "").replay()
+      after = saved_game(tab)?.replay() else panic("nothing is saved")
       expected = before.after(:work(tool, screen.tiles_worked(Water(before.tiles), tool, path)))
       expect all_spots.filter(spot => after.tiles[spot] != expected.tiles[spot]) == []
       expect after.purse == before.purse - price

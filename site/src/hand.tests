@@ -1,7 +1,7 @@
 import test_tabs { BrowserTab, css, open_tab, wait }
 import ./player {
-  acres_and_purse, close_ring_under_mill, first_mill, first_ring, hold, marked, open_game,
-  open_old_save, point_at, text_of, use_tool,
+  acres_and_purse, close_ring_under_mill, first_fields, first_mill, first_ring, hold, marked,
+  open_game, open_old_save, pass, point_at, text_of, use_tool,
 }
 import ./rules/coast { village }
 import ./rules/flow { basin_of }
@@ -11,8 +11,6 @@ import ./rules/record { Record }
 import ./rules/sample_game
 
 with test_tabs
-
-const first_fields = spots_where(spot => distance(spot, village) is 1 | 2)
 
 test "pointing at a dike marks what would flood, and removing it floods just that" {
   set_time_limit(120s)
@@ -77,7 +75,7 @@ test "the question tells the tiles that the sea takes from those that lose their
 
 test "the question goes away unanswered with Leave it, another tool, Undo or ten years" {
   set_time_limit(120s)
-  way = each("Leave it", "Ditch", "Undo", "Let ten years pass")
+  way = each("Leave it", "Ditch", "Undo", pass)
   tab = open_game([first_ring, first_mill])
   use_tool(tab, "Ditch", [village + 2])
   use_tool(tab, "Remove", [village - 3])
@@ -93,7 +91,7 @@ test "a move in another tab withdraws the question" {
   second = open_tab("/")
   use_tool(first, "Remove", [village - 3])
   expect first.is_visible("Let it flood")
-  second.click("Let ten years pass")
+  second.click(pass)
   expect not first.is_visible("Let it flood") and text_of(first, "#acres") == "18"
 }
 
@@ -241,9 +239,9 @@ test "more presses of Undo are no yes, and a no leaves nothing to redo" {
 test "holding Redo's keys stops at a breach, and a no keeps the steps on both sides of it" {
   set_time_limit(120s)
   tab = open_game([first_ring, first_mill])
-  tab.click("Let ten years pass")
+  tab.click(pass)
   use_tool(tab, "Remove", [village - 3])
-  for button in ["Let it flood", "Let ten years pass", "Undo", "Undo", "Undo"] { tab.click(button) }
+  for button in ["Let it flood", pass, "Undo", "Undo", "Undo"] { tab.click(button) }
   hold_keys(tab, ["ctrl", "shift", "z"])
   tab.click("Leave it")
   expect acres_and_purse(tab) == "18 ƒ57"

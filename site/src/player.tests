@@ -1,15 +1,26 @@
-// Steps and questions that the page tests share.
+// The games, steps and questions that the page tests share.
 import json
 import test_tabs { BrowserTab, css, open_blank_tab }
 import ./picture/layout { Point }
 import ./rules/coast { village }
 import ./rules/game { Move, Rules }
-import ./rules/grid { Spot, ring_around }
+import ./rules/grid { Spot, distance, ring_around, spots_where }
 import ./rules/record { Record }
+
+pub const pass = "Let ten years pass"
 
 // The ring three tiles out from the village, and then a mill on its eastern corner.
 pub const first_ring = Move.work(:dike, ring_around(village, 3))
 pub const first_mill = Move.work(:mill, [village + 3])
+
+pub const first_fields = spots_where(spot => distance(spot, village) is 1 | 2)
+pub const west_corner: Spot = village - 3
+
+// The ring's two western sides, less the dike south of the corner, which a dune shelters.
+pub const western_dikes: List<Spot> = [175, 198, 221, west_corner, 292, 316]
+
+// Its northern and northeastern sides.
+pub const northeastern_dikes: List<Spot> = [175, 176, 177, 178, 202, 226, 250]
 
 // The first ring in 1630, with a second mill that keeps its sunken fields dry.
 pub const farm: List<Move> = [
@@ -37,6 +48,10 @@ pub fn open_game(moves: List<Move>, rules: Rules = :calm) -> BrowserTab {
   open_save(json.encode(Record { seed: 1, moves, rules }))
 }
 
+pub fn open_farm(more: List<Move> = []) -> BrowserTab {
+  open_game(farm + more, rules: :stormy_with_stumps)
+}
+
 // Opens a game as the page saved it before there were storms.
 pub fn open_old_save(moves: List<Move>) -> BrowserTab {
   open_save(json.fill(`{"seed":1,"moves":?}`, moves))
@@ -61,6 +76,11 @@ fn open_in(tab: BrowserTab, text: Str) -> BrowserTab {
   tab.store(:local, "game", text)
   tab.visit("/")
   tab
+}
+
+// The game that's in storage, if there's one that can be read.
+pub fn saved_game(tab: BrowserTab) -> Record? {
+  json.try_decode<Record>(try tab.stored(:local, "game"))
 }
 
 // A point that's on this tile however far it has sunk.

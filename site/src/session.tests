@@ -2,8 +2,8 @@ import json
 import random
 import test_tabs { BrowserTab, css, open_tab }
 import ./player {
-  acres_and_purse, close_ring_under_mill, farm, first_mill, first_ring, hold, open_game,
-  open_old_save, open_save_before_stumps, text_of, use_tool, year_acres_and_purse,
+  acres_and_purse, close_ring_under_mill, first_mill, first_ring, hold, open_farm, open_game,
+  open_old_save, open_save_before_stumps, pass, saved_game, text_of, use_tool, year_acres_and_purse,
 }
 import ./rules/coast { village }
 import ./rules/game { Rules }
@@ -16,10 +16,6 @@ fn save_unheard(tab: BrowserTab, moves: List<Move>) {
   tab.store(:local, "game", json.encode(Record { seed: 1, moves }), is_heard: false)
 }
 
-fn saved_moves(tab: BrowserTab) -> List<Move>? {
-  json.try_decode<Record>(try tab.stored(:local, "game"))?.moves
-}
-
 test "a removal that looked harmless doesn't flood land that another tab has drained" {
   set_time_limit(120s)
   tab = open_game([first_ring])
@@ -29,7 +25,7 @@ test "a removal that looked harmless doesn't flood land that another tab has dra
   expect text_of(tab, "#warning") == "The sea would flood the 1 marked tile."
   save_unheard(tab, [first_ring, first_mill])
   tab.click("Let it flood")
-  expect saved_moves(tab) == [first_ring, first_mill] and text_of(tab, "#acres") == "18"
+  expect saved_game(tab)?.moves == [first_ring, first_mill] and text_of(tab, "#acres") == "18"
 }
 
 test "a dike that needed no question doesn't cut off another tab's mill" {
@@ -38,7 +34,7 @@ test "a dike that needed no question doesn't cut off another tab's mill" {
   hold(tab, [village + 2])
   save_unheard(tab, [first_ring, first_mill])
   tab.pointer_up()
-  expect saved_moves(tab) == [first_ring, first_mill] and text_of(tab, "#acres") == "18"
+  expect saved_game(tab)?.moves == [first_ring, first_mill] and text_of(tab, "#acres") == "18"
   expect tab.is_disabled("Undo")
 }
 
@@ -48,7 +44,7 @@ test "a yes to Undo's question floods nothing in a game that has moved on" {
   tab.click("Undo")
   save_unheard(tab, [first_mill, first_ring, :wait])
   tab.click("Let it flood")
-  expect saved_moves(tab) == [first_mill, first_ring, :wait]
+  expect saved_game(tab)?.moves == [first_mill, first_ring, :wait]
   expect text_of(tab, "#year") == "1610" and acres_and_purse(tab) == "18 ƒ57"
   expect tab.is_disabled("Undo") and tab.is_disabled("Redo") and not tab.is_visible("Let it flood")
 }
@@ -58,17 +54,18 @@ test "a move in another tab withdraws Undo's question" {
   first = close_ring_under_mill()
   first.click("Undo")
   expect first.is_visible("Let it flood")
-  open_tab("/").click("Let ten years pass")
+  open_tab("/").click(pass)
   expect not first.is_visible("Let it flood") and acres_and_purse(first) == "18 ƒ57"
 }
 
 test "a tab that has fallen behind catches up, and erases nothing" {
-  button = each("Undo", "Redo", "Let ten years pass")
+  button = each("Undo", "Redo", pass)
   tab = open_game([first_ring])
-  for press in ["Let ten years pass", "Let ten years pass", "Undo"] { tab.click(press) }
+  for press in [pass, pass, "Undo"] { tab.click(press) }
   save_unheard(tab, [first_ring, :wait, first_mill])
   tab.click(button)
-  expect saved_moves(tab) == [first_ring, :wait, first_mill] and text_of(tab, "#acres") == "18"
+  expect saved_game(tab)?.moves == [first_ring, :wait, first_mill]
+    and text_of(tab, "#acres") == "18"
   expect tab.is_disabled("Undo") and tab.is_disabled("Redo")
 }
 
@@ -76,25 +73,23 @@ test "a tab that was left on an ending doesn't erase the game that was begun sin
   tab = open_game(List.filled(10, Move.wait))
   save_unheard(tab, [first_ring, first_mill])
   tab.click("Try a new coast")
-  expect saved_moves(tab) == [first_ring, first_mill] and text_of(tab, "#acres") == "18"
+  expect saved_game(tab)?.moves == [first_ring, first_mill] and text_of(tab, "#acres") == "18"
 }
 
 test "the game goes on when the browser's storage is full" {
   tab = open_game([first_ring])
   tab.set_storage_full(true)
-  for _ in 0..3 { tab.click("Let ten years pass") }
+  for _ in 0..3 { tab.click(pass) }
   tab.click("Undo")
-  expect text_of(tab, "#year") == "1620" and saved_moves(tab) == [first_ring]
+  expect text_of(tab, "#year") == "1620" and saved_game(tab)?.moves == [first_ring]
   tab.set_storage_full(false)
-  tab.click("Let ten years pass")
-  expect saved_moves(tab) == [first_ring, :wait, :wait, :wait]
+  tab.click(pass)
+  expect saved_game(tab)?.moves == [first_ring, :wait, :wait, :wait]
 }
-
-const pass = "Let ten years pass"
 
 // The farm's ring is faced with stone while the storage is full, and then there's room again.
 fn farm_with_unsaved_stone() -> BrowserTab {
-  tab = open_game(farm, rules: :stormy_with_stumps)
+  tab = open_farm()
   tab.set_storage_full(true)
   use_tool(tab, "Stone", ring_around(village, 3))
   expect text_of(tab, "#purse") == "ƒ60"
@@ -130,7 +125,7 @@ test "with no other tab, an unsaved move is saved along with the next" {
 fn year_shown(tab: BrowserTab) -> Int? { text_of(tab, "#year").to_int() }
 
 // These games have no work in them, so the year tells them apart.
-fn year_saved(tab: BrowserTab) -> Int? { game.year_of((try saved_moves(tab)).size) }
+fn year_saved(tab: BrowserTab) -> Int? { game.year_of((try saved_game(tab)).moves.size) }
 
 test "while there's room, every step is saved or gives way to a save that the tab had missed" {
   set_time_limit(5m)
@@ -173,8 +168,8 @@ test "the buttons undo and redo every step, whichever screens it leads through" 
   tab = open_game(List.filled(each(8, 9), Move.wait))
   var saves: List<Text?> = [tab.stored(:local, "game")]
   for _ in 0..3 {
-    if tab.is_visible("Let ten years pass") and each(true, false) {
-      tab.click("Let ten years pass")
+    if tab.is_visible(pass) and each(true, false) {
+      tab.click(pass)
     } else {
       tab.click("New game")
       tab.click("New coast")
@@ -206,7 +201,7 @@ test "the save opens to the game that shows, after every kind of step and during
   tab = close_ring_under_mill()
   use_tool(tab, "Ditch", [village + 2])
   for button in [
-    "Let ten years pass", "Undo", "Undo", "Undo", "Leave it", "Undo", "Let it flood", "Redo",
+    pass, "Undo", "Undo", "Undo", "Leave it", "Undo", "Let it flood", "Redo",
     "New coast", "Undo",
   ] {
     if button == "New coast" { tab.click("New game") }
@@ -217,32 +212,28 @@ test "the save opens to the game that shows, after every kind of step and during
   }
 }
 
-fn saved_rules(tab: BrowserTab) -> Rules? {
-  json.try_decode<Record>(try tab.stored(:local, "game"))?.rules
-}
-
 test "an old save keeps its rules through every step, and every new game has storms and stumps" {
   set_time_limit(120s)
   moves: List<Move> = each([], [first_ring])
   old_rules = each(Rules.calm, Rules.stormy)
   tab = if old_rules == :calm { open_old_save(moves) } else { open_save_before_stumps(moves) }
-  for button in ["Let ten years pass", "Undo"] {
+  for button in [pass, "Undo"] {
     tab.click(button)
-    expect saved_rules(tab) == old_rules
+    expect saved_game(tab)?.rules == old_rules
   }
 
   for button in ["New game", each("Same coast", "New coast")] { tab.click(button) }
-  expect saved_rules(tab) == :stormy_with_stumps
+  expect saved_game(tab)?.rules == :stormy_with_stumps
   tab.click("Undo")
-  expect saved_rules(tab) == old_rules
-  for button in ["Redo", "Let ten years pass"] { tab.click(button) }
-  expect saved_rules(tab) == :stormy_with_stumps
+  expect saved_game(tab)?.rules == old_rules
+  for button in ["Redo", pass] { tab.click(button) }
+  expect saved_game(tab)?.rules == :stormy_with_stumps
 }
 
 test "a first visit begins a game with storms and stumps" {
   tab = open_tab("/")
-  tab.click("Let ten years pass")
-  expect saved_rules(tab) == :stormy_with_stumps
+  tab.click(pass)
+  expect saved_game(tab)?.rules == :stormy_with_stumps
 }
 
 const unread_notice = "Your saved game couldn't be read, so this is a new one."
@@ -253,7 +244,7 @@ test "the page says when a save can't be read, until the next move, and keeps th
   tab.store(:local, "game", "garbage")
   tab.reload()
   expect text_of(tab, "#year") == "1600" and tab.is_visible(unread_notice)
-  tab.click("Let ten years pass")
+  tab.click(pass)
   expect not tab.is_visible(unread_notice)
   tab.reload()
   expect text_of(tab, "#year") == "1610" and not tab.is_visible(unread_notice)

@@ -2,8 +2,9 @@
 import json
 import test_tabs { BrowserTab, css, open_tab, wait }
 import ./player {
-  dikes_drawn, farm, first_ring, hold, marked, open_game, open_old_save, open_save_before_stumps,
-  placed, text_of, use_tool, year_acres_and_purse,
+  dikes_drawn, farm, first_fields, first_mill, first_ring, hold, marked, northeastern_dikes,
+  open_farm, open_game, open_old_save, open_save_before_stumps, pass, placed, saved_game, text_of,
+  use_tool, west_corner, western_dikes, year_acres_and_purse,
 }
 import ./rules/coast { village }
 import ./rules/farming
@@ -14,21 +15,6 @@ import ./rules/sample_game
 import ./rules/water { Water }
 
 with test_tabs
-
-const first_fields = spots_where(spot => distance(spot, village) is 1 | 2)
-const west_corner: Spot = village - 3
-
-// The ring's two western sides, less the dike south of the corner, which a dune shelters.
-const western_dikes: List<Spot> = [175, 198, 221, west_corner, 292, 316]
-
-// Its northern and northeastern sides.
-const northeastern_dikes: List<Spot> = [175, 176, 177, 178, 202, 226, 250]
-
-const pass = "Let ten years pass"
-
-fn open_farm(more: List<Move> = []) -> BrowserTab {
-  open_game(farm + more, rules: :stormy_with_stumps)
-}
 
 // The dikes that are picked out, and the tiles of the forecast.
 fn forecast(tab: BrowserTab) -> (List<Spot>, List<Spot>) {
@@ -57,7 +43,7 @@ test "the page names the next storm in every decade" {
 }
 
 test "before a storm's turn, only Stone picks out the dikes that it would break" {
-  tab = open_game([first_ring, player.first_mill], rules: :stormy_with_stumps)
+  tab = open_game([first_ring, first_mill], rules: :stormy_with_stumps)
   expect text_of(tab, "#weather") == "Next storm: 1630s, from the west. It would break 6 dikes."
   expect forecast(tab) == nothing and text_of(tab, "#advice") == "Wait for the harvest"
   tab.click("Stone")
@@ -117,11 +103,7 @@ test "the second storm leaves a mill standing where its dike was" {
     == "The storm would break 7 dikes. The sea would flood the 25 marked tiles."
   tab.click("Let it flood")
   expect year_acres_and_purse(tab) == "1670 | ƒ300 | 0" and placed(tab, "figure").has(village + 3)
-  expect saved_game(tab).replay().tiles[village + 3].work == :mill
-}
-
-fn saved_game(tab: BrowserTab) -> Record {
-  json.try_decode<Record>(tab.stored(:local, "game") else "") else panic("nothing is saved")
+  expect saved_game(tab)?.replay().tiles[village + 3].work == :mill
 }
 
 test "an inner ring holds when the outer one breaks, and what drowned isn't won" {
@@ -137,7 +119,7 @@ test "an inner ring holds when the outer one breaks, and what drowned isn't won"
   expect year_acres_and_purse(tab) == "1640 | ƒ76 | 18"
     and placed(tab, "plot.shown") == first_fields
 
-  tiles = saved_game(tab).replay().tiles
+  tiles = saved_game(tab)?.replay().tiles else panic("nothing is saved")
   expect grid.ring_around(village, 3).all(spot => tiles[spot].work.is_dike)
   expect tiles.count(tile => tile.won_in == 3) == 0
 }
@@ -161,7 +143,7 @@ test "a yes lets no storm into a game that another tab has changed" {
 test "years that looked harmless bring no storm to fields that another tab has drained" {
   wet: List<Move> = [first_ring, :wait, :wait, :wait]
   tab = open_game(wet, rules: :stormy_with_stumps)
-  drained = Record { seed: 1, moves: wet + [player.first_mill], rules: :stormy_with_stumps }
+  drained = Record { seed: 1, moves: wet + [first_mill], rules: :stormy_with_stumps }
   tab.store(:local, "game", json.encode(drained), is_heard: false)
   tab.click(pass)
   expect saved_game(tab) == drained and text_of(tab, "#acres") == "18"
@@ -299,7 +281,7 @@ test "the last storm decides the last harvest" {
   at_risk = marked(tab, "would-flood").filter(spot => not first_fields.has(spot))
   tab.click("Let it flood")
   expect tab.count(css(".rings li")) == 0 and tab.is_focused(css("#rank"))
-  expect farming.harvest(Water(saved_game(tab).during(9).tiles)) == 30
+  expect saved_game(tab).map(saved => farming.harvest(Water(saved.during(9).tiles))) == 30
   expect text_of(tab, "#rank") == "A fishing village"
 
   faced = open_farm(old_farm + [Move.work(:stone, at_risk)])
@@ -344,7 +326,7 @@ test "a game from before the stumps opens as it was left, and goes on at full pr
   expect year_acres_and_purse(tab) == "1670 | ƒ294 | 0"
   tab.reload()
   expect year_acres_and_purse(tab) == "1670 | ƒ294 | 0"
-  expect saved_game(tab).after(first_ring).replay().purse == 294 - 7 * 2
+  expect saved_game(tab)?.after(first_ring).replay().purse == 294 - 7 * 2
 
   faced =
     open_save_before_stumps(rebuilt + [Move.wait, Move.wait, Move.work(:stone, northeastern_dikes)])
@@ -370,7 +352,7 @@ test "all six tools fit a phone, side by side" {
 // A dune shelters all but the pocket's two northern dikes from the second storm.
 const ring_and_pocket: List<Move> = [
   first_ring,
-  player.first_mill,
+  first_mill,
   :wait,
   :wait,
   :wait,

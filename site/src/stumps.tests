@@ -1,7 +1,8 @@
 // Picking up after a storm, as the player does it.
 import test_tabs { BrowserTab, css, wait }
 import ./player {
-  dikes_drawn, farm, first_ring, hold, marked, open_game, placed, point_at, text_of, use_tool,
+  dikes_drawn, farm, first_ring, hold, marked, northeastern_dikes, open_farm, open_game,
+  open_save_before_stumps, pass, placed, point_at, text_of, use_tool, west_corner, western_dikes,
   year_acres_and_purse,
 }
 import ./rules/coast { village }
@@ -10,11 +11,6 @@ import ./rules/grid { Spot, ring_around }
 import ./rules/sample_game
 
 with test_tabs
-
-const pass = "Let ten years pass"
-const west_corner: Spot = village - 3
-const western_dikes: List<Spot> = [175, 198, 221, west_corner, 292, 316]
-const northeastern_dikes: List<Spot> = [175, 176, 177, 178, 202, 226, 250]
 
 // The farm in 1640, and the same with its ring drawn again.
 const flooded_farm: List<Move> = farm + [Move.wait]
@@ -30,7 +26,7 @@ fn stumps(tab: BrowserTab) -> List<Spot> { placed(tab, "stump") }
 
 test "a storm's stumps outlast its wrecks, and come and go with Undo and Redo" {
   set_time_limit(120s)
-  tab = open(farm)
+  tab = open_farm()
   tab.set_frame_rate(1)
   for button in [pass, "Let it flood"] { tab.click(button) }
   expect year_acres_and_purse(tab) == "1640 | ƒ180 | 0" and dikes_drawn(tab) == 12
@@ -164,6 +160,6 @@ test "the hint on how to use Dike gives the price on a stump, while there is one
 }
 
 test "a game from before the stumps shows none, and offers none" {
-  tab = player.open_save_before_stumps(flooded_farm)
+  tab = open_save_before_stumps(flooded_farm)
   expect dikes_drawn(tab) == 12 and stumps(tab) == [] and text_of(tab, "#hint") == how_to_dike
 }

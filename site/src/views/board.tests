@@ -1,20 +1,17 @@
 import random
 import test_tabs { BoundingBox, BrowserTab, css, wait }
 import ../player {
-  close_ring_under_mill, first_mill, first_ring, marked, open_game, placed, point_at, text_of,
-  use_tool,
+  close_ring_under_mill, first_fields, first_mill, first_ring, marked, open_game, pass, placed,
+  point_at, text_of, use_tool,
 }
 import ../rules/coast { village }
 import ../rules/game { Move }
-import ../rules/grid { distance, spots_where }
 import ../rules/plan { Plan }
 import ../rules/record { Record }
 import ../rules/sample_game
 import ../rules/building { Tool }
 
 with test_tabs
-
-const first_fields = spots_where(spot => distance(spot, village) is 1 | 2)
 
 test "the fields appear on the tiles that were marked to drain, and the mill where it was put" {
   set_time_limit(120s)
@@ -35,7 +32,7 @@ test "arrows are drawn on just the fields that then go under" {
   (north, south) = (Move.work(:mill, [village - 71]), Move.work(:mill, [village + 71]))
   tab = open_game([first_ring, across, north, :wait, south, :wait])
   expect text_of(tab, "#acres") == "14" and marked(tab, "sinking") == first_fields[..7]
-  tab.click("Let ten years pass")
+  tab.click(pass)
   expect placed(tab, "plot.drowned") == first_fields[..7]
   expect placed(tab, "plot.shown") == first_fields[11..]
   expect marked(tab, "sinking") == first_fields[11..]

@@ -1,7 +1,7 @@
 import random
 import test_tabs { BrowserTab, css, wait }
 import ../picture/layout
-import ../player { first_mill, first_ring, marked, open_game, patchwork, text_of }
+import ../player { first_mill, first_ring, marked, open_game, pass, patchwork, text_of }
 import ../rules/coast { village }
 import ../rules/flow { basin_of }
 import ../rules/game { Move }
@@ -15,7 +15,7 @@ with test_tabs
 test "the last decade ends with a map whose rings appear in the order that they were won" {
   tab = open_game(sample_game.moves[..sample_game.moves.size - 1])
   expect text_of(tab, "#goal") == "A golden republic takes a harvest of ƒ340."
-  tab.click("Let ten years pass")
+  tab.click(pass)
   expect text_of(tab, "#rank") == "A small country"
   expect text_of(tab, "#verdict")
     == "You won 177 acres from the sea, in 7 rings. The last harvest was ƒ294."
@@ -150,9 +150,7 @@ test "a country that's left to sink ends with nothing, and can be tried again" {
 
 test "a game that was undone back into the last one's ending can be redone" {
   tab = open_game(List.filled(10, Move.wait))
-  for button in ["Same coast again", "Let ten years pass", "Undo", "Undo", "Redo", "Redo"] {
-    tab.click(button)
-  }
+  for button in ["Same coast again", pass, "Undo", "Undo", "Redo", "Redo"] { tab.click(button) }
 
   expect text_of(tab, "#year") == "1610"
 }

@@ -1,21 +1,18 @@
 import json
 import test_tabs { BrowserTab, css, wait }
-import ../player { dikes_drawn, farm, open_game, open_on_phone, use_tool, year_acres_and_purse }
+import ../player {
+  dikes_drawn, farm, open_farm, open_on_phone, pass, saved_game, use_tool, year_acres_and_purse,
+}
 import ../rules/coast { village }
 import ../rules/record { Record }
 
 with test_tabs
 
-fn open_farm() -> BrowserTab {
-  tab = open_game(farm, rules: :stormy_with_stumps)
-  tab.resize(1280, 720)
-  tab
-}
-
 test "a double click on Keep playing builds nothing, and the map works a second later" {
   set_time_limit(120s)
   tab = open_farm()
-  for button in ["Let ten years pass", "Let it flood", "Undo", "New game"] { tab.click(button) }
+  tab.resize(1280, 720)
+  for button in [pass, "Let it flood", "Undo", "New game"] { tab.click(button) }
   tab.double_click("Keep playing")
   expect year_acres_and_purse(tab) == "1630 | ƒ150 | 18" and tab.is_enabled("Redo")
   wait(1s)
@@ -26,6 +23,7 @@ test "a double click on Keep playing builds nothing, and the map works a second 
 test "a double click on Same coast or New coast begins a bare game, which is one step to undo" {
   set_time_limit(120s)
   tab = open_farm()
+  tab.resize(1280, 720)
   tab.click("New game")
   tab.double_click(each("Same coast", "New coast"))
   expect year_acres_and_purse(tab) == "1600 | ƒ60 | 0" and dikes_drawn(tab) == 0
@@ -59,7 +57,7 @@ fn outcome(tab: BrowserTab, opener: Str, button: Str, is_touch: Bool, is_double:
   tab.click(opener)
   press(tab, button, is_touch, is_double)
   wait(1s)
-  moves = json.decode<Record>(tab.stored(:local, "game") else "").moves.size
+  moves = saved_game(tab)?.moves.size else panic("nothing is saved")
   asks = tab.count(css("dialog, .question"))
   "{moves} moves, {asks} asking, whole map {tab.is_disabled("Zoom out")}, focus {tab.is_focused(opener)}"
 }
@@ -68,6 +66,7 @@ test "a double click or tap on any button of any dialog does what a single one d
   set_time_limit(5m)
   is_touch = each(false, true)
   tab = if is_touch { open_on_phone() } else { open_farm() }
+  if not is_touch { tab.resize(1280, 720) }
   tab.set_frame_rate(1)
   for opener in ["How to play", "New game"] {
     tab.click(opener)
@@ -88,6 +87,7 @@ test "a double click or tap on any button of any dialog does what a single one d
 test "a double click beside a dialog only closes it" {
   set_time_limit(120s)
   tab = open_farm()
+  tab.resize(1280, 720)
   tab.click(each("How to play", "New game"))
   tab.point_at(css("dialog"), -40.0, 100.0)
   tab.double_click(css("dialog"))
