@@ -137,7 +137,7 @@ test "old fields are marked, then sink, and doing as the reeve says brings them 
 
 test "the game and its ending fit a phone" {
   set_time_limit(120s)
-  tab = open_game(sample_game.moves[..sample_game.moves.size - 1])
+  tab = open_game(sample_game.moves[..sample_game.moves.size - 1], rules: :calm)
   tab.resize(360, 740)
   expect not tab.overflows_horizontally(css("html"))
   tab.click(pass)
@@ -169,7 +169,7 @@ fn advice_and_dotted_lines(tab: BrowserTab) -> (Text, Int) {
 
 test "the reeve asks for the first ring's last dike, though there's no money for a mill" {
   set_time_limit(120s)
-  tab = open_game(ring_with_a_gap, rules: :stormy_with_stumps)
+  tab = open_game(ring_with_a_gap)
   expect text_of(tab, "#purse") == "ƒ11"
   expect advice_and_dotted_lines(tab) == ("Close a ring of dikes", 1)
   use_tool(tab, "Dike", [village - 3])
@@ -181,7 +181,7 @@ test "the reeve asks for the first ring's last dike, though there's no money for
 
 test "he goes on asking for it until no dike can be paid for" {
   set_time_limit(120s)
-  tab = open_game(ring_with_a_gap, rules: :stormy_with_stumps)
+  tab = open_game(ring_with_a_gap)
   use_tool(tab, "Ditch", ring_around(village, 2)[..4])
   expect text_of(tab, "#purse") == "ƒ3"
   expect advice_and_dotted_lines(tab) == ("Close a ring of dikes", 1)

@@ -113,7 +113,11 @@ test "the rules teach storms and stumps, and list Stone's key only in a game tha
 
 test "pressing things at random breaks nothing" {
   set_time_limit(120s)
-  tab = if each(true, false) { open_game([first_ring, first_mill]) } else { open_farm() }
+  tab = if each(true, false) {
+    open_game([first_ring, first_mill], rules: :calm)
+  } else {
+    open_farm()
+  }
 
   tab.run_random_steps(40)
   expect tab.count(css("#rank")) == 1

@@ -4,8 +4,8 @@ import random
 import test_tabs { BoundingBox, BrowserTab, css, wait }
 import ./picture/layout { Point }
 import ./player {
-  aim_at, dikes_drawn, farm, hold, marked, open_game, open_on_phone, point_at, saved_game, text_of,
-  touch, use_tool,
+  aim_at, dikes_drawn, farm, hold, marked, open_game, open_on_phone, point_at, record_of,
+  save_elsewhere, saved_game, text_of, touch, use_tool,
 }
 import ./rules/building { Tool }
 import ./rules/coast { village }
@@ -52,7 +52,7 @@ test "a line that's drawn by the keys is built whole, though its start has left 
 
 test "Remove does nothing when it's let go on the side panel" {
   set_time_limit(120s)
-  tab = open_game(farm + [Move.wait], rules: :stormy_with_stumps)
+  tab = open_game(farm + [Move.wait])
   tab.resize(1280, 720)
   zoom_in_three_times(tab)
   tab.click("Remove")
@@ -138,11 +138,7 @@ fn price_in(hint: Str) -> Int {
 // There's money to spend, and a dike right across the map for Stone and Remove to work on.
 const long_dike = List.filled_by(19, i => Spot(village - 9 + i))
 
-const rich_game = Record {
-  seed: 1,
-  moves: List.filled(8, Move.wait) + [Move.work(:dike, long_dike)],
-  rules: :stormy_with_stumps,
-}
+const rich_game = record_of(List.filled(8, Move.wait) + [Move.work(:dike, long_dike)])
 
 test "any drag works on just its tiles that are in view, and costs what the hint said" {
   set_time_limit(5m)
@@ -160,7 +156,7 @@ test "any drag works on just its tiles that are in view, and costs what the hint
       ("4", :remove),
       ("6", :stone),
     ] {
-      tab.store(:local, "game", json.encode(rich_game))
+      save_elsewhere(tab, rich_game)
       for press in ["+", ["+", "-", "left", "right", "up", "down"][rng.below(6)], key] {
         tab.press_in("Zoom and pan", press)
       }
@@ -188,7 +184,7 @@ test "any drag works on just its tiles that are in view, and costs what the hint
 
 test "a drag skips the tiles that the page has scrolled out of the window" {
   set_time_limit(120s)
-  tab = open_game([], rules: :stormy_with_stumps)
+  tab = open_game([])
   tab.resize(844, 390)
   for _ in 0..2 { tab.click("Zoom in") }
   wait(1s)
@@ -204,7 +200,7 @@ test "a drag skips the tiles that the page has scrolled out of the window" {
 
 test "no arrow key pans the map during a drag" {
   set_time_limit(120s)
-  tab = open_game([], rules: :stormy_with_stumps)
+  tab = open_game([])
   tab.resize(1280, 720)
   zoom_in_three_times(tab)
   map = tab.bounding_box(css("#board"))

@@ -2,7 +2,7 @@
 import json
 import random
 import test_tabs { BrowserTab, css, wait }
-import ./player { farm, open_on_phone, slide, text_of, touch }
+import ./player { farm, open_on_phone, record_of, slide, text_of, touch }
 import ./rules/coast { village }
 import ./rules/grid { ring_around }
 import ./rules/record { Record }
@@ -35,7 +35,7 @@ test "a pinch or a swipe builds nothing, and the next tap builds as usual" {
   expect text_of(tab, "#purse") == "ƒ58"
 }
 
-const farm_save = json.encode(Record { seed: 1, moves: farm, rules: :stormy_with_stumps })
+const farm_save = json.encode(record_of(farm))
 
 // Any tool would do something on the farm's ring, or on the tiles just outside it.
 const workable = ring_around(village, 3) + ring_around(village, 4)

@@ -1,13 +1,12 @@
 import test_tabs { BrowserTab, css, open_tab, wait }
 import ./player {
   acres_and_purse, close_ring_under_mill, first_fields, first_mill, first_ring, hold, marked,
-  open_game, open_old_save, pass, point_at, text_of, use_tool,
+  open_game, open_old_save, pass, point_at, record_of, text_of, use_tool,
 }
 import ./rules/coast { village }
 import ./rules/flow { basin_of }
 import ./rules/game { Move }
 import ./rules/grid { distance, spots_where }
-import ./rules/record { Record }
 import ./rules/sample_game
 
 with test_tabs
@@ -68,7 +67,7 @@ test "the question tells the tiles that the sea takes from those that lose their
     expect tab.count(css(".would-flood .wave")) == 22 and tab.count(css(".would-flood .link")) == 51
 
     // The sea gets just the polder behind that dike.
-    tiles = Record { seed: 1, moves: sample_game.moves[..42] }.replay().tiles
+    tiles = record_of(sample_game.moves[..42], rules: :calm).replay().tiles
     expect marked(tab, "would-flood:has(.wave)") == (basin_of(tiles, dike + 23) + [dike]).sorted()
   }
 }

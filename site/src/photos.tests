@@ -2,7 +2,7 @@
 import json { Json }
 import test_tabs { BoundingBox, css }
 import ./picture/layout { Point }
-import ./player { farm, first_mill, first_ring, marked, open_game, patchwork, use_tool }
+import ./player { farm, first_mill, first_ring, marked, open_game, patchwork, record_of, use_tool }
 import ./rules/coast { village }
 import ./rules/game { Move, Rules }
 import ./rules/grid { Spot }
@@ -58,14 +58,14 @@ fn on_sheet(sheet: BoundingBox, points: [Point]) -> List<(F64, F64)> {
 }
 
 fn last_map(name: Str, moves: List<Move>, decade: Int) -> Photo {
-  tab = open_game(moves)
+  tab = open_game(moves, rules: :calm)
   tab.set_reduced_motion(true)
   tab.type("Decade", "{decade}")
   tab.screenshot(name)
 
   sheet = tab.bounding_box(css(".atlas"))
-  end = Water(Record { seed: 1, moves }.replay().tiles)
-  then = Record { seed: 1, moves }.during(decade).tiles
+  end = Water(record_of(moves, rules: :calm).replay().tiles)
+  then = record_of(moves, rules: :calm).during(decade).tiles
   var patches = List<Patch>()
   for spot in land.spots_of(then, :flat) {
     if then[spot].work.is_dike { continue }
@@ -120,12 +120,12 @@ fn on_board(board: BoundingBox, points: [Point]) -> List<(F64, F64)> {
 
 // The marks of a question in which the sea takes some tiles, and others lose their chain.
 fn mixed_question() -> Photo {
-  tab = open_game(sample_game.moves[..42])
+  tab = open_game(sample_game.moves[..42], rules: :calm)
   tab.set_reduced_motion(true)
   use_tool(tab, "Remove", [village - 2 * 47 + 5])
   tab.screenshot("mixed")
 
-  water = Water(Record { seed: 1, moves: sample_game.moves[..42] }.replay().tiles)
+  water = Water(record_of(sample_game.moves[..42], rules: :calm).replay().tiles)
   board = tab.bounding_box(css("#board"))
   unchained = marked(tab, "unchained")
   var patches = List<Patch>()
@@ -146,11 +146,11 @@ fn mixed_question() -> Photo {
 // The playing map, with a point in the middle of each junction and points on each mill's number.
 pub fn playing_map() -> Text {
   moves = sample_game.moves[..sample_game.moves.size - 1]
-  tab = open_game(moves)
+  tab = open_game(moves, rules: :calm)
   tab.set_reduced_motion(true)
   tab.screenshot("playing")
 
-  water = Water(Record { seed: 1, moves }.replay().tiles)
+  water = Water(record_of(moves, rules: :calm).replay().tiles)
   board = tab.bounding_box(css("#board"))
   var patches = List<Patch>()
   for spot in grid.spots_where(spot => water.tiles[spot].work.is_mill) {
@@ -209,11 +209,11 @@ pub fn stumps() -> Text {
   var photos = List<Photo>()
   for year in [1650, 1660, 1670] {
     moves.push(:wait)
-    tab = open_game(moves, rules: :stormy_with_stumps)
+    tab = open_game(moves)
     tab.set_reduced_motion(true)
     tab.screenshot("stumps-{year}")
 
-    water = Water(Record { seed: 1, moves, rules: :stormy_with_stumps }.replay().tiles)
+    water = Water(record_of(moves).replay().tiles)
     board = tab.bounding_box(css("#board"))
     patches = land.spots_of(water.tiles, :flat).map(spot => {
       // There's one point on each of a stump's three piles.

@@ -33,8 +33,8 @@ pub const farm: List<Move> = [
   :wait,
 ]
 
-// A whole game in the first ring, with up to four dikes inside it. They're dug away in different
-// decades, so each leaves a small ring of its own.
+// A whole calm game in the first ring, with up to four dikes inside it. They're dug away in
+// different decades, so each leaves a small ring of its own.
 pub fn patchwork(dikes: List<Spot> = [village - 47, village - 46]) -> List<Move> {
   var moves: List<Move> = [:work(:dike, dikes), first_ring, first_mill, :wait, :wait, :wait]
   moves.push(:work(:ditch, [village + 2, village - 23, village - 24, village + 22]))
@@ -44,13 +44,19 @@ pub fn patchwork(dikes: List<Spot> = [village - 47, village - 46]) -> List<Move>
   moves + List.filled(7 - dikes.size, Move.wait)
 }
 
-pub fn open_game(moves: List<Move>, rules: Rules = :calm) -> BrowserTab {
-  open_save(json.encode(Record { seed: 1, moves, rules }))
+// The rules that a new player gets. A test that plays by others names them.
+pub const todays_rules = Rules.stormy_with_stumps
+
+// A game on the first coast.
+pub fn record_of(moves: List<Move>, rules: Rules = todays_rules) -> Record {
+  Record { seed: 1, moves, rules }
 }
 
-pub fn open_farm(more: List<Move> = []) -> BrowserTab {
-  open_game(farm + more, rules: :stormy_with_stumps)
+pub fn open_game(moves: List<Move>, rules: Rules = todays_rules) -> BrowserTab {
+  open_save(json.encode(record_of(moves, rules: rules)))
 }
+
+pub fn open_farm(more: List<Move> = []) -> BrowserTab { open_game(farm + more) }
 
 // Opens a game as the page saved it before there were storms.
 pub fn open_old_save(moves: List<Move>) -> BrowserTab {
@@ -62,12 +68,11 @@ pub fn open_save_before_stumps(moves: List<Move>) -> BrowserTab {
   open_save(json.fill(`{"seed":1,"moves":?,"rules":"stormy"}`, moves))
 }
 
-// Opens a game under today's rules, on a touch screen.
 pub fn open_on_phone(moves: List<Move> = []) -> BrowserTab {
   tab = open_blank_tab()
   tab.add_touch_screen()
   tab.resize(390, 664)
-  open_in(tab, json.encode(Record { seed: 1, moves, rules: :stormy_with_stumps }))
+  open_in(tab, json.encode(record_of(moves)))
 }
 
 fn open_save(text: Str) -> BrowserTab { open_in(open_blank_tab(), text) }
@@ -76,6 +81,11 @@ fn open_in(tab: BrowserTab, text: Str) -> BrowserTab {
   tab.store(:local, "game", text)
   tab.visit("/")
   tab
+}
+
+// Another tab saves this game. This one may not hear of that, as when it's frozen.
+pub fn save_elsewhere(tab: BrowserTab, game: Record, is_heard: Bool = true) {
+  tab.store(:local, "game", json.encode(game), is_heard: is_heard)
 }
 
 // The game that's in storage, if there's one that can be read.

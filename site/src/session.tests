@@ -3,18 +3,14 @@ import random
 import test_tabs { BrowserTab, css, open_tab }
 import ./player {
   acres_and_purse, close_ring_under_mill, first_mill, first_ring, hold, open_farm, open_game,
-  open_old_save, open_save_before_stumps, pass, saved_game, text_of, use_tool, year_acres_and_purse,
+  open_old_save, open_save_before_stumps, pass, record_of, save_elsewhere, saved_game, text_of,
+  use_tool, year_acres_and_purse,
 }
 import ./rules/coast { village }
 import ./rules/game { Rules }
 import ./rules/grid { ring_around }
 
 with test_tabs
-
-// Another tab saves these moves, and this one doesn't hear of it, as when it was frozen.
-fn save_unheard(tab: BrowserTab, moves: List<Move>) {
-  tab.store(:local, "game", json.encode(Record { seed: 1, moves }), is_heard: false)
-}
 
 test "a removal that looked harmless doesn't flood land that another tab has drained" {
   set_time_limit(120s)
@@ -23,7 +19,7 @@ test "a removal that looked harmless doesn't flood land that another tab has dra
   hold(tab, [village - 3])
   tab.pointer_up()
   expect text_of(tab, "#warning") == "The sea would flood the 1 marked tile."
-  save_unheard(tab, [first_ring, first_mill])
+  save_elsewhere(tab, record_of([first_ring, first_mill]), is_heard: false)
   tab.click("Let it flood")
   expect saved_game(tab)?.moves == [first_ring, first_mill] and text_of(tab, "#acres") == "18"
 }
@@ -32,7 +28,7 @@ test "a dike that needed no question doesn't cut off another tab's mill" {
   set_time_limit(120s)
   tab = open_game([first_ring])
   hold(tab, [village + 2])
-  save_unheard(tab, [first_ring, first_mill])
+  save_elsewhere(tab, record_of([first_ring, first_mill]), is_heard: false)
   tab.pointer_up()
   expect saved_game(tab)?.moves == [first_ring, first_mill] and text_of(tab, "#acres") == "18"
   expect tab.is_disabled("Undo")
@@ -42,7 +38,7 @@ test "a yes to Undo's question floods nothing in a game that has moved on" {
   set_time_limit(120s)
   tab = close_ring_under_mill()
   tab.click("Undo")
-  save_unheard(tab, [first_mill, first_ring, :wait])
+  save_elsewhere(tab, record_of([first_mill, first_ring, :wait]), is_heard: false)
   tab.click("Let it flood")
   expect saved_game(tab)?.moves == [first_mill, first_ring, :wait]
   expect text_of(tab, "#year") == "1610" and acres_and_purse(tab) == "18 ƒ57"
@@ -62,7 +58,7 @@ test "a tab that has fallen behind catches up, and erases nothing" {
   button = each("Undo", "Redo", pass)
   tab = open_game([first_ring])
   for press in [pass, pass, "Undo"] { tab.click(press) }
-  save_unheard(tab, [first_ring, :wait, first_mill])
+  save_elsewhere(tab, record_of([first_ring, :wait, first_mill]), is_heard: false)
   tab.click(button)
   expect saved_game(tab)?.moves == [first_ring, :wait, first_mill]
     and text_of(tab, "#acres") == "18"
@@ -71,7 +67,7 @@ test "a tab that has fallen behind catches up, and erases nothing" {
 
 test "a tab that was left on an ending doesn't erase the game that was begun since" {
   tab = open_game(List.filled(10, Move.wait))
-  save_unheard(tab, [first_ring, first_mill])
+  save_elsewhere(tab, record_of([first_ring, first_mill]), is_heard: false)
   tab.click("Try a new coast")
   expect saved_game(tab)?.moves == [first_ring, first_mill] and text_of(tab, "#acres") == "18"
 }
@@ -254,7 +250,7 @@ test "the page says when a save can't be read, until the next move, and keeps th
 test "any damaged save is either opened or owned up to" {
   set_time_limit(120s)
   var rng = random.new(1)
-  whole = json.encode(Record { seed: 1, moves: [first_ring, first_mill, :wait] })
+  whole = json.encode(record_of([first_ring, first_mill, :wait], rules: :calm))
   tab = open_tab("/")
   for _ in 0..16 {
     start = rng.below(whole.size - 4)

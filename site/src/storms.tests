@@ -3,8 +3,8 @@ import json
 import test_tabs { BrowserTab, css, open_tab, wait }
 import ./player {
   dikes_drawn, farm, first_fields, first_mill, first_ring, hold, marked, northeastern_dikes,
-  open_farm, open_game, open_old_save, open_save_before_stumps, pass, placed, saved_game, text_of,
-  use_tool, west_corner, western_dikes, year_acres_and_purse,
+  open_farm, open_game, open_old_save, open_save_before_stumps, pass, placed, record_of,
+  save_elsewhere, saved_game, text_of, use_tool, west_corner, western_dikes, year_acres_and_purse,
 }
 import ./rules/coast { village }
 import ./rules/farming
@@ -43,7 +43,7 @@ test "the page names the next storm in every decade" {
 }
 
 test "before a storm's turn, only Stone picks out the dikes that it would break" {
-  tab = open_game([first_ring, first_mill], rules: :stormy_with_stumps)
+  tab = open_game([first_ring, first_mill])
   expect text_of(tab, "#weather") == "Next storm: 1630s, from the west. It would break 6 dikes."
   expect forecast(tab) == nothing and text_of(tab, "#advice") == "Wait for the harvest"
   tab.click("Stone")
@@ -107,7 +107,7 @@ test "the second storm leaves a mill standing where its dike was" {
 }
 
 test "an inner ring holds when the outer one breaks, and what drowned isn't won" {
-  tab = open_game(sample_game.moves[..18], rules: :stormy_with_stumps)
+  tab = open_game(sample_game.moves[..18])
   expect year_acres_and_purse(tab) == "1630 | ƒ15 | 57"
   expect text_of(tab, "#harvest") == "Harvest ƒ61 · 7 decades left"
   expect text_of(tab, "#advice") == "The storm would drown 39 acres"
@@ -127,14 +127,10 @@ test "an inner ring holds when the outer one breaks, and what drowned isn't won"
 test "a yes lets no storm into a game that another tab has changed" {
   tab = open_farm()
   tab.click(pass)
-  changed = Record {
-    seed: 1,
-    moves: farm + [Move.work(:dike, [village + 9])],
-    rules: :stormy_with_stumps,
-  }
+  changed = record_of(farm + [Move.work(:dike, [village + 9])])
 
   is_heard = each(true, false)
-  tab.store(:local, "game", json.encode(changed), is_heard: is_heard)
+  save_elsewhere(tab, changed, is_heard: is_heard)
   if not is_heard { tab.click("Let it flood") }
   expect saved_game(tab) == changed and not tab.is_visible("Let it flood")
   expect text_of(tab, "#year") == "1630" and text_of(tab, "#acres") == "18"
@@ -142,9 +138,9 @@ test "a yes lets no storm into a game that another tab has changed" {
 
 test "years that looked harmless bring no storm to fields that another tab has drained" {
   wet: List<Move> = [first_ring, :wait, :wait, :wait]
-  tab = open_game(wet, rules: :stormy_with_stumps)
-  drained = Record { seed: 1, moves: wet + [first_mill], rules: :stormy_with_stumps }
-  tab.store(:local, "game", json.encode(drained), is_heard: false)
+  tab = open_game(wet)
+  drained = record_of(wet + [first_mill])
+  save_elsewhere(tab, drained, is_heard: false)
   tab.click(pass)
   expect saved_game(tab) == drained and text_of(tab, "#acres") == "18"
 }
@@ -204,7 +200,7 @@ test "Stone is dragged like a dike, and a faced ring stands the storm" {
 
 test "the hint gives every reason why Stone skips a tile" {
   set_time_limit(120s)
-  tab = open_game([first_ring, :work(:stone, [175, 176, 177])], rules: :stormy_with_stumps)
+  tab = open_game([first_ring, :work(:stone, [175, 176, 177])])
   tab.click("Stone")
   hold(tab, [174, 178, 250])
   expect text_of(tab, "#hint")
@@ -370,7 +366,7 @@ const ring_and_pocket: List<Move> = [
 
 test "a storm's question tells the sea from a lost chain too, and fits between the map and the tools" {
   set_time_limit(120s)
-  tab = open_game(ring_and_pocket, rules: :stormy_with_stumps)
+  tab = open_game(ring_and_pocket)
   tab.click(pass)
   expect text_of(tab, "#warning")
     == "The storm would break 2 dikes. The sea would flood 2 of the marked tiles, and the other 18 would lose their chain of mills."

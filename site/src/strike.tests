@@ -29,22 +29,19 @@ test "a storm is seen to strike, again on Redo, but not on Undo or a reload" {
 }
 
 test "the last storm strikes over the ending, and an old game has none" {
-  tab = open_game(List.filled(9, Move.wait), rules: :stormy_with_stumps)
+  tab = open_game(List.filled(9, Move.wait))
   tab.click(pass)
   expect text_of(tab, "#news") == "The storm of the 1690s broke no dike."
   expect tab.count(css(".wind-northwest, .wind-southwest")) == 2
 
-  old_game = open_game(List.filled(9, Move.wait))
+  old_game = open_game(List.filled(9, Move.wait), rules: :calm)
   old_game.click(pass)
   old_game.type("Decade", "9")
   expect old_game.count(css(".gale, #news")) == 0
 }
 
 test "the playback shows each decade after its storm" {
-  tab = open_game(
-    farm + [Move.wait, first_ring] + List.filled(6, Move.wait),
-    rules: :stormy_with_stumps,
-  )
+  tab = open_game(farm + [Move.wait, first_ring] + List.filled(6, Move.wait))
   tab.click("Fields")
   for (decade, acres, dikes, winds) in [
     (2, 18, 18, 0), (3, 0, 12, 1), (5, 18, 18, 0), (6, 0, 11, 1),

@@ -20,8 +20,6 @@ const mended_farm: List<Move> = flooded_farm + [first_ring]
 const flooded_sample: List<Move> = sample_game.moves[..18] + [Move.wait]
 const outer_stumps: List<Spot> = [78, 123, 146, 169, 192, 216, 240, 264]
 
-fn open(moves: List<Move>) -> BrowserTab { open_game(moves, rules: :stormy_with_stumps) }
-
 fn stumps(tab: BrowserTab) -> List<Spot> { placed(tab, "stump") }
 
 test "a storm's stumps outlast its wrecks, and come and go with Undo and Redo" {
@@ -44,7 +42,7 @@ test "a storm's stumps outlast its wrecks, and come and go with Undo and Redo" {
 
 test "drawing the ring again costs a guilder a stump, and undoing that brings them back" {
   set_time_limit(120s)
-  tab = open(flooded_farm)
+  tab = open_game(flooded_farm)
   hold(tab, ring_around(village, 3))
   expect text_of(tab, "#hint") == "6 dikes for ƒ6. 18 acres would drain."
   tab.pointer_up()
@@ -58,7 +56,7 @@ test "drawing the ring again costs a guilder a stump, and undoing that brings th
 
 test "a dike that's removed leaves no stump, even if it stood on one" {
   set_time_limit(120s)
-  tab = open(mended_farm)
+  tab = open_game(mended_farm)
   use_tool(tab, "Remove", [west_corner])
   tab.click("Let it flood")
   expect year_acres_and_purse(tab) == "1640 | ƒ174 | 0" and stumps(tab) == []
@@ -68,7 +66,7 @@ test "a dike that's removed leaves no stump, even if it stood on one" {
 
 test "a stump under a mill takes a dike, and stays if the mill is taken down instead" {
   set_time_limit(120s)
-  tab = open(mended_farm)
+  tab = open_game(mended_farm)
   for button in [pass, pass, pass, "Let it flood"] { tab.click(button) }
   expect year_acres_and_purse(tab) == "1670 | ƒ300 | 0" and stumps(tab) == northeastern_dikes
   expect placed(tab, "figure:has(.mill)") == [village + 1, village + 3]
@@ -85,7 +83,7 @@ test "a stump under a mill takes a dike, and stays if the mill is taken down ins
 
 test "a dike on a stump costs the same at any depth" {
   set_time_limit(120s)
-  tab = open(sample_game.moves[..18])
+  tab = open_game(sample_game.moves[..18])
   for button in [pass, "Let it flood"] { tab.click(button) }
   expect year_acres_and_purse(tab) == "1640 | ƒ76 | 18" and stumps(tab) == outer_stumps
   expect outer_stumps.map(spot => coast.generate(1)[spot].depth).sorted()
@@ -97,7 +95,7 @@ test "a dike on a stump costs the same at any depth" {
 
 test "a ditch comes and goes on a stump, and Remove finds nothing on a bare one" {
   set_time_limit(120s)
-  tab = open(flooded_farm)
+  tab = open_game(flooded_farm)
   use_tool(tab, "Ditch", [west_corner])
   expect text_of(tab, "#purse") == "ƒ178" and stumps(tab) == western_dikes
   for _ in 0..2 {
@@ -113,7 +111,7 @@ test "a ditch comes and goes on a stump, and Remove finds nothing on a bare one"
 test "a stump shelters nothing until a dike is built on it" {
   set_time_limit(120s)
   (corner, breakwater) = (village - 3 * 23, village - 6 * 23)
-  tab = open(farm + [Move.work(:stone, western_dikes), Move.work(:dike, [breakwater])])
+  tab = open_farm([Move.work(:stone, western_dikes), Move.work(:dike, [breakwater])])
   tab.click(pass)
   expect year_acres_and_purse(tab) == "1640 | ƒ176 | 18" and stumps(tab) == [breakwater]
   tab.click("Stone")
@@ -128,7 +126,7 @@ test "a stump shelters nothing until a dike is built on it" {
 test "the last guilder buys the dike on a stump, past a tile that's too dear" {
   set_time_limit(120s)
   westernmost = 192
-  tab = open(flooded_sample + [Move.work(:mill, [386, 388, 390, 392, 394])])
+  tab = open_game(flooded_sample + [Move.work(:mill, [386, 388, 390, 392, 394])])
   expect text_of(tab, "#purse") == "ƒ1"
   hold(tab, [westernmost - 1, westernmost])
   expect text_of(tab, "#hint") == "1 dike for ƒ1. Your purse runs out at a tile that costs ƒ5."
@@ -142,7 +140,7 @@ const how_to_dike = "Drag across the map to raise a dike."
 
 test "the hint on how to use Dike gives the price on a stump, while there is one" {
   set_time_limit(120s)
-  tab = open(flooded_farm)
+  tab = open_game(flooded_farm)
   expect text_of(tab, "#hint") == "{how_to_dike} A dike on a stump costs ƒ1."
   for tool in ["Ditch", "Mill", "Remove", "Look", "Stone"] {
     tab.click(tool)

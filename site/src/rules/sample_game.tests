@@ -1,6 +1,7 @@
 import ./game { Move }
 
-// A whole game on the first coast, which wins seven rings and ends with sixteen mills.
+// A whole game on the first coast. By the calm rules, it wins seven rings and ends with sixteen
+// mills.
 pub const moves: List<Move> = [
   :work(:dike, [
     175, 176, 177, 178, 198, 202, 221, 226, 244, 250, 268, 273, 292, 296, 316, 317, 318, 319,

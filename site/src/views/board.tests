@@ -2,12 +2,11 @@ import random
 import test_tabs { BoundingBox, BrowserTab, css, wait }
 import ../player {
   close_ring_under_mill, first_fields, first_mill, first_ring, marked, open_game, pass, placed,
-  point_at, text_of, use_tool,
+  point_at, record_of, text_of, use_tool,
 }
 import ../rules/coast { village }
 import ../rules/game { Move }
 import ../rules/plan { Plan }
-import ../rules/record { Record }
 import ../rules/sample_game
 import ../rules/building { Tool }
 
@@ -30,7 +29,7 @@ test "arrows are drawn on just the fields that then go under" {
   // The northern half is drained ten years before the southern.
   across = Move.work(:dike, [village - 2, village - 1, village + 1, village + 2])
   (north, south) = (Move.work(:mill, [village - 71]), Move.work(:mill, [village + 71]))
-  tab = open_game([first_ring, across, north, :wait, south, :wait])
+  tab = open_game([first_ring, across, north, :wait, south, :wait], rules: :calm)
   expect text_of(tab, "#acres") == "14" and marked(tab, "sinking") == first_fields[..7]
   tab.click(pass)
   expect placed(tab, "plot.drowned") == first_fields[..7]
@@ -96,9 +95,9 @@ test "all that any work would flood comes into view, however the map was zoomed 
   (width, height, zooms, pan) =
     each((1280, 720, 2, "down"), (360, 740, 1, "right"), (844, 390, 2, "up"))
   moves = sample_game.moves[..sample_game.moves.size - 1]
-  tab = open_game(moves)
+  tab = open_game(moves, rules: :calm)
   tab.resize(width, height)
-  now = Record { seed: 1, moves }.replay()
+  now = record_of(moves, rules: :calm).replay()
 
   // The keys go west along the village's row, to a ditch and then a sea dike, in or out of view.
   var spot = village
@@ -174,7 +173,7 @@ test "any key shows the cursor, however the map was moved, and moves it only if 
   var rng = random.new(u32(width))
 
   // This game's old fields have sunk, so they're drawn below their places.
-  tab = open_game(sample_game.moves[..sample_game.moves.size - 1])
+  tab = open_game(sample_game.moves[..sample_game.moves.size - 1], rules: :calm)
   tab.resize(width, height)
   for button in ["Look", "Zoom in"] { tab.click(button) }
   for _ in 0..30 {

@@ -1,19 +1,18 @@
 import random
 import test_tabs { BrowserTab, css, wait }
 import ../picture/layout
-import ../player { first_mill, first_ring, marked, open_game, pass, patchwork, text_of }
+import ../player { first_mill, first_ring, marked, open_game, pass, patchwork, record_of, text_of }
 import ../rules/coast { village }
 import ../rules/flow { basin_of }
 import ../rules/game { Move }
 import ../rules/grid { Spot }
-import ../rules/record { Record }
 import ../rules/sample_game
 import ../rules/water { Water }
 
 with test_tabs
 
 test "the last decade ends with a map whose rings appear in the order that they were won" {
-  tab = open_game(sample_game.moves[..sample_game.moves.size - 1])
+  tab = open_game(sample_game.moves[..sample_game.moves.size - 1], rules: :calm)
   expect text_of(tab, "#goal") == "A golden republic takes a harvest of ƒ340."
   tab.click(pass)
   expect text_of(tab, "#rank") == "A small country"
@@ -41,9 +40,9 @@ test "the last decade ends with a map whose rings appear in the order that they 
 }
 
 test "every ring is drawn on the land that was won in its decade, with its number on it" {
-  tab = open_game(sample_game.moves)
+  tab = open_game(sample_game.moves, rules: :calm)
   tab.type("Decade", "9")
-  water = Water(Record { seed: 1, moves: sample_game.moves }.replay().tiles)
+  water = Water(record_of(sample_game.moves, rules: :calm).replay().tiles)
   expect text_of(tab, ".ring-label .order") == "1 | 2 | 3 | 4 | 5 | 5 | 6 | 7"
   labels = marked(tab, "ring-label")
   for i, decade in [0, 2, 3, 4, 6, 6, 7, 8] {
@@ -60,9 +59,9 @@ fn do_labels_overlap(tab: BrowserTab) -> Bool {
 }
 
 test "the fifth ring has its name in the southern polder, and its number in the western one too" {
-  tab = open_game(sample_game.moves)
+  tab = open_game(sample_game.moves, rules: :calm)
   tab.type("Decade", "9")
-  tiles = Record { seed: 1, moves: sample_game.moves }.replay().tiles
+  tiles = record_of(sample_game.moves, rules: :calm).replay().tiles
   expect tab.texts(css(".ring-label"))[4..6] == ["5 Starnmeer 1660", "5"]
   expect marked(tab, "ring-label")[4..6].map(spot => basin_of(tiles, spot).size) == [40, 18]
 }
@@ -70,21 +69,24 @@ test "the fifth ring has its name in the southern polder, and its number in the 
 test "a ring that a later dike cuts in two is numbered on both sides" {
   across = Move.work(:dike, [village - 2, village - 1, village + 1, village + 2])
   mills = Move.work(:mill, [village - 71, village + 71])
-  tab = open_game(List.filled(8, Move.wait) + [first_ring, mills, :wait, across, :wait])
+  tab = open_game(
+    List.filled(8, Move.wait) + [first_ring, mills, :wait, across, :wait],
+    rules: :calm,
+  )
   tab.type("Decade", "9")
   expect text_of(tab, ".ring-label") == "1 Koegras 1680 | 1" and not do_labels_overlap(tab)
   expect marked(tab, "ring-label").map(spot => spot < village) == [true, false]
 }
 
 test "the church stands on the village's tile, and all seven names find room around it" {
-  tab = open_game(sample_game.moves)
+  tab = open_game(sample_game.moves, rules: :calm)
   tab.type("Decade", "9")
   expect marked(tab, "church") == [village] and not do_labels_overlap(tab)
   expect tab.texts(css(".ring-label .name")) == tab.texts(css(".rings i"))
 }
 
 test "small rings that lie side by side have labels that can be read" {
-  tab = open_game(patchwork())
+  tab = open_game(patchwork(), rules: :calm)
   tab.type("Decade", "9")
   expect text_of(tab, ".ring-label .order") == "1 | 2 | 3" and not do_labels_overlap(tab)
 }
@@ -94,14 +96,14 @@ test "every ring is numbered, and no label touches another, wherever the rings l
   var rng = random.new(each(0..8))
   var fields = [-48, -47, -46, -25, -22, -2, 23, 24, 25, 47, 48].map(step => Spot(village + step))
   rng.shuffle(edit fields)
-  tab = open_game(patchwork(dikes: fields[..1 + rng.below(4)]))
+  tab = open_game(patchwork(dikes: fields[..1 + rng.below(4)]), rules: :calm)
   tab.type("Decade", "9")
   expect tab.texts(css(".ring-label .order")) == tab.texts(css(".rings b"))
   expect tab.count(css(".ring-label")) > 1 and not do_labels_overlap(tab)
 }
 
 test "Tab picks a ring out on the map" {
-  tab = open_game(patchwork())
+  tab = open_game(patchwork(), rules: :calm)
   wait(10s)
   tab.press("tab")
   expect tab.count(css(".lands .dimmed")) == 2
@@ -115,7 +117,7 @@ fn undimmed_rings(tab: BrowserTab) -> List<Int> {
 test "the pointer and the keyboard each pick out every ring in turn, and then let go" {
   set_time_limit(120s)
   has_pointer = each(true, false)
-  tab = open_game(sample_game.moves)
+  tab = open_game(sample_game.moves, rules: :calm)
   wait(10s)
   decades: List<Int> = [0, 2, 3, 4, 6, 7, 8]
   for decade in decades {
@@ -128,7 +130,7 @@ test "the pointer and the keyboard each pick out every ring in turn, and then le
 }
 
 test "the slider stops the playback, and shows the fields as they were" {
-  tab = open_game(sample_game.moves)
+  tab = open_game(sample_game.moves, rules: :calm)
   tab.click("Fields")
   tab.type("Decade", "2")
   wait(5s)
@@ -136,7 +138,7 @@ test "the slider stops the playback, and shows the fields as they were" {
 }
 
 test "a country that's left to sink ends with nothing, and can be tried again" {
-  tab = open_game([first_ring, first_mill] + List.filled(10, Move.wait))
+  tab = open_game([first_ring, first_mill] + List.filled(10, Move.wait), rules: :calm)
   expect text_of(tab, "#rank") == "A fishing village" and tab.count(css(".rings li")) == 0
   expect tab.has_text(css("#verdict"), "the sea has every acre")
   tab.click("Same coast again")

@@ -1,10 +1,9 @@
-import json
 import test_tabs { BrowserTab, css, wait }
 import ../player {
-  dikes_drawn, farm, open_farm, open_on_phone, pass, saved_game, use_tool, year_acres_and_purse,
+  dikes_drawn, farm, open_farm, open_on_phone, pass, record_of, save_elsewhere, saved_game,
+  use_tool, year_acres_and_purse,
 }
 import ../rules/coast { village }
-import ../rules/record { Record }
 
 with test_tabs
 
@@ -48,11 +47,7 @@ fn press(tab: BrowserTab, button: Str, is_touch: Bool, is_double: Bool) {
 
 // Opens a dialog over the farm, closes it by this button, and describes all that came of that.
 fn outcome(tab: BrowserTab, opener: Str, button: Str, is_touch: Bool, is_double: Bool) -> Text {
-  tab.store(:local, "game", json.encode(Record {
-    seed: 1,
-    moves: farm,
-    rules: :stormy_with_stumps,
-  }))
+  save_elsewhere(tab, record_of(farm))
 
   tab.click(opener)
   press(tab, button, is_touch, is_double)
