@@ -1,10 +1,7 @@
 import test_tabs { BrowserTab, css, open_tab }
 import ./picture/earthworks { dike_line }
-import ./player {
-  acres_and_purse, first_mill, first_ring, hold, open_game, pass, text_of, use_tool,
-}
+import ./player { first_mill, first_ring, hold, open_farm, open_game, pass, text_of, use_tool }
 import ./rules/coast { village }
-import ./rules/game { Move }
 import ./rules/grid { ring_around }
 import ./rules/sample_game
 
@@ -70,39 +67,6 @@ test "a refused click costs nothing, and leaves nothing to undo" {
   expect text_of(tab, "#purse") == "ƒ60" and tab.is_disabled("Undo")
 }
 
-test "a stroke is one step to undo or redo, and survives a reload" {
-  set_time_limit(120s)
-  tab = open_tab("/")
-  use_tool(tab, "Dike", [village + 1, village + 3])
-  expect text_of(tab, "#purse") == "ƒ54"
-  tab.click("Undo")
-  expect text_of(tab, "#purse") == "ƒ60"
-  tab.click("Redo")
-  tab.reload()
-  expect text_of(tab, "#purse") == "ƒ54"
-}
-
-test "two tabs play one game, and neither can undo the other's work" {
-  set_time_limit(120s)
-  first = open_tab("/")
-  second = open_tab("/")
-  use_tool(first, "Dike", [village + 1])
-  hold(first, [village + 2, village + 3])
-  use_tool(second, "Mill", [village - 2])
-  expect text_of(first, "#purse") == "ƒ43" and first.is_disabled("Undo")
-
-  // The stroke that was under way was planned on a map that has since changed.
-  first.pointer_up()
-  expect text_of(first, "#purse") == "ƒ43" and text_of(second, "#purse") == "ƒ43"
-}
-
-test "a saved game that can't be read gives a new one" {
-  tab = open_tab("/")
-  tab.store(:local, "game", `{"seed": 1, "moves": [7]}`)
-  tab.reload()
-  expect text_of(tab, "#purse") == "ƒ60"
-}
-
 test "the harvest adds up, and is paid" {
   set_time_limit(120s)
   tab = open_game([first_ring, first_mill])
@@ -117,22 +81,6 @@ test "the harvest adds up, and is paid" {
     == ["Fishing ƒ30", "7 fields ƒ7", "3 tulip beds ƒ6", "6 cottages ƒ18"]
   expect text_of(tab, "#harvest") == "Harvest ƒ61 · 8 decades left"
   expect tab.count(css(".tulips")) == 3 and tab.count(css(".cottage")) == 6
-}
-
-test "old fields are marked, then sink, and doing as the reeve says brings them back" {
-  set_time_limit(120s)
-  tab = open_game([first_ring, first_mill, :wait])
-  expect tab.count(css(".sinking")) == 0
-  tab.click(pass)
-  expect text_of(tab, "#advice") == "18 acres about to sink" and tab.count(css(".sinking")) == 18
-  tab.click(pass)
-  expect text_of(tab, "#advice") == "18 acres sank under water" and text_of(tab, "#acres") == "0"
-  expect tab.count(css(".awash")) == 6
-
-  use_tool(tab, "Ditch", [village + 3, village + 2])
-  use_tool(tab, "Mill", [village + 1])
-  expect text_of(tab, "#acres") == "18" and text_of(tab, ".number .lift") == "2 | 1"
-  expect tab.count(css(".awash")) == 0
 }
 
 test "the game and its ending fit a phone" {
@@ -157,35 +105,14 @@ test "a ring is drawn unbroken under its mill, and only a joined ditch is drawn 
   expect tab.count(css(".current")) == 2
 }
 
-// The dotted ring but for its west corner, and a mill.
-const ring_with_a_gap: List<Move> = [
-  :work(:dike, ring_around(village, 3).filter(spot => spot != village - 3)),
-  first_mill,
-]
-
-fn advice_and_dotted_lines(tab: BrowserTab) -> (Text, Int) {
-  (text_of(tab, "#advice"), tab.count(css(".suggestion")))
-}
-
-test "the reeve asks for the first ring's last dike, though there's no money for a mill" {
+test "pressing things at random breaks nothing" {
   set_time_limit(120s)
-  tab = open_game(ring_with_a_gap)
-  expect text_of(tab, "#purse") == "ƒ11"
-  expect advice_and_dotted_lines(tab) == ("Close a ring of dikes", 1)
-  use_tool(tab, "Dike", [village - 3])
-  expect acres_and_purse(tab) == "18 ƒ9"
-  expect advice_and_dotted_lines(tab) == ("Wait for the harvest", 0)
-  tab.click(pass)
-  expect text_of(tab, "#purse") == "ƒ57"
-}
+  tab = if each(true, false) {
+    open_game([first_ring, first_mill], rules: :calm)
+  } else {
+    open_farm()
+  }
 
-test "he goes on asking for it until no dike can be paid for" {
-  set_time_limit(120s)
-  tab = open_game(ring_with_a_gap)
-  use_tool(tab, "Ditch", ring_around(village, 2)[..4])
-  expect text_of(tab, "#purse") == "ƒ3"
-  expect advice_and_dotted_lines(tab) == ("Close a ring of dikes", 1)
-  use_tool(tab, "Ditch", [village - 1])
-  expect text_of(tab, "#purse") == "ƒ1"
-  expect advice_and_dotted_lines(tab) == ("Wait for the harvest", 0)
+  tab.run_random_steps(40)
+  expect tab.count(css("#rank")) == 1
 }

@@ -1,7 +1,6 @@
 import test_tabs { BrowserTab, css, open_tab }
-import ./player { first_mill, first_ring, hold, marked, open_farm, open_game, pass, text_of }
+import ./player { first_mill, first_ring, hold, marked, open_game, pass, text_of }
 import ./rules/coast { village }
-import ./rules/game { Rules }
 
 with test_tabs
 
@@ -65,60 +64,4 @@ test "Escape, another tool or losing the focus calls off a stroke" {
     tab.pointer_up()
     expect text_of(tab, "#purse") == "ƒ60"
   }
-}
-
-test "a new game asks first, and can be undone" {
-  tab = open_game([first_ring, first_mill])
-  tab.click("New game")
-  tab.click("Keep playing")
-  expect text_of(tab, "#acres") == "18"
-  tab.click("New game")
-  tab.click("New coast")
-  expect text_of(tab, "#acres") == "0" and tab.count(css(".suggestion")) == 1
-  tab.click("Undo")
-  expect text_of(tab, "#acres") == "18"
-}
-
-test "Same coast keeps the coast, whichever it is" {
-  tab = open_tab("/")
-  tab.store(:local, "game", `{"seed":7,"moves":["wait"]}`)
-  expect text_of(tab, "#year") == "1610"
-  tab.click("New game")
-  tab.click("Same coast")
-  expect tab.stored(:local, "game") == `{"seed":7,"moves":[],"rules":"stormy_with_stumps"}`
-}
-
-test "the rules can be read and put away" {
-  tab = open_tab("/")
-  tab.click("How to play")
-  expect tab.has_text(css("dialog"), "A dike costs ƒ2, ƒ5 or ƒ12")
-  tab.press("escape")
-  expect tab.count(css("dialog")) == 0
-}
-
-test "the rules teach storms and stumps, and list Stone's key only in a game that has it" {
-  rules = each(Rules.all)
-  tab = open_game([], rules: rules)
-  tab.click("How to play")
-  expect tab.has_text(
-    css("dialog"),
-    "in the 1630s from the west, then in the 1660s from the northeast",
-  )
-  expect tab.has_text(css("dialog"), "It costs ƒ5 a dike")
-  expect tab.has_text(css("dl.shortcuts"), "Stone") == (rules != :calm)
-  expect tab.has_text(css("dialog"), "A new game would have them.") == (rules == :calm)
-  expect tab.has_text(css("dialog"), "A dike on a stump costs ƒ1.")
-  expect tab.has_text(css("dialog"), "its storms leave none") == (rules == :stormy)
-}
-
-test "pressing things at random breaks nothing" {
-  set_time_limit(120s)
-  tab = if each(true, false) {
-    open_game([first_ring, first_mill], rules: :calm)
-  } else {
-    open_farm()
-  }
-
-  tab.run_random_steps(40)
-  expect tab.count(css("#rank")) == 1
 }

@@ -1,13 +1,28 @@
 // Only a finger that's alone on the screen draws.
 import json
 import random
-import test_tabs { BrowserTab, css, wait }
+import test_tabs { BrowserTab, css, open_tab, wait }
 import ./player { farm, open_on_phone, record_of, slide, text_of, touch }
 import ./rules/coast { village }
 import ./rules/grid { ring_around }
 import ./rules/record { Record }
 
 with test_tabs
+
+test "one finger draws, and a second calls the stroke off" {
+  set_time_limit(120s)
+  tab = open_tab("/")
+  (x, y) = (528.0, 357.0)
+  tab.finger_down(css("#board"), x, y)
+  tab.finger_down(css("#board"), x, y + 60.0, finger: 2)
+  tab.finger_up(finger: 2)
+  tab.finger_up()
+  expect text_of(tab, "#purse") == "ƒ60"
+  tab.finger_down(css("#board"), x, y)
+  tab.finger_move(css("#board"), x - 48.0, y)
+  tab.finger_up()
+  expect text_of(tab, "#purse") == "ƒ56"
+}
 
 fn pinch_with_a_false_start(tab: BrowserTab) {
   touch(tab, village - 2)

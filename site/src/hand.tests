@@ -135,21 +135,6 @@ test "a removal that floods nothing is done at once" {
   expect text_of(tab, "#purse") == "ƒ24"
 }
 
-test "one finger draws, and a second calls the stroke off" {
-  set_time_limit(120s)
-  tab = open_tab("/")
-  (x, y) = (528.0, 357.0)
-  tab.finger_down(css("#board"), x, y)
-  tab.finger_down(css("#board"), x, y + 60.0, finger: 2)
-  tab.finger_up(finger: 2)
-  tab.finger_up()
-  expect text_of(tab, "#purse") == "ƒ60"
-  tab.finger_down(css("#board"), x, y)
-  tab.finger_move(css("#board"), x - 48.0, y)
-  tab.finger_up()
-  expect text_of(tab, "#purse") == "ƒ56"
-}
-
 test "Look shows the depths and the chain, and builds nothing" {
   set_time_limit(120s)
   tab = open_game([first_ring, first_mill, :wait, :wait, :wait])

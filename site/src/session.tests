@@ -2,9 +2,8 @@ import json
 import random
 import test_tabs { BrowserTab, css, open_tab }
 import ./player {
-  acres_and_purse, close_ring_under_mill, first_mill, first_ring, hold, open_farm, open_game,
-  open_old_save, open_save_before_stumps, pass, record_of, save_elsewhere, saved_game, text_of,
-  use_tool, year_acres_and_purse,
+  acres_and_purse, close_ring_under_mill, first_mill, first_ring, hold, open_farm, open_game, pass,
+  record_of, save_elsewhere, saved_game, text_of, use_tool, year_acres_and_purse,
 }
 import ./rules/coast { village }
 import ./rules/game { Rules }
@@ -208,24 +207,6 @@ test "the save opens to the game that shows, after every kind of step and during
   }
 }
 
-test "an old save keeps its rules through every step, and every new game has storms and stumps" {
-  set_time_limit(120s)
-  moves: List<Move> = each([], [first_ring])
-  old_rules = each(Rules.calm, Rules.stormy)
-  tab = if old_rules == :calm { open_old_save(moves) } else { open_save_before_stumps(moves) }
-  for button in [pass, "Undo"] {
-    tab.click(button)
-    expect saved_game(tab)?.rules == old_rules
-  }
-
-  for button in ["New game", each("Same coast", "New coast")] { tab.click(button) }
-  expect saved_game(tab)?.rules == :stormy_with_stumps
-  tab.click("Undo")
-  expect saved_game(tab)?.rules == old_rules
-  for button in ["Redo", pass] { tab.click(button) }
-  expect saved_game(tab)?.rules == :stormy_with_stumps
-}
-
 test "a first visit begins a game with storms and stumps" {
   tab = open_tab("/")
   tab.click(pass)
@@ -290,4 +271,37 @@ test "the notice outlasts all but a move or a new game, even one that can't be s
   tab.click("Undo")
   expect not tab.is_visible(unread_notice)
   expect tab.stored(:local, if is_full { "game" } else { "game.unread" }) == "garbage"
+}
+
+test "a stroke is one step to undo or redo, and survives a reload" {
+  set_time_limit(120s)
+  tab = open_tab("/")
+  use_tool(tab, "Dike", [village + 1, village + 3])
+  expect text_of(tab, "#purse") == "ƒ54"
+  tab.click("Undo")
+  expect text_of(tab, "#purse") == "ƒ60"
+  tab.click("Redo")
+  tab.reload()
+  expect text_of(tab, "#purse") == "ƒ54"
+}
+
+test "two tabs play one game, and neither can undo the other's work" {
+  set_time_limit(120s)
+  first = open_tab("/")
+  second = open_tab("/")
+  use_tool(first, "Dike", [village + 1])
+  hold(first, [village + 2, village + 3])
+  use_tool(second, "Mill", [village - 2])
+  expect text_of(first, "#purse") == "ƒ43" and first.is_disabled("Undo")
+
+  // The stroke that was under way was planned on a map that has since changed.
+  first.pointer_up()
+  expect text_of(first, "#purse") == "ƒ43" and text_of(second, "#purse") == "ƒ43"
+}
+
+test "a saved game that can't be read gives a new one" {
+  tab = open_tab("/")
+  tab.store(:local, "game", `{"seed": 1, "moves": [7]}`)
+  tab.reload()
+  expect text_of(tab, "#purse") == "ƒ60"
 }

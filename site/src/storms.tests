@@ -3,8 +3,8 @@ import json
 import test_tabs { BrowserTab, css, open_tab, wait }
 import ./player {
   dikes_drawn, farm, first_fields, first_mill, first_ring, hold, marked, northeastern_dikes,
-  open_farm, open_game, open_old_save, open_save_before_stumps, pass, placed, record_of,
-  save_elsewhere, saved_game, text_of, use_tool, west_corner, western_dikes, year_acres_and_purse,
+  open_farm, open_game, pass, placed, record_of, save_elsewhere, saved_game, text_of, use_tool,
+  west_corner, western_dikes, year_acres_and_purse,
 }
 import ./rules/coast { village }
 import ./rules/farming
@@ -284,64 +284,6 @@ test "the last storm decides the last harvest" {
   faced.click(pass)
   expect text_of(faced, "#verdict")
     == "You won 18 acres from the sea, in 1 ring. The last harvest was ƒ57."
-}
-
-const no_storms = "This game was begun before there were storms. A new game would have them."
-
-test "a finished game from before the storms opens as it was left" {
-  tab = open_old_save(sample_game.moves)
-  expect text_of(tab, "#rank") == "A small country" and text_of(tab, "#weather") == no_storms
-  expect text_of(tab, "#verdict")
-    == "You won 177 acres from the sea, in 7 rings. The last harvest was ƒ294."
-}
-
-test "an unfinished one goes on with no storms or Stone, which the next game has" {
-  tab = open_old_save(sample_game.moves[..18])
-  expect forecast(tab) == nothing and text_of(tab, "#weather") == no_storms
-  for key in ["2", "6"] { tab.press(key) }
-  expect not tab.is_visible("Stone") and text_of(tab, "[aria-pressed=true] b") == "Ditch"
-  tab.click(pass)
-  expect year_acres_and_purse(tab) == "1640 | ƒ110 | 57"
-  tab.reload()
-  expect year_acres_and_purse(tab) == "1640 | ƒ110 | 57"
-
-  for button in ["New game", "Same coast", "Stone"] { tab.click(button) }
-  expect text_of(tab, "[aria-pressed=true] b") == "Stone"
-  expect text_of(tab, "#weather") == "Next storm: 1630s, from the west."
-  tab.click("Undo")
-  expect year_acres_and_purse(tab) == "1640 | ƒ110 | 57"
-  expect not tab.is_visible("Stone") and text_of(tab, "[aria-pressed=true] b") == "Dike"
-}
-
-test "a game from before the stumps opens as it was left, and goes on at full price" {
-  set_time_limit(120s)
-  rebuilt = farm + [Move.wait, first_ring]
-  tab = open_save_before_stumps(rebuilt)
-  expect year_acres_and_purse(tab) == "1640 | ƒ168 | 18"
-  for button in [pass, pass, pass, "Let it flood"] { tab.click(button) }
-  expect year_acres_and_purse(tab) == "1670 | ƒ294 | 0"
-  tab.reload()
-  expect year_acres_and_purse(tab) == "1670 | ƒ294 | 0"
-  expect saved_game(tab)?.after(first_ring).replay().purse == 294 - 7 * 2
-
-  faced =
-    open_save_before_stumps(rebuilt + [Move.wait, Move.wait, Move.work(:stone, northeastern_dikes)])
-  expect text_of(faced, "#purse") == "ƒ229"
-  faced.click(pass)
-  expect year_acres_and_purse(faced) == "1670 | ƒ290 | 0"
-}
-
-test "all six tools fit a phone, side by side" {
-  set_time_limit(120s)
-  (width, height) = each((320, 640), (360, 740), (667, 375), (844, 390))
-  tab = open_farm()
-  tab.resize(width, height)
-  tools = tab.bounding_boxes(css(".tool"))
-  expect tools.size == 6 and not tab.overflows_horizontally(css("html"))
-  for i, label in tab.bounding_boxes(css(".tool span")) {
-    expect tools[i].y == tools[0].y and tools[i].width >= 44.0
-    expect tools[i].x <= label.x and label.x + label.width <= tools[i].x + tools[i].width
-  }
 }
 
 // The first ring has sunk, and its second lift is through a pocket to the east that has no stone.

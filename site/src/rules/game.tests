@@ -2,7 +2,7 @@ import random
 import ./helpers { bare_flat, middle, ringed_flat }
 import ./land { Work }
 
-test "a dike costs more in deeper water, and a stroke stops when the money does" {
+test "a dike costs more in deeper water, and a stroke builds only those that the purse pays for" {
   stroke = Move.work(:dike, grid.line(middle, middle + 8))
   expect Game(bare_flat(1)).after(stroke).purse == 44
   expect Game(bare_flat(2)).after(stroke).purse == 20
