@@ -1,8 +1,10 @@
 // Screenshots for test/colors.py, each with what it should show. A test can't read a pixel itself.
 import json { Json }
-import test_tabs { BoundingBox, css }
+import test_tabs { BoundingBox, BrowserTab, css }
 import ./picture/layout { Point }
-import ./player { farm, first_mill, first_ring, marked, open_game, patchwork, record_of, use_tool }
+import ./player {
+  farm, first_mill, first_ring, marked, open_game, patchwork, record_of, use_tool, west_corner,
+}
 import ./rules/coast { village }
 import ./rules/game { Move, Rules }
 import ./rules/grid { Spot }
@@ -52,51 +54,86 @@ fn meeting_walls(tiles: land.Land) -> List<List<Spot>> {
   found
 }
 
-fn on_sheet(sheet: BoundingBox, points: [Point]) -> List<(F64, F64)> {
-  scale = sheet.width / (layout.width + 60.0)
-  points.map(at => (sheet.x + (at.x + 30.0) * scale, sheet.y + (at.y + 20.0) * scale))
+// A tab that has just been photographed, with the water of its game and the box of its map.
+data Shot { name: Text, tab: BrowserTab, water: Water, map: BoundingBox }
+
+fn shoot(name: Str, game: Record, pose: fn(BrowserTab) = as_it_opens) -> Shot {
+  tab = open_game(game.moves, rules: game.rules)
+  tab.set_reduced_motion(true)
+  pose(tab)
+  tab.screenshot(name)
+  Shot {
+    name,
+    tab,
+    water: Water(game.replay().tiles),
+    map: tab.bounding_box(css("#board, .atlas")),
+  }
+}
+
+fn as_it_opens(_tab: BrowserTab) {}
+
+// Closes the tab, and says what its screenshot should show.
+fn Shot.finish(
+  self,
+  patches: List<Patch>,
+  legend: List<Patch> = [],
+  junctions: List<Patch> = [],
+) -> Photo {
+  @tab.close()
+  Photo { name: @name, legend, patches, junctions }
+}
+
+fn Shot.on_sheet(self, points: [Point]) -> List<(F64, F64)> {
+  scale = @map.width / (layout.width + 60.0)
+  points.map(at => (@map.x + (at.x + 30.0) * scale, @map.y + (at.y + 20.0) * scale))
+}
+
+fn Shot.on_board(self, points: [Point]) -> List<(F64, F64)> {
+  scale = @map.width / layout.width
+  points.map(at => (@map.x + at.x * scale, @map.y + at.y * scale))
+}
+
+// The pixels that lie this far from the middle of a tile of the playing map.
+fn Shot.around(self, spot: Spot, offsets: [(F64, F64)]) -> List<(F64, F64)> {
+  at = layout.surface(@water, spot)
+  @on_board(offsets.map(((x, y)) => Point { x: at.x + x, y: at.y + y }))
+}
+
+fn junction_patch(corners: [Spot], pixels: List<(F64, F64)>) -> Patch {
+  place = "the junction of tiles {corners[0]}, {corners[1]} and {corners[2]}"
+  Patch { place, shows: "solid", pixels }
 }
 
 fn last_map(name: Str, moves: List<Move>, decade: Int) -> Photo {
-  tab = open_game(moves, rules: :calm)
-  tab.set_reduced_motion(true)
-  tab.type("Decade", "{decade}")
-  tab.screenshot(name)
-
-  sheet = tab.bounding_box(css(".atlas"))
-  end = Water(record_of(moves, rules: :calm).replay().tiles)
-  then = record_of(moves, rules: :calm).during(decade).tiles
+  game = record_of(moves, rules: :calm)
+  shot = shoot(name, game, pose: tab => tab.type("Decade", "{decade}"))
+  then = game.during(decade).tiles
   var patches = List<Patch>()
   for spot in land.spots_of(then, :flat) {
     if then[spot].work.is_dike { continue }
-    won_in = if end.is_drained(spot) { end.tiles[spot].won_in } else { none }
+    won_in = if shot.water.is_drained(spot) { shot.water.tiles[spot].won_in } else { none }
     shows = match won_in {
       some(ring) if ring <= decade => "ring-{ring}"
       else => "water"
     }
 
-    pixels = on_sheet(sheet, points_on(spot))
-    patches.push(Patch { place: "tile {spot}", shows, pixels })
+    patches.push(Patch { place: "tile {spot}", shows, pixels: shot.on_sheet(points_on(spot)) })
   }
 
-  junctions = meeting_walls(then).map(corners => Patch {
-    place: "the junction of tiles {corners[0]}, {corners[1]} and {corners[2]}",
-    shows: "solid",
-    pixels: on_sheet(sheet, points_between(corners)),
-  })
+  junctions = meeting_walls(then)
+    .map(corners => junction_patch(corners, shot.on_sheet(points_between(corners))))
 
-  corner = (sheet.x + sheet.width - 20.0, sheet.y + 20.0)
+  corner = (shot.map.x + shot.map.width - 20.0, shot.map.y + 20.0)
   var legend: List<Patch> = [Patch { place: "the corner", shows: "water", pixels: [corner] }]
   for ring in 0..=decade {
     swatch = css(".rings .ring-{ring} b")
-    if tab.count(swatch) == 0 { continue }
-    box = tab.bounding_box(swatch)
+    if shot.tab.count(swatch) == 0 { continue }
+    box = shot.tab.bounding_box(swatch)
     pixel = (box.x + 4.0, box.y + box.height / 2.0)
     legend.push(Patch { place: "the list", shows: "ring-{ring}", pixels: [pixel] })
   }
 
-  tab.close()
-  Photo { name, legend, patches, junctions }
+  shot.finish(patches, legend: legend, junctions: junctions)
 }
 
 pub fn last_maps() -> Text {
@@ -113,66 +150,24 @@ pub fn last_maps() -> Text {
   json.encode(photos)
 }
 
-fn on_board(board: BoundingBox, points: [Point]) -> List<(F64, F64)> {
-  scale = board.width / layout.width
-  points.map(at => (board.x + at.x * scale, board.y + at.y * scale))
-}
-
-// The marks of a question in which the sea takes some tiles, and others lose their chain.
-fn mixed_question() -> Photo {
-  tab = open_game(sample_game.moves[..42], rules: :calm)
-  tab.set_reduced_motion(true)
-  use_tool(tab, "Remove", [village - 2 * 47 + 5])
-  tab.screenshot("mixed")
-
-  water = Water(record_of(sample_game.moves[..42], rules: :calm).replay().tiles)
-  board = tab.bounding_box(css("#board"))
-  unchained = marked(tab, "unchained")
-  var patches = List<Patch>()
-  for spot in marked(tab, "would-flood") {
-    // These points lie above and below the mark's symbol.
-    at = layout.surface(water, spot)
-    points = [(-8.0, -12.0), (8.0, -12.0), (-8.0, 12.0), (8.0, 12.0), (0.0, 16.0)].map(
-      ((x, y)) => Point { x: at.x + x, y: at.y + y }
-    )
-    shows = if unchained.has(spot) { "unchained" } else { "marked" }
-    patches.push(Patch { place: "tile {spot}", shows, pixels: on_board(board, points) })
-  }
-
-  tab.close()
-  Photo { name: "mixed", patches }
-}
-
 // The playing map, with a point in the middle of each junction and points on each mill's number.
 pub fn playing_map() -> Text {
-  moves = sample_game.moves[..sample_game.moves.size - 1]
-  tab = open_game(moves, rules: :calm)
-  tab.set_reduced_motion(true)
-  tab.screenshot("playing")
-
-  water = Water(record_of(moves, rules: :calm).replay().tiles)
-  board = tab.bounding_box(css("#board"))
-  var patches = List<Patch>()
-  for spot in grid.spots_where(spot => water.tiles[spot].work.is_mill) {
-    at = layout.surface(water, spot)
-    points = [(11.0, 3.0), (21.0, 3.0), (20.0, 0.0), (20.0, 6.0)].map(((x, y)) => Point {
-      x: at.x + x,
-      y: at.y + y,
-    })
-
-    patches.push(Patch { place: "mill {spot}", shows: "number", pixels: on_board(board, points) })
-  }
-
-  // A mill or high ground may be drawn over a junction. The road lies five above the dike's middle.
-  bare = meeting_walls(water.tiles)
-    .filter(corners => corners.all(spot => water.tiles[spot].work == :dike))
-  junctions = bare.map(corners => Patch {
-    place: "the junction of tiles {corners[0]}, {corners[1]} and {corners[2]}",
-    shows: "solid",
-    pixels: on_board(board, points_between(corners).map(at => Point { ..at, y: at.y - 5.0 })),
+  shot = shoot("playing", record_of(sample_game.moves[..sample_game.moves.size - 1], rules: :calm))
+  tiles = shot.water.tiles
+  patches = grid.spots_where(spot => tiles[spot].work.is_mill).map(spot => Patch {
+    place: "mill {spot}",
+    shows: "number",
+    pixels: shot.around(spot, [(11.0, 3.0), (21.0, 3.0), (20.0, 0.0), (20.0, 6.0)]),
   })
 
-  photos: List<Photo> = [Photo { name: "playing", patches, junctions }]
+  // A mill or high ground may be drawn over a junction. The road lies five above the dike's middle.
+  bare = meeting_walls(tiles).filter(corners => corners.all(spot => tiles[spot].work == :dike))
+  junctions = bare.map(corners => {
+    on_road = points_between(corners).map(at => Point { ..at, y: at.y - 5.0 })
+    junction_patch(corners, shot.on_board(on_road))
+  })
+
+  photos: List<Photo> = [shot.finish(patches, junctions: junctions)]
   json.encode(photos)
 }
 
@@ -180,20 +175,14 @@ pub fn playing_map() -> Text {
 pub fn forecast() -> Text {
   var photos = List<Photo>()
   for rules in [Rules.calm, Rules.stormy] {
-    tab = open_game(farm, rules: rules)
-    tab.set_reduced_motion(true)
-    tab.screenshot("farm-{rules.name}")
-
-    water = Water(Record { seed: 1, moves: farm, rules }.replay().tiles)
-    board = tab.bounding_box(css("#board"))
-    patches = water.drained().map(spot => {
-      at = layout.surface(water, spot)
+    shot = shoot("farm-{rules.name}", record_of(farm, rules: rules))
+    patches = shot.water.drained().map(spot => {
+      at = layout.surface(shot.water, spot)
       points = grid.steps.map(step => at.toward(layout.center(spot + step), 0.25))
-      Patch { place: "tile {spot}", shows: "field", pixels: on_board(board, points) }
+      Patch { place: "tile {spot}", shows: "field", pixels: shot.on_board(points) }
     })
 
-    tab.close()
-    photos.push(Photo { name: "farm-{rules.name}", patches })
+    photos.push(shot.finish(patches))
   }
 
   json.encode(photos)
@@ -209,46 +198,55 @@ pub fn stumps() -> Text {
   var photos = List<Photo>()
   for year in [1650, 1660, 1670] {
     moves.push(:wait)
-    tab = open_game(moves)
-    tab.set_reduced_motion(true)
-    tab.screenshot("stumps-{year}")
-
-    water = Water(record_of(moves).replay().tiles)
-    board = tab.bounding_box(css("#board"))
-    patches = land.spots_of(water.tiles, :flat).map(spot => {
+    shot = shoot("stumps-{year}", record_of(moves))
+    patches = land.spots_of(shot.water.tiles, :flat).map(spot => Patch {
+      place: "tile {spot}",
+      shows: if shot.water.tiles[spot].has_stump { "stump" } else { "no stump" },
       // There's one point on each of a stump's three piles.
-      at = layout.surface(water, spot)
-      points = [(-13.0, 7.0), (-2.0, 12.0), (9.0, 12.5)].map(((x, y)) => Point {
-        x: at.x + x,
-        y: at.y + y,
-      })
-
-      shows = if water.tiles[spot].has_stump { "stump" } else { "no stump" }
-      Patch { place: "tile {spot}", shows, pixels: on_board(board, points) }
+      pixels: shot.around(spot, [(-13.0, 7.0), (-2.0, 12.0), (9.0, 12.5)]),
     })
 
-    tab.close()
-    photos.push(Photo { name: "stumps-{year}", patches })
+    photos.push(shot.finish(patches))
   }
 
   json.encode(photos)
 }
 
-pub fn flood_question() -> Text {
-  tab = open_game([first_ring, first_mill])
-  tab.set_reduced_motion(true)
-  breach = village - 3
-  use_tool(tab, "Remove", [breach])
-  tab.screenshot("question")
-
-  board = tab.bounding_box(css("#board"))
-  patches = land.spots_of(coast.generate(1), :flat).map(spot => Patch {
+// The marks of a question in which the sea takes every field.
+fn sea_question() -> Photo {
+  game = record_of([first_ring, first_mill])
+  shot = shoot("question", game, pose: tab => use_tool(tab, "Remove", [west_corner]))
+  patches = land.spots_of(shot.water.tiles, :flat).map(spot => Patch {
     place: "tile {spot}",
-    shows: if spot == breach or grid.distance(spot, village) < 3 { "marked" } else { "unmarked" },
-    pixels: on_board(board, points_on(spot)),
+    shows: if spot == west_corner or grid.distance(spot, village) < 3 {
+      "marked"
+    } else {
+      "unmarked"
+    },
+    pixels: shot.on_board(points_on(spot)),
   })
 
-  tab.close()
-  photos: List<Photo> = [Photo { name: "question", patches }, mixed_question()]
+  shot.finish(patches)
+}
+
+// The marks of one in which the sea takes some tiles, and others lose their chain.
+fn mixed_question() -> Photo {
+  game = record_of(sample_game.moves[..42], rules: :calm)
+  shot = shoot("mixed", game, pose: tab => use_tool(tab, "Remove", [village - 2 * 47 + 5]))
+  unchained = marked(shot.tab, "unchained")
+  patches = marked(shot.tab, "would-flood").map(spot => Patch {
+    place: "tile {spot}",
+    shows: if unchained.has(spot) { "unchained" } else { "marked" },
+    // These points lie above and below the mark's symbol.
+    pixels: shot.around(spot, [
+      (-8.0, -12.0), (8.0, -12.0), (-8.0, 12.0), (8.0, 12.0), (0.0, 16.0),
+    ]),
+  })
+
+  shot.finish(patches)
+}
+
+pub fn flood_question() -> Text {
+  photos: List<Photo> = [sea_question(), mixed_question()]
   json.encode(photos)
 }
