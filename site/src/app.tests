@@ -62,9 +62,14 @@ test "a stroke skips the tiles that are too dear, and builds the cheaper ones be
 test "a refused click costs nothing, and leaves nothing to undo" {
   set_time_limit(120s)
   tab = open_tab("/")
-  use_tool(tab, "Dike", [25])
-  expect text_of(tab, "#hint") == "The open sea is too deep to build in."
-  expect text_of(tab, "#purse") == "ƒ60" and tab.is_disabled("Undo")
+  for (spot, reason) in [
+    (25, "The open sea is too deep to build in."),
+    (village, "High ground already holds the sea back, and can't be built on."),
+  ] {
+    use_tool(tab, "Dike", [spot])
+    expect text_of(tab, "#hint") == reason
+    expect text_of(tab, "#purse") == "ƒ60" and tab.is_disabled("Undo")
+  }
 }
 
 test "the harvest adds up, and is paid" {

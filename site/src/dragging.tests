@@ -4,8 +4,8 @@ import random
 import test_tabs { BoundingBox, BrowserTab, css, wait }
 import ./picture/layout { Point }
 import ./player {
-  aim_at, dikes_drawn, farm, hold, marked, open_game, open_on_phone, point_at, record_of,
-  save_elsewhere, saved_game, text_of, touch, use_tool,
+  aim_at, dikes_drawn, farm, hold, marked, open_farm, open_game, open_on_phone, pass, point_at,
+  record_of, save_elsewhere, saved_game, text_of, touch, use_tool,
 }
 import ./rules/building { Tool }
 import ./rules/coast { village }
@@ -209,4 +209,24 @@ test "no arrow key pans the map during a drag" {
   expect tab.bounding_box(css("#board")) == map
   tab.pointer_up()
   expect text_of(tab, "#purse") == "ƒ56"
+}
+
+test "a click on a storm's news builds no mill under it" {
+  set_time_limit(120s)
+  tab = open_farm()
+  tab.resize(1280, 720)
+  tab.set_frame_rate(4)
+  for button in ["Mill", "Zoom in", pass, "Let it flood"] { tab.click(button) }
+  wait(1s)
+  expect text_of(tab, "#news") == "The storm of the 1630s broke 6 dikes."
+  news = tab.bounding_box(css("#news"))
+  tab.point_at(css("html"), news.x + news.width / 2.0, news.y + news.height / 2.0)
+  tab.pointer_down()
+  tab.pointer_up()
+  expect text_of(tab, "#purse") == "ƒ180"
+
+  wait(6s)
+  tab.pointer_down()
+  tab.pointer_up()
+  expect tab.count(css("#news")) == 0 and text_of(tab, "#purse") == "ƒ165"
 }

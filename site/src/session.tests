@@ -117,6 +117,17 @@ test "with no other tab, an unsaved move is saved along with the next" {
   expect year_acres_and_purse(tab) == "1640 | ƒ121 | 18"
 }
 
+test "while the storage stays full, a notice that was dismissed doesn't come back" {
+  set_time_limit(120s)
+  tab = open_farm()
+  tab.set_storage_full(true)
+  use_tool(tab, "Stone", ring_around(village, 3))
+  for button in ["Dismiss", pass] { tab.click(button) }
+  expect year_acres_and_purse(tab) == "1640 | ƒ121 | 18" and not tab.is_visible("Dismiss")
+  tab.reload()
+  expect year_acres_and_purse(tab) == "1630 | ƒ150 | 18"
+}
+
 fn year_shown(tab: BrowserTab) -> Int? { text_of(tab, "#year").to_int() }
 
 // These games have no work in them, so the year tells them apart.

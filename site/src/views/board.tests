@@ -2,7 +2,7 @@ import random
 import test_tabs { BoundingBox, BrowserTab, css, wait }
 import ../player {
   close_ring_under_mill, first_fields, first_mill, first_ring, marked, open_game, pass, placed,
-  point_at, record_of, text_of, use_tool,
+  point_at, record_of, text_of, use_tool, west_corner,
 }
 import ../rules/coast { village }
 import ../rules/game { Move }
@@ -221,4 +221,37 @@ test "a pointer that rests on the map doesn't take the cursor as the map moves u
   wait(1s)
   expect marked(tab, "cursor") == [village - 12]
   expect shows_cursor(tab, 1280, 720)
+}
+
+test "a right click builds nothing, where a plain one builds a dike" {
+  set_time_limit(120s)
+  tab = open_game([])
+  point_at(tab, village - 1)
+  tab.right_click(css("#board"))
+  expect marked(tab, "cursor") == [village - 1]
+  expect text_of(tab, "#purse") == "ƒ60" and tab.is_disabled("Undo")
+  tab.pointer_down()
+  tab.pointer_up()
+  expect text_of(tab, "#purse") == "ƒ58"
+}
+
+test "Enter on the map puts a tool's question in Undo's place, and it takes the focus and zooms out" {
+  set_time_limit(120s)
+  tab = close_ring_under_mill()
+  point_at(tab, west_corner)
+  for key in ["4", "ctrl+z"] { tab.press(key) }
+  wait(1s)
+  tab.press_in("Zoom in", "enter")
+  tab.press_in(css("#board"), "enter")
+  expect text_of(tab, "#warning") == "The sea would flood the 19 marked tiles."
+  wait(1s)
+  expect tab.is_focused("Leave it") and tab.is_disabled("Zoom out")
+
+  // In the place of another tool's question, it only changes the words and the marks.
+  tab.press_in("Zoom in", "enter")
+  point_at(tab, village + 3)
+  tab.press_in(css("#board"), "enter")
+  expect text_of(tab, "#warning") == "The 18 marked tiles would flood for want of a chain of mills."
+  wait(1s)
+  expect tab.is_focused(css("#board")) and tab.is_enabled("Zoom out")
 }

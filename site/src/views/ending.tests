@@ -1,11 +1,14 @@
 import random
 import test_tabs { BrowserTab, css, wait }
 import ../picture/layout
-import ../player { first_mill, first_ring, marked, open_game, pass, patchwork, record_of, text_of }
+import ../player {
+  first_mill, first_ring, marked, open_farm, open_game, pass, patchwork, record_of, text_of,
+  use_tool, year_acres_and_purse,
+}
 import ../rules/coast { village }
 import ../rules/flow { basin_of }
 import ../rules/game { Move }
-import ../rules/grid { Spot }
+import ../rules/grid { Spot, ring_around }
 import ../rules/sample_game
 import ../rules/water { Water }
 
@@ -155,4 +158,38 @@ test "a game that was undone back into the last one's ending can be redone" {
   for button in ["Same coast again", pass, "Undo", "Undo", "Redo", "Redo"] { tab.click(button) }
 
   expect text_of(tab, "#year") == "1610"
+}
+
+// Takes the farm through its first storm to 1690, behind a ring of stone and a longer chain.
+fn play_farm_to_1690() -> BrowserTab {
+  tab = open_farm()
+  for button in [pass, "Let it flood"] { tab.click(button) }
+  for tool in ["Dike", "Stone"] { use_tool(tab, tool, ring_around(village, 3)) }
+  for spot in [village - 23, village - 1] { use_tool(tab, "Ditch", [spot]) }
+  for spot in [village - 24, village + 23] { use_tool(tab, "Mill", [spot]) }
+  expect text_of(tab, "#purse") == "ƒ50"
+  for _ in 0..5 { tab.click(pass) }
+  tab
+}
+
+test "a farm that was flooded and won back ends as one ring, and its playback shows the flood" {
+  set_time_limit(120s)
+  tab = play_farm_to_1690()
+  expect year_acres_and_purse(tab) == "1690 | ƒ316 | 18"
+  expect text_of(tab, "#advice") == "The last ten years"
+  tab.click(pass)
+  expect text_of(tab, "#rank") == "A farm"
+  expect text_of(tab, "#verdict")
+    == "You won 18 acres from the sea, in 1 ring. The last harvest was ƒ57."
+
+  tab.type("Decade", "3")
+  expect text_of(tab, "#decade") == "1630s" and tab.count(css(".lands .ring")) == 1
+  tab.click("Fields")
+  expect tab.count(css(".plot.shown")) == 0
+
+  tab.set_frame_rate(1)
+  tab.click("Watch it grow")
+  expect text_of(tab, "#decade") == "1600s"
+  wait(10s)
+  expect text_of(tab, "#decade") == "1690s" and tab.count(css(".plot.shown")) == 18
 }

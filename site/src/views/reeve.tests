@@ -1,10 +1,38 @@
-import test_tabs { BrowserTab, css }
-import ../player { acres_and_purse, first_mill, first_ring, open_game, pass, text_of, use_tool }
+import test_tabs { BrowserTab, css, open_tab }
+import ../player {
+  acres_and_purse, first_mill, first_ring, open_farm, open_game, pass, text_of, use_tool,
+  west_corner,
+}
 import ../rules/coast { village }
 import ../rules/game { Move }
 import ../rules/grid { ring_around }
 
 with test_tabs
+
+test "the reeve asks for a mill, and says when it's in the wrong place" {
+  set_time_limit(120s)
+  tab = open_tab("/")
+  use_tool(tab, "Dike", ring_around(village, 3))
+  expect text_of(tab, "#purse") == "ƒ24" and text_of(tab, "#advice") == "Now lift the water out"
+  use_tool(tab, "Mill", [village + 1])
+  expect acres_and_purse(tab) == "0 ƒ9" and text_of(tab, "#advice") == "A mill is standing idle"
+  use_tool(tab, "Remove", [village + 1])
+  use_tool(tab, "Mill", [village + 3])
+  expect acres_and_purse(tab) == "18 ƒ9"
+  tab.click(pass)
+  expect text_of(tab, "#purse") == "ƒ57"
+}
+
+test "he warns of the sea that's in the fields, and of the storm once it's out again" {
+  set_time_limit(120s)
+  tab = open_farm()
+  use_tool(tab, "Remove", [west_corner])
+  tab.click("Let it flood")
+  expect acres_and_purse(tab) == "0 ƒ150" and text_of(tab, "#advice") == "The sea is in your fields"
+  use_tool(tab, "Dike", [west_corner])
+  expect acres_and_purse(tab) == "18 ƒ148"
+  expect text_of(tab, "#advice") == "The storm would drown 18 acres"
+}
 
 // The dotted ring but for its west corner, and a mill.
 const ring_with_a_gap: List<Move> = [
