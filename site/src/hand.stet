@@ -9,15 +9,17 @@ import ./rules/grid { Spot }
 import ./rules/plan { Plan }
 import ./session { Way }
 
-// A stroke that's made with the pointer, which is at this pixel of the window.
-data Drag { spots: List<Spot>, pointer: Point, sight: Sight }
+// The pixel of the window that the pointer is at, and what's in view there.
+data Drag { pointer: Point, sight: Sight }
 
-// The keys draw, and the pointer drags. A stroke that would flood anything is held, with its marks
+// The tiles that a tool has passed over. A stroke that's made by the keys has no drag.
+data Stroke { spots: List<Spot>, drag: Drag? }
+
+// A stroke that would flood anything is held, with its marks
 // showing, until it's confirmed. So is an Undo, a Redo or ten years that would be a breach.
 type Gesture =
   | resting
-  | drawing(List<Spot>)
-  | dragging(Drag)
+  | making(Stroke)
   | held(List<Spot>)
   | held_step(Way, Breach)
   | held_decade(Breach)
@@ -42,8 +44,8 @@ pub var last_worked: Spot = coast.village
 // let go.
 live draws_lines = @tool is some(:dike | :ditch | :stone)
 
-pub live is_drawing = @gesture is :drawing(_) | :dragging(_)
-pub live is_dragging = @gesture is :dragging(_)
+pub live has_stroke = @gesture is :making(_)
+pub live is_dragging = @gesture is :making(stroke) and stroke.drag is not none
 pub live is_asking = @gesture is :held(_) | :held_step(_, _) | :held_decade(_)
 
 pub live held_breach: Breach? = match @gesture {
@@ -51,25 +53,28 @@ pub live held_breach: Breach? = match @gesture {
   else => none
 }
 
-live stroke: List<Spot> = match @gesture {
-  :drawing(spots) | :held(spots) => spots
-  :dragging(drag) => if @draws_lines or drag.sight.shows_pixel(drag.pointer) {
-    drag.spots.filter(spot => drag.sight.shows_tile(layout.surface(session.waters, spot)))
-  } else {
-    []
-  }
+// A drag works only on what's in view.
+fn spots_to_work(stroke: Stroke) -> List<Spot> {
+  Drag { pointer, sight } = stroke.drag else return stroke.spots
+  if not @draws_lines and not sight.shows_pixel(pointer) { return [] }
+  stroke.spots.filter(spot => sight.shows_tile(layout.surface(session.waters, spot)))
+}
+
+live targets: List<Spot> = match @gesture {
+  :making(stroke) => spots_to_work(stroke)
+  :held(spots) => spots
   :held_step(_, _) | :held_decade(_) => []
   :resting => if @cursor is some(spot) { [spot] } else { [] }
 }
 
-pub live preview: Plan? = if @tool is some(tool) and not @stroke.is_empty() {
-  Plan(session.now, tool, @stroke)
+pub live preview: Plan? = if @tool is some(tool) and not @targets.is_empty() {
+  Plan(session.now, tool, @targets)
 } else {
   none
 }
 
 pub live obstacles: List<Refusal> = if @preview is some(planned) {
-  plan.obstacles(session.now, planned.tool, @stroke)
+  plan.obstacles(session.now, planned.tool, @targets)
 } else {
   []
 }
@@ -79,54 +84,60 @@ pub fn choose(choice: Tool?) {
   @chosen = choice
 }
 
+// Drops the stroke or the question, whichever there is.
 pub fn cancel() { @gesture = :resting }
 
-pub fn leave() { @cursor = none }
-
-pub fn press(spot: Spot, pointer: Point, sight: Sight) {
-  begin(spot, :dragging(Drag { spots: [spot], pointer, sight }))
+// Drops a stroke, but leaves a question showing.
+pub fn cancel_stroke() {
+  if @has_stroke { cancel() }
 }
 
-fn begin(spot: Spot, start: Gesture) {
-  @cursor = spot
-  if @tool is not none { @gesture = start }
-}
+pub fn hide_cursor() { @cursor = none }
 
 pub fn move_to(spot: Spot) {
   if @cursor == spot { return }
   @cursor = spot
-  if edit @gesture is :drawing(spots) | :dragging(Drag { spots, .. }) {
+  if edit @gesture is :making(Stroke { spots, .. }) {
     if @draws_lines { grid.extend_stroke(edit spots, spot) } else { spots = [spot] }
   }
 }
 
-pub fn follow_pointer(pointer: Point) {
-  if edit @gesture is :dragging(drag) { drag.pointer = pointer }
+fn begin_stroke(spot: Spot, drag: Drag?) {
+  @cursor = spot
+  if @tool is not none { @gesture = :making(Stroke { spots: [spot], drag }) }
 }
 
-pub fn follow_view(sight: Sight) {
-  if edit @gesture is :dragging(drag) { drag.sight = sight }
-}
-
-pub fn let_go(pointer: Point) {
-  follow_pointer(pointer)
-  if @is_dragging { release() }
-}
-
-fn release() {
-  if not @is_drawing { return }
+fn finish_stroke() {
+  if not @has_stroke { return }
   planned = @preview else return cancel()
-  if planned.floods.is_empty() { carry_out(planned) } else { @gesture = :held(@stroke) }
+  if planned.floods.is_empty() { carry_out(planned) } else { @gesture = :held(@targets) }
 }
 
-// A key can't drag, so one press begins a line and the next ends it.
-pub fn toggle(spot: Spot) {
-  if not @is_drawing {
-    begin(spot, :drawing([spot]))
+// A key can't drag, so one press begins a line and the next finishes it.
+pub fn begin_or_finish_stroke(spot: Spot) {
+  if not @has_stroke {
+    begin_stroke(spot, none)
     if @draws_lines { return }
   }
 
-  release()
+  finish_stroke()
+}
+
+pub fn begin_drag(spot: Spot, pointer: Point, sight: Sight) {
+  begin_stroke(spot, Drag { pointer, sight })
+}
+
+pub fn follow_pointer(pointer: Point) {
+  if edit @gesture is :making(Stroke { drag: some(drag), .. }) { drag.pointer = pointer }
+}
+
+pub fn follow_view(sight: Sight) {
+  if edit @gesture is :making(Stroke { drag: some(drag), .. }) { drag.sight = sight }
+}
+
+pub fn finish_drag(pointer: Point) {
+  follow_pointer(pointer)
+  if @is_dragging { finish_stroke() }
 }
 
 pub fn step(way: Way) {

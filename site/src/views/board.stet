@@ -43,9 +43,9 @@ fn press(event: PointerEvent) {
   keep_from_frame(event)
 
   // A second finger or another button means that the stroke wasn't meant.
-  if hand.tool is not none and is_extra_finger(event) { return call_off() }
-  if hand.is_drawing or event.button != 0 { return hand.cancel() }
-  hand.press(spot_at(event), pixel_at(event), measure_sight())
+  if hand.tool is not none and is_extra_finger(event) { return cancel_stroke_and_hide_cursor() }
+  if hand.has_stroke or event.button != 0 { return hand.cancel() }
+  hand.begin_drag(spot_at(event), pixel_at(event), measure_sight())
 }
 
 // Whether another finger was down already, anywhere on the page.
@@ -54,9 +54,9 @@ fn is_extra_finger(event: PointerEvent) -> Bool {
 }
 
 // Without a cursor, the hint doesn't offer work that lifting the fingers wouldn't do.
-fn call_off() {
-  if hand.is_drawing { hand.cancel() }
-  hand.leave()
+fn cancel_stroke_and_hide_cursor() {
+  hand.cancel_stroke()
+  hand.hide_cursor()
 }
 
 fn point(event: PointerEvent) {
@@ -67,9 +67,9 @@ fn point(event: PointerEvent) {
   hand.follow_pointer(pixel_at(event))
 }
 
-fn leave(event: PointerEvent) {
+fn move_off(event: PointerEvent) {
   keeps_cursor = if event.touch { hand.tool is none } else { @is_using_keys }
-  if not keeps_cursor { hand.leave() }
+  if not keeps_cursor { hand.hide_cursor() }
 }
 
 // Returns false if the map has no use for this key.
@@ -83,7 +83,7 @@ fn press_key(event: KeyEvent) -> Bool {
     "ArrowRight" => step(here, 2, 0)
     "ArrowUp" => step(here, sway, -1)
     "ArrowDown" => step(here, sway, 1)
-    "Enter" | " " => if not event.repeat { hand.toggle(here) }
+    "Enter" | " " => if not event.repeat { hand.begin_or_finish_stroke(here) }
     else => return false
   }
 
@@ -131,7 +131,7 @@ pub view Board() {
     run while hand.is_dragging
 
     await Window.wait_for_press_outside("#board")
-    call_off()
+    cancel_stroke_and_hide_cursor()
   }
 
   // A flood can reach far from its cause. The pause is so that both halves of a double click land
@@ -168,13 +168,13 @@ pub view Board() {
         aria-label="Map of the tidal flat"
         tabindex="0"
         on.keydown={if press_key(event) and not hand.is_dragging { show_cursor() }}
-        on.blur={if hand.is_drawing { hand.cancel() }}
+        on.blur={hand.cancel_stroke()}
         on.contextmenu={if event.touch { event.prevent_default() } else { hand.cancel() }}
         on.pointerdown={press(event)}
         on.pointermove={point(event)}
-        on.pointerup={hand.let_go(pixel_at(event))}
+        on.pointerup={hand.finish_drag(pixel_at(event))}
         on.pointercancel={hand.cancel()}
-        on.pointerleave={leave(event)}
+        on.pointerleave={move_off(event)}
         on.dblclick={keep_from_frame(event)}
       >
         <g pointer-events="none"><Marks/></g>
