@@ -16,29 +16,28 @@ import ./views/shield { Shield }
 claim before session.go_on(seen, next) {
   (next.moves.is_empty() and next.rules == :stormy_with_stumps)
     or (next.follows(seen.record, :wait)
-      and (not is_breach(seen.record, next) or any hand.decade_in_question() returned some(asked) {
-        asked.from == seen.record and asked.to == next
-      }))
+      and (not is_breach(seen.record, next)
+        or any hand.in_question() returned some(:ten_years(asked)) {
+          asked.from == seen.record and asked.to == next
+        }))
     or any Plan.move_in(plan, game) returned some(planned) {
       next.follows(seen.record, planned)
         and game == seen.game
         and (plan.floods.is_empty()
-          or any hand.plan_in_question() returned some(asked) { identical(asked, plan) })
+          or any hand.in_question() returned some(:work(asked)) { identical(asked, plan) })
     }
 }
 
 // An Undo or a Redo is no breach, unless the player is being asked about that very step. A Breach
 // always has exactly the tiles that its step floods.
 claim before session.step(_, seen, next) {
-  not is_breach(seen, next) or any hand.step_in_question() returned some((_, asked)) {
+  not is_breach(seen, next) or any hand.in_question() returned some(:undo_or_redo(_, asked)) {
     asked.from == seen and asked.to == next
   }
 }
 
 // Only a yes to that question can carry it out.
-claim never uses hand.plan_in_question except [hint.let_it_flood]
-claim never uses hand.step_in_question except [hint.let_it_flood]
-claim never uses hand.decade_in_question except [hint.let_it_flood]
+claim never uses hand.in_question except [hint.let_it_flood]
 claim never uses hint.let_it_flood except [hint.FloodQuestion]
 
 // There's no other way to save a new move.

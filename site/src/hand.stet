@@ -1,7 +1,8 @@
-// What the player is doing with the map: the tool that they hold, and the stroke that they're
-// making.
+// What the player is doing: the tool that they hold, the tile that they point at, and the stroke
+// that they're making or the flood question that they're being asked.
 import ./picture/layout { Point }
 import ./picture/sight { Sight }
+import ./proposal { Proposal }
 import ./rules/breach { Breach }
 import ./rules/building { Refusal, Tool }
 import ./rules/coast
@@ -15,14 +16,9 @@ data Drag { pointer: Point, sight: Sight }
 // The tiles that a tool has passed over. A stroke that's made by the keys has no drag.
 data Stroke { spots: List<Spot>, drag: Drag? }
 
-// A stroke that would flood anything is held, with its marks
-// showing, until it's confirmed. So is an Undo, a Redo or ten years that would be a breach.
-type Gesture =
-  | resting
-  | making(Stroke)
-  | held(List<Spot>)
-  | held_step(Way, Breach)
-  | held_decade(Breach)
+// A stroke that would flood anything waits for a yes, with its marks showing. So does an Undo, a
+// Redo or ten years that would be a breach.
+type Gesture = resting | making(Stroke) | asking(Proposal)
 
 // With no tool, the player is just looking, and dragging moves the map.
 var chosen: Tool? = :dike
@@ -46,12 +42,8 @@ live draws_lines = @tool is some(:dike | :ditch | :stone)
 
 pub live has_stroke = @gesture is :making(_)
 pub live is_dragging = @gesture is :making(stroke) and stroke.drag is not none
-pub live is_asking = @gesture is :held(_) | :held_step(_, _) | :held_decade(_)
-
-pub live held_breach: Breach? = match @gesture {
-  :held_step(_, held) | :held_decade(held) => held
-  else => none
-}
+pub live question: Proposal? = if @gesture is :asking(asked) { asked } else { none }
+pub live is_asking = @question is not none
 
 // A drag works only on what's in view.
 fn spots_to_work(stroke: Stroke) -> List<Spot> {
@@ -61,20 +53,22 @@ fn spots_to_work(stroke: Stroke) -> List<Spot> {
 }
 
 live targets: List<Spot> = match @gesture {
-  :making(stroke) => spots_to_work(stroke)
-  :held(spots) => spots
-  :held_step(_, _) | :held_decade(_) => []
   :resting => if @cursor is some(spot) { [spot] } else { [] }
+  :making(stroke) => spots_to_work(stroke)
+  :asking(_) => []
 }
 
-pub live preview: Plan? = if @tool is some(tool) and not @targets.is_empty() {
-  Plan(session.now, tool, @targets)
+// What's marked on the map: the thing that's being asked about, or else what the tool would do.
+pub live preview: Proposal? = if @question is some(asked) {
+  asked
+} else if @tool is some(tool) and not @targets.is_empty() {
+  :work(Plan(session.now, tool, @targets))
 } else {
   none
 }
 
-pub live obstacles: List<Refusal> = if @preview is some(planned) {
-  plan.obstacles(session.now, planned.tool, @targets)
+pub live obstacles: List<Refusal> = if @preview is some(:work(planned)) {
+  plan.obstacles(session.now, planned.tool, planned.stroke)
 } else {
   []
 }
@@ -109,8 +103,13 @@ fn begin_stroke(spot: Spot, drag: Drag?) {
 
 fn finish_stroke() {
   if not @has_stroke { return }
-  planned = @preview else return cancel()
-  if planned.floods.is_empty() { carry_out(planned) } else { @gesture = :held(@targets) }
+  some(:work(planned)) = @preview else return cancel()
+  if planned.floods.is_empty() {
+    work(planned)
+    cancel()
+  } else {
+    @gesture = :asking(:work(planned))
+  }
 }
 
 // A key can't drag, so one press begins a line and the next finishes it.
@@ -140,11 +139,17 @@ pub fn finish_drag(pointer: Point) {
   if @is_dragging { finish_stroke() }
 }
 
+fn work(planned: Plan) {
+  if planned.changes.is_empty() { return }
+  @last_worked = planned.stroke[planned.stroke.size - 1]
+  session.work(planned)
+}
+
 pub fn step(way: Way) {
   seen = session.replayed
   next = session.destination(way) else return
-  if Breach.between(seen, next) is some(held) {
-    @gesture = :held_step(way, held)
+  if Breach.between(seen, next) is some(breach) {
+    @gesture = :asking(:undo_or_redo(way, breach))
   } else {
     session.step(way, seen.record, next)
     cancel()
@@ -153,63 +158,39 @@ pub fn step(way: Way) {
 
 pub fn pass_decade() {
   seen = session.replayed
-  if Breach.between(seen, seen.record.after(:wait)) is some(held) {
-    @gesture = :held_decade(held)
+  if Breach.between(seen, seen.record.after(:wait)) is some(breach) {
+    @gesture = :asking(:ten_years(breach))
   } else {
     session.pass_decade(seen.record)
     cancel()
   }
 }
 
+// Carries out what the player is being asked about.
 pub fn confirm() {
-  if @held_breach?.storm_breaks.first() is some(dike) { @last_worked = dike }
-  if plan_in_question() is some(planned) { carry_out(planned) }
-  if step_in_question() is some((way, held)) {
-    session.step(way, held.from, held.to)
-    cancel()
+  asked = in_question() else return
+  if asked.storm_breaks().first() is some(dike) { @last_worked = dike }
+  match asked {
+    :work(planned) => work(planned)
+    :undo_or_redo(way, breach) => session.step(way, breach.from, breach.to)
+    :ten_years(breach) => session.pass_decade(breach.from)
   }
-
-  if decade_in_question() is some(held) {
-    session.pass_decade(held.from)
-    cancel()
-  }
-}
-
-// The board draws its marks from the preview, and the question is worded from it too.
-fn plan_in_question() -> Plan? {
-  claim result == if @is_asking { @preview } else { none }
-
-  if @is_asking { @preview } else { none }
-}
-
-// For an Undo or a Redo, they come from the held breach instead.
-fn step_in_question() -> (Way, Breach)? {
-  claim if result is some((_, held)) { @is_asking and @held_breach == held }
-
-  if @gesture is :held_step(way, held) { (way, held) } else { none }
-}
-
-// So do those for a storm, if the breach is for letting just these ten years pass.
-fn decade_in_question() -> Breach? {
-  claim if result is some(held) {
-    @is_asking and @held_breach == held and held.to.follows(held.from, :wait)
-  }
-
-  if @gesture is :held_decade(held) and held.to == held.from.after(:wait) { held } else { none }
-}
-
-// After an undo, or a move in another tab, a stroke no longer means what it did.
-task drop_stale_stroke {
-  restart on session.log
 
   cancel()
 }
 
-fn carry_out(planned: Plan) {
-  if not planned.changes.is_empty() {
-    @last_worked = planned.stroke[planned.stroke.size - 1]
-    session.work(planned)
-  }
+// This is a function so that the claims in app.stet can name it.
+fn in_question() -> Proposal? {
+  // It's what the question is worded from, and what the board draws its marks from.
+  claim result == @question
+  claim if result is some(asked) { @is_asking and @preview == asked }
+
+  @question
+}
+
+// After an undo, or a move in another tab, a stroke or a question no longer means what it did.
+task drop_stale_gesture {
+  restart on session.log
 
   cancel()
 }

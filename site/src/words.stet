@@ -1,5 +1,5 @@
-// The sentences that describe a move.
-import ./rules/breach { Breach }
+// The wording of the hint and the flood question, and the phrases that several views share.
+import ./proposal { Proposal }
 import ./rules/building { Refusal, Tool, dike_on_stump_price }
 import ./rules/grid { Spot }
 import ./rules/plan { Plan }
@@ -71,13 +71,13 @@ pub fn summary(plan: Plan) -> Text {
   parts.join(" ")
 }
 
-pub fn breach_warning(breach: Breach) -> Text {
-  flood = flood_warning(breach.floods, breach.outcome)
-  if breach.storm_breaks.is_empty() { return flood }
-  "The storm would break {dikes(breach.storm_breaks.size)}. {flood}"
+pub fn warning(question: Proposal) -> Text {
+  flood = flood_warning(question.floods(), question.outcome())
+  broken = question.storm_breaks().size
+  if broken == 0 { flood } else { "The storm would break {dikes(broken)}. {flood}" }
 }
 
-pub fn flood_warning(floods: [Spot], outcome: Water) -> Text {
+fn flood_warning(floods: [Spot], outcome: Water) -> Text {
   if floods.is_empty() { return "Nothing would flood." }
   tiles = floods.size.with_noun("marked tile", "marked tiles")
   by_sea = floods.count(spot => outcome.is_tidal(spot))

@@ -1,4 +1,5 @@
-// What's drawn over the map to show the effect of a move before it's made.
+// What's drawn over the map: the cursor, a move's preview, the storms' forecast and wrecks, and the
+// guides to rings, depths, chains and sinking.
 import ../rules/coast
 import ../rules/grid { Spot }
 import ../rules/land
@@ -77,11 +78,13 @@ pub view FloodMarks(water: Water, floods: List<Spot>, outcome: Water) {
   }
 }
 
-pub view PlanMarks(water: Water, plan: Plan) {
-  for spot in plan.drains {
+pub view DrainMarks(water: Water, drains: List<Spot>) {
+  for spot in drains {
     <path class="would-drain" transform={place(water, spot)} d={hexagon}/>
   }
-  <FloodMarks water={water} floods={plan.floods} outcome={plan.outcome}/>
+}
+
+pub view WorkMarks(water: Water, plan: Plan) {
   if plan.tool is :dike | :ditch | :stone {
     <path class="sketch sketch-{plan.tool.name}" d={sketch(water, plan.changes)}/>
   }

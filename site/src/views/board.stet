@@ -4,10 +4,12 @@ import extra/zoomable { Zoom, Zoomable }
 import ../hand
 import ../picture/layout { Point }
 import ../picture/marks {
-  Chain, Cursor, Depths, FloodMarks, PlanMarks, SinkingArrow, StormMarks, SuggestedRing, Wreck,
+  Chain, Cursor, Depths, DrainMarks, FloodMarks, WorkMarks, SinkingArrow, StormMarks, SuggestedRing,
+  Wreck,
 }
 import ../picture/scene { Scene }
 import ../picture/sight { Sight }
+import ../proposal { Proposal }
 import ../rules/coast
 import ../rules/grid { Spot }
 import ../session
@@ -138,13 +140,13 @@ pub view Board() {
   // on the same tile.
   task show_every_mark {
     run while hand.is_asking
-    restart on hand.held_breach
+    restart on hand.question?.breach()
 
     await sleep(500ms)
     @zoom = Zoom()
 
     // On a small screen, the button that lets a storm come is a long way below the map.
-    is_storm = hand.held_breach is some(breach) and not breach.storm_breaks.is_empty()
+    is_storm = hand.question is some(:ten_years(_))
     if is_storm and page.rect("#frame") is some(frame) and frame.y < 0.0 {
       Window.scroll_into_view("frame")
     }
@@ -200,9 +202,15 @@ view Marks() {
   }
   if session.counsel == :close_a_ring { <SuggestedRing/> }
   for spot in session.sinking { <SinkingArrow water={session.waters} spot={spot}/> }
-  if hand.preview is some(plan) { <PlanMarks water={session.waters} plan={plan}/> }
-  if hand.held_breach is some(breach) {
-    <FloodMarks water={session.waters} floods={breach.floods} outcome={breach.outcome}/>
-  }
+  if hand.preview is some(proposal) { <Preview proposal={proposal}/> }
   if hand.cursor is some(spot) { <Cursor water={session.waters} spot={spot}/> }
+}
+
+// A tool's preview has the land that it would win under the flood marks, and its work over them.
+view Preview(proposal: Proposal) {
+  if proposal is :work(plan) {
+    <DrainMarks water={session.waters} drains={plan.drains}/>
+  }
+  <FloodMarks water={session.waters} floods={proposal.floods()} outcome={proposal.outcome()}/>
+  if proposal is :work(plan) { <WorkMarks water={session.waters} plan={plan}/> }
 }

@@ -10,10 +10,9 @@ pub view Hint() {
     if session.has_lost_save {
       <p class="unread" role="alert">"Your saved game couldn't be read, so this is a new one."</p>
     }
-    if hand.held_breach is some(breach) {
-      <FloodQuestion warning={words.breach_warning(breach)}/>
-    } else if hand.is_asking and hand.preview is some(plan) {
-      <FloodQuestion warning={words.flood_warning(plan.floods, plan.outcome)}/>
+    if hand.question is some(question) {
+      // With the key, a tool's question takes the focus when it replaces one of another kind.
+      <FloodQuestion key={question is :work(_)} warning={words.warning(question)}/>
     } else {
       <p id="hint" role="status">{sentences().join(" ")}</p>
     }
@@ -45,7 +44,7 @@ fn let_it_flood() {
 }
 
 fn sentences() -> List<Text> {
-  plan = hand.preview else return instructions()
+  some(:work(plan)) = hand.preview else return instructions()
   var parts = List<Text>()
   if not plan.changes.is_empty() { parts.push(words.summary(plan)) }
   for reason in hand.obstacles { parts.push(words.explain(reason)) }
