@@ -1,4 +1,4 @@
-import test_tabs { BrowserTab, css, open_tab }
+import test_tabs { css, open_tab }
 import ./picture/earthworks { dike_line }
 import ./player { first_mill, first_ring, hold, open_farm, open_game, pass, text_of, use_tool }
 import ./rules/coast { village }

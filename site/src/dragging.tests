@@ -11,7 +11,7 @@ import ./rules/building { Tool }
 import ./rules/coast { village }
 import ./rules/game { Move }
 import ./rules/grid { Spot, all_spots }
-import ./rules/record { Record }
+import ./rules/record
 import ./rules/water { Water }
 import ./words
 

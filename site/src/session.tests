@@ -6,7 +6,7 @@ import ./player {
   record_of, save_elsewhere, saved_game, text_of, use_tool, year_acres_and_purse,
 }
 import ./rules/coast { village }
-import ./rules/game { Rules }
+import ./rules/game
 import ./rules/grid { ring_around }
 
 with test_tabs

@@ -9,8 +9,8 @@ import ./player {
 import ./rules/coast { village }
 import ./rules/farming
 import ./rules/game { Move }
-import ./rules/grid { Spot, distance, spots_where }
-import ./rules/record { Record }
+import ./rules/grid { Spot }
+import ./rules/record
 import ./rules/sample_game
 import ./rules/water { Water }
 

@@ -2,10 +2,9 @@
 import json
 import random
 import test_tabs { BrowserTab, css, open_tab, wait }
-import ./player { farm, open_on_phone, record_of, slide, text_of, touch }
-import ./rules/coast { village }
-import ./rules/grid { ring_around }
-import ./rules/record { Record }
+import ../player { farm, open_on_phone, record_of, slide, text_of, touch }
+import ../rules/coast { village }
+import ../rules/grid { ring_around }
 
 with test_tabs
 
