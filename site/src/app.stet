@@ -30,7 +30,7 @@ claim before session.go_on(seen, next) {
 
 // An Undo or a Redo is no breach, unless the player is being asked about that very step. A Breach
 // always has exactly the tiles that its step floods.
-claim before session.step(_, seen, next) {
+claim before session.undo_or_redo(_, seen, next) {
   not is_breach(seen, next) or any hand.in_question() returned some(:undo_or_redo(_, asked)) {
     asked.from == seen and asked.to == next
   }
@@ -41,7 +41,7 @@ claim never uses hand.in_question except [hint.let_it_flood]
 claim never uses hint.let_it_flood except [hint.FloodQuestion]
 
 // There's no other way to save a new move.
-claim never uses session.save_over except [session.go_on, session.step]
+claim never uses session.save_over except [session.go_on, session.undo_or_redo]
 
 // Nothing is saved without first checking that this tab has seen what it replaces.
 claim never uses Storage.set except [session.save_over]

@@ -1,7 +1,8 @@
 import widgets/shortcuts { Command }
 import ./hand
 import ./rules/building { Tool }
-import ./session { Way }
+import ./session
+import ./undoing { Way }
 
 pub type Order = choose(Tool?) | cancel | undo | redo
 
@@ -30,16 +31,16 @@ pub fn press(event: KeyEvent) {
   match order {
     :choose(tool) => hand.choose(tool)
     :cancel => hand.cancel()
-    :undo => step(:back)
-    :redo => step(:forward)
+    :undo => undo_or_redo(:back)
+    :redo => undo_or_redo(:forward)
   }
 
   // The flood question had the focus, which would be lost when it goes.
   if was_asking and not hand.is_asking { Window.focus("board") }
 }
 
-pub fn step(way: Way) {
-  hand.step(way)
+pub fn undo_or_redo(way: Way) {
+  hand.undo_or_redo(way)
   focus_on_no()
 }
 

@@ -8,7 +8,8 @@ import ./rules/building { Refusal, Tool }
 import ./rules/coast
 import ./rules/grid { Spot }
 import ./rules/plan { Plan }
-import ./session { Way }
+import ./session
+import ./undoing { Way }
 
 // The pixel of the window that the pointer is at, and what's in view there.
 data Drag { pointer: Point, sight: Sight }
@@ -145,13 +146,13 @@ fn work(planned: Plan) {
   session.work(planned)
 }
 
-pub fn step(way: Way) {
+pub fn undo_or_redo(way: Way) {
   seen = session.replayed
-  next = session.destination(way) else return
+  next = undoing.destination(way, seen.record) else return
   if Breach.between(seen, next) is some(breach) {
     @gesture = :asking(:undo_or_redo(way, breach))
   } else {
-    session.step(way, seen.record, next)
+    session.undo_or_redo(way, seen.record, next)
     cancel()
   }
 }
@@ -172,7 +173,7 @@ pub fn confirm() {
   if asked.storm_breaks().first() is some(dike) { @last_worked = dike }
   match asked {
     :work(planned) => work(planned)
-    :undo_or_redo(way, breach) => session.step(way, breach.from, breach.to)
+    :undo_or_redo(way, breach) => session.undo_or_redo(way, breach.from, breach.to)
     :ten_years(breach) => session.pass_decade(breach.from)
   }
 

@@ -3,7 +3,7 @@ import ./rules/breach { Breach }
 import ./rules/grid { Spot }
 import ./rules/plan { Plan }
 import ./rules/water { Water }
-import ./session { Way }
+import ./undoing { Way }
 
 // A breach whose step is to let just ten years pass.
 pub type StormBreach = Breach where it.to == it.from.after(:wait)

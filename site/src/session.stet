@@ -1,7 +1,6 @@
 // The game that's being played, which the browser keeps between visits.
 import json
 import storage
-import extra/undo { History }
 import ./rules/advice { advise }
 import ./rules/forecast { Forecast }
 import ./rules/game { Move }
@@ -9,6 +8,7 @@ import ./rules/grid { Spot }
 import ./rules/plan { Plan }
 import ./rules/record { Record, Replayed }
 import ./rules/water { Water }
+import ./undoing { Way }
 
 const first_game = Record { seed: 1, rules: :stormy_with_stumps }
 
@@ -20,10 +20,8 @@ fn record_in(stored: Record) -> Record {
   if stored == no_save { first_game } else { stored }
 }
 
-var history = History<Record>.new()
-
 // If another tab plays, Undo here would erase its moves.
-live saved = storage.slot("game", no_save, on.outside_change: @history.clear())
+live saved = storage.slot("game", no_save, on.outside_change: undoing.forget_all())
 
 // While there are moves that couldn't be saved, this is the save that they were to replace.
 var left_in_storage: Text? = none
@@ -38,8 +36,6 @@ pub live outlook = Forecast(@now)
 pub live weak_dikes: List<Spot> = @now.next_storm()?.breaks(@waters) else []
 pub live sinking = @now.sinking()
 pub live counsel = advise(@now)
-pub live can_undo = @history.can_undo()
-pub live can_redo = @history.can_redo()
 
 // This ends with the next move or new game, even if there's no room to save that.
 pub live has_lost_save = @saved.is_unreadable and @saved.value == no_save
@@ -59,7 +55,7 @@ fn play(seen: Replayed, move: Move) { go_on(seen, seen.record.after(move)) }
 
 // Takes a step that Undo can take back.
 fn go_on(seen: Replayed, next: Record) {
-  @history.record(seen.record)
+  undoing.remember(seen.record)
   save_over(seen.record, next)
 }
 
@@ -69,7 +65,7 @@ fn save_over(seen: Record, next: Record) {
   if not @saved.has_failed {
     @saved.change(it => if record_in(it) == seen { it = copy next })
   } else if missed_save() is some(theirs) and theirs != seen {
-    @history.clear()
+    undoing.forget_all()
     @saved.set(theirs)
   } else {
     @saved.set(next)
@@ -93,23 +89,7 @@ fn start(seed: u32) {
   go_on(@replayed, Record { seed, rules: :stormy_with_stumps })
 }
 
-pub type Way = back | forward
-
-// Where Undo or Redo would lead. The history only tells by going there, so it's then turned back.
-pub fn destination(way: Way) -> Record? {
-  var current = copy @log
-  if not turn_history(way, edit current) { return none }
-  found = copy current
-  _ = turn_history(if way == :back { :forward } else { :back }, edit current)
-  found
-}
-
-// Undoes or redoes the step from `seen` to its destination, unless the game has changed since.
-pub fn step(way: Way, seen: Record, next: Record) {
-  var current = copy @log
-  if current == seen and turn_history(way, edit current) { save_over(seen, next) }
-}
-
-fn turn_history(way: Way, edit current: Record) -> Bool {
-  if way == :back { @history.undo(edit current) } else { @history.redo(edit current) }
+// Undoes or redoes the step from `seen` to `next`, unless the game has changed since.
+pub fn undo_or_redo(way: Way, seen: Record, next: Record) {
+  if @log == seen and undoing.go(way, seen) is not none { save_over(seen, next) }
 }

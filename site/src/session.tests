@@ -169,29 +169,6 @@ test "while there's room, every step is saved or gives way to a save that the ta
   }
 }
 
-test "the buttons undo and redo every step, whichever screens it leads through" {
-  set_time_limit(120s)
-  tab = open_game(List.filled(each(8, 9), Move.wait))
-  var saves: List<Text?> = [tab.stored(:local, "game")]
-  for _ in 0..3 {
-    if tab.is_visible(pass) and each(true, false) {
-      tab.click(pass)
-    } else {
-      tab.click("New game")
-      tab.click("New coast")
-    }
-
-    saves.push(tab.stored(:local, "game"))
-  }
-
-  for (button, expected) in [("Undo", saves.reversed()), ("Redo", saves)] {
-    for save in expected[1..] {
-      tab.click(button)
-      expect tab.stored(:local, "game") == save
-    }
-  }
-}
-
 // The year, the purse, the coast and all that's on it.
 fn all_that_shows(tab: BrowserTab) -> List<Text?> {
   var shown: List<Text?> = [text_of(tab, ".ledger dd, .harvest li, .number .lift")]
@@ -282,18 +259,6 @@ test "the notice outlasts all but a move or a new game, even one that can't be s
   tab.click("Undo")
   expect not tab.is_visible(unread_notice)
   expect tab.stored(:local, if is_full { "game" } else { "game.unread" }) == "garbage"
-}
-
-test "a stroke is one step to undo or redo, and survives a reload" {
-  set_time_limit(120s)
-  tab = open_tab("/")
-  use_tool(tab, "Dike", [village + 1, village + 3])
-  expect text_of(tab, "#purse") == "ƒ54"
-  tab.click("Undo")
-  expect text_of(tab, "#purse") == "ƒ60"
-  tab.click("Redo")
-  tab.reload()
-  expect text_of(tab, "#purse") == "ƒ54"
 }
 
 test "two tabs play one game, and neither can undo the other's work" {

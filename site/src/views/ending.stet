@@ -9,6 +9,7 @@ import ../rules/coast
 import ../rules/country { rank_for }
 import ../rules/game { decade_count, year_of }
 import ../session
+import ../undoing
 import ../words { acres }
 import ./weather { Striking, Weather }
 
@@ -47,11 +48,11 @@ pub view Ending() {
     <div class="again">
       <button class="primary" on.click={session.start_on_new_coast()}>"Try a new coast"</button>
       <button on.click={session.start_again()}>"Same coast again"</button>
-      if session.can_undo {
-        <button class="ghost" on.click={commands.step(:back)}>"Undo"</button>
+      if undoing.can_undo {
+        <button class="ghost" on.click={commands.undo_or_redo(:back)}>"Undo"</button>
       }
-      if session.can_redo {
-        <button class="ghost" on.click={commands.step(:forward)}>"Redo"</button>
+      if undoing.can_redo {
+        <button class="ghost" on.click={commands.undo_or_redo(:forward)}>"Redo"</button>
       }
     </div>
   </aside>

@@ -4,6 +4,7 @@ import ../hand
 import ../picture/sprites { Mill }
 import ../rules/building { Tool, dike_price, ditch_price, mill_price, stone_price }
 import ../session
+import ../undoing
 
 pub view Tools() {
   <div class="tray tools" role="group" aria-label="Tools">
@@ -20,8 +21,8 @@ pub view Tools() {
         class="ghost icon"
         aria-label="Undo"
         data-tip="Undo"
-        disabled={not session.can_undo}
-        on.click={commands.step(:back)}
+        disabled={not undoing.can_undo}
+        on.click={commands.undo_or_redo(:back)}
       >
         <Icon name={icons.undo_2}/>
       </button>
@@ -29,8 +30,8 @@ pub view Tools() {
         class="ghost icon"
         aria-label="Redo"
         data-tip="Redo"
-        disabled={not session.can_redo}
-        on.click={commands.step(:forward)}
+        disabled={not undoing.can_redo}
+        on.click={commands.undo_or_redo(:forward)}
       >
         <Icon name={icons.redo_2}/>
       </button>

@@ -1,0 +1,41 @@
+import test_tabs { open_tab }
+import ./player { open_game, pass, text_of, use_tool }
+import ./rules/coast { village }
+import ./rules/game { Move }
+
+with test_tabs
+
+test "a stroke is one step to undo or redo, and survives a reload" {
+  set_time_limit(120s)
+  tab = open_tab("/")
+  use_tool(tab, "Dike", [village + 1, village + 3])
+  expect text_of(tab, "#purse") == "ƒ54"
+  tab.click("Undo")
+  expect text_of(tab, "#purse") == "ƒ60"
+  tab.click("Redo")
+  tab.reload()
+  expect text_of(tab, "#purse") == "ƒ54"
+}
+
+test "the buttons undo and redo every step, whichever screens it leads through" {
+  set_time_limit(120s)
+  tab = open_game(List.filled(each(8, 9), Move.wait))
+  var saves: List<Text?> = [tab.stored(:local, "game")]
+  for _ in 0..3 {
+    if tab.is_visible(pass) and each(true, false) {
+      tab.click(pass)
+    } else {
+      tab.click("New game")
+      tab.click("New coast")
+    }
+
+    saves.push(tab.stored(:local, "game"))
+  }
+
+  for (button, expected) in [("Undo", saves.reversed()), ("Redo", saves)] {
+    for save in expected[1..] {
+      tab.click(button)
+      expect tab.stored(:local, "game") == save
+    }
+  }
+}
