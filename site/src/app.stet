@@ -3,6 +3,7 @@ import ./commands
 import ./hand
 import ./rules/breach { is_breach }
 import ./rules/plan { Plan }
+import ./saving
 import ./session
 import ./views/ending { Ending }
 import ./views/hint
@@ -41,10 +42,10 @@ claim never uses hand.in_question except [hint.let_it_flood]
 claim never uses hint.let_it_flood except [hint.FloodQuestion]
 
 // There's no other way to save a new move.
-claim never uses session.save_over except [session.go_on, session.undo_or_redo]
+claim never uses saving.save_over except [session.go_on, session.undo_or_redo]
 
 // Nothing is saved without first checking that this tab has seen what it replaces.
-claim never uses Storage.set except [session.save_over]
+claim never uses Storage.set except [saving.save_over]
 
 view Page() {
   <div class="game light" on.keydown={commands.press(event)}>

@@ -1,5 +1,6 @@
 import page
 import ../hand
+import ../saving
 import ../session
 import ../words
 import ./shield
@@ -7,7 +8,7 @@ import ./shield
 // The line under the map, which says what the tool would do.
 pub view Hint() {
   <div class="hint">
-    if session.has_lost_save {
+    if saving.has_lost_save {
       <p class="unread" role="alert">"Your saved game couldn't be read, so this is a new one."</p>
     }
     if hand.question is some(question) {

@@ -6,7 +6,7 @@ import ./player {
   record_of, save_elsewhere, saved_game, text_of, use_tool, year_acres_and_purse,
 }
 import ./rules/coast { village }
-import ./rules/game
+import ./rules/game { Move }
 import ./rules/grid { ring_around }
 
 with test_tabs
@@ -69,6 +69,23 @@ test "a tab that was left on an ending doesn't erase the game that was begun sin
   save_elsewhere(tab, record_of([first_ring, first_mill]), is_heard: false)
   tab.click("Try a new coast")
   expect saved_game(tab)?.moves == [first_ring, first_mill] and text_of(tab, "#acres") == "18"
+}
+
+test "a tab catches up even if the other has gone back to the game that this one saved" {
+  tab = open_game([first_ring])
+  tab.click(pass)
+  save_elsewhere(tab, record_of([first_ring, :wait, :wait]))
+  save_elsewhere(tab, record_of([first_ring, :wait]), is_heard: false)
+  tab.click(pass)
+  expect text_of(tab, "#year") == "1610" and saved_game(tab)?.moves == [first_ring, :wait]
+}
+
+test "a tab that hasn't heard that the storage was cleared starts over at its next step" {
+  tab = open_farm()
+  tab.store(:local, "game", none, is_heard: false)
+  tab.click("New game")
+  tab.click("New coast")
+  expect saved_game(tab)?.replay() == record_of([]).replay() and tab.is_disabled("Undo")
 }
 
 test "the game goes on when the browser's storage is full" {
@@ -214,6 +231,24 @@ test "the page says when a save can't be read, until the next move, and keeps th
   tab.reload()
   expect text_of(tab, "#year") == "1610" and not tab.is_visible(unread_notice)
   expect tab.stored(:local, "game.unread") == "garbage"
+}
+
+test "a save of null is a damaged one, and starting the first game again replaces it" {
+  tab = open_tab("/")
+  tab.store(:local, "game", "null")
+  tab.reload()
+  expect tab.is_visible(unread_notice)
+  for button in ["New game", "Same coast"] { tab.click(button) }
+  expect saved_game(tab) == record_of([]) and tab.stored(:local, "game.unread") == "null"
+}
+
+// The page once saved this in place of a game that had been cleared.
+test "a save with just an empty stroke opens as the first game" {
+  set_time_limit(120s)
+  tab = open_game([:work(:dike, [])])
+  expect year_acres_and_purse(tab) == "1600 | ƒ60 | 0" and not tab.is_visible(unread_notice)
+  tab.click(pass)
+  expect saved_game(tab)?.replay() == record_of([:wait]).replay()
 }
 
 test "any damaged save is either opened or owned up to" {
