@@ -174,7 +174,10 @@ pub fn confirm() {
   match asked {
     :work(planned) => work(planned)
     :undo_or_redo(way, breach) => session.undo_or_redo(way, breach.from, breach.to)
-    :ten_years(breach) => session.pass_decade(breach.from)
+    // The claims in app.stet need the marks to be for just these ten years.
+    :ten_years(breach) => if breach.to == breach.from.after(:wait) {
+      session.pass_decade(breach.from)
+    }
   }
 
   cancel()

@@ -5,16 +5,12 @@ import ./rules/plan { Plan }
 import ./rules/water { Water }
 import ./undoing { Way }
 
-// A breach whose step is to let just ten years pass.
-pub type StormBreach = Breach where it.to == it.from.after(:wait)
-
-pub type Proposal = work(Plan) | undo_or_redo(Way, Breach) | ten_years(StormBreach)
+pub type Proposal = work(Plan) | undo_or_redo(Way, Breach) | ten_years(Breach)
 
 pub fn Proposal.floods(self) -> read List<Spot> {
   match self {
     :work(plan) => plan.floods
-    :undo_or_redo(_, breach) => breach.floods
-    :ten_years(storm) => storm.floods
+    :undo_or_redo(_, breach) | :ten_years(breach) => breach.floods
   }
 }
 
@@ -22,16 +18,14 @@ pub fn Proposal.floods(self) -> read List<Spot> {
 pub fn Proposal.outcome(self) -> read Water {
   match self {
     :work(plan) => plan.outcome
-    :undo_or_redo(_, breach) => breach.outcome
-    :ten_years(storm) => storm.outcome
+    :undo_or_redo(_, breach) | :ten_years(breach) => breach.outcome
   }
 }
 
 pub fn Proposal.breach(self) -> read Breach? {
   match self {
     :work(_) => none
-    :undo_or_redo(_, breach) => breach
-    :ten_years(storm) => storm
+    :undo_or_redo(_, breach) | :ten_years(breach) => breach
   }
 }
 
