@@ -43,34 +43,18 @@ pub fn advise(now: Game) -> Advice {
 
   water = Water(now.tiles)
   drowning = spots_where(spot => water.is_tidal(spot) and now.tiles[spot].age > 0)
-  if not drowning.is_empty() {
-    prove drowning.has(drowning[0])
-    return :mend_the_dike
-  }
-
+  if not drowning.is_empty() { return :mend_the_dike }
   at_risk = Forecast(now).lost_acres
-  if not at_risk.is_empty() {
-    prove at_risk.has(at_risk[0])
-    return :storm_would_drown(at_risk.size)
-  }
-
-  can_get_mill = now.purse >= mill_price or has_idle_mill(water)
-  if not has_ring(water) and (can_get_mill or now.purse >= cheapest_dike(now)) {
-    return :close_a_ring
-  }
-
-  // The other problems take a mill to put right, so they can wait until there's one to be had.
-  if can_get_mill and problem(now, water) is some(found) { return found }
+  if not at_risk.is_empty() { return :storm_would_drown(at_risk.size) }
+  if problem(now, water) is some(found) { return found }
   if now.decade == decade_count - 1 { return :last_decade }
   if now.purse < mill_price { :gather_the_harvest } else { :win_more_land }
 }
 
-fn has_ring(water: Water) -> Bool {
+fn is_anything_enclosed(water: Water) -> Bool {
   claim result == any spot: Spot { not water.tiles[spot].is_wall() and not water.is_tidal(spot) }
 
-  enclosed = spots_where(spot => not water.tiles[spot].is_wall() and not water.is_tidal(spot))
-  prove if not enclosed.is_empty() { enclosed.has(enclosed[0]) }
-  not enclosed.is_empty()
+  not spots_where(spot => not water.tiles[spot].is_wall() and not water.is_tidal(spot)).is_empty()
 }
 
 fn cheapest_dike(now: Game) -> Int {
@@ -81,7 +65,19 @@ fn has_idle_mill(water: Water) -> Bool {
   all_spots.any(spot => water.tiles[spot].work.is_mill and water.lift(spot) is none)
 }
 
+// An idle mill can be taken down, which pays for a dike or another mill.
+fn can_pay(now: Game, water: Water, price: Int) -> Bool {
+  now.purse >= price or has_idle_mill(water)
+}
+
+// What keeps land from being dry, if the player can pay to put it right. An open flat takes a dike,
+// and all the rest take a mill.
 fn problem(now: Game, water: Water) -> Advice? {
+  if not is_anything_enclosed(water) {
+    return if can_pay(now, water, cheapest_dike(now)) { :close_a_ring } else { none }
+  }
+
+  if not can_pay(now, water, mill_price) { return none }
   lakes = spots_where(spot => water.covers(spot) and not water.is_tidal(spot))
   has_land = not water.drained().is_empty()
   sunk = lakes.count(spot => now.tiles[spot].age > 0 and water.level(spot) > 0)

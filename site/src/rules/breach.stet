@@ -3,7 +3,7 @@ import ./forecast { Forecast }
 import ./game { Game }
 import ./grid { Spot, spots_where }
 import ./record { Record, Replayed }
-import ./water { Water }
+import ./water { Water, flooded }
 
 pub spec fn is_breach(from: Record, to: Record) -> Bool {
   is_breach_by_stroke(from, to) or is_breach_by_storm(from, to)
@@ -96,10 +96,9 @@ fn by_stroke(from: Replayed, to: Record) -> Breach? {
   (now, next) = (from.game, to.replay())
   lost = spots_where(spot => now.tiles[spot].work.is_dike and not next.tiles[spot].work.is_dike)
   if lost.is_empty() { return none }
-  prove lost.has(lost[0])
 
   (before, outcome) = (Water(now.tiles), Water(next.tiles))
-  floods = spots_where(spot => not before.covers(spot) and outcome.covers(spot))
+  floods = flooded(before, outcome)
   if not floods.any(spot => before.is_drained(spot)) { return none }
   Breach { from: from.record, to, outcome, floods }
 }
@@ -110,7 +109,6 @@ fn by_storm(from: Replayed, to: Record) -> Breach? {
 
   storm = Forecast(from.game)
   if storm.lost_acres.is_empty() { return none }
-  prove storm.lost_acres.has(storm.lost_acres[0])
 
   Breach {
     from: from.record,

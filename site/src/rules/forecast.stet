@@ -3,7 +3,7 @@ import ./farming
 import ./game { Game }
 import ./grid { Spot, spots_where }
 import ./storm { Storm }
-import ./water { Water }
+import ./water { Water, flooded }
 
 // In a decade with no storm, nothing breaks or floods.
 pub type Forecast {
@@ -27,12 +27,15 @@ pub fn Forecast.new(now: Game) -> Forecast {
         == (now.tiles[spot].work.is_dike and not struck.tiles[spot].work.is_dike)
   }
 
+  claim result.lost_acres.is_empty()
+    == every spot: Spot { not (today.is_drained(spot) and struck.covers(spot)) }
+
   before = Water(now.tiles)
   outcome = Water(now.after_storm().tiles)
   Forecast {
     storm: now.storm_due(),
     breaks: spots_where(spot => outcome.tiles[spot].work != now.tiles[spot].work),
-    floods: spots_where(spot => not before.covers(spot) and outcome.covers(spot)),
+    floods: flooded(before, outcome),
     lost_acres: spots_where(spot => before.is_drained(spot) and outcome.covers(spot)),
     outcome,
   }

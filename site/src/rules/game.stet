@@ -181,11 +181,15 @@ pub fn Game.sinking(self) -> List<Spot> {
         and @tiles[spot].depth == struck.level(spot))
   }
 
-  now = Water(@tiles)
-  spared = Water(@after_storm().tiles)
-  later = Water(@after(:wait).tiles)
-  proof water.the_same_works_keep_the_same_levels(spared, later)
-  spots_where(spot => not now.covers(spot) and not spared.covers(spot) and later.covers(spot))
+  water_today = Water(@tiles)
+  water_struck = Water(@after_storm().tiles)
+  water_next = Water(@after(:wait).tiles)
+  proof water.the_same_works_keep_the_same_levels(water_struck, water_next)
+  spots_where(
+    spot => not water_today.covers(spot)
+      and not water_struck.covers(spot)
+      and water_next.covers(spot)
+  )
 }
 
 // The decade by whose start this tile will have sunk again, if it's kept dry and there's time.

@@ -29,6 +29,9 @@ pub fn neighbors(spot: Spot) -> List<Spot> {
 pub fn spots_where(is_wanted: pure fn(Spot) -> Bool) -> List<Spot> {
   claim every spot: Spot { result.has(spot) == is_wanted(spot) }
 
+  // This follows from that, but a caller's proof would have to point to a tile to show it.
+  claim result.is_empty() == every spot: Spot { not is_wanted(spot) }
+
   var found = List<Spot>()
   for spot in 0..tile_count {
     invariant every other: Spot { found.has(other) == (other < spot and is_wanted(other)) }

@@ -3,7 +3,7 @@ import ./building { Refusal, Tool }
 import ./flow { is_leak }
 import ./game { Game, Move }
 import ./grid { Spot, spots_where }
-import ./water { Water }
+import ./water { Water, flooded }
 
 pub type Plan {
   // The game that it was worked out on.
@@ -57,7 +57,7 @@ pub fn Plan.new(now: Game, tool: Tool, spots: List<Spot>) -> Plan {
     stroke: spots,
     changes: spots_where(spot => next.tiles[spot] != now.tiles[spot]),
     cost: now.purse - next.purse,
-    floods: spots_where(spot => not before.covers(spot) and outcome.covers(spot)),
+    floods: flooded(before, outcome),
     drains: spots_where(spot => before.covers(spot) and outcome.is_drained(spot)),
     outcome,
   }

@@ -50,6 +50,15 @@ pub fn Water.drained(self) -> List<Spot> {
   spots_where(spot => @is_drained(spot))
 }
 
+// The tiles that go under when the water changes from the one to the other.
+pub fn flooded(before: Water, after: Water) -> List<Spot> {
+  claim every spot: Spot {
+    result.has(spot) == (not before.covers(spot) and after.covers(spot))
+  }
+
+  spots_where(spot => not before.covers(spot) and after.covers(spot))
+}
+
 // For a mill or a ditch that's joined to the sea, how many levels down it takes its water from.
 pub fn Water.lift(self, spot: Spot) -> Int? {
   claim if result is some(levels) {

@@ -116,8 +116,11 @@ view Help(on.close) {
         "shelters nothing. {words.stump_offer}"
       </li>
     </ol>
-    if session.now.rules == :calm { <p><b>{words.no_storms}</b></p> }
-    if session.now.rules == :stormy { <p><b>{words.no_stumps}</b></p> }
+    if not session.now.rules.has_storms {
+      <p><b>{words.no_storms}</b></p>
+    } else if not session.now.rules.has_stumps {
+      <p><b>{words.no_stumps}</b></p>
+    }
     <p>"On the map, the arrow keys move, and Enter begins and ends a line or places a mill."</p>
     <shortcuts.Sheet commands={commands.offered}/>
     <footer><button class="primary" on.click={on.close()}>"Back to the flat"</button></footer>

@@ -8,7 +8,7 @@ import ../words
 
 // Names the next storm, or else says that this game has none.
 pub view Weather() {
-  if session.now.rules == :calm {
+  if not session.now.rules.has_storms {
     <p id="weather" class="weather">
       <Icon name={icons.sun}/>
       {words.no_storms}
