@@ -37,9 +37,8 @@ var gesture = Gesture.resting
 // Where the last work was done or a dike broke, from which the water is seen to come or go.
 pub var last_worked: Spot = coast.village
 
-// Dikes, ditches and stone are drawn in lines. The other tools work on the one tile where they're
-// let go.
-live draws_lines = @tool is some(:dike | :ditch | :stone)
+// A tool that doesn't draw lines works on the one tile where it's let go.
+live draws_lines = @tool is some(held) and held.draws_lines()
 
 pub live has_stroke = @gesture is :making(_)
 pub live is_dragging = @gesture is :making(stroke) and stroke.drag is not none

@@ -3,18 +3,28 @@
 import ../rules/grid { Spot, all_spots, steps }
 import ../rules/water { Water }
 
-const half_width = 24.0
+// A tile is a hexagon that stands on a corner, and each of its slanting sides drops this far.
+pub const half_width = 24.0
+pub const half_height = 22.7
+const slant = 11.4
+
 const row_height = 34.0
 const level_height = 3.5
 
 pub const width = 2.0 * half_width * F64(grid.short_row)
 pub const height = row_height * F64(grid.row_count)
 
-// A tile, around its own center.
-pub const hexagon = "M0-22.7 24-11.3V11.3L0 22.7-24 11.3V-11.3Z"
+// A tile's outline, around the origin or around the point that a path has just moved to.
+pub const hexagon = trace_hexagon()
+
+fn trace_hexagon() -> Text {
+  upright = (2.0 * (half_height - slant)).to_fixed(1)
+  eastern_half = "m0-{half_height} {half_width} {slant}v{upright}l-{half_width} {slant}"
+  "{eastern_half}-{half_width}-{slant}v-{upright}z"
+}
 
 pub fn is_in_hexagon(x: F64, y: F64) -> Bool {
-  x.abs() < half_width and y.abs() < 22.7 - 11.4 * x.abs() / half_width
+  x.abs() < half_width and y.abs() < half_height - slant * x.abs() / half_width
 }
 
 pub data Point { x: F64, y: F64 }

@@ -85,7 +85,7 @@ pub view DrainMarks(water: Water, drains: List<Spot>) {
 }
 
 pub view WorkMarks(water: Water, plan: Plan) {
-  if plan.tool is :dike | :ditch | :stone {
+  if plan.tool.draws_lines() {
     <path class="sketch sketch-{plan.tool.name}" d={sketch(water, plan.changes)}/>
   }
   for spot in plan.changes {

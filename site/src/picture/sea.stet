@@ -1,6 +1,6 @@
 import ../rules/grid { spots_where }
 import ../rules/land { Land, spots_of }
-import ./layout { center, outline, variety }
+import ./layout { center, hexagon, outline, variety }
 
 // The flat as it shows through the water, which is paler where it's shallower.
 pub view Sea(tiles: Land) {
@@ -26,7 +26,7 @@ fn sandbanks(tiles: Land) -> List<grid.Spot> {
 
 fn grid_lines(tiles: Land) -> Text {
   flat = spots_of(tiles, :flat)
-  flat.map(spot => "M{center(spot).pair()}m0-22.7 24 11.4v22.6l-24 11.4-24-11.4v-22.6z").join("")
+  flat.map(spot => "M{center(spot).pair()}{hexagon}").join("")
 }
 
 fn waves(tiles: Land) -> Text {

@@ -2,17 +2,27 @@
 import page { Rect }
 import ./layout { Point }
 
-// Both are in the window's pixels. The panes are the parts of it through which the map shows.
-pub type Sight { map: Rect, panes: List<Rect> }
+// These are all in the window's pixels.
+pub type Sight {
+  map: Rect,
+  pub readonly frame: Rect,
+  window: Rect,
+  zoom_buttons: Rect?,
+  // The parts of the window through which the map shows.
+  panes: List<Rect>,
+}
 
-// The map shows where its frame is in the window, unless one of the covers lies over that.
-pub fn Sight.new(map: Rect, frame: Rect, window: Rect, covers: [Rect]) -> Sight {
+// The map shows where its frame is in the window, unless the zoom buttons or a storm's news lie
+// over that.
+pub fn Sight.new(map: Rect, frame: Rect, window: Rect, zoom_buttons: Rect?, news: Rect?) -> Sight {
   var panes = parts_in(frame, [window])
-  for cover in covers {
-    panes = panes.flat_map(pane => parts_in(pane, around(cover, window)))
+  for cover in [zoom_buttons, news] {
+    if cover is some(box) {
+      panes = panes.flat_map(pane => parts_in(pane, around(box, window)))
+    }
   }
 
-  Sight { map, panes }
+  Sight { map, frame, window, zoom_buttons, panes }
 }
 
 fn parts_in(box: Rect, others: [Rect]) -> List<Rect> {
@@ -56,4 +66,13 @@ pub fn Sight.shows_tile(self, middle: Point) -> Bool {
     Point { x, y } = gap(pane, pixel)
     layout.is_in_hexagon(x / scale, y / scale)
   })
+}
+
+// The cursor has to show whole, so these two ask whether any part of its box is hidden.
+pub fn Sight.is_under_buttons(self, box: Rect) -> Bool {
+  @zoom_buttons is some(buttons) and buttons.overlaps(box)
+}
+
+pub fn Sight.is_scrolled_off(self, box: Rect) -> Bool {
+  box.y < @window.y or box.y + box.height > @window.y + @window.height
 }

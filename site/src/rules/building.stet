@@ -6,6 +6,9 @@ import ./land { Depth, Land, Tile, Work }
 pub type Tool = dike | ditch | mill | remove | stone
 pub Tool is Json
 
+// Dikes, ditches and stone are drawn in lines. The other tools work on one tile at a time.
+pub fn Tool.draws_lines(self) -> Bool { self is :dike | :ditch | :stone }
+
 pub type Refusal =
   | open_sea
   | high_ground

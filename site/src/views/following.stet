@@ -1,10 +1,10 @@
 // Keeps a tile in sight, for the keyboard's cursor.
 import page { Rect }
 import extra/zoomable/zoom { Extent, Zoom, drawn_at, point_at }
-import ../picture/layout { Point, height, width }
+import ../picture/layout { Point, half_height, half_width, height, width }
 
 // How far a tile reaches from its middle, with a hair to spare for rounding.
-const reach = Point { x: 24.05, y: 22.75 }
+const reach = Point { x: half_width + 0.05, y: half_height + 0.05 }
 
 // Pans, if it has to, until the whole tile around `middle` is in the frame, and returns where that
 // tile then is in the window. The rim's tiles stick out of the map, so they may need this even when

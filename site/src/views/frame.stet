@@ -15,23 +15,19 @@ pub fn measure_sight() -> Sight {
     page.rect("#board") else panic("the map is drawn"),
     page.rect("#frame") else panic("the map is drawn"),
     Rect { x: 0.0, y: 0.0, width: F64(width), height: F64(height) },
-    [".zoomable-buttons", "#news"].filter_map(cover => page.rect(cover)),
+    page.rect(".zoomable-buttons"),
+    page.rect("#news"),
   )
 }
 
 pub fn Framing.show_cursor(edit self) {
   spot = hand.cursor else return
-  frame = page.rect("#frame") else return
-  tile = pan_to_tile(edit @zoom, frame, layout.surface(session.waters, spot))
+  sight = measure_sight()
+  tile = pan_to_tile(edit @zoom, sight.frame, layout.surface(session.waters, spot))
 
   // No pan would get a corner of the map out from under the buttons, so they change sides.
-  if page.rect(".zoomable-buttons") is some(buttons) and buttons.overlaps(tile) {
-    @has_buttons_left = not @has_buttons_left
-  }
-
-  if tile.y < 0.0 or tile.y + tile.height > F64(Window.size().1) {
-    Window.scroll_into_view("frame")
-  }
+  if sight.is_under_buttons(tile) { @has_buttons_left = not @has_buttons_left }
+  if sight.is_scrolled_off(tile) { Window.scroll_into_view("frame") }
 }
 
 pub view Frame(edit framing: Framing, children: view()) {
