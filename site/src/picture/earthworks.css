@@ -5,8 +5,8 @@ path { stroke-linecap: round; stroke-linejoin: round }
 .dike-foot { stroke: #8d8e7f; stroke-width: 32; translate: 0 3px }
 .dike-face { stroke: #457a3c; stroke-width: 28 }
 .dike-crest { stroke: #6ea94f; stroke-width: 19; translate: 0 -4px }
-.dike-road, .dike-square { stroke: #f0e3b8; stroke-width: 4; translate: 0 -5px }
-.dike-square { fill: #f0e3b8 }
+.dike-road, .dike-junctions { stroke: #f0e3b8; stroke-width: 4; translate: 0 -5px }
+.dike-junctions { fill: #f0e3b8 }
 
 .faced { fill: url(#masonry) }
 .facing { stroke: url(#masonry); stroke-width: 34; stroke-linecap: butt }

@@ -1,20 +1,20 @@
 import ../rules/grid { Spot, neighbors, spots_where, steps }
 import ../rules/land { Land, spots_of }
 import ../rules/water { Water }
-import ./layout { center, junction, outline, surface }
+import ./layout { center, line_piece, outline, surface }
 
 // One line through all the dikes is stroked several times, from the foot up to the road on top.
 pub view Dikes(tiles: Land) {
   live road = dike_line(tiles)
-  live squares = junctions(tiles)
-  live line = @road + @squares
+  live junction_path = junctions(tiles)
+  live line = @road + @junction_path
 
   <g class="dikes">
     <path class="dike-shadow" d={@line}/>
     <path class="dike-foot" d={@line}/>
     <path class="dike-face" d={@line}/>
     <path class="dike-crest" d={@line}/>
-    <path class="dike-square" d={@squares}/>
+    <path class="dike-junctions" d={@junction_path}/>
     <Stone tiles={tiles}/>
     <path class="dike-road" d={@road}/>
   </g>
@@ -41,7 +41,7 @@ pub fn stone_line(tiles: Land) -> Text {
 }
 
 fn share_of_dike(tiles: Land, spot: Spot) -> Text {
-  junction(center(spot), neighbors(spot).filter(next => tiles[next].is_wall()).map(center))
+  line_piece(center(spot), neighbors(spot).filter(next => tiles[next].is_wall()).map(center))
 }
 
 // The triangles between three walls that touch, which the dikes' line would leave hollow.
@@ -93,7 +93,7 @@ fn ditch_line(water: Water, is_running: Bool) -> Text {
   for spot in spots_where(spot => water.tiles[spot].work.carries_water) {
     if (water.lift(spot) is not none) != is_running { continue }
     joined = neighbors(spot).filter(next => water.tiles[next].work.carries_water)
-    line += junction(surface(water, spot), joined.map(next => surface(water, next)))
+    line += line_piece(surface(water, spot), joined.map(next => surface(water, next)))
   }
 
   line

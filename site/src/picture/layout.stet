@@ -118,7 +118,7 @@ fn smooth_loop(points: [Point]) -> Text {
 }
 
 // A tile's share of a dike or a ditch, which reaches halfway to each tile that it joins.
-pub fn junction(here: Point, joined: [Point]) -> Text {
+pub fn line_piece(here: Point, joined: [Point]) -> Text {
   ends = joined.map(other => here.toward(other, 0.5).pair())
   if ends is [first, second] { return "M{first}Q{here.pair()} {second}" }
   "M{here.pair()}h0" + ends.map(end => "M{here.pair()} {end}").join("")

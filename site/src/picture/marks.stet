@@ -5,7 +5,7 @@ import ../rules/grid { Spot }
 import ../rules/land
 import ../rules/plan { Plan }
 import ../rules/water { Water }
-import ./layout { hexagon, junction, surface }
+import ./layout { hexagon, line_piece, surface }
 import ./sprites { LiftBadge, Mill }
 
 fn place(water: Water, spot: Spot) -> Text { "translate({surface(water, spot).pair()})" }
@@ -102,7 +102,7 @@ pub view WorkMarks(water: Water, plan: Plan) {
 fn sketch(water: Water, spots: [Spot]) -> Text {
   pieces = spots.map(spot => {
     joined = spots.filter(other => grid.touches(spot, other))
-    junction(surface(water, spot), joined.map(other => surface(water, other)))
+    line_piece(surface(water, spot), joined.map(other => surface(water, other)))
   })
 
   pieces.join("")

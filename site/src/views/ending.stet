@@ -1,7 +1,7 @@
 import icons { Icon }
 import widgets/tabs
 import ../commands
-import ../history
+import ../playback
 import ../picture/atlas { Atlas }
 import ../picture/gale { Gale }
 import ../picture/scene { Scene }
@@ -22,21 +22,21 @@ pub view Ending() {
   var edition = Edition.rings
   var pointed_at: Int? = none
 
-  task tell_the_story { history.play_back() }
+  task tell_the_story { playback.start() }
 
   <main>
     <tabs.Panel id="editions" class="stage">
       if @edition == :rings {
         <Atlas
-          tiles={history.waters_then.tiles}
-          rings={history.rings_so_far}
-          labels={history.labels_so_far}
+          tiles={playback.waters_then.tiles}
+          rings={playback.rings_so_far}
+          labels={playback.labels_so_far}
           chosen={@pointed_at}
         />
       } else {
-        <div class="board"><Scene water={history.waters_then} origin={coast.village}/></div>
+        <div class="board"><Scene water={playback.waters_then} origin={coast.village}/></div>
       }
-      if history.storm_then is some(storm) { <Gale key={storm.decade} storm={storm}/> }
+      if playback.storm_then is some(storm) { <Gale key={storm.decade} storm={storm}/> }
       <Striking/>
     </tabs.Panel>
     <Timeline edition={edit @edition}/>
@@ -69,32 +69,32 @@ view Timeline(edit edition: Edition) {
     >
       view label(choice) { {choice.label} }
     </tabs.Tabs>
-    <button class="ghost" on.click={history.play_back()}>
+    <button class="ghost" on.click={playback.start()}>
       <Icon name={icons.play}/>"Watch it grow"
     </button>
     <input
       type="range"
       aria-label="Decade"
-      aria-valuetext="{year_of(history.decade)}s"
+      aria-valuetext="{year_of(playback.decade)}s"
       min="0"
       max={decade_count - 1}
-      value={history.decade}
-      on.input={history.turn_to(value)}
+      value={playback.decade}
+      on.input={playback.turn_to(value)}
     />
-    <b id="decade">"{year_of(history.decade)}s"</b>
+    <b id="decade">"{year_of(playback.decade)}s"</b>
   </div>
 }
 
 view Verdict() {
-  harvest = history.last_harvest
+  harvest = playback.last_harvest
   won = acres(session.waters.drained().size)
-  rings = history.all_rings.size.with_noun("ring", "rings")
+  rings = playback.all_rings.size.with_noun("ring", "rings")
 
   <section class="verdict">
     <small>"Anno {year_of(decade_count)}"</small>
     <h2 id="rank" tabindex="-1" autofocus>{rank_for(harvest, session.now.rules).title}</h2>
     <p id="verdict">
-      if history.all_rings.is_empty() {
+      if playback.all_rings.is_empty() {
         "After a hundred years, the sea has every acre. It takes a closed ring and a turning mill."
       } else {
         "You won {won} from the sea, in {rings}. The last harvest was ƒ{harvest}."
@@ -105,10 +105,10 @@ view Verdict() {
 
 view RingList(edit pointed_at: Int?) {
   <ol class="rings" aria-label="The rings, oldest first" on.pointerleave={@pointed_at = none}>
-    for i, ring in history.all_rings {
+    for i, ring in playback.all_rings {
       <li
         class="ring-{ring.decade}"
-        class.later={ring.decade > history.decade}
+        class.later={ring.decade > playback.decade}
         tabindex="0"
         on.pointerenter={@pointed_at = ring.decade}
         on.focus={@pointed_at = ring.decade}

@@ -1,4 +1,4 @@
-// Looking back over a finished game, one decade at a time.
+// The ending plays a finished game back, one decade at a time.
 import ./picture/labels
 import ./rules/country
 import ./rules/farming
@@ -21,7 +21,7 @@ live game_then = session.log.during(@decade)
 pub live waters_then = Water(@game_then.tiles)
 pub live storm_then = @game_then.storm_due()
 
-pub action play_back() {
+pub action start() {
   restart if running
 
   for next in 0..=last_decade {
@@ -31,6 +31,6 @@ pub action play_back() {
 }
 
 pub fn turn_to(choice: Int) {
-  play_back.stop()
+  start.stop()
   @decade = choice
 }
