@@ -1,7 +1,8 @@
 import test_tabs { open_tab }
-import ./player { open_game, pass, text_of, use_tool }
+import ./player { open_game, pass, saved_game, text_of, use_tool }
 import ./rules/coast { village }
 import ./rules/game { Move }
+import ./rules/record { Record }
 
 with test_tabs
 
@@ -20,7 +21,7 @@ test "a stroke is one step to undo or redo, and survives a reload" {
 test "the buttons undo and redo every step, whichever screens it leads through" {
   set_time_limit(120s)
   tab = open_game(List.filled(each(8, 9), Move.wait))
-  var saves: List<Text?> = [tab.stored(:local, "game")]
+  var saves: List<Record?> = [saved_game(tab)]
   for _ in 0..3 {
     if tab.is_visible(pass) and each(true, false) {
       tab.click(pass)
@@ -29,13 +30,13 @@ test "the buttons undo and redo every step, whichever screens it leads through" 
       tab.click("New coast")
     }
 
-    saves.push(tab.stored(:local, "game"))
+    saves.push(saved_game(tab))
   }
 
   for (button, expected) in [("Undo", saves.reversed()), ("Redo", saves)] {
     for save in expected[1..] {
       tab.click(button)
-      expect tab.stored(:local, "game") == save
+      expect saved_game(tab) == save
     }
   }
 }

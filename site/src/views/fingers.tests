@@ -1,8 +1,7 @@
 // Only a finger that's alone on the screen draws.
-import json
 import random
 import test_tabs { BrowserTab, css, open_tab, wait }
-import ../player { farm, open_on_phone, record_of, slide, text_of, touch }
+import ../player { farm, open_on_phone, record_of, saved_game, slide, text_of, touch }
 import ../rules/coast { village }
 import ../rules/grid { ring_around }
 
@@ -49,8 +48,6 @@ test "a pinch or a swipe builds nothing, and the next tap builds as usual" {
   expect text_of(tab, "#purse") == "ƒ58"
 }
 
-const farm_save = json.encode(record_of(farm))
-
 // Any tool would do something on the farm's ring, or on the tiles just outside it.
 const workable = ring_around(village, 3) + ring_around(village, 4)
 
@@ -91,12 +88,12 @@ test "once a second finger is down, no tool does anything until every finger has
       }
 
       for finger in down { tab.finger_up(finger: finger) }
-      expect tab.stored(:local, "game") == farm_save and tab.count(css(".question")) == 0
+      expect saved_game(tab) == record_of(farm) and tab.count(css(".question")) == 0
     }
 
     touch(tab, spot)
     tab.finger_up()
-    expect tab.stored(:local, "game") != farm_save or tab.count(css(".question")) == 1
+    expect saved_game(tab) != record_of(farm) or tab.count(css(".question")) == 1
     tab.click(if tab.is_visible("Leave it") { "Leave it" } else { "Undo" })
     wait(1s)
   }
